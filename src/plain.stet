@@ -7,8 +7,18 @@ pub data Customer { arrival: u32, service: u32 }
 
 // Returns each customer's wait, from arriving until a server starts on the order.
 pub fn waits(customers: [Customer], staff: Staff) -> List<Int> {
+  claim result.size == customers.size
+  claim every i in 0..customers.size {
+    result[i] == wait_of(customers[i], free_after(customers[..i], staff))
+  }
+
   var free_at = List.filled(staff, 0), waited = List<Int>()
-  for customer in customers {
+  for at, customer in customers {
+    invariant free_at == free_after(customers[..at], staff) and waited.size == at
+    invariant every i in 0..at {
+      waited[i] == wait_of(customers[i], free_after(customers[..i], staff))
+    }
+
     server = first_free(free_at)
     start = max(free_at[server], Int(customer.arrival))
     waited.push(start - customer.arrival)
@@ -19,5 +29,92 @@ pub fn waits(customers: [Customer], staff: Staff) -> List<Int> {
 }
 
 fn first_free(free_at: [Int]) -> Size {
+  require free_at.size > 0
+  claim result == earliest(free_at)
+
   free_at.find_min_by(time => time) else panic("every plan has a server")
+}
+
+// The position of the earliest time, or of the first one if several tie.
+spec fn earliest(times: [Int]) -> Int {
+  require times.size > 0
+  claim 0 <= result < times.size
+  claim every i in 0..times.size { times[result] <= times[i] }
+  claim every i in 0..result { times[result] < times[i] }
+
+  last = times.size - 1
+  if last == 0 { return 0 }
+  best = earliest(times[..last])
+  if times[last] < times[best] { last } else { best }
+}
+
+spec fn wait_of(customer: Customer, free_at: [Int]) -> Int {
+  require free_at.size > 0
+
+  max(free_at[earliest(free_at)] - customer.arrival, 0)
+}
+
+spec fn after_serving(customer: Customer, free_at: [Int]) -> [Int] {
+  require free_at.size > 0
+
+  finish = customer.arrival + wait_of(customer, free_at) + customer.service
+  free_at.with_item_at(earliest(free_at), finish)
+}
+
+// When each server is next free, once these customers have been given a server.
+spec fn free_after(customers: [Customer], staff: Staff) -> [Int] {
+  claim result.size == staff
+
+  last = customers.last() else return List.filled(staff, 0)
+  after_serving(last, free_after(customers[..customers.size - 1], staff))
+}
+
+spec fn free_by(free_at: [Int], time: Int) -> Int { free_at.count(free => free <= time) }
+
+// By any time that you pick, the larger plan has at least as many servers free.
+proof fn more_are_free(customers: [Customer], fewer: Staff, more: Staff, time: Int) {
+  require fewer <= more
+  claim free_by(free_after(customers, fewer), time) <= free_by(free_after(customers, more), time)
+  decreases customers.size
+
+  if customers.last() is some(last) {
+    before = customers[..customers.size - 1]
+    small = free_after(before, fewer)
+    large = free_after(before, more)
+    more_are_free(before, fewer, more, time)
+    more_are_free(before, fewer, more, small[earliest(small)])
+    prove large[earliest(large)] <= small[earliest(small)]
+    count_with(
+      small,
+      earliest(small),
+      last.arrival + wait_of(last, small) + last.service,
+      free => free <= time,
+    )
+    count_with(
+      large,
+      earliest(large),
+      last.arrival + wait_of(last, large) + last.service,
+      free => free <= time,
+    )
+  }
+}
+
+proof fn wait_is_no_longer(before: [Customer], next: Customer, fewer: Staff, more: Staff) {
+  require fewer <= more
+  claim wait_of(next, free_after(before, more)) <= wait_of(next, free_after(before, fewer))
+
+  small = free_after(before, fewer)
+  more_are_free(before, fewer, more, small[earliest(small)])
+}
+
+pub proof fn more_staff_never_lengthens_a_wait(
+  customers: [Customer],
+  fewer: Staff,
+  more: Staff,
+  at: Size,
+) {
+  require fewer <= more, at < customers.size
+  claim 0 <= waits(customers, more)[at] <= waits(customers, fewer)[at]
+
+  wait_is_no_longer(customers[..at], customers[at], fewer, more)
 }
