@@ -4,5 +4,25 @@ pub const seconds_per_hour = 3600
 pub const max_hours = 24
 pub const max_staff = 1000
 
+// These two limits keep the end of the longest possible line inside 32 bits.
+pub const max_hourly_customers = 3600
+pub const max_typical_seconds = 3600
+
 // The number of servers behind the counter, all day.
 pub type Staff = Int where 1 <= it <= max_staff
+
+// An hour of the day, counted from opening time.
+pub type Hour = Int where 0 <= it < max_hours
+
+pub type HourlyCustomers = Int where 0 <= it <= max_hourly_customers
+pub type TypicalSeconds = Int where 1 <= it <= max_typical_seconds
+pub type Weight = u32 where it >= 1
+
+// A kind of order, such as a filter coffee. Kinds are chosen in proportion to their weights.
+pub data Order { seconds: TypicalSeconds, weight: Weight }
+
+// The expected customers in each hour, from opening to closing.
+pub type Hours = List<HourlyCustomers> where 1 <= it.size <= max_hours
+pub type Menu = List<Order> where it.size >= 1
+
+pub data Cafe { hours: Hours, menu: Menu }
