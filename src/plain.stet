@@ -1,9 +1,40 @@
 // The plain simulation: one day at a time, and one customer at a time. It says what every wait
 // should be, so keep it obvious and not fast.
-import ./cafe { Staff }
+import ./cafe { Staff, seconds_per_hour }
+import ./dice { Day }
+import ./odds { Odds, ticks_per_hour, ticks_per_second }
 
 // `arrival` is in seconds since opening, and `service` is how many seconds the order takes.
 pub data Customer { arrival: u32, service: u32 }
+
+// Makes up one day's customers, in the order that they arrive.
+pub fn customers_of(chances: Odds, seed: u64, day: Day) -> List<Customer> {
+  var customers = List<Customer>()
+  for hour, gap in chances.mean_gaps {
+    mean_gap = gap else continue
+    var (a, b, c) = dice.start(seed, day, hour)
+    var rolls: u32 = 0, ticks = 0
+    loop {
+      gap_roll = dice.roll(edit a, edit b, edit c, rolls)
+      service_roll = dice.roll(edit a, edit b, edit c, rolls + 1)
+      rolls += 2
+
+      // A Poisson process has no memory, so the next hour can start afresh at its own rate.
+      ticks += odds.gap(gap_roll, mean_gap)
+      if ticks >= ticks_per_hour { break }
+
+      ticket = odds.ticket(gap_roll, service_roll)
+      kind = chances.kinds.last_where(kind => kind.first_ticket <= ticket)
+        else panic("the first kind starts at ticket 0")
+      customers.push(Customer {
+        arrival: u32(hour * seconds_per_hour + ticks / ticks_per_second),
+        service: odds.service(service_roll, kind.scale),
+      })
+    }
+  }
+
+  customers
+}
 
 // Returns each customer's wait, from arriving until a server starts on the order.
 pub fn waits(customers: [Customer], staff: Staff) -> List<Int> {
