@@ -1,0 +1,43 @@
+import math { pi }
+import ./cafe { Order }
+
+const small_study = Study {
+  cafe: Cafe { hours: [40, 10], menu: [Order { seconds: 120, weight: 1 }] },
+  plans: [1, 2, 3],
+  patience: 60,
+  days: 20,
+  seed: 1,
+}
+
+test "a plan's totals don't depend on which other plans are listed" {
+  together = compare_plainly(small_study)
+  expect compare_plainly(Study { ..small_study, plans: [3, 1, 3] })
+    == [together[2], together[0], together[2]]
+}
+
+test "another seed gives other days" {
+  expect compare_plainly(Study { ..small_study, seed: 2 }) != compare_plainly(small_study)
+}
+
+test "a wait of exactly the limit isn't too long" {
+  day = Study { ..small_study, plans: [1], days: 1 }
+  longest =
+    plain.waits(plain.customers_of(Odds(day.cafe), 1, 0), 1).max() else panic("somebody came")
+  expect compare_plainly(Study { ..day, patience: u32(longest) })[0].kept_too_long == 0
+  expect compare_plainly(Study { ..day, patience: u32(longest - 1) })[0].kept_too_long == 1
+}
+
+// This checks the whole simulation against an answer that shares none of its code.
+test "one server's waits are those that queueing theory predicts" {
+  menu = [Order { seconds: 20, weight: 3 }, Order { seconds: 60, weight: 1 }]
+  cafe = Cafe { hours: List.filled(24, 60), menu }
+  totals = compare_plainly(Study { cafe, plans: [1], patience: 0, days: 300, seed: 1 })[0]
+
+  // The server is busy half of the time, so half of the customers have to wait.
+  expect (F64(totals.kept_too_long) / F64(totals.customers) - 0.5).abs() < 0.01
+
+  // The Pollaczek-Khinchine formula. A Rayleigh time's mean square is 4/pi of its mean's square.
+  mean_square = (0.75 * 20.0 * 20.0 + 0.25 * 60.0 * 60.0) * 4.0 / pi
+  predicted = mean_square / 60.0 / (2.0 * (1.0 - 0.5))
+  expect (F64(totals.seconds_waited) / F64(totals.customers) / predicted - 1.0).abs() < 0.03
+}
