@@ -1,0 +1,54 @@
+import ./cafe { Cafe, Order }
+
+test average_wait {
+  Totals { customers: 3, seconds_waited: 0 }                   => "0.0s"
+  Totals { customers: 4, seconds_waited: 1 }                   => "0.3s"
+  Totals { customers: 100, seconds_waited: 5994 }              => "59.9s"
+  Totals { customers: 100, seconds_waited: 5995 }              => "1m 00.0s"
+  Totals { customers: 2, seconds_waited: 249 }                 => "2m 04.5s"
+  Totals { customers: 100, seconds_waited: 359_995 }           => "1h 00m 00.0s"
+  Totals { customers: 1 << 46, seconds_waited: i128(1) << 74 } => "74565h 24m 16.0s"
+}
+
+test percent {
+  0, 7       => "0.0%"
+  1, 2001    => "<0.1%"
+  1, 2000    => "0.1%"
+  2, 3       => "66.7%"
+  1999, 2000 => ">99.9%"
+  7, 7       => "100.0%"
+}
+
+test short_time {
+  0   => "0s"
+  59  => "59s"
+  60  => "1m"
+  150 => "2m30s"
+}
+
+const study = Study {
+  cafe: Cafe { hours: [1, 1], menu: [Order { seconds: 60, weight: 1 }] },
+  plans: [12, 2],
+  patience: 300,
+  days: 1000,
+  seed: 1,
+}
+
+test "each plan gets a row, in the order given" {
+  results = [
+    Totals { customers: 2050, seconds_waited: 4100, kept_too_long: 0 },
+    Totals { customers: 2050, seconds_waited: 205_000, kept_too_long: 410 },
+  ]
+  expect text(study, results) == """
+    1,000 days of 2 hours, with 2.1 customers a day
+
+    Staff  Average wait  Waited over 5m
+       12          2.0s            0.0%
+        2      1m 40.0s           20.0%
+
+    """
+}
+
+test "with no customers there's no average to print" {
+  expect text(Study { ..study, days: 1 }, [Totals {}, Totals {}]) == "No customers came in 1 day.\n"
+}
