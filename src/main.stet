@@ -1,1 +1,22 @@
-fn main() {}
+// cafe-waits --customers LIST --service LIST --staff LIST
+//
+// Exits with 2 for a mistake on the command line, and with 1 if the table couldn't be written.
+import cli
+import io
+import ./options { Options }
+import ./planner
+import ./report
+
+fn main() -> u8 {
+  given = cli.read<Options>("cafe-waits", reject_repeats: true) catch e { return cli.report(e) }
+  study = given.study() catch mistake {
+    return cli.report(cli.invalid("cafe-waits", mistake.message))
+  }
+
+  text = report.text(study, planner.compare_plainly(study))
+  io.with_stdout(add => add(text)) catch e {
+    return io.report(1, "cafe-waits: output was lost: {e}")
+  }
+
+  0
+}

@@ -1,0 +1,45 @@
+// These tests run the real main on a simulated machine.
+import server/scenarios { CommandResult, run_command }
+
+fn with_tool(scene: fn()) { scenarios.run(main, autostart: false, scene) }
+
+const morning = "--customers 40,95,80,45 --service 1m:5,2m30s:4,5m:1 --staff 2-4 --too-long 3m"
+
+// If this table changes, then so has what every saved seed gives.
+test "a seed always gives the same table" with scenarios {
+  with_tool(() => {
+    expected = """
+      37 days of 4 hours, with 262.9 customers a day
+
+      Staff  Average wait  Waited over 3m
+          2     31m 43.8s           84.3%
+          3      4m 32.1s           43.4%
+          4         39.9s            7.3%
+
+      """
+    expect run_command("{morning} --days 37 --seed 7") == CommandResult { stdout: expected }
+  })
+}
+
+test "a café that nobody visits has no waits to show" with scenarios {
+  with_tool(() => {
+    expect run_command("--customers 0x3 --service 1m --staff 1 --days 5")
+      == CommandResult { stdout: "No customers came in 5 days.\n" }
+  })
+}
+
+fn refusal(message: Str) -> CommandResult {
+  CommandResult { exit_code: 2, stderr: "cafe-waits: {message} (see --help)\n" }
+}
+
+test "a mistake on the command line names its option" with scenarios {
+  with_tool(() => {
+    expect run_command("") == refusal("--customers is needed")
+    expect run_command("{morning} --days 0") == refusal("--days must be 1 to 1000000000")
+    expect run_command("{morning} --staff 5") == refusal("--staff was given twice")
+    expect run_command("--customers 9x25 --service 1m --staff 1")
+      == refusal("--customers can cover at most 24 hours")
+    expect run_command("--customers 9 --service 1m --staff 1 --too-long 5")
+      == refusal("--too-long takes a time in whole seconds from 0s to 4294967295s, as in 90s or 5m")
+  })
+}

@@ -1,0 +1,98 @@
+// The command line. Every number's range is checked here, once.
+import cli
+import time
+import ./cafe {
+  Cafe, HourlyCustomers, Hours, Menu, Order, Staff, TypicalSeconds, Weight, max_hours,
+}
+import ./planner { Days, Study }
+
+// Simulates café days, to show how long customers would wait under each staffing plan.
+pub data Options {
+  customers: Text,  // customers expected in each hour, as in 30,80,45x6 (45 for six hours)
+  service: Text,  // typical time for an order, as in 2m, or times with weights, as in 1m:3,4m:1
+  staff: Text,  // numbers of servers to compare, as in 2,3,5 or 1-6
+  too_long: Text = "5m",  // a wait of more than this is too long
+  days: Days = 20_000,  // how many days to simulate
+  seed: u64 = 1,  // another seed gives other days
+}
+
+pub Options is cli.Cli {
+  customers as "--customers LIST",
+  service as "--service LIST",
+  staff as "--staff LIST",
+  too_long as "--too-long TIME"
+}
+
+pub table Mistake | message: LogLine {
+  customers       | "--customers takes whole numbers from 0 to 3600, as in 30,80,45x6"
+  hours           | "--customers can cover at most 24 hours"
+  service         | "--service takes times in whole seconds from 1s to 1h, as in 90s or 1m:3,4m:1"
+  weight          | "--service takes weights that are whole numbers from 1 to 4294967295, as in 1m:3,4m:1"
+  staff           | "--staff takes whole numbers or rising ranges from 1 to 1000, as in 2,3,5 or 1-6"
+  too_long        | "--too-long takes a time in whole seconds from 0s to 4294967295s, as in 90s or 5m"
+}
+
+// Fails with the first Mistake.
+pub fn Options.study(self) -> Study {
+  Study {
+    cafe: Cafe { hours: read_hours(@customers), menu: read_menu(@service) },
+    plans: read_plans(@staff),
+    patience: read_patience(@too_long) else fail Mistake.too_long,
+    days: @days,
+    seed: @seed,
+  }
+}
+
+fn read_hours(text: Str) -> Hours {
+  var hours = List<HourlyCustomers>()
+  for part in text.split(',') {
+    (count_text, repeat_text) = part.cut('x')
+    count = whole_number(count_text) else fail Mistake.customers
+    customers = HourlyCustomers.of(count) else fail Mistake.customers
+    repeats = whole_number(repeat_text else "1") else fail Mistake.customers
+    if repeats == 0 { fail Mistake.customers }
+    if repeats > max_hours - hours.size { fail Mistake.hours }
+    hours.grow_by(repeats, customers)
+  }
+
+  hours
+}
+
+fn read_menu(text: Str) -> Menu {
+  var menu = List<Order>()
+  for part in text.split(',') {
+    (time_text, weight_text) = part.cut(':')
+    seconds = whole_seconds(time_text) else fail Mistake.service
+    weight = whole_number(weight_text else "1") else fail Mistake.weight
+    menu.push(Order {
+      seconds: TypicalSeconds.of(seconds) else fail Mistake.service,
+      weight: Weight.of(weight) else fail Mistake.weight,
+    })
+  }
+
+  menu
+}
+
+fn read_plans(text: Str) -> List<Staff> {
+  var plans = List<Staff>()
+  for part in text.split(',') {
+    (first_text, last_text) = part.cut('-')
+    first = read_staff(first_text) else fail Mistake.staff
+    last = read_staff(last_text else first_text) else fail Mistake.staff
+    if last < first { fail Mistake.staff }
+    for staff in first..=last { plans.push(staff) }
+  }
+
+  plans
+}
+
+fn read_staff(text: Str) -> Staff? { Staff.of(try whole_number(text)) }
+
+fn read_patience(text: Str) -> u32? { u32.of(try whole_seconds(text)) }
+
+fn whole_number(text: Str) -> Int? { Int.of(try text.trim().to_u64()) }
+
+fn whole_seconds(text: Str) -> Int? {
+  duration = try time.parse_duration(text.trim())
+  if duration == Duration.from_seconds(duration.seconds()) { duration.seconds() } else { none }
+}

@@ -1,0 +1,46 @@
+test read_hours {
+  "50"            => [50]
+  "30, 80,45x3,0" => [30, 80, 45, 45, 45, 0]
+  "3600x24"       => List.filled(24, 3600)
+}
+
+test "hours that can't be read are refused" {
+  expect read_hours(
+    each("", "5,", "-1", "2.5", "3601", "5x0", "5x", "x2", "5x2x2", "99999999999999999999")
+  ) fails :customers
+}
+
+test "a day has at most 24 hours" {
+  expect read_hours(each("1x25", "1x24,1", "1,1x9223372036854775807")) fails :hours
+}
+
+test read_menu {
+  "1.5m"    => [Order { seconds: 90, weight: 1 }]
+  "1s:3,1h" => [Order { seconds: 1, weight: 3 }, Order { seconds: 3600, weight: 1 }]
+}
+
+test "service times need a unit, and whole seconds in range" {
+  expect read_menu(each("", "90", "0s", "-5s", "1.5s", "1h1s", "1m,", ":3")) fails :service
+}
+
+test "weights are positive whole numbers" {
+  expect read_menu(each("1m:", "1m:0", "1m:0.5", "1m:-1", "1m:4294967296")) fails :weight
+}
+
+test read_plans {
+  "3"          => [3]
+  "5,1-3,1000" => [5, 1, 2, 3, 1000]
+}
+
+test "plans that can't be read are refused" {
+  expect read_plans(each("", "0", "1001", "3-2", "-2", "2-", "1-2-3", "two")) fails :staff
+}
+
+test read_patience {
+  "0s"          => 0
+  "2m30s"       => 150
+  "5"           => none
+  "-1s"         => none
+  "500ms"       => none
+  "4294967296s" => none
+}
