@@ -1,6 +1,7 @@
 // The fast simulation, which plays a batch of days side by side, one in each lane of a vector.
-import ./cafe { Staff, max_hours, seconds_per_hour }
-import ./odds { max_service }
+import ./cafe { Hour, Staff, max_hours, seconds_per_hour }
+import ./dice { Day }
+import ./odds { Kind, Odds, max_service, ticks_per_hour, ticks_per_second }
 import ./totals { Totals }
 
 // A row fills one AVX-512 vector, two of AVX2's, or four of NEON's.
@@ -21,6 +22,73 @@ type Slot { arrival: Row, service: Row }
 const max_slots = (u32.max_value() - max_hours * seconds_per_hour) / max_service
 
 pub type Batch { slots: List<Slot> = [] }
+
+// Replaces the batch with `count` days, starting at `first_day`. Any other lanes are left empty.
+pub fn Batch.draw(edit self, chances: Odds, seed: u64, first_day: Day, count: Size) {
+  require count <= width
+
+  @slots.clear()
+  for hour, gap in chances.mean_gaps {
+    mean_gap = gap else continue
+    @draw_hour(chances.kinds, mean_gap, seed, first_day, count, hour)
+  }
+}
+
+// The lanes go through an hour together, so they share its rate and need no table lookups. A lane
+// whose hour is over gets empty places until the last one is done.
+simd fn Batch.draw_hour(
+  edit self,
+  kinds: [Kind],
+  mean_gap: F32,
+  seed: u64,
+  first_day: Day,
+  count: Size,
+  hour: Hour,
+) {
+  require count <= width
+
+  var a = zeros, b = zeros, c = zeros, ticks = [u32(ticks_per_hour); width]
+  for lane in 0..count {
+    (a[lane], b[lane], c[lane]) = dice.start(seed, first_day + lane, hour)
+    ticks[lane] = 0
+  }
+
+  hour_start = u32(hour * seconds_per_hour)
+  var rolls: u32 = 0
+  loop {
+    var gap_rolls = zeros, service_rolls = zeros, earliest: u32 = ticks_per_hour
+    for lane in 0..width {
+      gap_rolls[lane] = dice.roll(edit a[lane], edit b[lane], edit c[lane], rolls)
+      service_rolls[lane] = dice.roll(edit a[lane], edit b[lane], edit c[lane], rolls + 1)
+    }
+
+    rolls += 2
+    for lane in 0..width {
+      ticks[lane] = min(ticks[lane], ticks_per_hour) + odds.gap(gap_rolls[lane], mean_gap)
+      earliest = min(earliest, ticks[lane])
+    }
+
+    if earliest == ticks_per_hour { return }
+
+    var scales = [F32(0); width]
+    for kind in kinds {
+      for lane in 0..width {
+        ticket = odds.ticket(gap_rolls[lane], service_rolls[lane])
+        scales[lane] = if kind.first_ticket <= ticket { kind.scale } else { scales[lane] }
+      }
+    }
+
+    var arrival = zeros, service = zeros
+    for lane in 0..width {
+      seconds = odds.service(service_rolls[lane], scales[lane])
+      came = ticks[lane] < ticks_per_hour
+      arrival[lane] = if came { hour_start + ticks[lane] / ticks_per_second } else { 0 }
+      service[lane] = if came { seconds } else { 0 }
+    }
+
+    @slots.push(Slot { arrival, service })
+  }
+}
 
 // Passes `on_waits` each slot and its customers' waits, in order. An empty place has a wait of 0.
 inline fn Batch.serve(self, staff: Staff, on_waits: fn(Slot, Row)) {

@@ -1,4 +1,5 @@
 import random
+import ./cafe { Cafe, Order }
 import ./plain { Customer }
 
 // Lays out a day in each lane, leaving empty places at random.
@@ -76,4 +77,41 @@ test "the longest line that a batch can hold doesn't wrap" {
     seconds_waited: width * max_service * count * (count - 1) / 2,
     kept_too_long: width * (count - 1),
   }
+}
+
+fn Batch.customers_in(self, lane: Size) -> List<Customer> {
+  places = @slots.map(slot => Customer { arrival: slot.arrival[lane], service: slot.service[lane] })
+  places.filter(place => place != Customer { arrival: 0, service: 0 })
+}
+
+fn any_cafe(edit rng: random.Rng) -> Cafe {
+  var hours = List<cafe.HourlyCustomers>(), menu = List<Order>()
+  for _ in 0..rng.between(1, 24) { hours.push([0, 1, rng.below(30)][rng.below(3)]) }
+  for _ in 0..rng.between(1, 6) {
+    seconds = [1, 3600, rng.between(1, 3600)][rng.below(3)]
+    menu.push(Order { seconds, weight: u32([1, 3, 10, 1_000_000][rng.below(4)]) })
+  }
+
+  Cafe { hours, menu }
+}
+
+type LaneCount = Int where 1 <= it <= width
+type FirstDay = Int where 0 <= it <= 1_000_000_000
+
+test "each lane draws the customers that its day has when played alone" (
+  seed: u64,
+  first_day: FirstDay,
+  count: LaneCount,
+) {
+  var rng = random.new(seed)
+  chances = Odds(any_cafe(edit rng))
+
+  // Nothing may be left of an earlier draw.
+  var batch = batch_of(crowded_days(edit rng), edit rng)
+  batch.draw(chances, seed, first_day, count)
+  for lane in 0..count {
+    expect batch.customers_in(lane) == plain.customers_of(chances, seed, first_day + lane)
+  }
+
+  for lane in count..width { expect batch.customers_in(lane) == [] }
 }
