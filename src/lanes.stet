@@ -21,7 +21,9 @@ type Slot { arrival: Row, service: Row }
 // above that.
 const max_slots = (u32.max_value() - max_hours * seconds_per_hour) / max_service
 
-pub type Batch { slots: List<Slot> = [] }
+pub type Batch { slots: List<Slot> }
+
+pub fn Batch.new() -> Batch { Batch { slots: [] } }
 
 // Replaces the batch with `count` days, starting at `first_day`. Any other lanes are left empty.
 pub fn Batch.draw(edit self, chances: Odds, seed: u64, first_day: Day, count: Size) {

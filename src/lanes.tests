@@ -4,7 +4,7 @@ import ./plain { Customer }
 
 // Lays out a day in each lane, leaving empty places at random.
 fn batch_of(days: [List<Customer>], edit rng: random.Rng) -> Batch {
-  var batch = Batch {}
+  var batch = Batch()
   for lane, day in days {
     var at = 0
     for customer in day {

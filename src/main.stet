@@ -13,7 +13,8 @@ fn main() -> u8 {
     return cli.report(cli.invalid("cafe-waits", mistake.message))
   }
 
-  text = report.text(study, planner.compare_plainly(study))
+  results = if given.plain { planner.compare_plainly(study) } else { planner.compare(study) }
+  text = report.text(study, results)
   io.with_stdout(add => add(text)) catch e {
     return io.report(1, "cafe-waits: output was lost: {e}")
   }

@@ -18,6 +18,7 @@ test "a seed always gives the same table" with scenarios {
 
       """
     expect run_command("{morning} --days 37 --seed 7") == CommandResult { stdout: expected }
+    expect run_command("{morning} --days 37 --seed 7 --plain") == CommandResult { stdout: expected }
   })
 }
 

@@ -14,6 +14,7 @@ pub data Options {
   too_long: Text = "5m",  // a wait of more than this is too long
   days: Days = 20_000,  // how many days to simulate
   seed: u64 = 1,  // another seed gives other days
+  plain: Bool,  // play one day at a time, which is slower and gives the same table
 }
 
 pub Options is cli.Cli {

@@ -9,29 +9,35 @@ const small_study = Study {
   seed: 1,
 }
 
+// These are on each side of a full batch, and of one batch for each part.
+test "the totals are the plain simulation's, however the days divide into batches" {
+  study = Study { ..small_study, days: each(1, 15, 16, 17, 1024, 1025) }
+  expect compare(study) == compare_plainly(study)
+}
+
 test "a plan's totals don't depend on which other plans are listed" {
-  together = compare_plainly(small_study)
-  expect compare_plainly(Study { ..small_study, plans: [3, 1, 3] })
+  together = compare(small_study)
+  expect compare(Study { ..small_study, plans: [3, 1, 3] })
     == [together[2], together[0], together[2]]
 }
 
 test "another seed gives other days" {
-  expect compare_plainly(Study { ..small_study, seed: 2 }) != compare_plainly(small_study)
+  expect compare(Study { ..small_study, seed: 2 }) != compare(small_study)
 }
 
 test "a wait of exactly the limit isn't too long" {
   day = Study { ..small_study, plans: [1], days: 1 }
   longest =
     plain.waits(plain.customers_of(Odds(day.cafe), 1, 0), 1).max() else panic("somebody came")
-  expect compare_plainly(Study { ..day, patience: u32(longest) })[0].kept_too_long == 0
-  expect compare_plainly(Study { ..day, patience: u32(longest - 1) })[0].kept_too_long == 1
+  expect compare(Study { ..day, patience: u32(longest) })[0].kept_too_long == 0
+  expect compare(Study { ..day, patience: u32(longest - 1) })[0].kept_too_long == 1
 }
 
 // This checks the whole simulation against an answer that shares none of its code.
 test "one server's waits are those that queueing theory predicts" {
   menu = [Order { seconds: 20, weight: 3 }, Order { seconds: 60, weight: 1 }]
   cafe = Cafe { hours: List.filled(24, 60), menu }
-  totals = compare_plainly(Study { cafe, plans: [1], patience: 0, days: 300, seed: 1 })[0]
+  totals = compare(Study { cafe, plans: [1], patience: 0, days: 300, seed: 1 })[0]
 
   // The server is busy half of the time, so half of the customers have to wait.
   expect (F64(totals.kept_too_long) / F64(totals.customers) - 0.5).abs() < 0.01
