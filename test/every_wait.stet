@@ -1,0 +1,57 @@
+// Compares each of the sample run's sixty million waits with the plain simulation's, and with the
+// same customer's wait under one server fewer. Unlike the tests in src/, this uses the processor's
+// real vector instructions.
+import /src/cafe { Cafe, Order }
+import /src/lanes { Batch, width }
+import /src/odds { Odds }
+import /src/plain
+
+const sample = Cafe {
+  hours: [40, 95, 80, 45, 40, 60, 55, 35, 30, 20],
+  menu: [
+    Order { seconds: 60, weight: 5 },
+    Order { seconds: 150, weight: 4 },
+    Order { seconds: 300, weight: 1 },
+  ],
+}
+
+const seed = 1
+
+fn main() -> u8 {
+  chances = Odds(sample)
+  var batch = Batch(), compared = 0
+  for first_day in 0..20_000 by width {
+    batch.draw(chances, seed, first_day, width)
+    by_plan = List.filled_by(6, plan => batch.waits(plan + 1))
+    for lane in 0..width {
+      day = first_day + lane
+      customers = plain.customers_of(chances, seed, day)
+      for plan, days in by_plan {
+        staff = plan + 1
+        waits = days[lane]
+        if waits != plain.waits(customers, staff) {
+          Log.line("day {day} with {staff} staff differs from the plain simulation")
+          return 1
+        }
+
+        if plan > 0 and is_any_longer(waits, by_plan[plan - 1][lane]) {
+          Log.line("on day {day}, someone waits longer with {staff} staff than with one fewer")
+          return 1
+        }
+
+        compared += waits.size
+      }
+    }
+  }
+
+  Console.print("{compared.with_commas()} waits match")
+  0
+}
+
+fn is_any_longer(waits: [Int], before: [Int]) -> Bool {
+  for at, wait in waits {
+    if wait > before[at] { return true }
+  }
+
+  false
+}

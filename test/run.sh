@@ -1,0 +1,47 @@
+#!/bin/sh
+# Runs the built program, $PROGRAM, at the sample's size and at the limits.
+set -eu
+
+# The vector simulation has to print just what the plain one does.
+compare() {
+  "$PROGRAM" "$@" > fast
+  "$PROGRAM" "$@" --plain > plain
+  diff plain fast
+}
+
+sample="--customers 40,95,80,45,40,60,55,35,30,20 --service 1m:5,2m30s:4,5m:1 --staff 1-6"
+compare $sample
+cat > expected <<'TABLE'
+20,000 days of 10 hours, with 500.3 customers a day
+
+Staff  Average wait  Waited over 5m
+    1  4h 13m 23.4s           97.6%
+    2     25m 17.5s           72.5%
+    3      2m 16.5s           16.2%
+    4         19.5s            0.9%
+    5          4.6s           <0.1%
+    6          1.3s           <0.1%
+TABLE
+diff expected fast
+
+# One core gives the same table, where there's a way to ask for one.
+if taskset -c 0 true 2> /dev/null; then
+  taskset -c 0 "$PROGRAM" $sample | diff expected -
+fi
+
+# The longest line and the largest staff, and then the shortest orders.
+compare --customers 3600x24 --service 1h --staff 1,1000 --days 17 --seed 18446744073709551615
+compare --customers 3600x24 --service 1s --staff 1,2 --days 17 --too-long 0s
+
+code=0
+"$PROGRAM" --customers 50 --service 2m --staff 0 > out 2> err || code=$?
+[ "$code" = 2 ]
+[ ! -s out ]
+grep -q -- '--staff takes' err
+
+if [ -w /dev/full ]; then
+  code=0
+  "$PROGRAM" $sample > /dev/full 2> err || code=$?
+  [ "$code" = 1 ]
+  grep -q 'output was lost' err
+fi
