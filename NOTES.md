@@ -13,3 +13,19 @@
 5. Everyone who came in is counted once, however long the line gets, and nobody else is.
 6. The made-up days have, on average, the customers and the service times that I asked for.
 7. The same command prints the same numbers every time, on any number of cores.
+
+## Other rules
+- A day has up to 24 hours, an hour up to 3,600 expected customers, and an order a typical time of
+  up to an hour. These keep every time inside a 32-bit lane. Anything more is refused.
+- A plan has 1 to 1,000 servers, and a run up to a billion days.
+- Expected customers are whole numbers, and a single number is a day of one hour.
+- Times need a unit and have to be whole seconds, so `90` and `1.5s` are refused.
+- An order takes at least a second, so a typical time of a few seconds averages a little high.
+- A weight that's left out is 1. Each kind's share of the orders is kept to within 1 in 65,536.
+- Averages and shares are over all the customers of all the days, so busy days count for more.
+- A share shows as 0.0% only for nobody, and as 100.0% only for everybody.
+- If no customer comes on any day, the command says so in place of the table.
+- Plans are printed in the order given. An option that's given twice is refused.
+- Changing one hour's rate leaves the other hours' customers as they were, and more days leave the
+  earlier days as they were.
+- A mistake on the command line exits with 2, and output that can't be written with 1.
