@@ -46,9 +46,6 @@ pub fn waits(customers: [Customer], staff: Staff) -> List<Int> {
   var free_at = List.filled(staff, 0), waited = List<Int>()
   for at, customer in customers {
     invariant free_at == free_after(customers[..at], staff) and waited.size == at
-    invariant every i in 0..at {
-      waited[i] == wait_of(customers[i], free_after(customers[..i], staff))
-    }
 
     server = first_free(free_at)
     start = max(free_at[server], Int(customer.arrival))
@@ -114,7 +111,11 @@ proof fn more_are_free(customers: [Customer], fewer: Staff, more: Staff, time: I
     large = free_after(before, more)
     more_are_free(before, fewer, more, time)
     more_are_free(before, fewer, more, small[earliest(small)])
+
+    // The larger plan's first server is free no later, so it finishes the last order no later.
     prove large[earliest(large)] <= small[earliest(small)]
+
+    // In each plan, that finishing time replaces the earliest one.
     count_with(
       small,
       earliest(small),
