@@ -1,7 +1,8 @@
 // Plays every plan over all the days, and adds up the waits.
 import parallel
+import ./batch { Batch }
 import ./cafe { Cafe, Staff }
-import ./lanes { Batch, width }
+import ./lanes { width }
 import ./odds { Odds }
 import ./plain
 import ./totals { Totals }
@@ -13,26 +14,48 @@ pub type Days = Int where 1 <= it <= max_days
 // A customer is kept too long by a wait of more than `patience` seconds.
 pub data Study { cafe: Cafe, plans: List<Staff>, patience: u32, days: Days, seed: u64 }
 
-// The batches are dealt out to this many parts, which the cores share.
+// The days are split into this many parts, which the cores share.
 const part_count = 64
+
+// Plans are played together, on one draw of the days, as long as they have no more servers than
+// this between them. With so many, drawing the days again costs little beside serving them, and it
+// keeps their finishing times in the processor's cache.
+const max_servers_together = 2000
 
 // Returns the totals for each plan, in the study's order.
 pub fn compare(study: Study) -> List<Totals> {
   chances = Odds(study.cafe)
-  var totals = List.filled(study.plans.size, Totals {})
-  for part in parallel.filled_by(part_count, part => play_part(study, chances, part)) {
-    for plan, found in part { totals[plan].add(found) }
+  var plans = study.plans.sorted(), totals = List<Totals>()
+  plans.dedup()
+  while totals.size < plans.size {
+    totals.append(play_plans(study, chances, first_together(plans[totals.size..])))
   }
 
-  totals
+  study.plans.map(staff => totals[plans.partition_point(other => other < staff)])
 }
 
-// Each batch is drawn once and then served under every plan, so all plans face the same customers.
-fn play_part(study: Study, chances: Odds, part: Int) -> List<Totals> {
-  var totals = List.filled(study.plans.size, Totals {}), batch = Batch()
-  for first_day in part * width..study.days by part_count * width {
-    batch.draw(chances, study.seed, first_day, min(width, study.days - first_day))
-    for plan, staff in study.plans { totals[plan].add(batch.totals(staff, study.patience)) }
+fn first_together(plans: [Staff]) -> [Staff] {
+  var servers = 0
+  for at, staff in plans {
+    servers += staff
+    if servers > max_servers_together { return plans[..at] }
+  }
+
+  plans
+}
+
+fn play_plans(study: Study, chances: Odds, plans: [Staff]) -> List<Totals> {
+  part_days = study.days.ceil_div(part_count).round_up(width)
+  parts = parallel.filled_by(study.days.ceil_div(part_days), part => {
+    var batch = Batch(plans, study.patience)
+    first_day = part * part_days
+    batch.play(chances, study.seed, first_day, min(part_days, study.days - first_day))
+    batch.totals()
+  })
+
+  var totals = List.filled(plans.size, Totals {})
+  for part in parts {
+    for plan, found in part { totals[plan].add(found) }
   }
 
   totals

@@ -11,7 +11,7 @@ const small_study = Study {
 
 // These are on each side of a full batch, and of one batch for each part.
 test "the totals are the plain simulation's, however the days divide into batches" {
-  study = Study { ..small_study, days: each(1, 15, 16, 17, 1024, 1025) }
+  study = Study { ..small_study, days: each(1, 15, 16, 17, 31, 32, 33, 1024, 1025, 2049) }
   expect compare(study) == compare_plainly(study)
 }
 
@@ -19,6 +19,11 @@ test "a plan's totals don't depend on which other plans are listed" {
   together = compare(small_study)
   expect compare(Study { ..small_study, plans: [3, 1, 3] })
     == [together[2], together[0], together[2]]
+}
+
+test "plans with too many servers to play together get their own totals" {
+  study = Study { ..small_study, plans: [1000, 1, 999, 2, 998], days: 2 }
+  expect compare(study) == compare_plainly(study)
 }
 
 test "another seed gives other days" {

@@ -1,8 +1,9 @@
 // Compares each of the sample run's sixty million waits with the plain simulation's, and with the
 // same customer's wait under one server fewer. Unlike the tests in src/, this uses the processor's
 // real vector instructions.
+import /src/batch { Batch }
 import /src/cafe { Cafe, Order }
-import /src/lanes { Batch, width }
+import /src/lanes { width }
 import /src/odds { Odds }
 import /src/plain
 
@@ -19,10 +20,9 @@ const seed = 1
 
 fn main() -> u8 {
   chances = Odds(sample)
-  var batch = Batch(), compared = 0
+  var batch = Batch([1, 2, 3, 4, 5, 6], 300), compared = 0
   for first_day in 0..20_000 by width {
-    batch.draw(chances, seed, first_day, width)
-    by_plan = List.filled_by(6, plan => batch.waits(plan + 1))
+    by_plan = batch.waits(chances, seed, first_day, width)
     for lane in 0..width {
       day = first_day + lane
       customers = plain.customers_of(chances, seed, day)

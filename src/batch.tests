@@ -1,0 +1,132 @@
+import random
+import ./cafes { any_cafe }
+import ./lanes { Slot, max_groups }
+import ./odds { max_service }
+import ./plain { Customer }
+
+// Serves a day in each lane, in lines of at most `groups` groups, and returns the waits.
+fn Batch.serve_days(edit self, days: [List<Customer>], groups: Size) -> Waits {
+  var waits = List.filled(@counters.size, List.filled(width, List<Int>())), elapsed = overnight
+  for hour in 0..crowded_hours {
+    came = days.map(day => day.filter(customer => customer.arrival / seconds_per_hour == hour))
+    longest = came.map(day => day.size).max() else panic("there's a day in each lane")
+    for first in 0..=longest by groups * group_size {
+      @record(line_of(came, first, groups), replace(edit elapsed, 0), edit waits)
+    }
+
+    elapsed = seconds_per_hour
+  }
+
+  waits
+}
+
+// Lays out an hour's customers from the one at `first` on.
+fn line_of(days: [List<Customer>], first: Size, groups: Size) -> Line {
+  var line = Line { size: groups }
+  for lane, day in days {
+    for at, customer in day[min(first, day.size)..].first_items(groups * group_size) {
+      edit slot = line.groups[at / group_size][at % group_size]
+      slot.arrival[lane] = u16(customer.arrival % seconds_per_hour)
+      slot.soonest_finish[lane] = slot.arrival[lane] + u16(customer.service)
+      line.customers[lane] += 1
+    }
+  }
+
+  line
+}
+
+const crowded_hours = 3
+
+// Small gaps and service times make many ties, between arrivals and between finishing times. The
+// crowds come just before the hour, so that a line often lasts into the next.
+fn crowded_day(edit rng: random.Rng, longest_service: Int) -> List<Customer> {
+  var day = List<Customer>(), arrival = seconds_per_hour - 30
+  longest = [2, 8, 40, longest_service][rng.below(4)]
+  lull_at = rng.below(80)
+  for at in 0..rng.below(60) {
+    arrival += if at == lull_at { seconds_per_hour - 20 } else { rng.below(3) }
+    day.push(Customer { arrival: u32(arrival), service: u32(rng.between(1, longest)) })
+  }
+
+  day
+}
+
+fn crowded_days(edit rng: random.Rng) -> List<List<Customer>> {
+  longest_service = [40, 1000, 4000, max_service][rng.below(4)]
+  var days = List<List<Customer>>()
+  for _ in 0..width { days.push(crowded_day(edit rng, longest_service)) }
+  days
+}
+
+fn totals_of(days: [List<Int>], patience: u32) -> Totals {
+  all = days.flat_map(waits => waits)
+  Totals {
+    customers: all.size,
+    seconds_waited: all.sum(),
+    kept_too_long: all.count(wait => wait > patience),
+  }
+}
+
+fn expect_plain_waits(days: [List<Customer>], plans: [Staff], patience: u32, groups: Size) {
+  var batch = Batch(plans, patience)
+  expected = plans.map(staff => days.map(day => plain.waits(day, staff)))
+  expect batch.serve_days(days, groups) == expected
+  expect batch.totals() == expected.map(waits => totals_of(waits, patience))
+}
+
+type SomeStaff = Int where 1 <= it <= 20
+
+test "every wait, and each total, is the plain simulation's" (
+  seed: u64,
+  staff: SomeStaff,
+  patience: u8,
+) {
+  var rng = random.new(seed)
+  expect_plain_waits(crowded_days(edit rng), [staff], patience, rng.between(1, 8))
+}
+
+test "another server never makes anyone wait longer" (seed: u64, staff: SomeStaff) {
+  var rng = random.new(seed), fewer = Batch([staff], 0), more = Batch([staff + 1], 0)
+  days = crowded_days(edit rng)
+  after = more.serve_days(days, 4)[0]
+  for lane, day in fewer.serve_days(days, 4)[0] {
+    expect after[lane].size == day.size
+    for at, wait in day { expect after[lane][at] <= wait }
+  }
+}
+
+test "a line is carried over closed hours, and never into the next day" (seed: u64) {
+  var rng = random.new(seed), batch = Batch([1, 3], 0)
+  chances = Odds(any_cafe(edit rng))
+  batch.play(chances, seed, 0, 2)
+  waits = batch.waits(chances, seed, 2, 2)
+  for lane in 0..2 {
+    customers = plain.customers_of(chances, seed, 2 + lane)
+    expect waits[0][lane] == plain.waits(customers, 1)
+    expect waits[1][lane] == plain.waits(customers, 3)
+  }
+}
+
+test "the longest line that a batch can hold doesn't wrap" {
+  last_second = hour_end - 1
+  slot = Slot { arrival: [last_second; width], soonest_finish: [last_second + max_service; width] }
+  per_line = max_groups * group_size
+  line = Line {
+    groups: [[slot; group_size]; max_groups],
+    customers: [u16(per_line); width],
+    size: max_groups,
+  }
+
+  lines = Int(u32.max_value() - hour_end) / max_service / per_line
+  var batch = Batch([1], 0)
+  for _ in 0..lines {
+    batch.serve(line, 0, (_, _, _) => {})
+  }
+
+  count = lines * per_line
+  expect batch.totals()[0] == Totals {
+    customers: width * count,
+    seconds_waited: width * max_service * count * (count - 1) / 2,
+    kept_too_long: width * (count - 1),
+  }
+}
