@@ -1,15 +1,12 @@
 // The fast simulation. It draws a batch of days a line of customers at a time, and serves each line
 // under every plan before it draws the next. So all plans face the same customers.
 import ./cafe { Staff, seconds_per_hour }
-import ./counter { Counter }
+import ./counter { Counter, overnight }
 import ./dice { Day }
 import ./draws { Draw }
 import ./lanes { Line, Row, WideRow, group_size, hour_end, width }
 import ./odds { Odds }
 import ./totals { Totals }
-
-// After this many seconds every server is free, so it's the time from one day to the next.
-const overnight = u32.max_value()
 
 pub type Batch { counters: List<Counter>, patience: u32, customers: Int = 0 }
 
@@ -51,7 +48,7 @@ inline fn each_line(chances: Odds, seed: u64, first_day: Day, count: Size, on_li
 }
 
 // Passes `watch` the positions of a plan and a slot, and the slot's waits under that plan.
-fn Batch.serve(edit self, line: Line, elapsed: u32, watch: fn(Size, Size, WideRow)) {
+simd fn Batch.serve(edit self, line: Line, elapsed: u32, watch: fn(Size, Size, WideRow)) {
   @customers += line.customers.sum(count => Int(count))
   for plan in 0..@counters.size {
     @counters[plan].serve(line, elapsed, @patience, (slot, waits) => watch(plan, slot, waits))

@@ -130,3 +130,11 @@ test "the longest line that a batch can hold doesn't wrap" {
     kept_too_long: width * (count - 1),
   }
 }
+
+// One server is free after 65,534 seconds, or after just too many for 16 bits.
+test "times on each side of 16 bits are exact, as are limits on waits" {
+  services: List<u32> = [18_000, 18_000, 18_000, each(11_533, 11_534, 11_535, 11_536, 11_537), 1]
+  var days = List.filled(width, List<Customer>())
+  days[width - 1] = services.map(service => Customer { arrival: 0, service })
+  expect_plain_waits(days, [1, 2], each(65_532, 65_535, 65_536, u32.max_value()), each(1, 2))
+}

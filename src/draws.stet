@@ -1,8 +1,7 @@
 // Draws an hour's customers for a batch of days. Each day gets just those of `plain.customers_of`.
-import masks
 import ./cafe { Hour }
 import ./dice { Day }
-import ./lanes { Line, Row, Slot, group_size, hour_end, max_groups, width, zeros }
+import ./lanes { Line, Row, Slot, group_size, hour_end, in_any_lane, max_groups, width, zeros }
 import ./odds { Kind, ticks_per_hour, ticks_per_second }
 
 // The dice need 32 bits a lane, so a vector of them has half of the days.
@@ -53,7 +52,7 @@ pub simd fn Draw.fill(edit self, edit line: Line, kinds: [Kind]) -> Bool {
       (odd_arrival, odd_service) = odd.next(rolls + u32(2 * at), mean_gap, kinds)
       arrival = interleave(even_arrival, odd_arrival)
       line.groups[size][at] = admit(arrival, interleave(even_service, odd_service), edit customers)
-      has_more = masks.bitmask_x32(lane => arrival[lane] < hour_end) != 0
+      has_more = in_any_lane(lane => arrival[lane] < hour_end)
     }
 
     rolls = rolls_after

@@ -1,5 +1,6 @@
 // The fast simulation plays a batch of days side by side, one in each lane of a vector. This is how
 // their customers are laid out, between being drawn and being served.
+import masks
 import ./cafe { seconds_per_hour }
 
 // A row fills one AVX-512 vector, two of AVX2's, or four of NEON's.
@@ -36,3 +37,12 @@ pub data Line {
 }
 
 pub type GroupCount = Int where 0 <= it <= max_groups
+
+pub inline fn in_any_lane(test: fn(masks.Lane32) -> Bool) -> Bool { masks.bitmask_x32(test) != 0 }
+
+pub inline fn sum(row: Row) -> Int {
+  var pairs = [u32(0); width / 2], total: u32 = 0
+  for at in 0..width / 2 { pairs[at] = u32(row[2 * at]) + u32(row[2 * at + 1]) }
+  for at in 0..width / 2 { total += pairs[at] }
+  total
+}

@@ -9,10 +9,26 @@ pub trait Time {
   in_order(self, other: Self) -> (Self, Self)
 }
 
+pub u16 is Time {
+  fn wait_since(self, arrival: u16) -> u16 { @saturating_sub(arrival) }
+  fn plus(self, seconds: u16) -> u16 { @saturating_add(seconds) }
+
+  // The maximum is whichever one the minimum isn't. With AVX-512, Intel's processors have only one
+  // unit for minimums and maximums, and can do this exclusive or on another.
+  fn in_order(self, other: u16) -> (u16, u16) {
+    least = min(self, other)
+    (least, self ^ other ^ least)
+  }
+}
+
 pub u32 is Time {
   fn wait_since(self, arrival: u16) -> u32 { @saturating_sub(arrival) }
   fn plus(self, seconds: u16) -> u32 { @saturating_add(seconds) }
-  fn in_order(self, other: u32) -> (u32, u32) { (min(self, other), max(self, other)) }
+
+  fn in_order(self, other: u32) -> (u32, u32) {
+    least = min(self, other)
+    (least, self ^ other ^ least)
+  }
 }
 
 // Serves the groups in order, and passes `on_waits` each one's position and waits. `free` has the
