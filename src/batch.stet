@@ -48,7 +48,7 @@ inline fn each_line(chances: Odds, seed: u64, first_day: Day, count: Size, on_li
 }
 
 // Passes `watch` the positions of a plan and a slot, and the slot's waits under that plan.
-simd fn Batch.serve(edit self, line: Line, elapsed: u32, watch: fn(Size, Size, WideRow)) {
+simd fn Batch.serve(edit self, line: Line, elapsed: u32, watch: fn(Int, Int, WideRow)) {
   @customers += line.customers.sum(count => Int(count))
   for plan in 0..@counters.size {
     @counters[plan].serve(line, elapsed, @patience, (slot, waits) => watch(plan, slot, waits))

@@ -138,3 +138,8 @@ test "times on each side of 16 bits are exact, as are limits on waits" {
   days[width - 1] = services.map(service => Customer { arrival: 0, service })
   expect_plain_waits(days, [1, 2], each(65_532, 65_535, 65_536, u32.max_value()), each(1, 2))
 }
+
+test "each number of servers keeps its times in order" {
+  var rng = random.new(1)
+  expect_plain_waits(crowded_days(edit rng), [each(1..=17)], 20, 4)
+}

@@ -32,7 +32,7 @@ pub inline fn Counter.serve(
   line: Line,
   elapsed: u32,
   patience: u32,
-  watch: fn(Size, WideRow),
+  watch: fn(Int, WideRow),
 ) {
   if elapsed == overnight { @wide_free.clear() }
   if @wide_free.is_empty() {
@@ -68,11 +68,11 @@ inline fn pass_time(edit free: [Row], edit saved: [Row], elapsed: u16) {
 }
 
 // Returns false, with nothing added to the totals, if a time didn't fit in 16 bits.
-inline fn Counter.serve_narrow(
+simd fn Counter.serve_narrow(
   edit self,
   line: Line,
   patience: u16,
-  watch: fn(Size, WideRow),
+  watch: fn(Int, WideRow),
 ) -> Bool {
   // Each lane's waits are added up modulo 2^16, and so are their high bytes, which don't wrap. As a
   // line has at most 256 slots, the low bytes add up to under 2^16, so those two give the true sum.
@@ -111,7 +111,7 @@ inline fn Counter.serve_narrow(
   true
 }
 
-simd fn Counter.serve_wide(edit self, line: Line, patience: u32, watch: fn(Size, WideRow)) {
+simd fn Counter.serve_wide(edit self, line: Line, patience: u32, watch: fn(Int, WideRow)) {
   // A line has too few slots for any of these to wrap.
   var low_halves = wide_zeros, high_halves = wide_zeros, too_long = wide_zeros
   groups = line.groups[..line.size]
