@@ -3,9 +3,8 @@
 import ./cafe { Staff, seconds_per_hour }
 import ./counter { Counter, overnight }
 import ./dice { Day }
-import ./draws { Draw }
+import ./draws { Draw, Source }
 import ./lanes { Line, Row, WideRow, group_size, hour_end, width }
-import ./odds { Odds }
 import ./totals { Totals }
 
 pub type Batch { counters: List<Counter>, patience: u32, customers: Int = 0 }
@@ -16,8 +15,8 @@ pub fn Batch.new(plans: [Staff], patience: u32) -> Batch {
 }
 
 // Plays `count` days, starting at `first_day`.
-pub fn Batch.play(edit self, chances: Odds, seed: u64, first_day: Day, count: Size) {
-  each_line(chances, seed, first_day, count, (line, elapsed) => {
+pub fn Batch.play(edit self, source: Source, first_day: Day, count: Size) {
+  each_line(source, first_day, count, (line, elapsed) => {
     @serve(line, elapsed, (_, _, _) => {})
   })
 }
@@ -28,16 +27,16 @@ pub fn Batch.totals(self) -> List<Totals> {
 }
 
 // Passes `on_line` each line, and the seconds from the start of the last line's hour to its own.
-inline fn each_line(chances: Odds, seed: u64, first_day: Day, count: Size, on_line: fn(Line, u32)) {
+inline fn each_line(source: Source, first_day: Day, count: Size, on_line: fn(Line, u32)) {
   var line = Line {}
   for done in 0..count by width {
     var elapsed = overnight
-    for hour, gap in chances.mean_gaps {
+    for hour, gap in source.chances.mean_gaps {
       if gap is some(mean_gap) {
-        var draw = Draw(seed, first_day + done, min(width, count - done), hour, mean_gap)
+        var draw = Draw(source.seed, first_day + done, min(width, count - done), hour, mean_gap)
         var has_more = true
         while has_more {
-          has_more = draw.fill(edit line, chances.kinds)
+          has_more = draw.fill(edit line, source)
           on_line(line, replace(edit elapsed, 0))
         }
       }
@@ -59,11 +58,11 @@ simd fn Batch.serve(edit self, line: Line, elapsed: u32, watch: fn(Int, Int, Wid
 pub type Waits = List<List<List<Int>>>
 
 // Plays one batch of days and returns its waits, for comparing with the plain simulation.
-pub fn Batch.waits(edit self, chances: Odds, seed: u64, first_day: Day, count: Size) -> Waits {
+pub fn Batch.waits(edit self, source: Source, first_day: Day, count: Size) -> Waits {
   require count <= width
 
   var waits = List.filled(@counters.size, List.filled(width, List<Int>()))
-  each_line(chances, seed, first_day, count, (line, elapsed) => @record(line, elapsed, edit waits))
+  each_line(source, first_day, count, (line, elapsed) => @record(line, elapsed, edit waits))
   waits
 }
 

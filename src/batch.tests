@@ -1,7 +1,7 @@
 import random
 import ./cafes { any_cafe }
 import ./lanes { Slot, max_groups }
-import ./odds { max_service }
+import ./odds { Odds, max_service }
 import ./plain { Customer }
 
 // Serves a day in each lane, in lines of at most `groups` groups, and returns the waits.
@@ -98,8 +98,8 @@ test "another server never makes anyone wait longer" (seed: u64, staff: SomeStaf
 test "a line is carried over closed hours, and never into the next day" (seed: u64) {
   var rng = random.new(seed), batch = Batch([1, 3], 0)
   chances = Odds(any_cafe(edit rng))
-  batch.play(chances, seed, 0, 2)
-  waits = batch.waits(chances, seed, 2, 2)
+  batch.play(Source { chances, seed }, 0, 2)
+  waits = batch.waits(Source { chances, seed }, 2, 2)
   for lane in 0..2 {
     customers = plain.customers_of(chances, seed, 2 + lane)
     expect waits[0][lane] == plain.waits(customers, 1)

@@ -1,8 +1,13 @@
 // Draws an hour's customers for a batch of days. Each day gets just those of `plain.customers_of`.
+import cpu/simd
 import ./cafe { Hour }
 import ./dice { Day }
 import ./lanes { Line, Row, Slot, group_size, hour_end, in_any_lane, max_groups, width, zeros }
-import ./odds { Kind, ticks_per_hour, ticks_per_second }
+import ./odds { Kind, Odds, ticks_per_hour, ticks_per_second }
+import ./service_table { ServiceTable, look_up }
+
+// What the days are drawn from. `services` only makes it faster, and is for the kinds in `chances`.
+pub data Source { chances: Odds, seed: u64, services: ServiceTable? = none }
 
 // The dice need 32 bits a lane, so a vector of them has half of the days.
 const half_width = width / 2
@@ -40,7 +45,34 @@ inline fn start_half(seed: u64, first_day: Day, end_day: Int, hour: Hour) -> Hal
 }
 
 // Replaces the line with the hour's next customers, and returns whether there may be more.
-pub simd fn Draw.fill(edit self, edit line: Line, kinds: [Kind]) -> Bool {
+pub fn Draw.fill(edit self, edit line: Line, source: Source) -> Bool {
+  match source.services {
+    some(services) => @fill_by_table(edit line, services)
+    none => @fill_by_formula(edit line, source.chances.kinds)
+  }
+}
+
+simd fn Draw.fill_by_table(edit self, edit line: Line, services: ServiceTable) -> Bool {
+  simd.enable_gathers()
+  bands = copy services.bands
+  @fill_with(edit line, (gap_rolls, service_rolls) => {
+    var seconds = no_words
+    for lane in 0..half_width {
+      seconds[lane] = look_up(bands, services.entries, gap_rolls[lane], service_rolls[lane])
+    }
+
+    seconds
+  })
+}
+
+simd fn Draw.fill_by_formula(edit self, edit line: Line, kinds: [Kind]) -> Bool {
+  @fill_with(
+    edit line,
+    (gap_rolls, service_rolls) => work_out_services(kinds, gap_rolls, service_rolls),
+  )
+}
+
+inline fn Draw.fill_with(edit self, edit line: Line, services: fn(Words, Words) -> Words) -> Bool {
   var even = @even, odd = @odd, rolls = @rolls, customers = zeros, size = 0, has_more = true
   mean_gap = @mean_gap
   while has_more and size < max_groups {
@@ -48,8 +80,8 @@ pub simd fn Draw.fill(edit self, edit line: Line, kinds: [Kind]) -> Bool {
     even.stop_clocks()
     odd.stop_clocks()
     for at in 0..group_size {
-      (even_arrival, even_service) = even.next(rolls + u32(2 * at), mean_gap, kinds)
-      (odd_arrival, odd_service) = odd.next(rolls + u32(2 * at), mean_gap, kinds)
+      (even_arrival, even_service) = even.next(rolls + u32(2 * at), mean_gap, services)
+      (odd_arrival, odd_service) = odd.next(rolls + u32(2 * at), mean_gap, services)
       arrival = interleave(even_arrival, odd_arrival)
       line.groups[size][at] = admit(arrival, interleave(even_service, odd_service), edit customers)
       has_more = in_any_lane(lane => arrival[lane] < hour_end)
@@ -71,7 +103,12 @@ inline fn Half.stop_clocks(edit self) {
 }
 
 // Returns each lane's next arrival and service time, in seconds.
-inline fn Half.next(edit self, rolls: u32, mean_gap: F32, kinds: [Kind]) -> (Words, Words) {
+inline fn Half.next(
+  edit self,
+  rolls: u32,
+  mean_gap: F32,
+  services: fn(Words, Words) -> Words,
+) -> (Words, Words) {
   var gap_rolls = no_words, service_rolls = no_words, arrival = no_words
   for lane in 0..half_width {
     gap_rolls[lane] = dice.roll(edit @a[lane], edit @b[lane], edit @c[lane], rolls)
@@ -83,7 +120,7 @@ inline fn Half.next(edit self, rolls: u32, mean_gap: F32, kinds: [Kind]) -> (Wor
     arrival[lane] = @ticks[lane] / ticks_per_second
   }
 
-  (arrival, work_out_services(kinds, gap_rolls, service_rolls))
+  (arrival, services(gap_rolls, service_rolls))
 }
 
 inline fn work_out_services(kinds: [Kind], gap_rolls: Words, service_rolls: Words) -> Words {

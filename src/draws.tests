@@ -1,7 +1,6 @@
 import random
 import ./cafe { Cafe, Order, seconds_per_hour }
 import ./cafes { any_cafe }
-import ./odds { Odds }
 import ./plain { Customer }
 
 fn customers_in(line: Line, lane: Size, hour: Hour) -> List<Customer> {
@@ -20,8 +19,12 @@ fn customers_in(line: Line, lane: Size, hour: Hour) -> List<Customer> {
   customers
 }
 
-fn expect_plain_days(cafe: Cafe, seed: u64, first_day: Day, count: Size) {
+fn expect_plain_days(cafe: Cafe, seed: u64, first_day: Day, count: Size, by_table: Bool = false) {
   chances = Odds(cafe)
+  var source = Source { chances, seed }
+  if by_table {
+    source.services = ServiceTable.of(chances.kinds) else panic("the menu fits")
+  }
 
   // Nothing may be left of an earlier line.
   stale = Slot { arrival: [1; width], soonest_finish: [2; width] }
@@ -31,7 +34,7 @@ fn expect_plain_days(cafe: Cafe, seed: u64, first_day: Day, count: Size) {
     mean_gap = gap else continue
     var draw = Draw(seed, first_day, count, hour, mean_gap), has_more = true
     while has_more {
-      has_more = draw.fill(edit line, chances.kinds)
+      has_more = draw.fill(edit line, source)
       for lane in 0..width { days[lane].append(customers_in(line, lane, hour)) }
     }
   }
@@ -55,8 +58,14 @@ test "each lane draws the customers that its day has when played alone" (
   expect_plain_days(any_cafe(edit rng), seed, first_day, count)
 }
 
-test "an hour carries on from one line to the next" {
+test "an hour carries on from one line to the next, with or without a table of times" {
   full = max_groups * group_size
-  menu = [Order { seconds: 60, weight: 1 }]
-  expect_plain_days(Cafe { hours: [full - 15, full, 2 * full + 30], menu }, 1, 0, width)
+  menu = [Order { seconds: 60, weight: 2 }, Order { seconds: 200, weight: 1 }]
+  expect_plain_days(
+    Cafe { hours: [full - 15, full, 2 * full + 30], menu },
+    1,
+    0,
+    width,
+    each(false, true),
+  )
 }

@@ -13,7 +13,7 @@ pub const ticks_per_hour = ticks_per_second * seconds_per_hour
 pub const max_service = 5 * max_typical_seconds
 
 // A kind of order takes the tickets from its first up to the next kind's first.
-const ticket_count = 1 << 16
+pub const ticket_count = 1 << 16
 
 pub data Kind { first_ticket: u32, scale: F32 }
 

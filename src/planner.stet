@@ -2,9 +2,11 @@
 import parallel
 import ./batch { Batch }
 import ./cafe { Cafe, Staff }
+import ./draws { Source }
 import ./lanes { width }
 import ./odds { Odds }
 import ./plain
+import ./service_table { ServiceTable }
 import ./totals { Totals }
 
 pub const max_days = 1_000_000_000
@@ -22,16 +24,28 @@ const part_count = 64
 // keeps their finishing times in the processor's cache.
 const max_servers_together = 2000
 
+// With fewer customers than this for each kind of order, a ServiceTable takes longer to make than
+// it saves.
+const min_customers_for_table = 3_000_000
+
 // Returns the totals for each plan, in the study's order.
 pub fn compare(study: Study) -> List<Totals> {
-  chances = Odds(study.cafe)
+  source = source_for(study)
   var plans = study.plans.sorted(), totals = List<Totals>()
   plans.dedup()
   while totals.size < plans.size {
-    totals.append(play_plans(study, chances, first_together(plans[totals.size..])))
+    totals.append(play_plans(study, source, first_together(plans[totals.size..])))
   }
 
   study.plans.map(staff => totals[plans.partition_point(other => other < staff)])
+}
+
+fn source_for(study: Study) -> Source {
+  chances = Odds(study.cafe)
+  customers = study.days * study.cafe.hours.sum(hourly => Int(hourly))
+  is_worth_a_table = customers / chances.kinds.size >= min_customers_for_table
+  services = if is_worth_a_table { ServiceTable.of(chances.kinds) } else { none }
+  Source { chances, seed: study.seed, services }
 }
 
 fn first_together(plans: [Staff]) -> [Staff] {
@@ -44,12 +58,12 @@ fn first_together(plans: [Staff]) -> [Staff] {
   plans
 }
 
-fn play_plans(study: Study, chances: Odds, plans: [Staff]) -> List<Totals> {
+fn play_plans(study: Study, source: Source, plans: [Staff]) -> List<Totals> {
   part_days = study.days.ceil_div(part_count).round_up(width)
   parts = parallel.filled_by(study.days.ceil_div(part_days), part => {
     var batch = Batch(plans, study.patience)
     first_day = part * part_days
-    batch.play(chances, study.seed, first_day, min(part_days, study.days - first_day))
+    batch.play(source, first_day, min(part_days, study.days - first_day))
     batch.totals()
   })
 

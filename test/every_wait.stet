@@ -3,9 +3,11 @@
 // real vector instructions.
 import /src/batch { Batch }
 import /src/cafe { Cafe, Order }
+import /src/draws { Source }
 import /src/lanes { width }
 import /src/odds { Odds }
 import /src/plain
+import /src/service_table { ServiceTable }
 
 const sample = Cafe {
   hours: [40, 95, 80, 45, 40, 60, 55, 35, 30, 20],
@@ -20,9 +22,11 @@ const seed = 1
 
 fn main() -> u8 {
   chances = Odds(sample)
+  services = ServiceTable.of(chances.kinds) else panic("the sample's menu fits a table")
+  source = Source { chances, seed, services }
   var batch = Batch([1, 2, 3, 4, 5, 6], 300), compared = 0
   for first_day in 0..20_000 by width {
-    by_plan = batch.waits(chances, seed, first_day, width)
+    by_plan = batch.waits(source, first_day, width)
     for lane in 0..width {
       day = first_day + lane
       customers = plain.customers_of(chances, seed, day)
