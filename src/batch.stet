@@ -5,12 +5,17 @@ import ./counter { Counter, overnight }
 import ./dice { Day }
 import ./draws { Draw, Source }
 import ./lanes { Line, Row, WideRow, group_size, hour_end, width }
+import ./tally { Findings }
 import ./totals { Totals }
 
-pub type Batch { counters: List<Counter>, patience: u32, customers: Int = 0 }
+// Only the first `in_play` counters are kept up to date. Each of the others would be serving the
+// same customers as the last of those, at the same times, with its extra servers idle.
+pub type Batch { counters: List<Counter>, in_play: Size = 1, patience: u32, customers: Int = 0 }
 
 // A wait of more than `patience` seconds is too long.
 pub fn Batch.new(plans: [Staff], patience: u32) -> Batch {
+  require plans.is_sorted()
+
   Batch { counters: plans.map(staff => Counter(staff)), patience }
 }
 
@@ -46,11 +51,28 @@ inline fn each_line(source: Source, first_day: Day, count: Size, on_line: fn(Lin
   }
 }
 
-// Passes `watch` the positions of a plan and a slot, and the slot's waits under that plan.
+// Passes `watch` the positions of a plan and a slot, and the slot's waits under that plan. Nobody
+// in the line waits under a plan that it leaves out.
 simd fn Batch.serve(edit self, line: Line, elapsed: u32, watch: fn(Int, Int, WideRow)) {
-  @customers += line.customers.sum(count => Int(count))
+  @customers += lanes.sum(line.customers)
+  for edit counter in @counters[..@in_play] { counter.pass_time(elapsed) }
+
+  var findings = Findings {}
   for plan in 0..@counters.size {
-    @counters[plan].serve(line, elapsed, @patience, (slot, waits) => watch(plan, slot, waits))
+    if plan == @in_play {
+      @counters[plan].take_over(@counters[plan - 1])
+      @in_play += 1
+    }
+
+    edit counter = @counters[plan]
+    findings = counter.serve(line, @patience, findings, (slot, waits) => watch(plan, slot, waits))
+
+    // If nobody waited, more servers would change nothing, except for someone who waited in an
+    // earlier line and is still being served.
+    if not findings.any_wait and (plan + 1 == @in_play or counter.is_clear_of_earlier_lines(line)) {
+      @in_play = plan + 1
+      return
+    }
   }
 }
 

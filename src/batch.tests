@@ -143,3 +143,55 @@ test "each number of servers keeps its times in order" {
   var rng = random.new(1)
   expect_plain_waits(crowded_days(edit rng), [each(1..=17)], 20, 4)
 }
+
+// Short rushes and lulls keep taking the larger plans into play and out of it. Few lanes are used,
+// since a wait in any lane keeps a plan in play.
+test "plans that are played together each get their own waits" (seed: u64, patience: u8) {
+  var rng = random.new(seed), days = List.filled(width, List<Customer>())
+  for _ in 0..rng.between(1, 3) {
+    var day = List<Customer>(), arrival = 0
+    longest = [30, 200, 1000, max_service][rng.below(4)]
+    while arrival < crowded_hours * seconds_per_hour {
+      day.push(Customer { arrival: u32(arrival), service: u32(rng.between(1, longest)) })
+      arrival += rng.below([2, 2, 20, 500][rng.below(4)])
+    }
+
+    days[rng.below(width)] = day
+  }
+
+  var plans = List<Staff>()
+  for _ in 0..8 { plans.push(rng.between(1, 24)) }
+  expect_plain_waits(days, plans.sorted(), patience, rng.between(1, 3))
+}
+
+fn only_day(pairs: [(u32, u32)]) -> List<List<Customer>> {
+  var days = List.filled(width, List<Customer>())
+  days[0] = pairs.map(((arrival, service)) => Customer { arrival, service })
+  days
+}
+
+// With two servers the long order starts late and runs until 1,100. Nobody in the second line of
+// four waits, but in the third it matters that three servers finished that order at 1,000.
+test "a larger plan stays in play while someone who waited is being served" {
+  days = only_day([
+    (0, 100),
+    (0, 100),
+    (0, 1000),
+    (200, 1),
+    (300, 1),
+    (400, 1),
+    (500, 1),
+    (600, 1),
+    (1050, 99),
+    (1050, 99),
+    (1050, 99),
+  ])
+  expect_plain_waits(days, [2, 3], 0, 1)
+}
+
+// With two servers, four customers wait for about 2^14 seconds each.
+test "waits that add up to either side of 16 bits are exact" {
+  long = u32(each(16_382, 16_383, 16_384))
+  days = only_day([(0, long), (0, long), (0, 2), (0, 2), (0, 1), (0, 1)])
+  expect_plain_waits(days, [2, 2, 3], 300, 2)
+}

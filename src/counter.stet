@@ -5,6 +5,7 @@
 import ./cafe { Staff }
 import ./lanes { Line, Row, WideRow, group_size, hour_end, in_any_lane, width, zeros }
 import ./servers
+import ./tally { Findings, Tally }
 import ./totals { Totals }
 
 // After this many seconds every server is free, so it's the time from one day to the next.
@@ -24,28 +25,55 @@ pub fn Counter.new(staff: Staff) -> Counter {
   Counter { free: List.filled(staff, zeros), free_before: List.filled(staff, zeros) }
 }
 
-// Serves a line whose hour began `elapsed` seconds after the last line's. A wait of more than
-// `patience` seconds is too long. `watch` gets each slot's position in the line, and its waits. If
-// it gets a slot twice, the second time is right.
+// Moves on to an hour that begins `elapsed` seconds later. Call this or `take_over` before each
+// line.
+pub inline fn Counter.pass_time(edit self, elapsed: u32) {
+  if elapsed == overnight { @wide_free.clear() }
+  for edit free in @wide_free {
+    for lane in 0..width { free[lane] = free[lane].saturating_sub(elapsed) }
+  }
+
+  for server in 0..@free.size {
+    var times = @free[server]
+    for lane in 0..width { times[lane] = times[lane].saturating_sub(narrow(elapsed)) }
+    (@free[server], @free_before[server]) = (times, times)
+  }
+}
+
+// Starts from where a smaller plan was before its latest line, with the extra servers idle.
+pub inline fn Counter.take_over(edit self, smaller: Counter) {
+  extra = @free.size - smaller.free.size
+  @wide_free.clear()
+  for server in 0..extra { (@free[server], @free_before[server]) = (zeros, zeros) }
+  for server, times in smaller.free_before {
+    (@free[extra + server], @free_before[extra + server]) = (times, times)
+  }
+}
+
+// Returns whether all the customers before the line that was just served have left by its end.
+pub inline fn Counter.is_clear_of_earlier_lines(self, line: Line) -> Bool {
+  now = line.groups[line.size - 1][group_size - 1].arrival
+  last_free = @free_before[@free_before.size - 1]
+  not in_any_lane(lane => last_free[lane] > now[lane])
+}
+
+// Serves a line, given the findings of a smaller plan. A wait of more than `patience` seconds is
+// too long. `watch` gets each slot's position in the line, and its waits. If it gets a slot twice,
+// the second time is right.
 pub inline fn Counter.serve(
   edit self,
   line: Line,
-  elapsed: u32,
   patience: u32,
+  possible: Findings,
   watch: fn(Int, WideRow),
-) {
-  if elapsed == overnight { @wide_free.clear() }
+) -> Findings {
   if @wide_free.is_empty() {
-    pass_time(edit @free, edit @free_before, narrow(elapsed))
-    if @serve_narrow(line, narrow(patience), watch) { return }
-    for free in @free_before { @wide_free.push(widen(free)) }
-  } else {
-    for edit free in @wide_free {
-      for lane in 0..width { free[lane] = free[lane].saturating_sub(elapsed) }
-    }
+    if @serve_narrow(line, narrow(patience), possible, watch) is some(findings) { return findings }
+    @wide_free = @free_before.map(free => widen(free))
   }
 
   @serve_wide(line, patience, watch)
+  Findings {}
 }
 
 // Beside a 16-bit time, any longer one acts just as the largest u16 does.
@@ -57,58 +85,25 @@ inline fn widen(row: Row) -> WideRow {
   wide
 }
 
-inline fn pass_time(edit free: [Row], edit saved: [Row], elapsed: u16) {
-  require saved.size == free.size
-
-  for server in 0..free.size {
-    var times = free[server]
-    for lane in 0..width { times[lane] = times[lane].saturating_sub(elapsed) }
-    (free[server], saved[server]) = (times, times)
-  }
-}
-
-// Returns false, with nothing added to the totals, if a time didn't fit in 16 bits.
+// Returns none, with nothing added to the totals, if a time didn't fit in 16 bits.
 simd fn Counter.serve_narrow(
   edit self,
   line: Line,
   patience: u16,
+  possible: Findings,
   watch: fn(Int, WideRow),
-) -> Bool {
-  // Each lane's waits are added up modulo 2^16, and so are their high bytes, which don't wrap. As a
-  // line has at most 256 slots, the low bytes add up to under 2^16, so those two give the true sum.
-  var sums = zeros, high_bytes = zeros, too_long = zeros
+) -> Findings? {
+  var tally = Tally {}
   servers.serve(line.groups[..line.size], edit @free, (position, waits) => {
-    for at in 0..group_size {
-      watch(position * group_size + at, widen(waits[at]))
-      for lane in 0..width {
-        wait = waits[at][lane]
-        sums[lane] = sums[lane] +% wait
-        high_bytes[lane] = high_bytes[lane] +% (wait >> 8)
-        too_long[lane] = if wait > patience { too_long[lane] +% 1 } else { too_long[lane] }
-      }
-    }
+    for at in 0..group_size { watch(position * group_size + at, widen(waits[at])) }
+    tally.add(waits, patience, possible)
   })
 
-  first_free = @free[0]
   last_free = @free[@free.size - 1]
-  if in_any_lane(lane => last_free[lane] == u16.max_value()) { return false }
+  if in_any_lane(lane => last_free[lane] == u16.max_value()) { return none }
 
-  // The empty places were counted too, which is quicker than leaving them out. Each waited from the
-  // end of the hour until the first server is free.
-  slots = u16(line.size * group_size)
-  for lane in 0..width {
-    empty = slots -% line.customers[lane]
-    wait = first_free[lane].saturating_sub(hour_end)
-    sums[lane] = sums[lane] -% empty *% wait
-    high_bytes[lane] = high_bytes[lane] -% empty *% (wait >> 8)
-    too_long[lane] = if wait > patience { too_long[lane] -% empty } else { too_long[lane] }
-  }
-
-  var low_bytes = zeros
-  for lane in 0..width { low_bytes[lane] = sums[lane] -% (high_bytes[lane] <<% 8) }
-  @totals.seconds_waited += 256 * lanes.sum(high_bytes) + lanes.sum(low_bytes)
-  @totals.kept_too_long += lanes.sum(too_long)
-  true
+  tally.remove_empty_places(line, @free[0], patience)
+  tally.add_to(edit @totals, possible)
 }
 
 simd fn Counter.serve_wide(edit self, line: Line, patience: u32, watch: fn(Int, WideRow)) {

@@ -27,7 +27,7 @@ pub const group_size = 4
 pub type Group = [Slot; group_size]
 
 // This keeps a line in the processor's fastest cache. A busy hour takes several lines.
-pub const max_groups = 32
+pub const max_groups = 64
 
 // Some or all of an hour's customers, in the first `size` groups. `customers` counts each lane's.
 pub data Line {

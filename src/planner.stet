@@ -61,6 +61,7 @@ fn first_together(plans: [Staff]) -> [Staff] {
 fn play_plans(study: Study, source: Source, plans: [Staff]) -> List<Totals> {
   part_days = study.days.ceil_div(part_count).round_up(width)
   parts = parallel.filled_by(study.days.ceil_div(part_days), part => {
+    // allow(slow-guard): checking that a few plans are in order is nothing beside playing them
     var batch = Batch(plans, study.patience)
     first_day = part * part_days
     batch.play(source, first_day, min(part_days, study.days - first_day))
