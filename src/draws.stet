@@ -1,4 +1,5 @@
 // Draws an hour's customers for a batch of days. Each day gets just those of `plain.customers_of`.
+import masks
 import cpu/simd
 import ./cafe { Hour }
 import ./dice { Day }
@@ -20,7 +21,11 @@ const no_words: Words = [0; half_width]
 type Half { a: Words, b: Words, c: Words, ticks: Words }
 
 // The lanes go through an hour together, so they share its rate and their number of rolls.
-pub type Draw { even: Half, odd: Half, mean_gap: F32, rolls: u32 = 0 }
+//
+// Late in the hour most days are done. The rest are then packed into `even`, which halves the work,
+// and `places` says where each day's arrival is among that half's interleaved arrivals and
+// services.
+pub type Draw { even: Half, odd: Half, places: Row? = none, mean_gap: F32, rolls: u32 = 0 }
 
 // Starts an hour of `count` days from `first_day` on. Any other lanes get no customers.
 pub simd fn Draw.new(seed: u64, first_day: Day, count: Size, hour: Hour, mean_gap: F32) -> Draw {
@@ -73,27 +78,108 @@ simd fn Draw.fill_by_formula(edit self, edit line: Line, kinds: [Kind]) -> Bool 
 }
 
 inline fn Draw.fill_with(edit self, edit line: Line, services: fn(Words, Words) -> Words) -> Bool {
-  var even = @even, odd = @odd, rolls = @rolls, customers = zeros, size = 0, has_more = true
-  mean_gap = @mean_gap
-  while has_more and size < max_groups {
-    rolls_after = rolls + 2 * group_size
+  (line.customers, line.size) = (zeros, 0)
+  if @places is none {
+    busy = @draw_both_halves(edit line, services)
+    if busy == 0 { return false }
+    if busy.count_ones() < half_width { @pack(busy) }
+  }
+
+  places = @places else return true
+  @draw_packed_half(edit line, places, services)
+}
+
+// Draws until the line is full or under half of the lanes are busy, and returns a mask of those.
+inline fn Draw.draw_both_halves(
+  edit self,
+  edit line: Line,
+  services: fn(Words, Words) -> Words,
+) -> u32 {
+  var even = @even, odd = @odd, customers = line.customers, busy = u32.max_value()
+  while busy.count_ones() >= half_width and line.size < max_groups {
+    rolls = @take_rolls()
     even.stop_clocks()
     odd.stop_clocks()
     for at in 0..group_size {
-      (even_arrival, even_service) = even.next(rolls + u32(2 * at), mean_gap, services)
-      (odd_arrival, odd_service) = odd.next(rolls + u32(2 * at), mean_gap, services)
+      (even_arrival, even_service) = even.next(rolls + u32(2 * at), @mean_gap, services)
+      (odd_arrival, odd_service) = odd.next(rolls + u32(2 * at), @mean_gap, services)
       arrival = interleave(even_arrival, odd_arrival)
-      line.groups[size][at] = admit(arrival, interleave(even_service, odd_service), edit customers)
+      service = interleave(even_service, odd_service)
+      line.groups[line.size][at] = admit(arrival, service, edit customers)
+      busy = masks.bitmask_x32(lane => arrival[lane] < hour_end)
+    }
+
+    line.size += 1
+  }
+
+  (@even, @odd, line.customers) = (even, odd, customers)
+  busy
+}
+
+// Draws until the line is full or no lane is busy, and returns whether any is.
+inline fn Draw.draw_packed_half(
+  edit self,
+  edit line: Line,
+  places: Row,
+  services: fn(Words, Words) -> Words,
+) -> Bool {
+  var half = @even, customers = line.customers, has_more = true
+  while has_more and line.size < max_groups {
+    rolls = @take_rolls()
+    half.stop_clocks()
+    for at in 0..group_size {
+      (packed_arrival, packed_service) = half.next(rolls + u32(2 * at), @mean_gap, services)
+      packed = interleave(packed_arrival, packed_service)
+      var arrival = zeros, service = zeros
+      for lane in 0..width {
+        arrival[lane] = packed[Int(places[lane] % width)]
+        service[lane] = packed[Int((places[lane] | 1) % width)]
+      }
+
+      line.groups[line.size][at] = admit(arrival, service, edit customers)
       has_more = in_any_lane(lane => arrival[lane] < hour_end)
     }
 
-    rolls = rolls_after
-    size += 1
+    line.size += 1
   }
 
-  (@even, @odd, @rolls) = (even, odd, rolls)
-  (line.customers, line.size) = (customers, size)
+  (@even, line.customers) = (half, customers)
   has_more
+}
+
+// Counts a group's rolls, and returns the number before them.
+inline fn Draw.take_rolls(edit self) -> u32 { replace(edit @rolls, @rolls + 2 * group_size) }
+
+// Moves the busy lanes to the front of `even`, with finished ones after them. Since its last lane
+// is a finished one, the days that are left out get their empty places from there.
+inline fn Draw.pack(edit self, busy: u32) {
+  var picks = no_words, places: Row = [u16(width - 2); width]
+  var in_turn = u64(busy) | (u64(~busy) << width)
+  for packed_lane in 0..half_width {
+    lane = masks.first_set_bit(in_turn) % width
+    in_turn = masks.clear_first_set_bit(in_turn)
+    picks[packed_lane] = u32(lane)
+    places[lane] = u16(2 * packed_lane)
+  }
+
+  @places = places
+  @even = Half {
+    a: pick(@even.a, @odd.a, picks),
+    b: pick(@even.b, @odd.b, picks),
+    c: pick(@even.c, @odd.c, picks),
+    ticks: pick(@even.ticks, @odd.ticks, picks),
+  }
+}
+
+// Returns the words of the days in `picks`.
+inline fn pick(even: Words, odd: Words, picks: Words) -> Words {
+  var words = no_words
+  for lane in 0..half_width {
+    at = Int(picks[lane] / 2 % half_width)
+    words[lane] = if picks[lane] % 2 == 0 { even[at] } else { odd[at] }
+  }
+
+  words
 }
 
 // A lane whose hour is over rolls on with the others. This sets its clock back before each group,
