@@ -28,10 +28,29 @@ pub inline fn roll(edit a: u32, edit b: u32, edit c: u32, count: u32) -> u32 {
 pub inline fn exponential(bits: u32) -> F32 {
   // The float's own fields split u into (1 - t) / 2^halvings, with t above 0 and at most 1/2.
   fields = F32(i32((bits >> 8) | 1)).bits()
-  halvings = F32(150 - i32(fields >> 23))
   t = 1.0 - F32.from_bits((fields & 0x007f_ffff) | 0x3f00_0000)
 
   // A Chebyshev fit of -ln(1 - t) / t.
   ratio = 1.0000386 + t * (0.4961759 + t * (0.391693 + t * (-0.0442895 + t * 0.7313796)))
-  halvings * 0.6931472 + t * ratio
+  log_of_halvings(fields >> 23) + t * ratio
+}
+
+// The exponent is from 127 to 150, so its low five bits are enough to tell which.
+inline fn plain_log_of_halvings(exponent: u32) -> F32 {
+  F32(i32((150 -% exponent) % 32)) * 0.6931472
+}
+
+// AVX-512 reads a table of 32 floats in one instruction. Other processors multiply more quickly.
+inline fn log_of_halvings(exponent: u32) -> F32 {
+  claim same as plain_log_of_halvings
+
+  if has_avx512() { logs_by_exponent[Int(exponent % 32)] } else { plain_log_of_halvings(exponent) }
+}
+
+const logs_by_exponent = list_logs()
+
+fn list_logs() -> [F32; 32] {
+  var logs = [F32(0); 32]
+  for exponent in 0..32 { logs[exponent] = plain_log_of_halvings(u32(exponent)) }
+  logs
 }

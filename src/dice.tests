@@ -31,3 +31,10 @@ test "an exponential variate is minus the logarithm of a uniform one" {
     expect_logarithm((u32(1) << power) - 1)
   }
 }
+
+test "the table has each exponent's logarithm" {
+  for halvings in 0..24 {
+    expect logs_by_exponent[(150 - halvings) % 32] == F32(halvings) * 0.6931472
+    expect log_of_halvings(u32(150 - halvings)) == F32(halvings) * 0.6931472
+  }
+}
