@@ -59,12 +59,11 @@ fn first_together(plans: [Staff]) -> [Staff] {
 }
 
 fn play_plans(study: Study, source: Source, plans: [Staff]) -> List<Totals> {
-  part_days = study.days.ceil_div(part_count).round_up(width)
-  parts = parallel.filled_by(study.days.ceil_div(part_days), part => {
+  starts = part_starts(study.days)
+  parts = parallel.filled_by(starts.size - 1, part => {
     // allow(slow-guard): checking that a few plans are in order is nothing beside playing them
     var batch = Batch(plans, study.patience)
-    first_day = part * part_days
-    batch.play(source, first_day, min(part_days, study.days - first_day))
+    batch.play(source, starts[part], starts[part + 1] - starts[part])
     batch.totals()
   })
 
@@ -74,6 +73,18 @@ fn play_plans(study: Study, source: Source, plans: [Staff]) -> List<Totals> {
   }
 
   totals
+}
+
+// Returns the first day of each part, and then `days`. Parts are whole batches, and get smaller
+// toward the end, so that the cores finish together.
+fn part_starts(days: Days) -> List<Int> {
+  var starts = List.filled_by(part_count + 1, part => {
+    days_left = days * (part_count - part).pow(2) / part_count.pow(2)
+    min((days - days_left).round_up(width), days)
+  })
+
+  starts.dedup()
+  starts
 }
 
 // Gives the same totals as `compare`, one day at a time.

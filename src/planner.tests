@@ -9,7 +9,7 @@ const small_study = Study {
   seed: 1,
 }
 
-// These are on each side of a full batch, and of one batch for each part.
+// These are on each side of a full batch, and the largest have parts of more than one batch.
 test "the totals are the plain simulation's, however the days divide into batches" {
   study = Study { ..small_study, days: each(1, 15, 16, 17, 31, 32, 33, 1024, 1025, 2049) }
   expect compare(study) == compare_plainly(study)
@@ -51,4 +51,9 @@ test "one server's waits are those that queueing theory predicts" {
   mean_square = (0.75 * 20.0 * 20.0 + 0.25 * 60.0 * 60.0) * 4.0 / pi
   predicted = mean_square / 60.0 / (2.0 * (1.0 - 0.5))
   expect (F64(totals.seconds_waited) / F64(totals.customers) / predicted - 1.0).abs() < 0.03
+}
+
+test "the parts cover every day once" (days: Days) {
+  starts = part_starts(days)
+  expect starts.is_sorted() and starts.first() == 0 and starts.last() == days
 }
