@@ -22,7 +22,8 @@ fn Batch.serve_days(edit self, days: [List<Customer>], groups: Size) -> Waits {
 
 // Lays out an hour's customers from the one at `first` on.
 fn line_of(days: [List<Customer>], first: Size, groups: Size) -> Line {
-  var line = Line { size: groups }
+  empty = Slot { arrival: [hour_end; width], soonest_finish: [hour_end; width] }
+  var line = Line { groups: [[empty; group_size]; max_groups], size: groups }
   for lane, day in days {
     for at, customer in day[min(first, day.size)..].first_items(groups * group_size) {
       edit slot = line.groups[at / group_size][at % group_size]

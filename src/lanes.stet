@@ -19,8 +19,6 @@ pub const hour_end: u16 = seconds_per_hour
 // it takes no time and comes before everyone in the next hour.
 pub data Slot { arrival: Row, soonest_finish: Row }
 
-pub const empty_slot = Slot { arrival: [hour_end; width], soonest_finish: [hour_end; width] }
-
 // Slots are drawn and served four at a time.
 pub const group_size = 4
 
@@ -31,7 +29,8 @@ pub const max_groups = 64
 
 // Some or all of an hour's customers, in the first `size` groups. `customers` counts each lane's.
 pub data Line {
-  groups: [Group; max_groups] = [[empty_slot; group_size]; max_groups],
+  groups: [Group; max_groups] =
+    [[Slot { arrival: zeros, soonest_finish: zeros }; group_size]; max_groups],
   customers: Row = zeros,
   size: GroupCount = 0,
 }

@@ -32,13 +32,17 @@ pub type Bands = [u32; band_count]
 // 16 bits.
 pub type ServiceTable { pub readonly bands: Bands, pub readonly entries: Entries }
 
-pub type Entries = List<u32> where it.size == entry_count
+pub type Entries = List<u32> where it.size >= entry_count
+
+// A list of zeros of 1 MB takes memory only for the pages that are used, where a smaller one takes
+// its full size. So with this padding, the kinds that a menu doesn't have cost nothing.
+const padded_entry_count = 1 << 18
 
 // Returns none for a menu that doesn't fit: one with over eight kinds, with a typical time of over
 // about nine minutes, or with kinds so rare that three share a band.
 pub fn ServiceTable.of(kinds: [Kind]) -> ServiceTable? {
   if kinds.size > max_kinds { return none }
-  var bands: Bands = [0; band_count], entries = List.filled(entry_count, u32(0))
+  var bands: Bands = [0; band_count], entries = List.filled(padded_entry_count, u32(0))
   for band in 0..band_count { bands[band] = try band_from(kinds, band * band_size) }
   for number, kind in kinds {
     var first = -(1 << 24)
