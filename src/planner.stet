@@ -35,6 +35,10 @@ pub fn compare(study: Study) -> List<Totals> {
   plans.dedup()
   while totals.size < plans.size {
     totals.append(play_plans(study, source, first_together(plans[totals.size..])))
+
+    // If nobody ever waited, then nobody would under the larger plans.
+    largest = totals[totals.size - 1]
+    if largest.seconds_waited == 0 { totals.grow_to(plans.size, largest) }
   }
 
   study.plans.map(staff => totals[plans.partition_point(other => other < staff)])

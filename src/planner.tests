@@ -22,7 +22,9 @@ test "a plan's totals don't depend on which other plans are listed" {
 }
 
 test "plans with too many servers to play together get their own totals" {
-  study = Study { ..small_study, plans: [1000, 1, 999, 2, 998], days: 2 }
+  // In the busier café people wait even for 1,000 servers, so no plan can be left out.
+  cafe = Cafe { hours: [each(40, 2000)], menu: [Order { seconds: 3600, weight: 1 }] }
+  study = Study { ..small_study, cafe, plans: [1000, 1, 999, 2, 998], days: 2 }
   expect compare(study) == compare_plainly(study)
 }
 
