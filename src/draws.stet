@@ -17,6 +17,11 @@ type Words = [u32; half_width]
 
 const no_words: Words = [0; half_width]
 
+// Each lane's exponential variate, which becomes the gap before its next customer.
+type Variates = [F32; half_width]
+
+const no_variates: Variates = [0; half_width]
+
 // Each lane's dice, and the time of its latest arrival.
 type Half { a: Words, b: Words, c: Words, ticks: Words }
 
@@ -98,14 +103,20 @@ inline fn Draw.draw_both_halves(
   var even = @even, odd = @odd, customers = line.customers, busy = u32.max_value()
   while busy.count_ones() >= half_width and line.size < max_groups {
     rolls = @take_rolls()
+    var even_variates = [no_variates; group_size], odd_variates = [no_variates; group_size]
+    var seconds = [zeros; group_size]
+    for at in 0..group_size {
+      even_seconds = even.roll(rolls + u32(2 * at), edit even_variates[at], services)
+      odd_seconds = odd.roll(rolls + u32(2 * at), edit odd_variates[at], services)
+      seconds[at] = interleave(even_seconds, odd_seconds)
+    }
+
     even.stop_clocks()
     odd.stop_clocks()
     for at in 0..group_size {
-      (even_arrival, even_service) = even.next(rolls + u32(2 * at), @mean_gap, services)
-      (odd_arrival, odd_service) = odd.next(rolls + u32(2 * at), @mean_gap, services)
-      arrival = interleave(even_arrival, odd_arrival)
-      service = interleave(even_service, odd_service)
-      line.groups[line.size][at] = admit(arrival, service, edit customers)
+      even_arrival = even.advance(even_variates[at], @mean_gap)
+      arrival = interleave(even_arrival, odd.advance(odd_variates[at], @mean_gap))
+      line.groups[line.size][at] = admit(arrival, seconds[at], edit customers)
       busy = masks.bitmask_x32(lane => arrival[lane] < hour_end)
     }
 
@@ -126,10 +137,14 @@ inline fn Draw.draw_packed_half(
   var half = @even, customers = line.customers, has_more = true
   while has_more and line.size < max_groups {
     rolls = @take_rolls()
+    var variates = [no_variates; group_size], seconds = [no_words; group_size]
+    for at in 0..group_size {
+      seconds[at] = half.roll(rolls + u32(2 * at), edit variates[at], services)
+    }
+
     half.stop_clocks()
     for at in 0..group_size {
-      (packed_arrival, packed_service) = half.next(rolls + u32(2 * at), @mean_gap, services)
-      packed = interleave(packed_arrival, packed_service)
+      packed = interleave(half.advance(variates[at], @mean_gap), seconds[at])
       var arrival = zeros, service = zeros
       for lane in 0..width {
         arrival[lane] = packed[Int(places[lane] % width)]
@@ -188,25 +203,33 @@ inline fn Half.stop_clocks(edit self) {
   for lane in 0..half_width { @ticks[lane] = min(@ticks[lane], ticks_per_hour) }
 }
 
-// Returns each lane's next arrival and service time, in seconds.
-inline fn Half.next(
+// Rolls each lane's next customer, and returns the service times. A variate takes a long chain of
+// steps, so a whole group is rolled before any clock advances, and the chains overlap.
+inline fn Half.roll(
   edit self,
   rolls: u32,
-  mean_gap: F32,
+  edit variates: Variates,
   services: fn(Words, Words) -> Words,
-) -> (Words, Words) {
-  var gap_rolls = no_words, service_rolls = no_words, arrival = no_words
+) -> Words {
+  var gap_rolls = no_words, service_rolls = no_words
   for lane in 0..half_width {
     gap_rolls[lane] = dice.roll(edit @a[lane], edit @b[lane], edit @c[lane], rolls)
+    variates[lane] = dice.exponential(gap_rolls[lane])
     service_rolls[lane] = dice.roll(edit @a[lane], edit @b[lane], edit @c[lane], rolls + 1)
   }
 
+  services(gap_rolls, service_rolls)
+}
+
+// Moves each lane's clock on to its next arrival, and returns those in seconds.
+inline fn Half.advance(edit self, variates: Variates, mean_gap: F32) -> Words {
+  var arrival = no_words
   for lane in 0..half_width {
-    @ticks[lane] += odds.gap(gap_rolls[lane], mean_gap)
+    @ticks[lane] += odds.gap(variates[lane], mean_gap)
     arrival[lane] = @ticks[lane] / ticks_per_second
   }
 
-  (arrival, services(gap_rolls, service_rolls))
+  arrival
 }
 
 inline fn work_out_services(kinds: [Kind], gap_rolls: Words, service_rolls: Words) -> Words {

@@ -39,9 +39,10 @@ fn mean_gap(hourly_customers: Int) -> F32? {
   if hourly_customers == 0 { none } else { F32(ticks_per_hour) / F32(hourly_customers) }
 }
 
-// Returns the ticks until the next customer. Any gap of an hour or more just ends the hour.
-pub inline fn gap(gap_roll: u32, mean_gap: F32) -> u32 {
-  u32((dice.exponential(gap_roll) * mean_gap + 0.5).to_int_clamped(0, ticks_per_hour))
+// Returns the ticks until the next customer, given an exponential variate. Any gap of an hour or
+// more just ends the hour.
+pub inline fn gap(variate: F32, mean_gap: F32) -> u32 {
+  u32((variate * mean_gap + 0.5).to_int_clamped(0, ticks_per_hour))
 }
 
 // Chooses the kind of order, by the low bytes of a customer's rolls, which nothing else uses.

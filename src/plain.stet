@@ -20,7 +20,7 @@ pub fn customers_of(chances: Odds, seed: u64, day: Day) -> List<Customer> {
       rolls += 2
 
       // A Poisson process has no memory, so the next hour can start afresh at its own rate.
-      ticks += odds.gap(gap_roll, mean_gap)
+      ticks += odds.gap(dice.exponential(gap_roll), mean_gap)
       if ticks >= ticks_per_hour { break }
 
       ticket = odds.ticket(gap_roll, service_roll)
