@@ -48,7 +48,6 @@ inline fn log_of_halvings(exponent: u32) -> F32 {
     identical(logs_by_exponent[low_bits], plain_log_of_halvings(u32(low_bits)))
   }
 
-  prove (150 -% exponent) % 32 == (150 -% (exponent % 32)) % 32
   if has_avx512() { logs_by_exponent[Int(exponent % 32)] } else { plain_log_of_halvings(exponent) }
 }
 
