@@ -1,5 +1,7 @@
 import math { pi }
+import random
 import ./cafe { Order }
+import ./cafes { any_cafe }
 
 const small_study = Study {
   cafe: Cafe { hours: [40, 10], menu: [Order { seconds: 120, weight: 1 }] },
@@ -12,6 +14,13 @@ const small_study = Study {
 // These are on each side of a full batch, and the largest have parts of more than one batch.
 test "the totals are the plain simulation's, however the days divide into batches" {
   study = Study { ..small_study, days: each(1, 15, 16, 17, 31, 32, 33, 1024, 1025, 2049) }
+  expect compare(study) == compare_plainly(study)
+}
+
+test "the totals are the plain simulation's, for any café and plans" (seed: u64, patience: u16) {
+  var rng = random.new(seed), plans = List<Staff>()
+  for _ in 0..rng.between(1, 5) { plans.push(rng.between(1, 14)) }
+  study = Study { cafe: any_cafe(edit rng), plans, patience, days: rng.between(1, 4), seed }
   expect compare(study) == compare_plainly(study)
 }
 

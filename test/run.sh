@@ -29,6 +29,14 @@ if taskset -c 0 true 2> /dev/null; then
   taskset -c 0 "$PROGRAM" $sample | diff expected -
 fi
 
+# A busy station café, on enough days to use the table of service times. Its rushes take several
+# lines of customers, and its larger plans go into play and out of it.
+compare --customers 90,220,260,150,90,130,210,170,90,80,100,110,70,30 \
+  --service 30s:4,1m:6,1m30s:5,2m30s:4,4m:2,6m:1 --staff 3-14 --days 10001
+
+# Orders too slow for that table, and so many plans that nobody waits under most of them.
+compare --customers 100x10 --service 10m,20m --staff 1-100 --days 100
+
 # The longest line and the largest staff, and then the shortest orders.
 compare --customers 3600x24 --service 1h --staff 1,1000 --days 17 --seed 18446744073709551615
 compare --customers 3600x24 --service 1s --staff 1,2 --days 17 --too-long 0s
