@@ -37,25 +37,49 @@ shuts, and everyone in the line is still served. Nobody gives up, so a plan that
 waits of hours. Time is kept in whole seconds.
 
 ## How it works
-Sixteen days run side by side, one in each 32-bit lane (src/lanes.stet). A lane keeps its servers'
-finishing times in order, by one minimum and one maximum for each other server, so the first one
-free is always at hand and nothing branches. The random draws are vector code too. Each batch of
-days is drawn once and served under every plan, and the batches are shared among the cores.
+Thirty-two days run side by side, one in each 16-bit lane. A short line of their customers is drawn
+and then served under every plan (src/batch.stet), and the batches of days are shared among the cores.
 
-The run above works out 60 million waits. On a 2.1 GHz Xeon with AVX-512 it takes about 13 ms on
-four cores, 45 ms on one, and 750 ms with `--plain`. With only AVX2, it takes about 1.6 times as long.
+- **Drawing** is vector code too (src/draws.stet). A long run looks up service times in a table that
+  gives the formula's exact answers. A menu with over eight kinds, very rare kinds or a typical time
+  of over about nine minutes uses the formula, which is slower.
+- **Serving** keeps each lane's finishing times in order by minimums and maximums, so the first
+  server free is always at hand (src/servers.stet). Times count from the start of the hour, and
+  move to 32 bits only for a line that would last over 18 hours (src/counter.stet).
+- **Larger plans are skipped** while a smaller one keeps nobody waiting, since more servers never
+  make anyone wait longer.
+
+On four cores of a 2.7 GHz Xeon with AVX-512:
+
+| Run | Waits | Time | Memory |
+|-|-|-|-|
+| The one above | 60 million | 8 ms, or 0.6 s with `--plain` | |
+| The same, with `--days 10000000` | 30 billion | 1.9 s | 2.1 MB |
+| The station café below | 22 billion | 1.1 s | 2.3 MB |
+
+    ./cafe-waits --customers 90,220,260,150,90,130,210,170,90,80,100,110,70,30 \
+      --service 30s:4,1m:6,1m30s:5,2m30s:4,4m:2,6m:1 --staff 3-14 --days 1000000
+
+With only AVX2, a long run takes about twice as long.
 
 ## What's checked
 **Proved,** of the plain simulation's queue (src/plain.stet), for any customers and any two plans:
 - Each customer gets exactly one wait, which lasts until the first server is free.
 - No wait is negative, and more servers never make anyone wait longer.
 
+It's also proved that the small table of logarithms that AVX-512 reads (src/dice.stet) gives just
+what other processors get by multiplying.
+
 **Only tested:**
-- The vector simulation, which is the one that normally runs. Each of its waits is compared with the
-  plain one's, and with the wait under one server fewer, on generated days and on the whole run above.
+- The vector simulation, which is the one that normally runs, and its skipping of larger plans. Each
+  of its waits is compared with the plain one's, and with the wait under one server fewer, on
+  generated days and on the whole first run above. Its printed table is compared with the plain
+  one's on 10,001 days of the station café, and at the options' limits.
+- The table of service times. It's compared with the formula on every roll for nine typical times,
+  and on some rolls for generated menus.
 - A plan's numbers don't depend on the other plans listed, or on the number of cores.
 - The made-up days have the rates and service times asked for, and one server's average wait is what
   queueing theory predicts.
 - Adding up the waits, reading the options and printing the table.
 
-**Checked as it runs:** no day has so many customers that a finishing time could pass 32 bits.
+**Checked as it runs:** no finishing time passes 32 bits.
