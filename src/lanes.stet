@@ -2,6 +2,7 @@
 // their customers are laid out, between being drawn and being served.
 import masks
 import ./cafe { seconds_per_hour }
+import ./queue { Visit }
 
 // A row fills one AVX-512 vector, two of AVX2's, or four of NEON's.
 pub const width = 32
@@ -36,6 +37,30 @@ pub data Line {
 }
 
 pub type GroupCount = Int where 0 <= it <= max_groups
+
+pub spec fn Slot.visit(self, lane: Int) -> Visit {
+  require 0 <= lane < width
+
+  Visit { arrival: @arrival[lane], soonest_finish: @soonest_finish[lane] }
+}
+
+pub spec fn Slot.takes_time(self) -> Bool {
+  every lane in 0..width { @arrival[lane] <= @soonest_finish[lane] }
+}
+
+// One lane's places in these groups, in order.
+pub spec fn visits(groups: [Group], lane: Int) -> [Visit] {
+  opaque
+
+  require 0 <= lane < width
+  claim result.size == groups.size * group_size
+  claim every at in 0..result.size {
+    result[at] == groups[at / group_size][at % group_size].visit(lane)
+  }
+
+  range_list(0, groups.size * group_size)
+    .map(at => groups[at / group_size][at % group_size].visit(lane))
+}
 
 pub inline fn in_any_lane(test: fn(masks.Lane32) -> Bool) -> Bool { masks.bitmask_x32(test) != 0 }
 

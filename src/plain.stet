@@ -97,7 +97,7 @@ spec fn free_after(customers: [Customer], staff: Staff) -> [Int] {
   after_serving(last, free_after(customers[..customers.size - 1], staff))
 }
 
-spec fn free_by(free_at: [Int], time: Int) -> Int { free_at.count(free => free <= time) }
+pub spec fn free_by(free_at: [Int], time: Int) -> Int { free_at.count(free => free <= time) }
 
 // By any time that you pick, the larger plan has at least as many servers free.
 proof fn more_are_free(customers: [Customer], fewer: Staff, more: Staff, time: Int) {
