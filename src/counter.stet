@@ -93,17 +93,17 @@ simd fn Counter.serve_narrow(
   possible: Findings,
   watch: fn(Int, WideRow),
 ) -> Findings? {
-  var tally = Tally {}
+  var tally = Tally(patience, possible)
   servers.serve(line.groups[..line.size], edit @free, (position, waits) => {
     for at in 0..group_size { watch(position * group_size + at, widen(waits[at])) }
-    tally.add(waits, patience, possible)
+    tally.add(waits)
   })
 
   last_free = @free[@free.size - 1]
   if in_any_lane(lane => last_free[lane] == u16.max_value()) { return none }
 
-  tally.remove_empty_places(line, @free[0], patience)
-  tally.add_to(edit @totals, possible)
+  tally.remove_empty_places(line, @free[0])
+  tally.add_to(edit @totals)
 }
 
 simd fn Counter.serve_wide(edit self, line: Line, patience: u32, watch: fn(Int, WideRow)) {

@@ -27,6 +27,7 @@ pub type Group = [Slot; group_size]
 
 // This keeps a line in the processor's fastest cache. A busy hour takes several lines.
 pub const max_groups = 64
+pub const max_slots = max_groups * group_size
 
 // Some or all of an hour's customers, in the first `size` groups. `customers` counts each lane's.
 pub data Line {
@@ -65,6 +66,8 @@ pub spec fn visits(groups: [Group], lane: Int) -> [Visit] {
 pub inline fn in_any_lane(test: fn(masks.Lane32) -> Bool) -> Bool { masks.bitmask_x32(test) != 0 }
 
 pub inline fn sum(row: Row) -> Int {
+  claim result == row.sum()
+
   var pairs = [u32(0); width / 2], total: u32 = 0
   for at in 0..width / 2 { pairs[at] = u32(row[2 * at]) + u32(row[2 * at + 1]) }
   for at in 0..width / 2 { total += pairs[at] }
