@@ -43,6 +43,8 @@ pub fn waits(customers: [Customer], staff: Staff) -> List<Int> {
     result[i] == wait_of(customers[i], free_after(customers[..i], staff))
   }
 
+  claim result == waits_of(customers, staff)
+
   var free_at = List.filled(staff, 0), waited = List<Int>()
   for at, customer in customers {
     invariant free_at == free_after(customers[..at], staff) and waited.size == at
@@ -64,7 +66,7 @@ fn first_free(free_at: [Int]) -> Size {
 }
 
 // The position of the earliest time, or of the first one if several tie.
-spec fn earliest(times: [Int]) -> Int {
+pub spec fn earliest(times: [Int]) -> Int {
   require times.size > 0
   claim 0 <= result < times.size
   claim every i in 0..times.size { times[result] <= times[i] }
@@ -76,7 +78,7 @@ spec fn earliest(times: [Int]) -> Int {
   if times[last] < times[best] { last } else { best }
 }
 
-spec fn wait_of(customer: Customer, free_at: [Int]) -> Int {
+pub spec fn wait_of(customer: Customer, free_at: [Int]) -> Int {
   require free_at.size > 0
 
   max(free_at[earliest(free_at)] - customer.arrival, 0)
@@ -90,14 +92,44 @@ spec fn after_serving(customer: Customer, free_at: [Int]) -> [Int] {
 }
 
 // When each server is next free, once these customers have been given a server.
-spec fn free_after(customers: [Customer], staff: Staff) -> [Int] {
+pub spec fn free_after(customers: [Customer], staff: Staff) -> [Int] {
   claim result.size == staff
 
   last = customers.last() else return List.filled(staff, 0)
   after_serving(last, free_after(customers[..customers.size - 1], staff))
 }
 
+// What `waits` returns, for a day of any length.
+pub spec fn waits_of(customers: [Customer], staff: Staff) -> [Int] {
+  opaque
+
+  claim result.size == customers.size
+  claim every i in 0..customers.size {
+    result[i] == wait_of(customers[i], free_after(customers[..i], staff))
+  }
+
+  range_list(0, customers.size).map(i => wait_of(customers[i], free_after(customers[..i], staff)))
+}
+
 pub spec fn free_by(free_at: [Int], time: Int) -> Int { free_at.count(free => free <= time) }
+
+// A customer's finishing time replaces the earliest one.
+pub proof fn serving_counts(before: [Customer], next: Customer, staff: Staff, time: Int) {
+  spec free_at = free_after(before, staff)
+  spec finish = next.arrival + wait_of(next, free_at) + next.service
+  claim free_by(free_after(before + [next], staff), time)
+    == free_by(free_at, time) - Int(free_at[earliest(free_at)] <= time) + Int(finish <= time)
+
+  prove (before + [next])[..before.size] == before
+  count_with(free_at, earliest(free_at), finish, free => free <= time)
+}
+
+pub proof fn waits_grow(before: [Customer], next: Customer, staff: Staff) {
+  claim waits_of(before + [next], staff)
+    == waits_of(before, staff) + [wait_of(next, free_after(before, staff))]
+
+  prove every i in 0..before.size + 1 { (before + [next])[..i] == before[..i] }
+}
 
 // By any time that you pick, the larger plan has at least as many servers free.
 proof fn more_are_free(customers: [Customer], fewer: Staff, more: Staff, time: Int) {

@@ -1,0 +1,132 @@
+part of so_far
+
+pub proof fn customers_come_first(day: DaySoFar, visits: [Visit]) {
+  require day.leads_to(visits)
+  decreases visits.size
+  claim every at, visit in visits { is_customer(visit) == (at < came(visits)) }
+  claim every visit in visits { day.now <= visit.arrival <= visits[visits.size - 1].arrival }
+
+  if visits.size > 0 { customers_come_first(day, visits[..visits.size - 1]) }
+}
+
+proof fn first_free_agrees(day: DaySoFar, free: [Int], staff: Staff, limit: Int, arrival: Int) {
+  require day.matches(free, staff, limit), arrival >= day.now
+
+  spec times = free_after(day.customers, staff)
+  claim free.size == staff
+  claim max(free[0], arrival)
+    == max(times[plain.earliest(times)] - day.hour * seconds_per_hour, arrival)
+
+  unfold day.matches(free, staff, limit)
+  first = times[plain.earliest(times)] - day.hour * seconds_per_hour
+  at = Instant { time: max(min(free[0], first), arrival) }
+  prove staff - free_by(free, at.time) == day.busy(staff, at.time)
+  queue.front_is_free(free, at.time)
+  count_range(times, time => time <= day.hour * seconds_per_hour + at.time)
+}
+
+proof fn serving_one(day: DaySoFar, free: [Int], staff: Staff, visit: Visit, limit: Int) {
+  require day.matches(free, staff, limit),
+    free.size == staff,
+    is_sound(visit),
+    visit.arrival >= day.now
+
+  spec finish = queue.finish(free[0], visit, limit)
+
+  require finish < limit
+
+  spec customer = customer_of(visit, day.hour)
+  spec next = DaySoFar {
+    customers: if is_customer(visit) { day.customers + [customer] } else { day.customers },
+    hour: day.hour,
+    now: visit.arrival,
+  }
+
+  claim next.matches(queue.replace_first(free, finish), staff, limit)
+  claim queue.wait(free[0], visit) == plain.wait_of(customer, free_after(day.customers, staff))
+
+  unfold day.matches(free, staff, limit)
+  first_free_agrees(day, free, staff, limit, visit.arrival)
+  queue.replacing_keeps_order(free, finish, limit)
+  after = queue.replace_first(free, finish)
+  prove every at: Instant {
+    at.time < next.now or staff - free_by(after, at.time) == next.busy(staff, at.time)
+  } by {
+    prove at.time < day.now or staff - free_by(free, at.time) == day.busy(staff, at.time)
+    queue.replacing_counts(free, finish, at.time)
+    plain.serving_counts(day.customers, customer, staff, day.hour * seconds_per_hour + at.time)
+  }
+
+  unfold next.matches(after, staff, limit)
+}
+
+proof fn serving_some(
+  day: DaySoFar,
+  free: [Int],
+  staff: Staff,
+  visits: [Visit],
+  limit: Int,
+  count: Int,
+) {
+  require day.matches(free, staff, limit),
+    free.size == staff,
+    day.leads_to(visits),
+    0 <= count <= visits.size
+
+  spec after = queue.after(free, visits, limit, count)
+  spec waits = queue.waits(free, visits, limit)
+  spec done = visits[..count]
+
+  require after[staff - 1] < limit
+  decreases count
+
+  claim day.after(done).matches(after, staff, limit)
+  claim waits[..came(done)] == day.waits(done, staff)
+  claim every at in came(done)..count { waits[at] == max(after[0] - hour_end, 0) }
+
+  unfold queue.after(free, visits, limit, count)
+  unfold day.after(done)
+  if count > 0 {
+    earlier = visits[..count - 1]
+    before = queue.after(free, visits, limit, count - 1)
+    visit = visits[count - 1]
+    prove done == earlier + [visit] and done[..count - 1] == earlier
+    serving_some(day, free, staff, visits, limit, count - 1)
+    serving_one(day.after(earlier), before, staff, visit, limit)
+    customers_come_first(day, done)
+    plain.waits_grow(day.after(earlier).customers, customer_of(visit, day.hour), staff)
+    if is_customer(visit) {
+      prove came(done) == count and came(earlier) == count - 1
+      prove day.waits(done, staff) == day.waits(earlier, staff) + [waits[count - 1]]
+    } else {
+      unfold day.after(earlier).matches(before, staff, limit)
+      prove max(after[0], hour_end) == max(before[0], hour_end)
+    }
+  }
+}
+
+// However a line is served, no time gets further than all of its orders put end to end.
+pub proof fn times_are_bounded(
+  day: DaySoFar,
+  free: [Int],
+  staff: Staff,
+  visits: [Visit],
+  limit: Int,
+  count: Int,
+) {
+  require day.matches(free, staff, limit),
+    free.size == staff,
+    day.leads_to(visits),
+    0 <= count <= visits.size
+  decreases count
+  claim every time in queue.after(free, visits, limit, count) {
+    time <= hour_end + max_service * (day.customers.size + came(visits[..count]))
+  }
+
+  unfold day.matches(free, staff, limit)
+  unfold queue.after(free, visits, limit, count)
+  if count > 0 {
+    times_are_bounded(day, free, staff, visits, limit, count - 1)
+    prove visits[..count] == visits[..count - 1] + [visits[count - 1]]
+  }
+}
