@@ -5,6 +5,7 @@ import ./counter { Counter, overnight }
 import ./dice { Day }
 import ./draws { Draw, Source }
 import ./lanes { Line, Row, WideRow, group_size, hour_end, width }
+import ./so_far { DaysSoFar }
 import ./tally { Findings }
 import ./totals { Totals }
 
@@ -57,6 +58,7 @@ simd fn Batch.serve(edit self, line: Line, elapsed: u32, watch: fn(Int, Int, Wid
   @customers += lanes.sum(line.customers)
   for edit counter in @counters[..@in_play] { counter.pass_time(elapsed) }
 
+  days: ProofOnly<DaysSoFar> = proof_only(so_far.no_days())
   var findings = Findings {}
   for plan in 0..@counters.size {
     if plan == @in_play {
@@ -65,7 +67,8 @@ simd fn Batch.serve(edit self, line: Line, elapsed: u32, watch: fn(Int, Int, Wid
     }
 
     edit counter = @counters[plan]
-    findings = counter.serve(line, @patience, findings, (slot, waits) => watch(plan, slot, waits))
+    findings =
+      counter.serve(line, @patience, findings, days, (slot, waits) => watch(plan, slot, waits))
 
     // If nobody waited, more servers would change nothing, except for someone who waited in an
     // earlier line and is still being served.

@@ -2,16 +2,15 @@
 //
 // Finishing times are kept in 16 bits, which reach 18 hours past the start of the hour. If a line
 // outlasts that, it's served again with 32-bit times, as is the rest of the day.
-import ./cafe { Staff }
-import ./lanes { Line, Row, WideRow, group_size, hour_end, in_any_lane, width, zeros }
+import ./cafe { Staff, max_staff }
+import ./lanes { Line, Row, WideRow, group_size, in_any_lane, widen, width, zeros }
 import ./servers
-import ./tally { Findings, Tally }
+import ./so_far { DaysSoFar }
+import ./tally { Added, Findings, Tally, WideTally }
 import ./totals { Totals }
 
 // After this many seconds every server is free, so it's the time from one day to the next.
 pub const overnight = u32.max_value()
-
-const wide_zeros: WideRow = [0; width]
 
 // The lists have the times when the servers are free, earliest first.
 pub type Counter {
@@ -19,6 +18,48 @@ pub type Counter {
   free_before: List<Row>,                   // as they were before the latest line
   wide_free: List<WideRow> = [],            // in place of the others, unless it's empty
   pub readonly totals: Totals = Totals {},  // with no count of customers, which the plans share
+}
+  claim 1 <= @free.size <= max_staff and @free_before.size == @free.size
+  claim @totals.customers == 0
+
+pub spec fn Counter.staff(self) -> Staff { @free.size }
+
+pub spec fn Counter.is_narrow(self) -> Bool { @wide_free.is_empty() }
+
+// Its servers are as busy as the plain simulation's are, on these days.
+pub spec fn Counter.is_at(self, days: DaysSoFar) -> Bool {
+  if @is_narrow() { days.are_in(@free, @staff()) } else { days.are_in(@wide_free, @staff()) }
+}
+
+// They were so before the latest line, in 16 bits.
+pub spec fn Counter.was_at(self, days: DaysSoFar) -> Bool { days.are_in(@free_before, @staff()) }
+
+pub spec fn Counter.is_ready(self, days: DaysSoFar) -> Bool {
+  @is_at(days) and (not @is_narrow() or @was_at(days))
+}
+
+// Since `before`, the totals have gained just the plain simulation's waits for this line.
+pub spec fn Counter.has_added(
+  self,
+  before: Totals,
+  days: DaysSoFar,
+  line: Line,
+  patience: Int,
+) -> Bool {
+  @totals.seconds_waited
+      == before.seconds_waited + days.amount(line, @staff(), :seconds_waited, patience)
+    and @totals.kept_too_long
+      == before.kept_too_long + days.amount(line, @staff(), :kept_too_long, patience)
+}
+
+pub spec fn are_true_of(
+  findings: Findings,
+  days: DaysSoFar,
+  line: Line,
+  staff: Staff,
+  patience: Int,
+) -> Bool {
+  every waits in days.waits(line, staff) { findings.allow(waits, patience) }
 }
 
 pub fn Counter.new(staff: Staff) -> Counter {
@@ -65,62 +106,91 @@ pub inline fn Counter.serve(
   line: Line,
   patience: u32,
   possible: Findings,
+  days: ProofOnly<DaysSoFar>,
   watch: fn(Int, WideRow),
 ) -> Findings {
+  proved require @is_ready(days),
+    days.lead_to(line),
+    are_true_of(possible, days, line, @staff(), patience)
+  claim @staff() == old @staff() and @is_at(days.after(line))
+  claim @has_added(old @totals, days, line, patience)
+  claim are_true_of(result, days, line, @staff(), patience)
+  claim result.any_wait or @is_narrow()
+  claim if old @is_narrow() { @was_at(days) }
+  claim old @is_narrow() or not @is_narrow()
+
   if @wide_free.is_empty() {
-    if @serve_narrow(line, narrow(patience), possible, watch) is some(findings) { return findings }
+    if @serve_narrow(line, patience, possible, days, watch) is some(findings) { return findings }
     @wide_free = @free_before.map(free => widen(free))
+    proof so_far.widening(days, @free_before, @wide_free, @staff())
   }
 
-  @serve_wide(line, patience, watch)
+  @serve_wide(line, patience, days, watch)
   Findings {}
 }
 
 // Beside a 16-bit time, any longer one acts just as the largest u16 does.
 fn narrow(seconds: u32) -> u16 { u16(min(seconds, u16.max_value())) }
 
-inline fn widen(row: Row) -> WideRow {
-  var wide = wide_zeros
-  for lane in 0..width { wide[lane] = row[lane] }
-  wide
-}
-
 // Returns none, with nothing added to the totals, if a time didn't fit in 16 bits.
 simd fn Counter.serve_narrow(
   edit self,
   line: Line,
-  patience: u16,
+  patience: u32,
   possible: Findings,
+  days: ProofOnly<DaysSoFar>,
   watch: fn(Int, WideRow),
 ) -> Findings? {
-  var tally = Tally(patience, possible)
-  servers.serve(line.groups[..line.size], edit @free, (position, waits) => {
+  proved require days.are_in(@free, @staff()),
+    days.lead_to(line),
+    are_true_of(possible, days, line, @staff(), patience)
+  claim @staff() == old @staff()
+  claim if result is some(findings) {
+    days.after(line).are_in(@free, @staff())
+      and @has_added(old @totals, days, line, patience)
+      and are_true_of(findings, days, line, @staff(), patience)
+  } else {
+    @totals == old @totals
+  }
+
+  spec staff = @staff()
+  spec before = @free
+  proof so_far.can_be_served(days, before, staff, line)
+  var tally = Tally(narrow(patience), possible)
+  servers.serve(line.groups[..line.size], edit @free, edit tally, (position, waits) => {
     for at in 0..group_size { watch(position * group_size + at, widen(waits[at])) }
-    tally.add(waits)
   })
 
   last_free = @free[@free.size - 1]
   if in_any_lane(lane => last_free[lane] == u16.max_value()) { return none }
 
+  proof so_far.line_is_plain(days, before, staff, line, @free, tally.added)
   tally.remove_empty_places(line, @free[0])
+  are_the_plain_waits(tally.added, proof_only(Added { by_lane: days.waits(line, staff) }))
   tally.add_to(edit @totals)
 }
 
-simd fn Counter.serve_wide(edit self, line: Line, patience: u32, watch: fn(Int, WideRow)) {
-  // A line has too few slots for any of these to wrap.
-  var low_halves = wide_zeros, high_halves = wide_zeros, too_long = wide_zeros
-  groups = line.groups[..line.size]
-  servers.serve(groups, edit @wide_free, (position, waits) => {
-    for at in 0..group_size {
-      watch(position * group_size + at, waits[at])
-      arrival = widen(groups[position][at].arrival)
-      for lane in 0..width {
-        wait = if arrival[lane] < hour_end { waits[at][lane] } else { 0 }
-        low_halves[lane] = low_halves[lane] +% (wait & 0xffff)
-        high_halves[lane] = high_halves[lane] +% (wait >> 16)
-        too_long[lane] = if wait > patience { too_long[lane] +% 1 } else { too_long[lane] }
-      }
-    }
+// Every wait that goes into the totals is the one that the plain simulation gives that customer.
+inline fn are_the_plain_waits(_added: ProofOnly<Added>, _plain: ProofOnly<Added>) {
+  proved require _added.by_lane == _plain.by_lane
+}
+
+simd fn Counter.serve_wide(
+  edit self,
+  line: Line,
+  patience: u32,
+  days: ProofOnly<DaysSoFar>,
+  watch: fn(Int, WideRow),
+) {
+  proved require days.are_in(@wide_free, @staff()), days.lead_to(line)
+  claim days.after(line).are_in(@wide_free, @staff()), @has_added(old @totals, days, line, patience)
+
+  spec staff = @staff()
+  spec before = @wide_free
+  proof so_far.can_be_served(days, before, staff, line)
+  var tally = WideTally(patience)
+  servers.serve(line.groups[..line.size], edit @wide_free, edit tally, (position, waits) => {
+    for at in 0..group_size { watch(position * group_size + at, waits[at]) }
   })
 
   last_free = @wide_free[@wide_free.size - 1]
@@ -128,8 +198,8 @@ simd fn Counter.serve_wide(edit self, line: Line, patience: u32, watch: fn(Int, 
     panic("the limits in cafe.stet keep a line far short of 2^32 seconds")
   }
 
-  @totals.seconds_waited += 65_536 * wide_sum(high_halves) + wide_sum(low_halves)
-  @totals.kept_too_long += wide_sum(too_long)
+  proof so_far.line_is_plain(days, before, staff, line, @wide_free, tally.added)
+  tally.remove_empty_places(line, @wide_free[0])
+  are_the_plain_waits(tally.added, proof_only(Added { by_lane: days.waits(line, staff) }))
+  tally.add_to(edit @totals)
 }
-
-inline fn wide_sum(row: WideRow) -> Int { row.sum(number => Int(number)) }

@@ -11,6 +11,7 @@ pub type Row = [u16; width]
 pub type WideRow = [u32; width]
 
 pub const zeros: Row = [0; width]
+pub const wide_zeros: WideRow = [0; width]
 
 // Times are in seconds since the hour began, so that they fit in 16 bits.
 pub const hour_end: u16 = seconds_per_hour
@@ -63,7 +64,21 @@ pub spec fn visits(groups: [Group], lane: Int) -> [Visit] {
     .map(at => groups[at / group_size][at % group_size].visit(lane))
 }
 
+pub spec fn Line.visits(self, lane: Int) -> [Visit] {
+  require 0 <= lane < width
+
+  visits(@groups[..@size], lane)
+}
+
 pub inline fn in_any_lane(test: fn(masks.Lane32) -> Bool) -> Bool { masks.bitmask_x32(test) != 0 }
+
+pub inline fn widen(row: Row) -> WideRow {
+  claim every lane in 0..width { result[lane] == row[lane] }
+
+  var wide = wide_zeros
+  for lane in 0..width { wide[lane] = row[lane] }
+  wide
+}
 
 pub inline fn sum(row: Row) -> Int {
   claim result == row.sum()

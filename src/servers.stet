@@ -41,6 +41,13 @@ pub u32 is Time {
   }
 }
 
+pub trait TalliesWaits<T: Time + Addable> {
+  // Each lane's waits so far.
+  spec waits(self) -> [[Int]]
+
+  add(edit self, waits: [[T; width]; group_size])
+}
+
 // One lane's number from each row.
 pub spec fn column<T: Time + Addable>(rows: [[T; width]], lane: Int) -> [Int] {
   opaque
@@ -70,19 +77,36 @@ pub spec fn has_served<T: Time + Addable>(
   }
 }
 
-// These are the waits of the group at `position`.
-pub spec fn are_waits<T: Time + Addable>(
+// `tallied` has each lane's waits for the first `count` groups.
+pub spec fn has_tallied<T: Time + Addable>(
   before: [[T; width]],
   groups: [Group],
-  position: Int,
-  waits: [[T; width]],
+  count: Int,
+  tallied: [[Int]],
 ) -> Bool {
   opaque
-  before.size > 0 and 0 <= position < groups.size and every lane in 0..width {
-    from = position * group_size
-    column(waits, lane)
-      == queue.waits(column(before, lane), visits(groups, lane), T.limit())[from..from + group_size]
-  }
+  before.size > 0
+    and 0 <= count <= groups.size
+    and tallied.size == width
+    and every lane in 0..width {
+      tallied[lane]
+        == queue.waits(column(before, lane), visits(groups, lane), T.limit())[..count * group_size]
+    }
+}
+
+pub spec fn is_empty(tallied: [[Int]]) -> Bool {
+  tallied.size == width and every waits in tallied { waits.is_empty() }
+}
+
+// `now` is `earlier`, with these rows added to each lane.
+pub spec fn has_added<T: Time + Addable>(
+  earlier: [[Int]],
+  rows: [[T; width]],
+  now: [[Int]],
+) -> Bool {
+  earlier.size == width
+    and now.size == width
+    and every lane in 0..width { now[lane] == earlier[lane] + column(rows, lane) }
 }
 
 pub spec fn take_time(groups: [Group]) -> Bool {
@@ -91,47 +115,55 @@ pub spec fn take_time(groups: [Group]) -> Bool {
   }
 }
 
-// Serves the groups in order, and passes `on_waits` each one's position and waits. `free` has the
-// times when the servers are free. One that's too late for T stays at T's largest value, and so
-// ends up last in `free`. The caller has to look for it there, since the waits are then wrong.
-pub inline fn serve<T: Time + Addable>(
+// Serves the groups in order, and adds their waits to `tally`. `watch` gets each group's position
+// and waits. `free` has the times when the servers are free. One that's too late for T stays at T's
+// largest value, and so ends up last in `free`. The caller has to look for it there, since the
+// waits are then wrong.
+pub inline fn serve<T: Time + Addable, S: TalliesWaits<T>>(
   groups: [Group],
   edit free: [[T; width]],
-  on_waits: fn(Int, [[T; width]; group_size]),
+  edit tally: S,
+  watch: fn(Int, [[T; width]; group_size]),
 ) {
   require free.size >= 1
-  proved require are_queues(free), take_time(groups)
-  claim has_served(old free, groups, groups.size, free)
+  proved require are_queues(free), take_time(groups), is_empty(tally.waits())
+  claim free.size == old free.size and has_served(old free, groups, groups.size, free)
+  claim has_tallied(old free, groups, groups.size, tally.waits())
 
   match free.size {
-    1 => serve_few<T, 1>(groups, edit free, on_waits)
-    2 => serve_few<T, 2>(groups, edit free, on_waits)
-    3 => serve_few<T, 3>(groups, edit free, on_waits)
-    else => serve_many(groups, edit free, on_waits)
+    1 => serve_few<T, S, 1>(groups, edit free, edit tally, watch)
+    2 => serve_few<T, S, 2>(groups, edit free, edit tally, watch)
+    3 => serve_few<T, S, 3>(groups, edit free, edit tally, watch)
+    else => serve_many(groups, edit free, edit tally, watch)
   }
 }
 
 // Sorts each finishing time into place as it comes.
-inline fn serve_few<T: Time + Addable, staff>(
+inline fn serve_few<T: Time + Addable, S: TalliesWaits<T>, staff>(
   groups: [Group],
   edit free: [[T; width]],
-  on_waits: fn(Int, [[T; width]; group_size]),
+  edit tally: S,
+  watch: fn(Int, [[T; width]; group_size]),
 ) {
   require free.size == staff
-  proved require are_queues(free), take_time(groups)
-  claim has_served(old free, groups, groups.size, free)
+  proved require are_queues(free), take_time(groups), is_empty(tally.waits())
+  claim free.size == old free.size and has_served(old free, groups, groups.size, free)
+  claim has_tallied(old free, groups, groups.size, tally.waits())
 
   var times = load<T, staff>(free, 0)
-  proof none_are_served(free, groups)
+  proof none_are_served(free, groups, tally.waits())
   prove identical(times[..], free)
   for position, group in groups {
     invariant has_served(free, groups, position, times)
+    invariant has_tallied(free, groups, position, tally.waits())
 
     proof are_still_queues(free, groups, position, times)
     spec before = times
     waits = serve_one_by_one(edit times, group)
-    proof next_is_served(free, groups, position, before, waits, times)
-    on_waits(position, waits)
+    spec earlier = tally.waits()
+    watch(position, waits)
+    tally.add(waits)
+    proof next_is_served(free, groups, position, before, waits, times, earlier, tally.waits())
   }
 
   store(times, edit free, 0)
@@ -188,27 +220,41 @@ inline fn serve_one_by_one<T: Time + Addable, staff>(
 // Four customers can only get the four servers who are free first. So they're served by those
 // alone, whose new times are then merged with the rest. That takes nine comparisons for every four
 // other servers, where sorting the times in one by one would take sixteen.
-inline fn serve_many<T: Time + Addable>(
+inline fn serve_many<T: Time + Addable, S: TalliesWaits<T>>(
   groups: [Group],
   edit free: [[T; width]],
-  on_waits: fn(Int, [[T; width]; group_size]),
+  edit tally: S,
+  watch: fn(Int, [[T; width]; group_size]),
 ) {
   require free.size >= 4
-  proved require are_queues(free), take_time(groups)
-  claim has_served(old free, groups, groups.size, free)
+  proved require are_queues(free), take_time(groups), is_empty(tally.waits())
+  claim free.size == old free.size and has_served(old free, groups, groups.size, free)
+  claim has_tallied(old free, groups, groups.size, tally.waits())
 
   var first = load<T, 4>(free, 0)
-  proof none_are_served(free, groups)
+  proof none_are_served(free, groups, tally.waits())
   prove identical(first + free[4..], free)
   for position, group in groups {
     invariant free.size == old free.size
       and has_served(old free, groups, position, first + free[4..])
+    invariant has_tallied(old free, groups, position, tally.waits())
 
     spec before = first + free[4..]
     proof are_still_queues(old free, groups, position, before)
     waits = serve_four(edit first, edit free, group)
-    proof next_is_served(old free, groups, position, before, waits, first + free[4..])
-    on_waits(position, waits)
+    spec earlier = tally.waits()
+    watch(position, waits)
+    tally.add(waits)
+    proof next_is_served(
+      old free,
+      groups,
+      position,
+      before,
+      waits,
+      first + free[4..],
+      earlier,
+      tally.waits(),
+    )
   }
 
   spec after = first + free[4..]

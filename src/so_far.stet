@@ -3,10 +3,13 @@
 part proofs/so_far
 
 import ./cafe { Hour, Staff, seconds_per_hour }
-import ./lanes { hour_end }
+import ./lanes { Line, Row, WideRow, group_size, hour_end, width }
 import ./odds { max_service }
 import ./plain { Customer, free_after, free_by, waits_of }
 import ./queue { Instant, Visit, is_queue }
+import ./servers { Time, column }
+import ./tally { Added }
+import ./totals { Measure }
 
 // `now` is in seconds since `hour` began. Nobody who is still to come arrives before it.
 pub spec data DaySoFar { customers: [Customer], hour: Hour, now: u16 }
@@ -74,6 +77,53 @@ pub spec fn DaySoFar.matches(self, free: [Int], staff: Staff, limit: Int) -> Boo
     }
 }
 
+// The day in each lane of a batch.
+pub spec data DaysSoFar { by_lane: [DaySoFar] } where by_lane.size == width
+
+pub spec fn DaysSoFar.lead_to(self, line: Line) -> Bool {
+  line.size > 0 and every lane in 0..width {
+    @by_lane[lane].leads_to(line.visits(lane)) and line.customers[lane] == came(line.visits(lane))
+  }
+}
+
+pub spec fn DaysSoFar.after(self, line: Line) -> DaysSoFar {
+  opaque
+
+  claim every lane in 0..width {
+    result.by_lane[lane] == @by_lane[lane].after(line.visits(lane))
+  }
+
+  DaysSoFar { by_lane: range_list(0, width).map(lane => @by_lane[lane].after(line.visits(lane))) }
+}
+
+// The plain simulation's waits for each lane's customers in this line.
+pub spec fn DaysSoFar.waits(self, line: Line, staff: Staff) -> [[Int]] {
+  opaque
+
+  claim result.size == width
+  claim every lane in 0..width {
+    result[lane] == @by_lane[lane].waits(line.visits(lane), staff)
+  }
+
+  range_list(0, width).map(lane => @by_lane[lane].waits(line.visits(lane), staff))
+}
+
+// What those waits should add to a total.
+pub spec fn DaysSoFar.amount(
+  self,
+  line: Line,
+  staff: Staff,
+  measure: Measure,
+  patience: Int,
+) -> Int {
+  @waits(line, staff).sum(waits => totals.amount(measure, waits, patience))
+}
+
+pub spec fn DaysSoFar.are_in<T: Time + Addable>(self, rows: [[T; width]], staff: Staff) -> Bool {
+  rows.size == staff
+    and every lane in 0..width { @by_lane[lane].matches(column(rows, lane), staff, T.limit()) }
+}
+
 // Serving visits in a lane gives each customer the plain simulation's wait, unless a time reaches
 // the limit.
 pub proof fn serving_is_plain(
@@ -96,4 +146,83 @@ pub proof fn serving_is_plain(
 
   serving_some(day, free, staff, visits, limit, visits.size)
   prove visits[..visits.size] == visits
+}
+
+// The same, for a whole line in all the lanes.
+pub proof fn line_is_plain<T: Time + Addable>(
+  days: DaysSoFar,
+  before: [[T; width]],
+  staff: Staff,
+  line: Line,
+  after: [[T; width]],
+  added: Added,
+) {
+  require servers.has_tallied(before, line.groups[..line.size], line.size, added.by_lane),
+    added.by_lane.size == width
+  require days.are_in(before, staff), days.lead_to(line)
+  require servers.has_served(before, line.groups[..line.size], line.size, after),
+    after.size == staff
+  require every lane in 0..width { after[staff - 1][lane].seconds() < T.limit() }
+  claim days.after(line).are_in(after, staff)
+  claim added.fits(line, after[0]) and added.of_customers(line).by_lane == days.waits(line, staff)
+
+  unfold servers.has_tallied(before, line.groups[..line.size], line.size, added.by_lane)
+  prove every lane in 0..width {
+    added.by_lane[lane] == queue.waits(column(before, lane), line.visits(lane), T.limit())
+  }
+
+  unfold servers.has_served(before, line.groups[..line.size], line.size, after)
+  prove every lane in 0..width {
+    waits = queue.waits(column(before, lane), line.visits(lane), T.limit())
+    days.after(line).by_lane[lane].matches(column(after, lane), staff, T.limit())
+      and waits[..line.customers[lane]] == days.waits(line, staff)[lane]
+      and every wait in waits[line.customers[lane]..] {
+        wait == max(after[0][lane].seconds() - hour_end, 0)
+      }
+  } by {
+    serving_is_plain(days.by_lane[lane], column(before, lane), staff, line.visits(lane), T.limit())
+  }
+}
+
+pub proof fn can_be_served<T: Time + Addable>(
+  days: DaysSoFar,
+  rows: [[T; width]],
+  staff: Staff,
+  line: Line,
+) {
+  require days.are_in(rows, staff), days.lead_to(line)
+  claim servers.are_queues(rows), servers.take_time(line.groups[..line.size])
+
+  prove every lane in 0..width { is_queue(column(rows, lane), T.limit()) } by {
+    unfold days.by_lane[lane].matches(column(rows, lane), staff, T.limit())
+  }
+
+  prove every position in 0..line.size {
+    every at in 0..group_size {
+      every lane in 0..width { is_sound(line.groups[position][at].visit(lane)) }
+    }
+  } by {
+    prove line.groups[position][at].visit(lane) == line.visits(lane)[position * group_size + at]
+  }
+}
+
+pub proof fn widening(days: DaysSoFar, narrow: [Row], wide: [WideRow], staff: Staff) {
+  require days.are_in(narrow, staff), wide.size == staff
+  require every server in 0..staff {
+    every lane in 0..width { wide[server][lane] == narrow[server][lane] }
+  }
+
+  claim days.are_in(wide, staff)
+
+  prove every lane in 0..width {
+    days.by_lane[lane].matches(column(wide, lane), staff, u32.max_value())
+  } by {
+    prove column(wide, lane) == column(narrow, lane)
+    unfold days.by_lane[lane].matches(column(wide, lane), staff, u32.max_value())
+    unfold days.by_lane[lane].matches(column(narrow, lane), staff, u16.max_value())
+  }
+}
+
+pub spec fn no_days() -> DaysSoFar {
+  DaysSoFar { by_lane: range_list(0, width).map(_ => DaySoFar { customers: [], hour: 0, now: 0 }) }
 }

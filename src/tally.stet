@@ -1,8 +1,10 @@
 // Adds up the waits of one line of customers under one plan, without leaving 16-bit lanes.
 part proofs/tally
 
-import ./lanes { Line, Row, group_size, hour_end, in_any_lane, max_slots, width, zeros }
-import ./servers { column }
+import ./lanes {
+  Line, Row, WideRow, group_size, hour_end, in_any_lane, max_slots, wide_zeros, width, zeros,
+}
+import ./servers { TalliesWaits, Time, column, has_added }
 import ./totals { Totals }
 
 // What a line's waits may include. More servers never make anyone wait longer (plain.stet proves
@@ -45,6 +47,36 @@ expect max_slots <= 256
 // The waits that a Tally stands for.
 pub spec data Added { by_lane: [[Int]] }
 
+spec fn nothing_added() -> Added {
+  Added { by_lane: range_list(0, width).map(_ => range_list(0, 0)) }
+}
+
+spec fn Added.with_rows<T: Time + Addable>(self, rows: [[T; width]]) -> Added {
+  require @by_lane.size == width
+
+  Added { by_lane: range_list(0, width).map(lane => @by_lane[lane] + column(rows, lane)) }
+}
+
+// Each lane's waits end with its empty places, which wait from the end of the hour until the first
+// server is free.
+pub spec fn Added.fits<T: Time + Addable>(self, line: Line, first_free: [T; width]) -> Bool {
+  @by_lane.size == width and every lane, waits in @by_lane {
+    line.customers[lane] <= waits.size == line.size * group_size
+      and every wait in waits[line.customers[lane]..] {
+        wait == max(first_free[lane].seconds() - hour_end, 0)
+      }
+  }
+}
+
+pub spec fn Added.of_customers(self, line: Line) -> Added {
+  require @by_lane.size == width
+
+  Added {
+    by_lane: range_list(0, width)
+      .map(lane => @by_lane[lane][..min(line.customers[lane], @by_lane[lane].size)]),
+  }
+}
+
 spec fn are_seconds(waits: [Int]) -> Bool {
   every wait in waits { 0 <= wait <= u16.max_value() }
 }
@@ -56,82 +88,66 @@ pub inline fn Tally.new(patience: u16, possible: Findings) -> Tally {
   claim result.patience == patience and result.possible == possible
   claim every waits in result.added.by_lane { waits.is_empty() }
 
-  Tally {
-    patience,
-    possible,
-    added: proof_only(Added { by_lane: range_list(0, width).map(_ => range_list(0, 0)) }),
-  }
+  Tally { patience, possible, added: proof_only(nothing_added()) }
 }
 
-pub inline fn Tally.add(edit self, waits: [Row; group_size]) {
-  claim every lane in 0..width {
-    @added.by_lane[lane] == old @added.by_lane[lane] + column(waits, lane)
-  }
+pub Tally is TalliesWaits<u16> {
+  spec fn waits(self) -> [[Int]] { @added.by_lane }
 
-  @added = proof_only(
-    Added { by_lane: range_list(0, width).map(lane => @added.by_lane[lane] + column(waits, lane)) }
-  )
+  inline fn add(edit self, waits: [Row; group_size]) {
+    claim has_added(old @added.by_lane, waits, @added.by_lane)
 
-  for at in 0..group_size {
-    invariant every lane in 0..width {
-      @sums[lane] == ((old @added).by_lane[lane].sum() + column(waits, lane)[..at].sum()) % 65_536
-    }
+    @added = proof_only(@added.with_rows(waits))
 
-    for lane in 0..width { @sums[lane] = @sums[lane] +% waits[at][lane] }
-  }
-
-  if @possible.large_sum {
     for at in 0..group_size {
       invariant every lane in 0..width {
-        @high_bytes[lane]
-          == (high_bytes_of((old @added).by_lane[lane]) + high_bytes_of(column(waits, lane)[..at]))
-            % 65_536
+        @sums[lane] == ((old @added).by_lane[lane].sum() + column(waits, lane)[..at].sum()) % 65_536
       }
 
-      for lane in 0..width {
-        @high_bytes[lane] = @high_bytes[lane] +% (waits[at][lane] >> 8)
+      for lane in 0..width { @sums[lane] = @sums[lane] +% waits[at][lane] }
+    }
+
+    if @possible.large_sum {
+      for at in 0..group_size {
+        invariant every lane in 0..width {
+          @high_bytes[lane]
+            == (
+              high_bytes_of((old @added).by_lane[lane]) + high_bytes_of(column(waits, lane)[..at])
+            ) % 65_536
+        }
+
+        for lane in 0..width {
+          @high_bytes[lane] = @high_bytes[lane] +% (waits[at][lane] >> 8)
+        }
       }
     }
-  }
 
-  if @possible.too_long {
-    // Subtracting all ones adds 1, in fewer instructions than adding it takes here.
-    for at in 0..group_size {
-      invariant every lane in 0..width {
-        @too_long[lane]
-          == (
-            (old @added).by_lane[lane].count(wait => wait > @patience)
-              + column(waits, lane)[..at].count(wait => wait > @patience)
-          ) % 65_536
-      }
+    if @possible.too_long {
+      // Subtracting all ones adds 1, in fewer instructions than adding it takes here.
+      for at in 0..group_size {
+        invariant every lane in 0..width {
+          @too_long[lane]
+            == (
+              (old @added).by_lane[lane].count(wait => wait > @patience)
+                + column(waits, lane)[..at].count(wait => wait > @patience)
+            ) % 65_536
+        }
 
-      for lane in 0..width {
-        ones = if waits[at][lane] > @patience { u16.max_value() } else { 0 }
-        @too_long[lane] = @too_long[lane] -% ones
+        for lane in 0..width {
+          ones = if waits[at][lane] > @patience { u16.max_value() } else { 0 }
+          @too_long[lane] = @too_long[lane] -% ones
+        }
       }
     }
   }
 }
 
-// The empty places were added too, which is quicker than leaving them out. Each waited from the end
-// of the hour until the first server is free.
+// The empty places were added too, which is quicker than leaving them out.
 pub inline fn Tally.remove_empty_places(edit self, line: Line, first_free: Row) {
-  proved require every lane, added in @added.by_lane {
-    line.customers[lane] <= added.size == line.size * group_size
-      and every wait in added[line.customers[lane]..] {
-        wait == max(first_free[lane] - hour_end, 0)
-      }
-  }
+  proved require @added.fits(line, first_free)
+  claim @added == (old @added).of_customers(line)
 
-  claim every lane in 0..width {
-    @added.by_lane[lane] == (old @added).by_lane[lane][..line.customers[lane]]
-  }
-
-  @added = proof_only(
-    Added {
-      by_lane: range_list(0, width).map(lane => @added.by_lane[lane][..line.customers[lane]]),
-    }
-  )
+  @added = proof_only(@added.of_customers(line))
   prove every lane, all in (old @added).by_lane {
     splits(all, line.customers[lane], max(first_free[lane] - hour_end, 0), @patience)
   } by {
@@ -206,3 +222,97 @@ inline fn Tally.add_large_sums_to(self, edit totals: Totals) -> Bool {
   totals.seconds_waited += 256 * lanes.sum(@high_bytes) + lanes.sum(low_bytes)
   in_any_lane(lane => (@high_bytes[lane] >= 256) | (@sums[lane] < low_bytes[lane]))
 }
+
+// The same for 32-bit waits, which are split into halves so that their sums don't wrap.
+pub type WideTally {
+  pub readonly patience: u32,
+  low_halves: WideRow = wide_zeros,
+  high_halves: WideRow = wide_zeros,
+  too_long: WideRow = wide_zeros,
+  pub readonly added: ProofOnly<Added>,
+}
+  claim @added.by_lane.size == width
+  claim every lane, waits in @added.by_lane {
+    @low_halves[lane] == low_halves_of(waits) % (1 << 32)
+      and @high_halves[lane] == high_halves_of(waits) % (1 << 32)
+      and @too_long[lane] == waits.count(wait => wait > @patience) % (1 << 32)
+      and every wait in waits { 0 <= wait <= u32.max_value() }
+  }
+
+spec fn low_halves_of(waits: [Int]) -> Int { waits.sum(wait => wait % 65_536) }
+spec fn high_halves_of(waits: [Int]) -> Int { waits.sum(wait => wait / 65_536) }
+
+pub inline fn WideTally.new(patience: u32) -> WideTally {
+  claim result.patience == patience
+  claim every waits in result.added.by_lane { waits.is_empty() }
+
+  WideTally { patience, added: proof_only(nothing_added()) }
+}
+
+pub WideTally is TalliesWaits<u32> {
+  spec fn waits(self) -> [[Int]] { @added.by_lane }
+
+  inline fn add(edit self, waits: [WideRow; group_size]) {
+    claim has_added(old @added.by_lane, waits, @added.by_lane)
+
+    @added = proof_only(@added.with_rows(waits))
+    for at in 0..group_size {
+      invariant every lane in 0..width {
+        done = (old @added).by_lane[lane] + column(waits, lane)[..at]
+        @low_halves[lane] == low_halves_of(done) % (1 << 32)
+          and @high_halves[lane] == high_halves_of(done) % (1 << 32)
+          and @too_long[lane] == done.count(wait => wait > @patience) % (1 << 32)
+      }
+
+      for lane in 0..width {
+        wait = waits[at][lane]
+        @low_halves[lane] = @low_halves[lane] +% (wait & 0xffff)
+        @high_halves[lane] = @high_halves[lane] +% (wait >> 16)
+        @too_long[lane] = if wait > @patience { @too_long[lane] +% 1 } else { @too_long[lane] }
+      }
+    }
+  }
+}
+
+pub inline fn WideTally.remove_empty_places(edit self, line: Line, first_free: WideRow) {
+  proved require @added.fits(line, first_free)
+  claim @added == (old @added).of_customers(line)
+
+  @added = proof_only(@added.of_customers(line))
+  prove every lane, all in (old @added).by_lane {
+    splits(all, line.customers[lane], max(first_free[lane] - hour_end, 0), @patience)
+  } by {
+    equal_tail(all, line.customers[lane], max(first_free[lane] - hour_end, 0), @patience)
+  }
+
+  slots = u32(line.size * group_size)
+  customers = lanes.widen(line.customers)
+  for lane in 0..width {
+    empty = slots -% customers[lane]
+    wait = first_free[lane].saturating_sub(hour_end)
+    @low_halves[lane] = @low_halves[lane] -% empty *% (wait & 0xffff)
+    @high_halves[lane] = @high_halves[lane] -% empty *% (wait >> 16)
+    @too_long[lane] = if wait > @patience { @too_long[lane] -% empty } else { @too_long[lane] }
+  }
+}
+
+pub inline fn WideTally.add_to(self, edit totals: Totals) {
+  proved require every waits in @added.by_lane { waits.size <= max_slots }
+  claim totals.customers == old totals.customers
+  claim totals.seconds_waited
+    == old totals.seconds_waited + @added.by_lane.sum(waits => waits.sum())
+  claim totals.kept_too_long
+    == old totals.kept_too_long + @added.by_lane.sum(waits => waits.count(wait => wait > @patience))
+
+  prove every lane, waits in @added.by_lane {
+    65_536 * @high_halves[lane] + @low_halves[lane] == waits.sum()
+      and @too_long[lane] == waits.count(wait => wait > @patience)
+  } by {
+    halves_fit(waits)
+  }
+
+  totals.seconds_waited += 65_536 * wide_sum(@high_halves) + wide_sum(@low_halves)
+  totals.kept_too_long += wide_sum(@too_long)
+}
+
+inline fn wide_sum(row: WideRow) -> Int { row.sum(number => Int(number)) }

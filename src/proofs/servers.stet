@@ -43,9 +43,9 @@ spec fn has_same_times<T: Time + Addable>(
   }
 }
 
-proof fn none_are_served<T: Time + Addable>(free: [[T; width]], groups: [Group]) {
-  require free.size > 0
-  claim has_served(free, groups, 0, free)
+proof fn none_are_served<T: Time + Addable>(free: [[T; width]], groups: [Group], tallied: [[Int]]) {
+  require free.size > 0, is_empty(tallied)
+  claim has_served(free, groups, 0, free), has_tallied(free, groups, 0, tallied)
 }
 
 pub proof fn are_still_queues<T: Time + Addable>(
@@ -71,11 +71,16 @@ proof fn next_is_served<T: Time + Addable>(
   before: [[T; width]],
   waits: [[T; width]],
   after: [[T; width]],
+  earlier: [[Int]],
+  tallied: [[Int]],
 ) {
+  require has_tallied(first, groups, position, earlier), has_added(earlier, waits, tallied)
   require has_served(first, groups, position, before), 0 <= position < groups.size
   require is_served(before, groups[position], waits, after)
-  claim has_served(first, groups, position + 1, after), are_waits(first, groups, position, waits)
+  claim has_served(first, groups, position + 1, after),
+    has_tallied(first, groups, position + 1, tallied)
 
+  unfold has_tallied(first, groups, position, earlier)
   unfold has_served(first, groups, position, before)
   unfold is_served(before, groups[position], waits, after)
   from = position * group_size

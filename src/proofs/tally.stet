@@ -6,6 +6,8 @@ spec fn splits(all: [Int], kept: Int, wait: Int, patience: Int) -> Bool {
   0 <= kept <= all.size
     and all.sum() == all[..kept].sum() + empty * wait
     and high_bytes_of(all) == high_bytes_of(all[..kept]) + empty * (wait / 256)
+    and low_halves_of(all) == low_halves_of(all[..kept]) + empty * (wait % 65_536)
+    and high_halves_of(all) == high_halves_of(all[..kept]) + empty * (wait / 65_536)
     and all.count(each => each > patience)
       == all[..kept].count(each => each > patience) + if wait > patience { empty } else { 0 }
 }
@@ -28,4 +30,11 @@ spec fn fits(waits: [Int], patience: Int) -> Bool {
 proof fn bytes_fit(waits: [Int], patience: Int) {
   require are_seconds(waits)
   claim fits(waits, patience)
+}
+
+proof fn halves_fit(waits: [Int]) {
+  require every wait in waits { 0 <= wait <= u32.max_value() }
+  claim 0 <= low_halves_of(waits) <= 65_535 * waits.size,
+    0 <= high_halves_of(waits) <= 65_535 * waits.size
+  claim 65_536 * high_halves_of(waits) + low_halves_of(waits) == waits.sum()
 }
