@@ -56,9 +56,9 @@ inline fn each_line(source: Source, first_day: Day, count: Size, on_line: fn(Lin
 // in the line waits under a plan that it leaves out.
 simd fn Batch.serve(edit self, line: Line, elapsed: u32, watch: fn(Int, Int, WideRow)) {
   @customers += lanes.sum(line.customers)
-  for edit counter in @counters[..@in_play] { counter.pass_time(elapsed) }
-
   days: ProofOnly<DaysSoFar> = proof_only(so_far.no_days())
+  for edit counter in @counters[..@in_play] { counter.pass_time(elapsed, days, line.hour) }
+
   var findings = Findings {}
   for plan in 0..@counters.size {
     if plan == @in_play {

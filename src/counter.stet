@@ -2,7 +2,7 @@
 //
 // Finishing times are kept in 16 bits, which reach 18 hours past the start of the hour. If a line
 // outlasts that, it's served again with 32-bit times, as is the rest of the day.
-import ./cafe { Staff, max_staff }
+import ./cafe { Hour, Staff, max_staff }
 import ./lanes { Line, Row, WideRow, group_size, in_any_lane, widen, width, zeros }
 import ./servers
 import ./so_far { DaysSoFar }
@@ -63,14 +63,33 @@ pub spec fn are_true_of(
 }
 
 pub fn Counter.new(staff: Staff) -> Counter {
+  claim result.staff() == staff and result.totals == Totals {} and result.is_narrow()
+
   Counter { free: List.filled(staff, zeros), free_before: List.filled(staff, zeros) }
 }
 
 // Moves on to an hour that begins `elapsed` seconds later. Call this or `take_over` before each
 // line.
-pub inline fn Counter.pass_time(edit self, elapsed: u32) {
+pub inline fn Counter.pass_time(
+  edit self,
+  elapsed: u32,
+  days: ProofOnly<DaysSoFar>,
+  hour: ProofOnly<Hour>,
+) {
+  proved require days.can_reach(elapsed, hour), @is_at(days) or elapsed == overnight
+  claim @staff() == old @staff() and @totals == old @totals
+  claim @is_ready(days.later(elapsed, hour)) and (@is_narrow() or not old @is_narrow())
+
   if elapsed == overnight { @wide_free.clear() }
-  for edit free in @wide_free {
+  spec wide_before = @wide_free
+  for _done, edit free in @wide_free {
+    invariant every server in 0..@wide_free.size {
+      every lane in 0..width {
+        @wide_free[server][lane]
+          == max(wide_before[server][lane] - if server < _done { elapsed } else { 0 }, 0)
+      }
+    }
+
     for lane in 0..width { free[lane] = free[lane].saturating_sub(elapsed) }
   }
 
@@ -78,6 +97,12 @@ pub inline fn Counter.pass_time(edit self, elapsed: u32) {
     var times = @free[server]
     for lane in 0..width { times[lane] = times[lane].saturating_sub(narrow(elapsed)) }
     (@free[server], @free_before[server]) = (times, times)
+  }
+
+  proof if @is_narrow() {
+    so_far.time_passes(days, old @free, @staff(), elapsed, hour, @free)
+  } else {
+    so_far.time_passes(days, old @wide_free, @staff(), elapsed, hour, @wide_free)
   }
 }
 
@@ -194,12 +219,21 @@ simd fn Counter.serve_wide(
   })
 
   last_free = @wide_free[@wide_free.size - 1]
+  proof so_far.line_is_bounded(days, before, staff, line, @wide_free)
   if in_any_lane(lane => last_free[lane] == u32.max_value()) {
-    panic("the limits in cafe.stet keep a line far short of 2^32 seconds")
+    outlasts_32_bits(proof_only(days.after(line)))
   }
 
   proof so_far.line_is_plain(days, before, staff, line, @wide_free, tally.added)
   tally.remove_empty_places(line, @wide_free[0])
   are_the_plain_waits(tally.added, proof_only(Added { by_lane: days.waits(line, staff) }))
   tally.add_to(edit @totals)
+}
+
+// The busiest day that the options allow expects 86,400 customers, give or take 300. Nothing but
+// luck limits how many come, so this can't be ruled out.
+fn outlasts_32_bits(_days: ProofOnly<DaysSoFar>) -> never {
+  proved require any day in _days.by_lane { day.customers.size > 238_000 }
+
+  panic("the limits in cafe.stet keep a line far short of 2^32 seconds")
 }

@@ -1,7 +1,7 @@
 // The fast simulation plays a batch of days side by side, one in each lane of a vector. This is how
 // their customers are laid out, between being drawn and being served.
 import masks
-import ./cafe { seconds_per_hour }
+import ./cafe { Hour, seconds_per_hour }
 import ./queue { Visit }
 
 // A row fills one AVX-512 vector, two of AVX2's, or four of NEON's.
@@ -36,6 +36,7 @@ pub data Line {
     [[Slot { arrival: zeros, soonest_finish: zeros }; group_size]; max_groups],
   customers: Row = zeros,
   size: GroupCount = 0,
+  hour: ProofOnly<Hour> = proof_only(0),
 }
 
 pub type GroupCount = Int where 0 <= it <= max_groups

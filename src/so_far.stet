@@ -3,6 +3,7 @@
 part proofs/so_far
 
 import ./cafe { Hour, Staff, seconds_per_hour }
+import ./counter { overnight }
 import ./lanes { Line, Row, WideRow, group_size, hour_end, width }
 import ./odds { max_service }
 import ./plain { Customer, free_after, free_by, waits_of }
@@ -77,6 +78,16 @@ pub spec fn DaySoFar.matches(self, free: [Int], staff: Staff, limit: Int) -> Boo
     }
 }
 
+// The same day in an hour that begins `elapsed` seconds later, or else a new day.
+pub spec fn DaySoFar.later(self, elapsed: u32, hour: Hour) -> DaySoFar {
+  if elapsed == overnight { return DaySoFar { customers: [], hour, now: 0 } }
+  DaySoFar { customers: @customers, hour, now: u16(max(@now - elapsed, 0)) }
+}
+
+pub spec fn DaySoFar.can_reach(self, elapsed: u32, hour: Hour) -> Bool {
+  elapsed == overnight or elapsed == (hour - @hour) * seconds_per_hour
+}
+
 // The day in each lane of a batch.
 pub spec data DaysSoFar { by_lane: [DaySoFar] } where by_lane.size == width
 
@@ -94,6 +105,18 @@ pub spec fn DaysSoFar.after(self, line: Line) -> DaysSoFar {
   }
 
   DaysSoFar { by_lane: range_list(0, width).map(lane => @by_lane[lane].after(line.visits(lane))) }
+}
+
+pub spec fn DaysSoFar.later(self, elapsed: u32, hour: Hour) -> DaysSoFar {
+  opaque
+
+  claim every lane in 0..width { result.by_lane[lane] == @by_lane[lane].later(elapsed, hour) }
+
+  DaysSoFar { by_lane: @by_lane.map(day => day.later(elapsed, hour)) }
+}
+
+pub spec fn DaysSoFar.can_reach(self, elapsed: u32, hour: Hour) -> Bool {
+  every day in @by_lane { day.can_reach(elapsed, hour) }
 }
 
 // The plain simulation's waits for each lane's customers in this line.
@@ -225,4 +248,71 @@ pub proof fn widening(days: DaysSoFar, narrow: [Row], wide: [WideRow], staff: St
 
 pub spec fn no_days() -> DaysSoFar {
   DaysSoFar { by_lane: range_list(0, width).map(_ => DaySoFar { customers: [], hour: 0, now: 0 }) }
+}
+
+// Taking the time that has passed off each finishing time leaves the same servers busy.
+pub proof fn time_passes<T: Time + Addable>(
+  days: DaysSoFar,
+  before: [[T; width]],
+  staff: Staff,
+  elapsed: u32,
+  hour: Hour,
+  after: [[T; width]],
+) {
+  require days.can_reach(elapsed, hour), days.are_in(before, staff) or elapsed == overnight
+  require before.size == staff, after.size == staff
+  require every server in 0..staff {
+    every lane in 0..width {
+      after[server][lane].seconds() == max(before[server][lane].seconds() - elapsed, 0)
+    }
+  }
+
+  claim days.later(elapsed, hour).are_in(after, staff)
+
+  prove every lane in 0..width {
+    days.by_lane[lane].later(elapsed, hour).matches(column(after, lane), staff, T.limit())
+  } by {
+    time_passes_in_lane(
+      days.by_lane[lane],
+      column(before, lane),
+      staff,
+      elapsed,
+      hour,
+      column(after, lane),
+      T.limit(),
+    )
+  }
+}
+
+// However a line is served, no time gets further than all of the day's orders put end to end.
+pub proof fn line_is_bounded(
+  days: DaysSoFar,
+  before: [WideRow],
+  staff: Staff,
+  line: Line,
+  after: [WideRow],
+) {
+  require days.are_in(before, staff), days.lead_to(line)
+  require servers.has_served(before, line.groups[..line.size], line.size, after),
+    after.size == staff
+  claim every lane in 0..width {
+    after[staff - 1][lane] <= hour_end + max_service * days.after(line).by_lane[lane].customers.size
+  }
+
+  unfold servers.has_served(before, line.groups[..line.size], line.size, after)
+  prove every lane in 0..width {
+    column(after, lane)[staff - 1]
+      <= hour_end + max_service * days.after(line).by_lane[lane].customers.size
+  } by {
+    visits = line.visits(lane)
+    prove visits[..visits.size] == visits
+    times_are_bounded(
+      days.by_lane[lane],
+      column(before, lane),
+      staff,
+      visits,
+      u32.max_value(),
+      visits.size,
+    )
+  }
 }

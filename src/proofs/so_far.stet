@@ -105,8 +105,7 @@ proof fn serving_some(
   }
 }
 
-// However a line is served, no time gets further than all of its orders put end to end.
-pub proof fn times_are_bounded(
+proof fn times_are_bounded(
   day: DaySoFar,
   free: [Int],
   staff: Staff,
@@ -129,4 +128,38 @@ pub proof fn times_are_bounded(
     times_are_bounded(day, free, staff, visits, limit, count - 1)
     prove visits[..count] == visits[..count - 1] + [visits[count - 1]]
   }
+}
+
+proof fn time_passes_in_lane(
+  day: DaySoFar,
+  before: [Int],
+  staff: Staff,
+  elapsed: u32,
+  hour: Hour,
+  after: [Int],
+  limit: Int,
+) {
+  require day.can_reach(elapsed, hour), day.matches(before, staff, limit) or elapsed == overnight
+  require before.size == staff, after.size == staff, 0 <= limit <= overnight
+  require every server in 0..staff {
+    before[server] <= limit and after[server] == max(before[server] - elapsed, 0)
+  }
+
+  spec next = day.later(elapsed, hour)
+  claim next.matches(after, staff, limit)
+
+  unfold day.matches(before, staff, limit)
+  prove every at: Instant {
+    at.time < next.now or staff - free_by(after, at.time) == next.busy(staff, at.time)
+  } by {
+    if elapsed == overnight {
+      prove free_by(after, at.time) == staff
+    } else {
+      then = Instant { time: at.time + elapsed }
+      prove staff - free_by(before, then.time) == day.busy(staff, then.time)
+      prove free_by(after, at.time) == free_by(before, then.time)
+    }
+  }
+
+  unfold next.matches(after, staff, limit)
 }
