@@ -62,7 +62,7 @@ simd fn Batch.serve(edit self, line: Line, elapsed: u32, watch: fn(Int, Int, Wid
   var findings = Findings {}
   for plan in 0..@counters.size {
     if plan == @in_play {
-      @counters[plan].take_over(@counters[plan - 1])
+      @counters[plan].take_over(@counters[plan - 1], days)
       @in_play += 1
     }
 
@@ -72,7 +72,8 @@ simd fn Batch.serve(edit self, line: Line, elapsed: u32, watch: fn(Int, Int, Wid
 
     // If nobody waited, more servers would change nothing, except for someone who waited in an
     // earlier line and is still being served.
-    if not findings.any_wait and (plan + 1 == @in_play or counter.is_clear_of_earlier_lines(line)) {
+    if not findings.any_wait
+        and (plan + 1 == @in_play or counter.is_clear_of_earlier_lines(line, days)) {
       @in_play = plan + 1
       return
     }

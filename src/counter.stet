@@ -5,6 +5,7 @@
 import ./cafe { Hour, Staff, max_staff }
 import ./lanes { Line, Row, WideRow, group_size, in_any_lane, widen, width, zeros }
 import ./servers
+import ./skipping
 import ./so_far { DaysSoFar }
 import ./tally { Added, Findings, Tally, WideTally }
 import ./totals { Totals }
@@ -107,20 +108,36 @@ pub inline fn Counter.pass_time(
 }
 
 // Starts from where a smaller plan was before its latest line, with the extra servers idle.
-pub inline fn Counter.take_over(edit self, smaller: Counter) {
+pub inline fn Counter.take_over(edit self, smaller: Counter, days: ProofOnly<DaysSoFar>) {
+  proved require smaller.staff() <= @staff(), smaller.was_at(days)
+  proved require skipping.extra_are_idle(days, smaller.staff(), @staff())
+  claim @staff() == old @staff() and @totals == old @totals and @is_narrow() and @is_ready(days)
+
   extra = @free.size - smaller.free.size
   @wide_free.clear()
   for server in 0..extra { (@free[server], @free_before[server]) = (zeros, zeros) }
   for server, times in smaller.free_before {
     (@free[extra + server], @free_before[extra + server]) = (times, times)
   }
+
+  proof skipping.taking_over(days, smaller.free_before, smaller.staff(), @free, @staff())
+  proof skipping.taking_over(days, smaller.free_before, smaller.staff(), @free_before, @staff())
 }
 
 // Returns whether all the customers before the line that was just served have left by its end.
-pub inline fn Counter.is_clear_of_earlier_lines(self, line: Line) -> Bool {
+pub inline fn Counter.is_clear_of_earlier_lines(
+  self,
+  line: Line,
+  days: ProofOnly<DaysSoFar>,
+) -> Bool {
+  proved require @was_at(days), days.lead_to(line)
+  claim if result { skipping.is_cleared(days, line, @staff()) }
+
   now = line.groups[line.size - 1][group_size - 1].arrival
   last_free = @free_before[@free_before.size - 1]
-  not in_any_lane(lane => last_free[lane] > now[lane])
+  if in_any_lane(lane => last_free[lane] > now[lane]) { return false }
+  proof skipping.clearing(days, line, @free_before, @staff())
+  true
 }
 
 // Serves a line, given the findings of a smaller plan. A wait of more than `patience` seconds is

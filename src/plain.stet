@@ -163,12 +163,28 @@ proof fn more_are_free(customers: [Customer], fewer: Staff, more: Staff, time: I
   }
 }
 
-proof fn wait_is_no_longer(before: [Customer], next: Customer, fewer: Staff, more: Staff) {
+pub proof fn wait_is_no_longer(before: [Customer], next: Customer, fewer: Staff, more: Staff) {
   require fewer <= more
   claim wait_of(next, free_after(before, more)) <= wait_of(next, free_after(before, fewer))
 
   small = free_after(before, fewer)
   more_are_free(before, fewer, more, small[earliest(small)])
+}
+
+// Once the smaller plan has finished every order, so has the larger one.
+pub proof fn all_finish_no_later(customers: [Customer], fewer: Staff, more: Staff, time: Int) {
+  require fewer <= more, free_by(free_after(customers, fewer), time) == fewer
+  decreases customers.size
+  claim every free in free_after(customers, fewer) { free <= time }
+  claim every free in free_after(customers, more) { free <= time }
+
+  if customers.last() is some(last) {
+    before = customers[..customers.size - 1]
+    prove customers == before + [last]
+    serving_counts(before, last, fewer, time)
+    all_finish_no_later(before, fewer, more, time)
+    wait_is_no_longer(before, last, fewer, more)
+  }
 }
 
 pub proof fn more_staff_never_lengthens_a_wait(
