@@ -1,23 +1,66 @@
 // The fast simulation. It draws a batch of days a line of customers at a time, and serves each line
 // under every plan before it draws the next. So all plans face the same customers.
-import ./cafe { Staff, seconds_per_hour }
-import ./counter { Counter, overnight }
+import ./cafe { Hour, Staff, seconds_per_hour }
+import ./counter { Counter, are_true_of, overnight }
 import ./dice { Day }
 import ./draws { Draw, Source }
 import ./lanes { Line, Row, WideRow, group_size, hour_end, width }
+import ./skipping { extra_are_idle }
 import ./so_far { DaysSoFar }
 import ./tally { Findings }
-import ./totals { Totals }
+import ./totals { Measure, Totals }
 
 // Only the first `in_play` counters are kept up to date. Each of the others would be serving the
 // same customers as the last of those, at the same times, with its extra servers idle.
-pub type Batch { counters: List<Counter>, in_play: Size = 1, patience: u32, customers: Int = 0 }
+pub type Batch {
+  counters: List<Counter>,
+  in_play: Size = 1,
+  pub readonly patience: u32,
+  customers: Int = 0,
+  days: ProofOnly<DaysSoFar> = proof_only(so_far.no_days()),
+}
+  claim 1 <= @in_play <= @counters.size and are_sorted(@counters)
+  claim every plan in 0..@in_play { @counters[plan].is_at(@days) }
+  claim @in_play == @counters.size or @counters[@in_play - 1].is_narrow()
+  claim are_idle(@counters, @in_play, @days)
+
+spec fn are_sorted(counters: [Counter]) -> Bool {
+  every larger in 0..counters.size {
+    every smaller in 0..larger { counters[smaller].staff() <= counters[larger].staff() }
+  }
+}
+
+// From `first` on, each plan's extra servers are idle.
+spec fn are_idle(counters: [Counter], first: Int, days: DaysSoFar) -> Bool {
+  first >= 1 and every plan in first..counters.size {
+    extra_are_idle(days, counters[plan - 1].staff(), counters[plan].staff())
+  }
+}
+
+pub spec fn Batch.plans(self) -> [Staff] { @counters.map(counter => counter.staff()) }
+
+pub spec fn Batch.total(self, plan: Int, measure: Measure) -> Int {
+  require 0 <= plan < @counters.size
+
+  if measure is :customers { @customers } else { @counters[plan].totals.of(measure) }
+}
 
 // A wait of more than `patience` seconds is too long.
 pub fn Batch.new(plans: [Staff], patience: u32) -> Batch {
-  require plans.is_sorted()
+  require plans.size > 0, plans.is_sorted()
+  claim result.plans() == plans and result.patience == patience
+  claim every plan in 0..plans.size {
+    every measure: Measure { result.total(plan, measure) == 0 }
+  }
 
-  Batch { counters: plans.map(staff => Counter(staff)), patience }
+  counters = plans.map(staff => Counter(staff))
+  prove every plan in 1..plans.size {
+    extra_are_idle(so_far.no_days(), plans[plan - 1], plans[plan])
+  } by {
+    skipping.idle_at_first(plans[plan - 1], plans[plan])
+  }
+
+  Batch { counters, patience }
 }
 
 // Plays `count` days, starting at `first_day`.
@@ -29,6 +72,11 @@ pub fn Batch.play(edit self, source: Source, first_day: Day, count: Size) {
 
 // Returns each plan's totals, over all the days that have been played.
 pub fn Batch.totals(self) -> List<Totals> {
+  claim result.size == @plans().size
+  claim every plan, totals in result {
+    every measure: Measure { totals.of(measure) == @total(plan, measure) }
+  }
+
   @counters.map(counter => Totals { ..counter.totals, customers: @customers })
 }
 
@@ -55,29 +103,153 @@ inline fn each_line(source: Source, first_day: Day, count: Size, on_line: fn(Lin
 // Passes `watch` the positions of a plan and a slot, and the slot's waits under that plan. Nobody
 // in the line waits under a plan that it leaves out.
 simd fn Batch.serve(edit self, line: Line, elapsed: u32, watch: fn(Int, Int, WideRow)) {
-  @customers += lanes.sum(line.customers)
-  days: ProofOnly<DaysSoFar> = proof_only(so_far.no_days())
-  for edit counter in @counters[..@in_play] { counter.pass_time(elapsed, days, line.hour) }
+  spec days = (old @days).later(elapsed, line.hour)
+  proved require @days.can_reach(elapsed, line.hour), days.lead_to(line)
+  claim @plans() == (old self).plans() and @days == days.after(line)
+  claim every plan, staff in @plans() {
+    every measure: Measure {
+      @total(plan, measure)
+        == (old self).total(plan, measure) + days.amount(line, staff, measure, @patience)
+    }
+  }
 
-  var findings = Findings {}
-  for plan in 0..@counters.size {
-    if plan == @in_play {
-      @counters[plan].take_over(@counters[plan - 1], days)
-      @in_play += 1
+  pass_time(edit @counters, @in_play, elapsed, @days, line.hour)
+  @in_play = serve_plans(edit @counters, @in_play, line, @patience, proof_only(days), watch)
+  @customers += lanes.sum(line.customers)
+  @days = proof_only(days.after(line))
+  prove every staff in @plans() {
+    days.amount(line, staff, :customers, @patience) == line.customers.sum()
+  } by {
+    so_far.customers_are_counted(days, line, staff, @patience)
+  }
+}
+
+// The first `in_play` counters are ready for a line, and the others could take over from them.
+spec fn are_ready(counters: [Counter], in_play: Int, days: DaysSoFar) -> Bool {
+  1 <= in_play <= counters.size
+    and are_idle(counters, in_play, days)
+    and (every plan in 0..in_play { counters[plan].is_ready(days) })
+    and (in_play == counters.size or counters[in_play - 1].is_narrow())
+}
+
+spec fn have_same_staff(counters: [Counter], before: [Counter]) -> Bool {
+  counters.size == before.size
+    and every plan in 0..before.size { counters[plan].staff() == before[plan].staff() }
+}
+
+inline fn pass_time(
+  edit counters: [Counter],
+  in_play: Size,
+  elapsed: u32,
+  days: ProofOnly<DaysSoFar>,
+  hour: ProofOnly<Hour>,
+) {
+  proved require 1 <= in_play <= counters.size,
+    are_idle(counters, in_play, days),
+    days.can_reach(elapsed, hour)
+  proved require every plan in 0..in_play { counters[plan].is_at(days) }
+  proved require in_play == counters.size or counters[in_play - 1].is_narrow()
+  claim have_same_staff(counters, old counters),
+    are_ready(counters, in_play, days.later(elapsed, hour))
+  claim every plan in 0..counters.size { counters[plan].totals == (old counters)[plan].totals }
+
+  for plan in 0..in_play {
+    invariant have_same_staff(counters, old counters)
+    invariant every other in 0..counters.size {
+      if other < plan {
+        counters[other].is_ready(days.later(elapsed, hour))
+          and counters[other].totals == (old counters)[other].totals
+          and (counters[other].is_narrow() or not (old counters)[other].is_narrow())
+      } else {
+        identical(counters[other], (old counters)[other])
+      }
     }
 
-    edit counter = @counters[plan]
+    counters[plan].pass_time(elapsed, days, hour)
+  }
+
+  prove every plan in in_play..counters.size {
+    extra_are_idle(days.later(elapsed, hour), counters[plan - 1].staff(), counters[plan].staff())
+  } by {
+    skipping.idle_later(days, elapsed, hour, counters[plan - 1].staff(), counters[plan].staff())
+  }
+}
+
+// Serves a line under each plan up to the first that the rest would copy, and returns how many that
+// is.
+inline fn serve_plans(
+  edit counters: [Counter],
+  in_play: Size,
+  line: Line,
+  patience: u32,
+  days: ProofOnly<DaysSoFar>,
+  watch: fn(Int, Int, WideRow),
+) -> Size {
+  proved require are_sorted(counters), are_ready(counters, in_play, days), days.lead_to(line)
+  claim have_same_staff(counters, old counters), 1 <= result <= counters.size
+  claim every plan in 0..result { counters[plan].is_at(days.after(line)) }
+  claim result == counters.size or counters[result - 1].is_narrow()
+  claim are_idle(counters, result, days.after(line))
+  claim every plan in 0..counters.size {
+    counters[plan].has_added((old counters)[plan].totals, days, line, patience)
+  }
+
+  var findings = Findings {}
+  for plan in 0..counters.size {
+    invariant have_same_staff(counters, old counters)
+    invariant every other in 0..plan {
+      counters[other].is_at(days.after(line))
+        and counters[other].has_added((old counters)[other].totals, days, line, patience)
+    }
+
+    invariant every other in plan..counters.size {
+      identical(counters[other], (old counters)[other])
+    }
+
+    invariant plan == counters.size
+      or are_true_of(findings, days, line, counters[plan].staff(), patience)
+    invariant plan < in_play or plan == counters.size or counters[plan - 1].was_at(days)
+
+    if plan >= in_play { counters[plan].take_over(counters[plan - 1], days) }
+    edit counter = counters[plan]
     findings =
-      counter.serve(line, @patience, findings, days, (slot, waits) => watch(plan, slot, waits))
+      counter.serve(line, patience, findings, days, (slot, waits) => watch(plan, slot, waits))
 
     // If nobody waited, more servers would change nothing, except for someone who waited in an
     // earlier line and is still being served.
     if not findings.any_wait
-        and (plan + 1 == @in_play or counter.is_clear_of_earlier_lines(line, days)) {
-      @in_play = plan + 1
-      return
+        and (plan + 1 >= in_play or counter.is_clear_of_earlier_lines(line, days)) {
+      prove skipping.nobody_waits(days, line, counters[plan].staff())
+      prove every other in plan + 1..counters.size {
+        extra_are_idle(days.after(line), counters[other - 1].staff(), counters[other].staff())
+          and counters[other].has_added((old counters)[other].totals, days, line, patience)
+      } by {
+        skipping.may_be_skipped(
+          days,
+          line,
+          counters[plan].staff(),
+          counters[other - 1].staff(),
+          counters[other].staff(),
+        )
+        skipping.nothing_to_add(days, line, counters[other].staff(), patience)
+      }
+
+      return plan + 1
+    }
+
+    proof if plan + 1 < counters.size {
+      skipping.findings_carry_over(
+        findings,
+        days,
+        line,
+        counters[plan].staff(),
+        counters[plan + 1].staff(),
+        patience,
+      )
     }
   }
+
+  counters.size
 }
 
 // Every wait of a batch, by plan and then by lane.

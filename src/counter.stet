@@ -65,8 +65,11 @@ pub spec fn are_true_of(
 
 pub fn Counter.new(staff: Staff) -> Counter {
   claim result.staff() == staff and result.totals == Totals {} and result.is_narrow()
+  claim result.is_at(so_far.no_days())
 
-  Counter { free: List.filled(staff, zeros), free_before: List.filled(staff, zeros) }
+  free = List.filled(staff, zeros)
+  proof so_far.free_at_first(free, staff)
+  Counter { free, free_before: free }
 }
 
 // Moves on to an hour that begins `elapsed` seconds later. Call this or `take_over` before each

@@ -145,6 +145,23 @@ proof fn each_takes_a_server(day: DaySoFar, visits: [Visit], staff: Staff, time:
   }
 }
 
+pub proof fn nothing_to_add(days: DaysSoFar, line: Line, staff: Staff, patience: u32) {
+  require nobody_waits(days, line, staff)
+  claim days.amount(line, staff, :seconds_waited, patience) == 0
+  claim days.amount(line, staff, :kept_too_long, patience) == 0
+
+  prove every waits in days.waits(line, staff) {
+    waits.sum() == 0 and waits.count(wait => wait > patience) == 0
+  }
+}
+
+pub proof fn idle_at_first(fewer: Staff, more: Staff) {
+  claim extra_are_idle(so_far.no_days(), fewer, more)
+
+  idle_later(so_far.no_days(), overnight, 0, fewer, more)
+  prove so_far.no_days().later(overnight, 0).by_lane == so_far.no_days().by_lane
+}
+
 pub proof fn idle_later(days: DaysSoFar, elapsed: u32, hour: Hour, fewer: Staff, more: Staff) {
   require days.can_reach(elapsed, hour), extra_are_idle(days, fewer, more) or elapsed == overnight
   claim extra_are_idle(days.later(elapsed, hour), fewer, more)

@@ -316,3 +316,18 @@ pub proof fn line_is_bounded(
     )
   }
 }
+
+pub proof fn free_at_first(free: [Row], staff: Staff) {
+  require free.size == staff, every row in free { row == lanes.zeros }
+  claim no_days().are_in(free, staff)
+
+  time_passes(no_days(), free, staff, overnight, 0, free)
+  prove no_days().later(overnight, 0).by_lane == no_days().by_lane
+}
+
+pub proof fn customers_are_counted(days: DaysSoFar, line: Line, staff: Staff, patience: Int) {
+  require days.lead_to(line)
+  claim days.amount(line, staff, :customers, patience) == line.customers.sum()
+
+  prove every lane in 0..width { days.waits(line, staff)[lane].size == line.customers[lane] }
+}
