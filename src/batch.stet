@@ -3,7 +3,8 @@
 import ./cafe { Hour, Staff, seconds_per_hour }
 import ./counter { Counter, are_true_of, overnight }
 import ./dice { Day }
-import ./draws { Draw, Source }
+import ./draws { Draw }
+import ./made_up { Source }
 import ./lanes { Line, Row, WideRow, group_size, hour_end, width }
 import ./skipping { extra_are_idle }
 import ./so_far { DaysSoFar }

@@ -4,11 +4,9 @@ import cpu/simd
 import ./cafe { Hour }
 import ./dice { Day }
 import ./lanes { Line, Row, Slot, group_size, hour_end, in_any_lane, max_groups, width, zeros }
-import ./odds { Kind, Odds, ticks_per_hour, ticks_per_second }
+import ./made_up { Source }
+import ./odds { Kind, ticks_per_hour, ticks_per_second }
 import ./service_table { ServiceTable, look_up }
-
-// What the days are drawn from. `services` only makes it faster, and is for the kinds in `chances`.
-pub data Source { chances: Odds, seed: u64, services: ServiceTable? = none }
 
 // The dice need 32 bits a lane, so a vector of them has half of the days.
 const half_width = width / 2

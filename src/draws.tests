@@ -1,6 +1,7 @@
 import random
 import ./cafe { Cafe, Order, seconds_per_hour }
 import ./cafes { any_cafe }
+import ./odds { Odds }
 import ./plain { Customer }
 
 fn customers_in(line: Line, lane: Size, hour: Hour) -> List<Customer> {

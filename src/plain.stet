@@ -2,38 +2,71 @@
 // should be, so keep it obvious and not fast.
 import ./cafe { Staff, seconds_per_hour }
 import ./dice { Day }
-import ./odds { Odds, ticks_per_hour, ticks_per_second }
+import ./made_up { Dice, Source, Throw }
+import ./odds { Kind, Odds, ticks_per_hour, ticks_per_second }
 
 // `arrival` is in seconds since opening, and `service` is how many seconds the order takes.
 pub data Customer { arrival: u32, service: u32 }
 
 // Makes up one day's customers, in the order that they arrive.
 pub fn customers_of(chances: Odds, seed: u64, day: Day) -> List<Customer> {
+  spec source = Source { chances, seed }
+  claim result == source.customers(day)
+
   var customers = List<Customer>()
   for hour, gap in chances.mean_gaps {
+    invariant customers == source.customers_by(day, hour)
+
     mean_gap = gap else continue
+    spec stream = source.stream(day, hour, mean_gap, true)
     var (a, b, c) = dice.start(seed, day, hour)
     var rolls: u32 = 0, ticks = 0
     loop {
-      gap_roll = dice.roll(edit a, edit b, edit c, rolls)
-      service_roll = dice.roll(edit a, edit b, edit c, rolls + 1)
+      invariant rolls % 2 == 0 and Dice { a, b, c } == stream.dice_after(rolls / 2)
+      invariant ticks == stream.ticks_after(rolls / 2) and ticks < ticks_per_hour
+      invariant customers == source.customers_by(day, hour) + stream.customers_after(rolls / 2)
+
+      proof made_up.next_throw(stream, rolls)
+      (gap_roll, service_roll) = throw(edit a, edit b, edit c, rolls)
       rolls += 2
 
       // A Poisson process has no memory, so the next hour can start afresh at its own rate.
       ticks += odds.gap(dice.exponential(gap_roll), mean_gap)
+      proof unfold made_up.gap_for(gap_roll, mean_gap)
+      proof unfold stream.customers_after(rolls / 2)
       if ticks >= ticks_per_hour { break }
 
-      ticket = odds.ticket(gap_roll, service_roll)
-      kind = chances.kinds.last_where(kind => kind.first_ticket <= ticket)
-        else panic("the first kind starts at ticket 0")
       customers.push(Customer {
         arrival: u32(hour * seconds_per_hour + ticks / ticks_per_second),
-        service: odds.service(service_roll, kind.scale),
+        service: service_for(chances.kinds, gap_roll, service_roll),
       })
     }
+
+    proof made_up.nobody_comes_later(stream, rolls / 2)
   }
 
   customers
+}
+
+// Returns a customer's two rolls.
+fn throw(edit a: u32, edit b: u32, edit c: u32, rolls: u32) -> (u32, u32) {
+  claim Dice { a: old a, b: old b, c: old c }.throw(rolls)
+    == Throw { gap_roll: result.0, service_roll: result.1, next: Dice { a, b, c } }
+
+  proof unfold Dice { a, b, c }.throw(rolls)
+  gap_roll = dice.roll(edit a, edit b, edit c, rolls)
+  (gap_roll, dice.roll(edit a, edit b, edit c, rolls + 1))
+}
+
+fn service_for(kinds: [Kind], gap_roll: u32, service_roll: u32) -> u32 {
+  claim result == made_up.by_formula(kinds, gap_roll, service_roll)
+
+  ticket = odds.ticket(gap_roll, service_roll)
+  at = kinds.find_last_where(kind => kind.first_ticket <= ticket)
+    else panic("the first kind starts at ticket 0")
+  proof made_up.last_kind_has_the_scale(kinds, ticket, at)
+  proof unfold made_up.by_formula(kinds, gap_roll, service_roll)
+  odds.service(service_roll, kinds[at].scale)
 }
 
 // Returns each customer's wait, from arriving until a server starts on the order.

@@ -2,12 +2,12 @@
 import parallel
 import ./batch { Batch }
 import ./cafe { Cafe, Staff }
-import ./draws { Source }
+import ./made_up { Question, Source }
 import ./lanes { width }
 import ./odds { Odds }
 import ./plain
 import ./service_table { ServiceTable }
-import ./totals { Totals }
+import ./totals { Measure, Totals }
 
 pub const max_days = 1_000_000_000
 
@@ -15,6 +15,19 @@ pub type Days = Int where 1 <= it <= max_days
 
 // A customer is kept too long by a wait of more than `patience` seconds.
 pub data Study { cafe: Cafe, plans: List<Staff>, patience: u32, days: Days, seed: u64 }
+
+// Each plan's totals are those of the days from `first_day` up to `end`.
+spec fn are_totals(
+  found: [Totals],
+  source: Source,
+  plans: [Staff],
+  patience: u32,
+  first_day: Int,
+  end: Int,
+) -> Bool {
+  found.size == plans.size
+    and every plan, staff in plans { source.gives(found[plan], staff, patience, first_day, end) }
+}
 
 // The days are split into this many parts, which the cores share.
 const part_count = 64
@@ -93,11 +106,21 @@ fn part_starts(days: Days) -> List<Int> {
 
 // Gives the same totals as `compare`, one day at a time.
 pub fn compare_plainly(study: Study) -> List<Totals> {
+  spec source = Source { chances: Odds(study.cafe), seed: study.seed }
+  claim are_totals(result, source, study.plans, study.patience, 0, study.days)
+
   chances = Odds(study.cafe)
   var totals = List.filled(study.plans.size, Totals {})
   for day in 0..study.days {
+    invariant are_totals(totals, source, study.plans, study.patience, 0, day)
+
     customers = plain.customers_of(chances, study.seed, day)
     for plan, staff in study.plans {
+      invariant totals.size == study.plans.size and every other in 0..totals.size {
+        end = if other < plan { day + 1 } else { day }
+        source.gives(totals[other], study.plans[other], study.patience, 0, end)
+      }
+
       waits = plain.waits(customers, staff)
       totals[plan].add(Totals {
         customers: waits.size,

@@ -3,7 +3,7 @@
 // real vector instructions.
 import /src/batch { Batch }
 import /src/cafe { Cafe, Order }
-import /src/draws { Source }
+import /src/made_up { Source }
 import /src/lanes { width }
 import /src/odds { Odds }
 import /src/plain

@@ -1,0 +1,213 @@
+// Which customers a seed makes up for each day, and what their waits add up to. The plain
+// simulation and the vector one are both proved to follow this model. Only `Source` is built.
+import ./cafe { Hour, Staff, seconds_per_hour }
+import ./dice { Day }
+import ./odds { Kind, Odds, max_service, ticks_per_hour, ticks_per_second }
+import ./plain { Customer, waits_of }
+import ./service_table { ServiceTable, look_up }
+import ./totals { Measure, Totals }
+
+// What the days are drawn from. `services` only makes it faster, and is for the kinds in `chances`.
+pub data Source { chances: Odds, seed: u64, services: ServiceTable? = none }
+
+// The scale of the last kind that starts at or before this ticket.
+pub spec fn scale_for(kinds: [Kind], ticket: u32) -> F32 {
+  opaque
+  last = kinds.last() else return 0.0
+  if last.first_ticket <= ticket { last.scale } else { scale_for(kinds[..kinds.size - 1], ticket) }
+}
+
+pub proof fn last_kind_has_the_scale(kinds: [Kind], ticket: u32, at: Int) {
+  require 0 <= at < kinds.size, kinds[at].first_ticket <= ticket
+  require every later in at + 1..kinds.size { kinds[later].first_ticket > ticket }
+  decreases kinds.size
+  claim identical(scale_for(kinds, ticket), kinds[at].scale)
+
+  unfold scale_for(kinds, ticket)
+  if at < kinds.size - 1 { last_kind_has_the_scale(kinds[..kinds.size - 1], ticket, at) }
+}
+
+pub spec fn by_formula(kinds: [Kind], gap_roll: u32, service_roll: u32) -> u32 {
+  opaque
+
+  claim result <= max_service
+
+  odds.service(service_roll, scale_for(kinds, odds.ticket(gap_roll, service_roll)))
+}
+
+pub spec fn Source.service(self, gap_roll: u32, service_roll: u32) -> u32 {
+  match @services {
+    some(services) => look_up(services.bands, services.entries, gap_roll, service_roll)
+    none => by_formula(@chances.kinds, gap_roll, service_roll)
+  }
+}
+
+pub spec data Dice { a: u32, b: u32, c: u32 }
+
+// One customer's two rolls, and the dice after them.
+pub spec data Throw { gap_roll: u32, service_roll: u32, next: Dice }
+
+pub spec fn Dice.throw(self, rolls: u32) -> Throw {
+  opaque
+
+  var a = @a, b = @b, c = @c
+  gap_roll = dice.roll(edit a, edit b, edit c, rolls)
+  service_roll = dice.roll(edit a, edit b, edit c, rolls +% 1)
+  Throw { gap_roll, service_roll, next: Dice { a, b, c } }
+}
+
+pub spec fn gap_for(gap_roll: u32, mean_gap: F32) -> u32 {
+  opaque
+
+  claim result <= ticks_per_hour
+
+  odds.gap(dice.exponential(gap_roll), mean_gap)
+}
+
+// The throws of one hour of one day, numbered from 0. Nobody comes if the door isn't open.
+pub spec data Stream { source: Source, first: Dice, hour: Hour, mean_gap: F32, is_open: Bool }
+
+pub spec fn Source.stream(self, day: Int, hour: Hour, mean_gap: F32, is_open: Bool) -> Stream {
+  (a, b, c) = dice.start(@seed, u32.wrap(day), hour)
+  Stream { source: self, first: Dice { a, b, c }, hour, mean_gap, is_open }
+}
+
+pub spec fn Stream.dice_after(self, throws: Int) -> Dice {
+  opaque
+
+  decreases throws
+
+  if throws <= 0 { return @first }
+  @dice_after(throws - 1).throw(u32.wrap(2 * (throws - 1))).next
+}
+
+pub spec fn Stream.throw(self, number: Int) -> Throw {
+  @dice_after(number).throw(u32.wrap(2 * number))
+}
+
+// The clock stops at the end of the hour.
+pub spec fn Stream.ticks_after(self, throws: Int) -> Int {
+  opaque
+
+  decreases throws
+  claim 0 <= result <= ticks_per_hour
+
+  if throws <= 0 {
+    return if @is_open { 0 } else { ticks_per_hour }
+  }
+
+  gap = gap_for(@throw(throws - 1).gap_roll, @mean_gap)
+  min(@ticks_after(throws - 1) + gap, ticks_per_hour)
+}
+
+pub spec fn Stream.is_over_after(self, throws: Int) -> Bool {
+  @ticks_after(throws) == ticks_per_hour
+}
+
+pub spec fn Stream.service(self, number: Int) -> u32 {
+  @source.service(@throw(number).gap_roll, @throw(number).service_roll)
+}
+
+pub spec fn Stream.customers_after(self, throws: Int) -> [Customer] {
+  opaque
+
+  decreases throws
+
+  if throws <= 0 { return [] }
+  earlier = @customers_after(throws - 1)
+  if @is_over_after(throws) { return earlier }
+  arrival = u32(@hour * seconds_per_hour + @ticks_after(throws) / ticks_per_second)
+  earlier + [Customer { arrival, service: @service(throws - 1) }]
+}
+
+pub proof fn next_throw(stream: Stream, rolls: u32) {
+  require rolls % 2 == 0
+
+  spec done = rolls / 2
+  spec throw = stream.dice_after(done).throw(rolls)
+  spec ticks = stream.ticks_after(done) + gap_for(throw.gap_roll, stream.mean_gap)
+  claim stream.throw(done) == throw and stream.dice_after(done + 1) == throw.next
+  claim stream.ticks_after(done + 1) == min(ticks, ticks_per_hour)
+
+  prove u32.wrap(2 * done) == rolls
+  unfold stream.dice_after(done + 1)
+  unfold stream.ticks_after(done + 1)
+}
+
+// Both simulations count an hour's rolls in 32 bits, and would panic before they made this many
+// throws.
+pub const max_throws = 1 << 31
+
+pub spec fn Stream.customers(self) -> [Customer] {
+  opaque
+  @customers_after(max_throws)
+}
+
+pub proof fn nobody_comes_later(stream: Stream, throws: Int) {
+  require 0 <= throws <= max_throws, stream.is_over_after(throws)
+  claim stream.customers() == stream.customers_after(throws)
+
+  stays_over(stream, throws, max_throws)
+  unfold stream.customers()
+}
+
+proof fn stays_over(stream: Stream, throws: Int, later: Int) {
+  require 0 <= throws <= later, stream.is_over_after(throws)
+  decreases later
+  claim stream.is_over_after(later), stream.customers_after(later) == stream.customers_after(throws)
+
+  if later > throws {
+    stays_over(stream, throws, later - 1)
+    unfold stream.ticks_after(later)
+    unfold stream.customers_after(later)
+  }
+}
+
+// Those who come in a day's first hours.
+pub spec fn Source.customers_by(self, day: Int, hours: Int) -> [Customer] {
+  opaque
+
+  decreases hours
+
+  if hours <= 0 or hours > @chances.mean_gaps.size { return [] }
+  earlier = @customers_by(day, hours - 1)
+  mean_gap = @chances.mean_gaps[hours - 1] else return earlier
+  earlier + @stream(day, hours - 1, mean_gap, true).customers()
+}
+
+pub spec fn Source.customers(self, day: Int) -> [Customer] {
+  @customers_by(day, @chances.mean_gaps.size)
+}
+
+// One of the totals of one plan.
+pub spec data Question { staff: Staff, measure: Measure, patience: u32 }
+
+pub spec fn Question.answer_for(self, customers: [Customer]) -> Int {
+  opaque
+  totals.amount(@measure, waits_of(customers, @staff), @patience)
+}
+
+// Counts each of the days before `end` once, and each of a day's customers once.
+pub spec fn Source.total(self, question: Question, end: Int) -> Int {
+  opaque
+
+  decreases end
+
+  if end <= 0 { return 0 }
+  @total(question, end - 1) + question.answer_for(@customers(end - 1))
+}
+
+// These are the totals of the days from `first_day` up to `end`.
+pub spec fn Source.gives(
+  self,
+  found: Totals,
+  staff: Staff,
+  patience: u32,
+  first_day: Int,
+  end: Int,
+) -> Bool {
+  every measure: Measure {
+    question = Question { staff, measure, patience }
+    found.of(measure) == @total(question, end) - @total(question, first_day)
+  }
+}
