@@ -5,12 +5,16 @@
 // a cell's entry says where it falls. Times change fastest at the two ends of the rolls' range. As
 // signed numbers both ends are near 0, so the leading bits of a float make cells of the right size.
 // This relies on a larger roll never giving a longer time, which test/every_roll.stet checks.
-import ./odds { Kind, ticket_count }
+import ./odds { Kind, max_service, ticket_count }
 
 // A roll's top 25 bits, with a sign. A float holds it exactly.
 type Position = Int where -(1 << 24) <= it < 1 << 24
 
 const position_shift = 7
+
+// With only 14 bits for the seconds, not even a wrong entry could give more than `max_service`. So
+// the proofs about serving hold for any table.
+const seconds_shift = 18
 
 // An entry's index is a float's sign, its exponent and 8 bits of its fraction. The kind of order
 // replaces the top three bits of the exponent, which a Position doesn't need.
@@ -29,7 +33,7 @@ pub type Bands = [u32; band_count]
 
 // Both tables turn a comparison into a carry, with sums that are meant to wrap. A band plus a
 // ticket has the kind under `kind_mask`, and an entry minus a Position has the seconds in its top
-// 16 bits.
+// 14 bits.
 pub type ServiceTable { pub readonly bands: Bands, pub readonly entries: Entries }
 
 pub type Entries = List<u32> where it.size >= entry_count
@@ -59,11 +63,13 @@ pub fn ServiceTable.of(kinds: [Kind]) -> ServiceTable? {
 // Returns the seconds that an order takes. The parts of the table are passed separately so that
 // vector code can keep the bands in registers.
 pub inline fn look_up(bands: Bands, entries: Entries, gap_roll: u32, service_roll: u32) -> u32 {
+  claim result <= max_service
+
   // This is `odds.ticket` shifted left, and a stray top bit that can't reach the kind.
   ticket = (gap_roll <<% (ticket_shift + 8)) | ((service_roll <<% 24) >> (24 - ticket_shift))
   kind = bands[Int((gap_roll >> 3) % band_count)] +% ticket
   position = i32.wrap(service_roll) >> position_shift
-  (entries[index(position, kind)] -% u32.wrap(position)) >> 16
+  (entries[index(position, kind)] -% u32.wrap(position)) >> seconds_shift
 }
 
 inline fn index(position: i32, kind: u32) -> Int {
@@ -97,7 +103,7 @@ fn entry(first: Position, last: Position, scale: F32) -> u32? {
     else => return none
   }
 
-  u32.wrap((seconds << 16) + lasts_until)
+  u32.wrap((seconds << seconds_shift) + lasts_until)
 }
 
 // Finds the last position whose time is `seconds`, given that `first`'s is and `last`'s isn't.

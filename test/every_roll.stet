@@ -1,8 +1,19 @@
-// Tries the table of service times on every roll that can make a difference.
-import /src/cafe { Cafe, Order }
+// Tries the table of service times on every roll that can make a difference, for every typical time
+// that the options allow, and on every ticket of generated menus. The proofs take it for granted
+// that the table gives the formula's times.
+import parallel
+import random
+import cpu/simd
+import /src/cafe { Cafe, Order, TypicalSeconds, max_typical_seconds }
 import /src/dice
-import /src/odds { Odds }
+import /src/odds { Kind, Odds }
 import /src/service_table { ServiceTable, look_up }
+
+// Every typical time up to this has a table, so that refusing them all wouldn't pass.
+const always_fits = 530
+
+const kind_count = 8
+const menu_count = 1000
 
 fn main() -> u8 {
   // The rest of `odds.service` keeps this order, so the table can rely on it for any typical time.
@@ -13,17 +24,72 @@ fn main() -> u8 {
     }
   }
 
-  for seconds in [1, 30, 60, 90, 150, 240, 300, 360, 530] {
-    kinds = Odds(Cafe { hours: [1], menu: [Order { seconds, weight: 1 }] }).kinds
-    services = ServiceTable.of(kinds) else panic("each of these times fits a table")
-    for roll in 0..1 << 32 by 128 {
-      looked_up = look_up(services.bands, services.entries, 0, u32(roll))
-      if looked_up != odds.service(u32(roll), kinds[0].scale) {
-        Log.line("the table for {seconds}s is wrong at roll {roll}")
-        return 1
-      }
-    }
+  are_right = parallel.filled_by(max_typical_seconds, at => is_right(at + 1))
+  if are_right.find(false) is some(at) {
+    Log.line("the table for {at + 1}s is wrong or missing")
+    return 1
+  }
+
+  if parallel.filled_by(menu_count, seed => has_right_kinds(seed)).find(false) is some(seed) {
+    Log.line("the table for menu {seed} is wrong or missing")
+    return 1
   }
 
   0
+}
+
+// The times take turns at each of the table's places for a kind.
+fn is_right(seconds: TypicalSeconds) -> Bool {
+  place = seconds % kind_count
+  menu = List.filled_by(place + 1, at => Order {
+    seconds: if at == place { seconds } else { 1 },
+    weight: 1,
+  })
+
+  kinds = Odds(Cafe { hours: [1], menu }).kinds
+  services = ServiceTable.of(kinds) else return seconds > always_fits
+  count_wrong(services, kinds[place]) == 0
+}
+
+// A gap roll of 255 chooses the last kind. A service roll's low seven bits only help to choose it.
+simd fn count_wrong(services: ServiceTable, kind: Kind) -> Int {
+  simd.enable_gathers()
+  var wrong = [u32(0); 16]
+  for first in 0..1 << 25 by 16 {
+    for lane in 0..16 {
+      roll = u32.wrap(first + lane) <<% 7
+      looked_up = look_up(services.bands, services.entries, 255, roll)
+      wrong[lane] = wrong[lane] +% u32(looked_up != odds.service(roll, kind.scale))
+    }
+  }
+
+  wrong.sum(count => Int(count))
+}
+
+// The weights put kinds at the edges of bands and inside them, and leave some with no ticket.
+fn has_right_kinds(seed: Int) -> Bool {
+  var rng = random.new(seed), menu = List<Order>()
+  for _ in 0..rng.between(2, kind_count) {
+    weight = [1, 2048, rng.between(1, 9) * 2048, rng.between(1, 65_536)][rng.below(4)]
+    menu.push(Order { seconds: rng.between(1, always_fits), weight: u32(weight) })
+  }
+
+  kinds = Odds(Cafe { hours: [1], menu }).kinds
+  services = ServiceTable.of(kinds) else return has_a_rare_kind(menu)
+  for ticket in 0..odds.ticket_count {
+    gap_roll = (u32.wrap(rng.next()) <<% 8) | u32(ticket >> 8)
+    roll = (u32.wrap(rng.next()) <<% 8) | u32(ticket & 0xff)
+    kind = kinds.last_where(kind => kind.first_ticket <= ticket) else panic("a kind has ticket 0")
+    if look_up(services.bands, services.entries, gap_roll, roll) != odds.service(roll, kind.scale) {
+      return false
+    }
+  }
+
+  true
+}
+
+// Three kinds can only share one of the table's 32 bands if one of them is this rare.
+fn has_a_rare_kind(menu: [Order]) -> Bool {
+  total = menu.sum(order => Int(order.weight))
+  menu.any(order => 32 * Int(order.weight) < total)
 }
