@@ -3,17 +3,14 @@ import masks
 import cpu/simd
 import ./cafe { Hour }
 import ./dice { Day }
-import ./lanes { Line, Row, Slot, group_size, hour_end, in_any_lane, max_groups, width, zeros }
+import ./lanes {
+  Line, Row, Slot, Words, group_size, half_width, hour_end, in_any_lane, max_groups, no_words,
+  width, zeros,
+}
 import ./made_up { Source }
 import ./odds { Kind, ticks_per_hour, ticks_per_second }
-import ./service_table { ServiceTable, look_up }
-
-// The dice need 32 bits a lane, so a vector of them has half of the days.
-const half_width = width / 2
-
-type Words = [u32; half_width]
-
-const no_words: Words = [0; half_width]
+import ./service_table { ServiceTable }
+import ./timing { ByFormula, ByTable, TimesOrders }
 
 // Each lane's exponential variate, which becomes the gap before its next customer.
 type Variates = [F32; half_width]
@@ -62,50 +59,35 @@ pub fn Draw.fill(edit self, edit line: Line, source: Source) -> Bool {
 
 simd fn Draw.fill_by_table(edit self, edit line: Line, services: ServiceTable) -> Bool {
   simd.enable_gathers()
-  bands = copy services.bands
-  @fill_with(edit line, (gap_rolls, service_rolls) => {
-    var seconds = no_words
-    for lane in 0..half_width {
-      seconds[lane] = look_up(bands, services.entries, gap_rolls[lane], service_rolls[lane])
-    }
-
-    seconds
-  })
+  @fill_with(edit line, ByTable { bands: services.bands, entries: services.entries })
 }
 
 simd fn Draw.fill_by_formula(edit self, edit line: Line, kinds: [Kind]) -> Bool {
-  @fill_with(
-    edit line,
-    (gap_rolls, service_rolls) => work_out_services(kinds, gap_rolls, service_rolls),
-  )
+  @fill_with(edit line, ByFormula { kinds })
 }
 
-inline fn Draw.fill_with(edit self, edit line: Line, services: fn(Words, Words) -> Words) -> Bool {
+inline fn Draw.fill_with<T: TimesOrders>(edit self, edit line: Line, timer: T) -> Bool {
   (line.customers, line.size) = (zeros, 0)
   if @places is none {
-    busy = @draw_both_halves(edit line, services)
+    busy = @draw_both_halves(edit line, timer)
     if busy == 0 { return false }
     if busy.count_ones() < half_width { @pack(busy) }
   }
 
   places = @places else return true
-  @draw_packed_half(edit line, places, services)
+  @draw_packed_half(edit line, places, timer)
 }
 
 // Draws until the line is full or under half of the lanes are busy, and returns a mask of those.
-inline fn Draw.draw_both_halves(
-  edit self,
-  edit line: Line,
-  services: fn(Words, Words) -> Words,
-) -> u32 {
+inline fn Draw.draw_both_halves<T: TimesOrders>(edit self, edit line: Line, timer: T) -> u32 {
   var even = @even, odd = @odd, customers = line.customers, busy = u32.max_value()
   while busy.count_ones() >= half_width and line.size < max_groups {
     rolls = @take_rolls()
     var even_variates = [no_variates; group_size], odd_variates = [no_variates; group_size]
     var seconds = [zeros; group_size]
     for at in 0..group_size {
-      even_seconds = even.roll(rolls + u32(2 * at), edit even_variates[at], services)
-      odd_seconds = odd.roll(rolls + u32(2 * at), edit odd_variates[at], services)
+      even_seconds = even.roll(rolls + u32(2 * at), edit even_variates[at], timer)
+      odd_seconds = odd.roll(rolls + u32(2 * at), edit odd_variates[at], timer)
       seconds[at] = interleave(even_seconds, odd_seconds)
     }
 
@@ -126,18 +108,18 @@ inline fn Draw.draw_both_halves(
 }
 
 // Draws until the line is full or no lane is busy, and returns whether any is.
-inline fn Draw.draw_packed_half(
+inline fn Draw.draw_packed_half<T: TimesOrders>(
   edit self,
   edit line: Line,
   places: Row,
-  services: fn(Words, Words) -> Words,
+  timer: T,
 ) -> Bool {
   var half = @even, customers = line.customers, has_more = true
   while has_more and line.size < max_groups {
     rolls = @take_rolls()
     var variates = [no_variates; group_size], seconds = [no_words; group_size]
     for at in 0..group_size {
-      seconds[at] = half.roll(rolls + u32(2 * at), edit variates[at], services)
+      seconds[at] = half.roll(rolls + u32(2 * at), edit variates[at], timer)
     }
 
     half.stop_clocks()
@@ -203,11 +185,11 @@ inline fn Half.stop_clocks(edit self) {
 
 // Rolls each lane's next customer, and returns the service times. A variate takes a long chain of
 // steps, so a whole group is rolled before any clock advances, and the chains overlap.
-inline fn Half.roll(
+inline fn Half.roll<T: TimesOrders>(
   edit self,
   rolls: u32,
   edit variates: Variates,
-  services: fn(Words, Words) -> Words,
+  timer: T,
 ) -> Words {
   var gap_rolls = no_words, service_rolls = no_words
   for lane in 0..half_width {
@@ -216,7 +198,7 @@ inline fn Half.roll(
     service_rolls[lane] = dice.roll(edit @a[lane], edit @b[lane], edit @c[lane], rolls + 1)
   }
 
-  services(gap_rolls, service_rolls)
+  timer.times(gap_rolls, service_rolls)
 }
 
 // Moves each lane's clock on to its next arrival, and returns those in seconds.
@@ -228,22 +210,6 @@ inline fn Half.advance(edit self, variates: Variates, mean_gap: F32) -> Words {
   }
 
   arrival
-}
-
-inline fn work_out_services(kinds: [Kind], gap_rolls: Words, service_rolls: Words) -> Words {
-  var scales = [F32(0); half_width], services = no_words
-  for kind in kinds {
-    for lane in 0..half_width {
-      ticket = odds.ticket(gap_rolls[lane], service_rolls[lane])
-      scales[lane] = if kind.first_ticket <= ticket { kind.scale } else { scales[lane] }
-    }
-  }
-
-  for lane in 0..half_width {
-    services[lane] = odds.service(service_rolls[lane], scales[lane])
-  }
-
-  services
 }
 
 // Both halves' numbers have to fit in 16 bits. Joining them as words takes no shuffle.

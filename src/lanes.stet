@@ -13,6 +13,13 @@ pub type WideRow = [u32; width]
 pub const zeros: Row = [0; width]
 pub const wide_zeros: WideRow = [0; width]
 
+// The dice need 32 bits a lane, so a vector of them has half of the days.
+pub const half_width = width / 2
+
+pub type Words = [u32; half_width]
+
+pub const no_words: Words = [0; half_width]
+
 // Times are in seconds since the hour began, so that they fit in 16 bits.
 pub const hour_end: u16 = seconds_per_hour
 

@@ -36,6 +36,10 @@ pub spec fn by_formula(kinds: [Kind], gap_roll: u32, service_roll: u32) -> u32 {
 }
 
 pub spec fn Source.service(self, gap_roll: u32, service_roll: u32) -> u32 {
+  opaque
+
+  claim result <= max_service
+
   match @services {
     some(services) => look_up(services.bands, services.entries, gap_roll, service_roll)
     none => by_formula(@chances.kinds, gap_roll, service_roll)
