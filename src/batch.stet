@@ -88,7 +88,7 @@ inline fn each_line(source: Source, first_day: Day, count: Size, on_line: fn(Lin
     var elapsed = overnight
     for hour, gap in source.chances.mean_gaps {
       if gap is some(mean_gap) {
-        var draw = Draw(source.seed, first_day + done, min(width, count - done), hour, mean_gap)
+        var draw = Draw(source, first_day + done, min(width, count - done), hour, mean_gap)
         var has_more = true
         while has_more {
           has_more = draw.fill(edit line, source)

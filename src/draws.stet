@@ -1,14 +1,17 @@
 // Draws an hour's customers for a batch of days. Each day gets just those of `plain.customers_of`.
+part proofs/draws
+
 import masks
 import cpu/simd
+import ./batch_hour { BatchHour, stands_for }
 import ./cafe { Hour }
 import ./dice { Day }
 import ./lanes {
-  Line, Row, Slot, Words, group_size, half_width, hour_end, in_any_lane, max_groups, no_words,
-  width, zeros,
+  Group, Line, Row, Slot, Words, group_size, half_width, hour_end, max_groups, no_words, width,
+  zeros,
 }
-import ./made_up { Source }
-import ./odds { Kind, ticks_per_hour, ticks_per_second }
+import ./made_up { Dice, Source, gap_for, variate_for }
+import ./odds { Kind, max_service, ticks_per_hour, ticks_per_second }
 import ./service_table { ServiceTable }
 import ./timing { ByFormula, ByTable, TimesOrders }
 
@@ -17,29 +20,50 @@ type Variates = [F32; half_width]
 
 const no_variates: Variates = [0; half_width]
 
-// Each lane's dice, and the time of its latest arrival.
-type Half { a: Words, b: Words, c: Words, ticks: Words }
+// Each lane's dice, and the time of its latest arrival. `days` says which of the batch's it has.
+type Half { a: Words, b: Words, c: Words, ticks: Words, days: ProofOnly<Days> }
 
 // The lanes go through an hour together, so they share its rate and their number of rolls.
 //
 // Late in the hour most days are done. The rest are then packed into `even`, which halves the work,
 // and `places` says where each day's arrival is among that half's interleaved arrivals and
 // services.
-pub type Draw { even: Half, odd: Half, places: Row? = none, mean_gap: F32, rolls: u32 = 0 }
+pub type Draw {
+  even: Half,
+  odd: Half,
+  places: Row? = none,
+  mean_gap: F32,
+  rolls: u32 = 0,
+  pub readonly hour: ProofOnly<BatchHour>,
+}
 
 // Starts an hour of `count` days from `first_day` on. Any other lanes get no customers.
-pub simd fn Draw.new(seed: u64, first_day: Day, count: Size, hour: Hour, mean_gap: F32) -> Draw {
+pub simd fn Draw.new(
+  source: Source,
+  first_day: Day,
+  count: Size,
+  hour: Hour,
+  mean_gap: F32,
+) -> Draw {
   require first_day + width <= u32.max_value()
 
   Draw {
-    even: start_half(seed, first_day, first_day + count, hour),
-    odd: start_half(seed, first_day + 1, first_day + count, hour),
+    even: start_half(source.seed, first_day, first_day + count, hour, 0),
+    odd: start_half(source.seed, first_day + 1, first_day + count, hour, 1),
     mean_gap,
+    hour: proof_only(BatchHour { source, first_day, count, hour, mean_gap }),
   }
 }
 
-inline fn start_half(seed: u64, first_day: Day, end_day: Int, hour: Hour) -> Half {
-  var half = Half { a: no_words, b: no_words, c: no_words, ticks: no_words }
+inline fn start_half(seed: u64, first_day: Day, end_day: Int, hour: Hour, parity: Int) -> Half {
+  var half = Half {
+    a: no_words,
+    b: no_words,
+    c: no_words,
+    ticks: no_words,
+    days: proof_only(every_other(parity)),
+  }
+
   for lane in 0..half_width {
     day = first_day + 2 * lane
     (half.a[lane], half.b[lane], half.c[lane]) = dice.start(seed, day, hour)
@@ -83,23 +107,17 @@ inline fn Draw.draw_both_halves<T: TimesOrders>(edit self, edit line: Line, time
   var even = @even, odd = @odd, customers = line.customers, busy = u32.max_value()
   while busy.count_ones() >= half_width and line.size < max_groups {
     rolls = @take_rolls()
-    var even_variates = [no_variates; group_size], odd_variates = [no_variates; group_size]
-    var seconds = [zeros; group_size]
-    for at in 0..group_size {
-      even_seconds = even.roll(rolls + u32(2 * at), edit even_variates[at], timer)
-      odd_seconds = odd.roll(rolls + u32(2 * at), edit odd_variates[at], timer)
-      seconds[at] = interleave(even_seconds, odd_seconds)
-    }
-
-    even.stop_clocks()
-    odd.stop_clocks()
-    for at in 0..group_size {
-      even_arrival = even.advance(even_variates[at], @mean_gap)
-      arrival = interleave(even_arrival, odd.advance(odd_variates[at], @mean_gap))
-      line.groups[line.size][at] = admit(arrival, seconds[at], edit customers)
-      busy = masks.bitmask_x32(lane => arrival[lane] < hour_end)
-    }
-
+    busy = draw_group(
+      edit even,
+      edit odd,
+      rolls,
+      @mean_gap,
+      timer,
+      edit line.groups[line.size],
+      edit customers,
+      @hour,
+      proof_only(0),
+    )
     line.size += 1
   }
 
@@ -117,29 +135,270 @@ inline fn Draw.draw_packed_half<T: TimesOrders>(
   var half = @even, customers = line.customers, has_more = true
   while has_more and line.size < max_groups {
     rolls = @take_rolls()
-    var variates = [no_variates; group_size], seconds = [no_words; group_size]
-    for at in 0..group_size {
-      seconds[at] = half.roll(rolls + u32(2 * at), edit variates[at], timer)
-    }
-
-    half.stop_clocks()
-    for at in 0..group_size {
-      packed = interleave(half.advance(variates[at], @mean_gap), seconds[at])
-      var arrival = zeros, service = zeros
-      for lane in 0..width {
-        arrival[lane] = packed[Int(places[lane] % width)]
-        service[lane] = packed[Int((places[lane] | 1) % width)]
-      }
-
-      line.groups[line.size][at] = admit(arrival, service, edit customers)
-      has_more = in_any_lane(lane => arrival[lane] < hour_end)
-    }
-
+    has_more = draw_packed_group(
+      edit half,
+      places,
+      rolls,
+      @mean_gap,
+      timer,
+      edit line.groups[line.size],
+      edit customers,
+      @hour,
+      proof_only(0),
+    )
     line.size += 1
   }
 
   (@even, line.customers) = (half, customers)
   has_more
+}
+
+// Draws a group, and returns a mask of the lanes that are still busy. The line began at throw
+// `first`.
+inline fn draw_group<T: TimesOrders>(
+  edit even: Half,
+  edit odd: Half,
+  rolls: u32,
+  mean_gap: F32,
+  timer: T,
+  edit group: Group,
+  edit customers: Row,
+  hour: ProofOnly<BatchHour>,
+  first: ProofOnly<Int>,
+) -> u32 {
+  spec throws = rolls / 2
+  proved require can_draw(hour, mean_gap, timer, rolls, customers, first)
+  proved require are_halves(even, odd, hour, throws)
+  claim are_halves(even, odd, hour, throws + group_size), hour.has_group(group, throws)
+  claim hour.has_counts(customers, first, throws + group_size)
+  claim is_busy_mask(result, hour, throws + group_size)
+
+  var even_variates = [no_variates; group_size], odd_variates = [no_variates; group_size]
+  var seconds = [zeros; group_size], busy: u32 = 0
+  for at in 0..group_size {
+    invariant even.days.have_dice(even.a, even.b, even.c, hour, throws + at)
+    invariant odd.days.have_dice(odd.a, odd.b, odd.c, hour, throws + at)
+    invariant every done in 0..at {
+      even.days.have_variates(even_variates[done], hour, throws + done)
+        and odd.days.have_variates(odd_variates[done], hour, throws + done)
+        and are_services(seconds[done], hour, throws + done)
+    }
+
+    even_seconds = even.roll(rolls + u32(2 * at), edit even_variates[at], timer, hour)
+    odd_seconds = odd.roll(rolls + u32(2 * at), edit odd_variates[at], timer, hour)
+    seconds[at] = join_services(even_seconds, odd_seconds, hour, proof_only(throws + at))
+  }
+
+  even.stop_clocks()
+  odd.stop_clocks()
+  proof clocks_stop(even.days, (old even).ticks, even.ticks, hour, throws)
+  proof clocks_stop(odd.days, (old odd).ticks, odd.ticks, hour, throws)
+  for at in 0..group_size {
+    invariant even.days.have_clocks(even.ticks, hour, throws + at, at + 1)
+    invariant odd.days.have_clocks(odd.ticks, hour, throws + at, at + 1)
+    invariant hour.has_counts(customers, first, throws + at)
+    invariant every done in 0..at { hour.has_slot(group[done], throws + done) }
+    invariant at == 0 or is_busy_mask(busy, hour, throws + at)
+
+    spec (even_before, odd_before) = (even.ticks, odd.ticks)
+    even_arrival = even.advance(even_variates[at], mean_gap)
+    odd_arrival = odd.advance(odd_variates[at], mean_gap)
+    proof clocks_advance(
+      even.days,
+      even_before,
+      even_variates[at],
+      even.ticks,
+      even_arrival,
+      hour,
+      throws + at,
+      at + 1,
+    )
+    proof clocks_advance(
+      odd.days,
+      odd_before,
+      odd_variates[at],
+      odd.ticks,
+      odd_arrival,
+      hour,
+      throws + at,
+      at + 1,
+    )
+    arrival = join_arrivals(even_arrival, odd_arrival, seconds[at], hour, proof_only(throws + at))
+    busy = admit_throw(
+      arrival,
+      seconds[at],
+      edit group[at],
+      edit customers,
+      hour,
+      first,
+      proof_only(throws + at),
+    )
+  }
+
+  busy
+}
+
+// The same for the packed half. It returns whether any lane is still busy.
+inline fn draw_packed_group<T: TimesOrders>(
+  edit half: Half,
+  places: Row,
+  rolls: u32,
+  mean_gap: F32,
+  timer: T,
+  edit group: Group,
+  edit customers: Row,
+  hour: ProofOnly<BatchHour>,
+  first: ProofOnly<Int>,
+) -> Bool {
+  spec throws = rolls / 2
+  proved require can_draw(hour, mean_gap, timer, rolls, customers, first)
+  proved require half.is_at(hour, throws), half.days.have_places(places, hour, throws)
+  claim half.is_at(hour, throws + group_size),
+    half.days.have_places(places, hour, throws + group_size)
+  claim hour.has_group(group, throws), hour.has_counts(customers, first, throws + group_size)
+  claim result != hour.is_over_after(throws + group_size)
+
+  var variates = [no_variates; group_size], seconds = [no_words; group_size], busy: u32 = 0
+  for at in 0..group_size {
+    invariant half.days.have_dice(half.a, half.b, half.c, hour, throws + at)
+    invariant every done in 0..at {
+      half.days.have_variates(variates[done], hour, throws + done)
+        and half.days.have_services(seconds[done], hour, throws + done)
+    }
+
+    seconds[at] = half.roll(rolls + u32(2 * at), edit variates[at], timer, hour)
+  }
+
+  half.stop_clocks()
+  proof clocks_stop(half.days, (old half).ticks, half.ticks, hour, throws)
+  for at in 0..group_size {
+    invariant half.days.have_clocks(half.ticks, hour, throws + at, at + 1)
+    invariant half.days.have_places(places, hour, throws + at)
+    invariant hour.has_counts(customers, first, throws + at)
+    invariant every done in 0..at { hour.has_slot(group[done], throws + done) }
+    invariant at == 0 or is_busy_mask(busy, hour, throws + at)
+
+    spec before = half.ticks
+    arrivals = half.advance(variates[at], mean_gap)
+    proof clocks_advance(
+      half.days,
+      before,
+      variates[at],
+      half.ticks,
+      arrivals,
+      hour,
+      throws + at,
+      at + 1,
+    )
+    proof places_stay(half.days, places, hour, throws + at)
+    (arrival, service) =
+      unpack(arrivals, seconds[at], places, half.days, hour, proof_only(throws + at))
+    busy = admit_throw(
+      arrival,
+      service,
+      edit group[at],
+      edit customers,
+      hour,
+      first,
+      proof_only(throws + at),
+    )
+  }
+
+  proof no_bits_when_over(busy, hour, throws + group_size)
+  busy != 0
+}
+
+inline fn join_services(
+  even: Words,
+  odd: Words,
+  hour: ProofOnly<BatchHour>,
+  throw: ProofOnly<Int>,
+) -> Row {
+  proved require every_other(0).have_services(even, hour, throw),
+    every_other(1).have_services(odd, hour, throw)
+  claim are_services(result, hour, throw)
+
+  proof unfold every_other(0).have_services(even, hour, throw)
+  proof unfold every_other(1).have_services(odd, hour, throw)
+  interleave(even, odd)
+}
+
+inline fn join_arrivals(
+  even: Words,
+  odd: Words,
+  _services: Row,
+  hour: ProofOnly<BatchHour>,
+  throw: ProofOnly<Int>,
+) -> Row {
+  proved require every_other(0).have_arrivals(even, hour, throw),
+    every_other(1).have_arrivals(odd, hour, throw)
+  proved require are_services(_services, hour, throw)
+  claim is_throw(result, _services, hour, throw)
+
+  proof unfold every_other(0).have_arrivals(even, hour, throw)
+  proof unfold every_other(1).have_arrivals(odd, hour, throw)
+  proof unfold are_services(_services, hour, throw)
+  interleave(even, odd)
+}
+
+// Returns each day's arrival and service time, from its place in the packed half.
+inline fn unpack(
+  arrivals: Words,
+  seconds: Words,
+  places: Row,
+  days: ProofOnly<Days>,
+  hour: ProofOnly<BatchHour>,
+  throw: ProofOnly<Int>,
+) -> (Row, Row) {
+  proved require days.have_arrivals(arrivals, hour, throw), days.have_services(seconds, hour, throw)
+  proved require days.have_places(places, hour, throw + 1)
+  claim is_throw(result.0, result.1, hour, throw)
+
+  proof unfold days.have_arrivals(arrivals, hour, throw)
+  proof unfold days.have_services(seconds, hour, throw)
+  proof unfold days.have_places(places, hour, throw + 1)
+  packed = interleave(arrivals, seconds)
+  var arrival = zeros, service = zeros
+  for lane in 0..width {
+    arrival[lane] = packed[Int(places[lane] % width)]
+    service[lane] = packed[Int((places[lane] | 1) % width)]
+  }
+
+  prove every lane in 0..width {
+    arrival[lane] == arrivals[places[lane] / 2] and service[lane] == seconds[places[lane] / 2]
+  }
+
+  (arrival, service)
+}
+
+// Fills a slot, and returns a mask of the lanes that got a customer.
+inline fn admit_throw(
+  arrival: Row,
+  service: Row,
+  edit slot: Slot,
+  edit customers: Row,
+  hour: ProofOnly<BatchHour>,
+  first: ProofOnly<Int>,
+  throw: ProofOnly<Int>,
+) -> u32 {
+  proved require is_throw(arrival, service, hour, throw), hour.has_counts(customers, first, throw)
+  proved require 0 <= first <= throw < first + lanes.max_slots
+  claim hour.has_slot(slot, throw), hour.has_counts(customers, first, throw + 1)
+  claim is_busy_mask(result, hour, throw + 1)
+
+  proof unfold is_throw(arrival, service, hour, throw)
+  proof unfold hour.has_counts(customers, first, throw)
+  prove every lane in 0..width {
+    batch_hour.place_for(arrival[lane], service[lane])
+        == batch_hour.visit_of(hour.stream(lane), throw)
+      and (arrival[lane] >= hour_end) == hour.stream(lane).is_over_after(throw + 1)
+      and batch_hour.came_in(hour.stream(lane), throw, throw + 1) == Int(arrival[lane] < hour_end)
+  } by {
+    batch_hour.place_is_right(arrival[lane], service[lane], hour.stream(lane), throw)
+  }
+
+  slot = admit(arrival, service, edit customers)
+  masks.bitmask_x32(lane => arrival[lane] < hour_end)
 }
 
 // Counts a group's rolls, and returns the number before them.
@@ -163,6 +422,7 @@ inline fn Draw.pack(edit self, busy: u32) {
     b: pick(@even.b, @odd.b, picks),
     c: pick(@even.c, @odd.c, picks),
     ticks: pick(@even.ticks, @odd.ticks, picks),
+    days: proof_only(Days { by_lane: picks.map(pick => Int(pick)) }),
   }
 }
 
@@ -180,6 +440,8 @@ inline fn pick(even: Words, odd: Words, picks: Words) -> Words {
 // A lane whose hour is over rolls on with the others. This sets its clock back before each group,
 // and a gap is at most an hour, so no clock passes five hours. That fits a u16 as seconds.
 inline fn Half.stop_clocks(edit self) {
+  claim every lane in 0..half_width { @ticks[lane] == min((old @ticks)[lane], ticks_per_hour) }
+
   for lane in 0..half_width { @ticks[lane] = min(@ticks[lane], ticks_per_hour) }
 }
 
@@ -190,19 +452,58 @@ inline fn Half.roll<T: TimesOrders>(
   rolls: u32,
   edit variates: Variates,
   timer: T,
+  hour: ProofOnly<BatchHour>,
 ) -> Words {
+  proved require rolls % 2 == 0, timing.follows(timer, hour.source)
+  proved require @days.have_dice(@a, @b, @c, hour, rolls / 2)
+  claim @days.have_dice(@a, @b, @c, hour, rolls / 2 + 1)
+  claim @days.have_variates(variates, hour, rolls / 2), @days.have_services(result, hour, rolls / 2)
+
   var gap_rolls = no_words, service_rolls = no_words
+  @throw(rolls, edit gap_rolls, edit variates, edit service_rolls)
+  seconds = timer.times(gap_rolls, service_rolls)
+  proof unfold @days.have_dice(old @a, old @b, old @c, hour, rolls / 2)
+  prove every lane in 0..half_width {
+    stream = hour.stream(@days.of(lane))
+    stream.dice_after(rolls / 2 + 1) == Dice { a: @a[lane], b: @b[lane], c: @c[lane] }
+      and stream.throw(rolls / 2).gap_roll == gap_rolls[lane]
+      and stream.throw(rolls / 2).service_roll == service_rolls[lane]
+  } by {
+    made_up.next_throw(hour.stream(@days.of(lane)), rolls)
+  }
+
+  seconds
+}
+
+inline fn Half.throw(
+  edit self,
+  rolls: u32,
+  edit gap_rolls: Words,
+  edit variates: Variates,
+  edit service_rolls: Words,
+) {
+  claim every lane in 0..half_width {
+    thrown = Dice { a: (old @a)[lane], b: (old @b)[lane], c: (old @c)[lane] }.throw(rolls)
+    thrown.next == Dice { a: @a[lane], b: @b[lane], c: @c[lane] }
+      and thrown.gap_roll == gap_rolls[lane]
+      and thrown.service_roll == service_rolls[lane]
+      and identical(variates[lane], variate_for(gap_rolls[lane]))
+  }
+
   for lane in 0..half_width {
     gap_rolls[lane] = dice.roll(edit @a[lane], edit @b[lane], edit @c[lane], rolls)
     variates[lane] = dice.exponential(gap_rolls[lane])
     service_rolls[lane] = dice.roll(edit @a[lane], edit @b[lane], edit @c[lane], rolls + 1)
   }
-
-  timer.times(gap_rolls, service_rolls)
 }
 
 // Moves each lane's clock on to its next arrival, and returns those in seconds.
 inline fn Half.advance(edit self, variates: Variates, mean_gap: F32) -> Words {
+  claim every lane in 0..half_width {
+    @ticks[lane] == (old @ticks)[lane] + gap_for(variates[lane], mean_gap)
+      and result[lane] == @ticks[lane] / ticks_per_second
+  }
+
   var arrival = no_words
   for lane in 0..half_width {
     @ticks[lane] += odds.gap(variates[lane], mean_gap)
@@ -212,8 +513,13 @@ inline fn Half.advance(edit self, variates: Variates, mean_gap: F32) -> Words {
   arrival
 }
 
-// Both halves' numbers have to fit in 16 bits. Joining them as words takes no shuffle.
+// Joining the halves' numbers as words takes no shuffle.
 inline fn interleave(even: Words, odd: Words) -> Row {
+  proved require every lane in 0..half_width { max(even[lane], odd[lane]) <= u16.max_value() }
+  claim every lane in 0..half_width {
+    result[2 * lane] == even[lane] and result[2 * lane + 1] == odd[lane]
+  }
+
   var pairs = no_words, row = zeros
   for lane in 0..half_width { pairs[lane] = even[lane] | (odd[lane] <<% 16) }
   for lane in 0..half_width {
@@ -226,13 +532,20 @@ inline fn interleave(even: Words, odd: Words) -> Row {
 
 // Counts those who came within the hour, and leaves the other places empty.
 inline fn admit(arrival: Row, service: Row, edit customers: Row) -> Slot {
+  proved require every lane in 0..width {
+    service[lane] <= max_service and customers[lane] < u16.max_value()
+  }
+
+  claim every lane in 0..width {
+    result.visit(lane) == batch_hour.place_for(arrival[lane], service[lane])
+      and customers[lane] == (old customers)[lane] + Int(arrival[lane] < hour_end)
+  }
+
   var slot = Slot { arrival: zeros, soonest_finish: zeros }
   for lane in 0..width {
     came = arrival[lane] < hour_end
     time = min(arrival[lane], hour_end)
     slot.arrival[lane] = time
-
-    // Neither sum wraps: an order takes at most five hours, and a line has few slots.
     slot.soonest_finish[lane] = if came { time +% service[lane] } else { time }
     customers[lane] = if came { customers[lane] +% 1 } else { customers[lane] }
   }

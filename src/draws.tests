@@ -33,7 +33,7 @@ fn expect_plain_days(cafe: Cafe, seed: u64, first_day: Day, count: Size, by_tabl
   var days = List.filled(width, List<Customer>())
   for hour, gap in chances.mean_gaps {
     mean_gap = gap else continue
-    var draw = Draw(seed, first_day, count, hour, mean_gap), has_more = true
+    var draw = Draw(source, first_day, count, hour, mean_gap), has_more = true
     while has_more {
       has_more = draw.fill(edit line, source)
       for lane in 0..width { days[lane].append(customers_in(line, lane, hour)) }

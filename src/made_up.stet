@@ -60,12 +60,17 @@ pub spec fn Dice.throw(self, rolls: u32) -> Throw {
   Throw { gap_roll, service_roll, next: Dice { a, b, c } }
 }
 
-pub spec fn gap_for(gap_roll: u32, mean_gap: F32) -> u32 {
+pub spec fn variate_for(gap_roll: u32) -> F32 {
+  opaque
+  dice.exponential(gap_roll)
+}
+
+pub spec fn gap_for(variate: F32, mean_gap: F32) -> u32 {
   opaque
 
   claim result <= ticks_per_hour
 
-  odds.gap(dice.exponential(gap_roll), mean_gap)
+  odds.gap(variate, mean_gap)
 }
 
 // The throws of one hour of one day, numbered from 0. Nobody comes if the door isn't open.
@@ -100,7 +105,7 @@ pub spec fn Stream.ticks_after(self, throws: Int) -> Int {
     return if @is_open { 0 } else { ticks_per_hour }
   }
 
-  gap = gap_for(@throw(throws - 1).gap_roll, @mean_gap)
+  gap = gap_for(variate_for(@throw(throws - 1).gap_roll), @mean_gap)
   min(@ticks_after(throws - 1) + gap, ticks_per_hour)
 }
 
@@ -129,7 +134,7 @@ pub proof fn next_throw(stream: Stream, rolls: u32) {
 
   spec done = rolls / 2
   spec throw = stream.dice_after(done).throw(rolls)
-  spec ticks = stream.ticks_after(done) + gap_for(throw.gap_roll, stream.mean_gap)
+  spec ticks = stream.ticks_after(done) + gap_for(variate_for(throw.gap_roll), stream.mean_gap)
   claim stream.throw(done) == throw and stream.dice_after(done + 1) == throw.next
   claim stream.ticks_after(done + 1) == min(ticks, ticks_per_hour)
 

@@ -32,7 +32,8 @@ pub fn customers_of(chances: Odds, seed: u64, day: Day) -> List<Customer> {
 
       // A Poisson process has no memory, so the next hour can start afresh at its own rate.
       ticks += odds.gap(dice.exponential(gap_roll), mean_gap)
-      proof unfold made_up.gap_for(gap_roll, mean_gap)
+      proof unfold made_up.variate_for(gap_roll)
+      proof unfold made_up.gap_for(made_up.variate_for(gap_roll), mean_gap)
       proof unfold stream.customers_after(rolls / 2)
       if ticks >= ticks_per_hour { break }
 

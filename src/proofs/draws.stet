@@ -1,0 +1,179 @@
+part of draws
+
+// Which of the batch's days each lane of a half has.
+spec data Days { by_lane: [Int] } where by_lane.size == half_width
+
+spec fn Days.of(self, lane: Int) -> Int {
+  require 0 <= lane < half_width
+
+  @by_lane[lane]
+}
+
+spec fn every_other(first: Int) -> Days {
+  opaque
+
+  claim every lane in 0..half_width { result.of(lane) == first + 2 * lane }
+
+  Days { by_lane: range_list(0, half_width).map(lane => first + 2 * lane) }
+}
+
+spec fn Days.have_dice(self, a: Words, b: Words, c: Words, hour: BatchHour, throws: Int) -> Bool {
+  opaque
+  every lane in 0..half_width {
+    Dice { a: a[lane], b: b[lane], c: c[lane] } == hour.stream(@of(lane)).dice_after(throws)
+  }
+}
+
+// A lane's clock runs on past the end of the hour, up to `most_hours`.
+spec fn Days.have_clocks(
+  self,
+  ticks: Words,
+  hour: BatchHour,
+  throws: Int,
+  most_hours: Int,
+) -> Bool {
+  opaque
+  every lane in 0..half_width {
+    min(ticks[lane], ticks_per_hour) == hour.stream(@of(lane)).ticks_after(throws)
+      and ticks[lane] <= most_hours * ticks_per_hour
+  }
+}
+
+spec fn Days.have_variates(self, variates: Variates, hour: BatchHour, throw: Int) -> Bool {
+  opaque
+  every lane in 0..half_width {
+    identical(variates[lane], variate_for(hour.stream(@of(lane)).throw(throw).gap_roll))
+  }
+}
+
+spec fn Days.have_services(self, seconds: Words, hour: BatchHour, throw: Int) -> Bool {
+  opaque
+  every lane in 0..half_width { seconds[lane] == hour.stream(@of(lane)).service(throw) }
+}
+
+spec fn Days.have_arrivals(self, arrivals: Words, hour: BatchHour, throw: Int) -> Bool {
+  opaque
+  every lane in 0..half_width {
+    arrivals[lane] <= u16.max_value()
+      and min(arrivals[lane], hour_end)
+        == hour.stream(@of(lane)).ticks_after(throw + 1) / ticks_per_second
+  }
+}
+
+// Each day's place is its own lane, or else the hour is over both for it and for that lane.
+spec fn Days.have_places(self, places: Row, hour: BatchHour, throws: Int) -> Bool {
+  opaque
+  every day in 0..width {
+    places[day] < width
+      and places[day] % 2 == 0
+      and (@of(places[day] / 2) == day
+        or hour.stream(day).is_over_after(throws)
+          and hour.stream(@of(places[day] / 2)).is_over_after(throws))
+  }
+}
+
+spec fn Half.is_at(self, hour: BatchHour, throws: Int) -> Bool {
+  @days.have_dice(@a, @b, @c, hour, throws)
+    and @days.have_clocks(@ticks, hour, throws, group_size + 1)
+}
+
+spec fn are_halves(even: Half, odd: Half, hour: BatchHour, throws: Int) -> Bool {
+  even.days == every_other(0)
+    and odd.days == every_other(1)
+    and even.is_at(hour, throws)
+    and odd.is_at(hour, throws)
+}
+
+spec fn are_services(services: Row, hour: BatchHour, throw: Int) -> Bool {
+  opaque
+  every lane in 0..width { services[lane] == hour.stream(lane).service(throw) }
+}
+
+spec fn is_throw(arrival: Row, service: Row, hour: BatchHour, throw: Int) -> Bool {
+  opaque
+  every lane in 0..width {
+    stands_for(arrival[lane], service[lane], hour.stream(lane), throw)
+  }
+}
+
+spec fn is_busy_mask(busy: u32, hour: BatchHour, throws: Int) -> Bool {
+  opaque
+  every lane in 0..width {
+    has_bit(busy, lane) != hour.stream(lane).is_over_after(throws)
+  }
+}
+
+// There's room for another group, in a line that began at throw `first`.
+spec fn can_draw<T: TimesOrders>(
+  hour: BatchHour,
+  mean_gap: F32,
+  timer: T,
+  rolls: u32,
+  customers: Row,
+  first: Int,
+) -> Bool {
+  identical(mean_gap, hour.mean_gap)
+    and timing.follows(timer, hour.source)
+    and rolls % 2 == 0
+    and 0 <= first <= rolls / 2 <= first + lanes.max_slots - group_size
+    and hour.has_counts(customers, first, rolls / 2)
+}
+
+proof fn clocks_stop(days: Days, before: Words, after: Words, hour: BatchHour, throws: Int) {
+  require days.have_clocks(before, hour, throws, group_size + 1)
+  require every lane in 0..half_width { after[lane] == min(before[lane], ticks_per_hour) }
+  claim days.have_clocks(after, hour, throws, 1)
+}
+
+proof fn clocks_advance(
+  days: Days,
+  before: Words,
+  variates: Variates,
+  after: Words,
+  arrivals: Words,
+  hour: BatchHour,
+  throw: Int,
+  most_hours: Int,
+) {
+  require days.have_clocks(before, hour, throw, most_hours),
+    days.have_variates(variates, hour, throw)
+  require throw >= 0, most_hours <= group_size
+  require every lane in 0..half_width {
+    after[lane] == before[lane] + gap_for(variates[lane], hour.mean_gap)
+      and arrivals[lane] == after[lane] / ticks_per_second
+  }
+
+  claim days.have_clocks(after, hour, throw + 1, most_hours + 1),
+    days.have_arrivals(arrivals, hour, throw)
+
+  unfold days.have_clocks(before, hour, throw, most_hours)
+  unfold days.have_variates(variates, hour, throw)
+  prove every lane in 0..half_width {
+    min(after[lane], ticks_per_hour) == hour.stream(days.of(lane)).ticks_after(throw + 1)
+  } by {
+    unfold hour.stream(days.of(lane)).ticks_after(throw + 1)
+  }
+}
+
+proof fn places_stay(days: Days, places: Row, hour: BatchHour, throws: Int) {
+  require days.have_places(places, hour, throws), throws >= 0
+  claim days.have_places(places, hour, throws + 1)
+
+  unfold days.have_places(places, hour, throws)
+  prove every day in 0..width {
+    hour.stream(day).ticks_after(throws + 1) >= hour.stream(day).ticks_after(throws)
+      and hour.stream(days.of(places[day] / 2)).ticks_after(throws + 1)
+        >= hour.stream(days.of(places[day] / 2)).ticks_after(throws)
+  } by {
+    unfold hour.stream(day).ticks_after(throws + 1)
+    unfold hour.stream(days.of(places[day] / 2)).ticks_after(throws + 1)
+  }
+}
+
+proof fn no_bits_when_over(busy: u32, hour: BatchHour, throws: Int) {
+  require is_busy_mask(busy, hour, throws)
+  claim (busy == 0) == hour.is_over_after(throws)
+
+  unfold is_busy_mask(busy, hour, throws)
+  prove busy == 0 or masks.first_set_bit(busy) < width and has_bit(busy, masks.first_set_bit(busy))
+}
