@@ -37,6 +37,21 @@ pub type Draw {
   pub readonly hour: ProofOnly<BatchHour>,
 }
 
+pub spec fn Draw.throws(self) -> Int { @rolls / 2 }
+
+// Each day's dice and clock are the model's, after the throws so far.
+pub spec fn Draw.is_on_course(self) -> Bool {
+  @rolls % 2 == 0 and identical(@mean_gap, @hour.mean_gap) and match @places {
+    none => are_halves(@even, @odd, @hour, @throws())
+    some(places) => @even.is_packed(places, @hour, @throws())
+  }
+}
+
+// Since `before`, it has drawn just what the line has from throw `first` on.
+pub spec fn Draw.has_drawn(self, line: Line, before: Draw, first: Int) -> Bool {
+  @is_on_course() and identical(@hour, before.hour) and @hour.has_line(line, first, @throws())
+}
+
 // Starts an hour of `count` days from `first_day` on. Any other lanes get no customers.
 pub simd fn Draw.new(
   source: Source,
@@ -46,35 +61,56 @@ pub simd fn Draw.new(
   mean_gap: F32,
 ) -> Draw {
   require first_day + width <= u32.max_value()
+  claim identical(result.hour, BatchHour { source, first_day, count, hour, mean_gap })
+  claim result.is_on_course() and result.throws() == 0
 
+  spec model = BatchHour { source, first_day, count, hour, mean_gap }
   Draw {
-    even: start_half(source.seed, first_day, first_day + count, hour, 0),
-    odd: start_half(source.seed, first_day + 1, first_day + count, hour, 1),
+    even: start_half(source.seed, first_day, count, hour, 0, proof_only(model)),
+    odd: start_half(source.seed, first_day, count, hour, 1, proof_only(model)),
     mean_gap,
-    hour: proof_only(BatchHour { source, first_day, count, hour, mean_gap }),
+    hour: proof_only(model),
   }
 }
 
-inline fn start_half(seed: u64, first_day: Day, end_day: Int, hour: Hour, parity: Int) -> Half {
-  var half = Half {
-    a: no_words,
-    b: no_words,
-    c: no_words,
-    ticks: no_words,
-    days: proof_only(every_other(parity)),
-  }
+// Starts every other day, from the one in lane `parity`.
+inline fn start_half(
+  seed: u64,
+  first_day: Day,
+  count: Size,
+  hour: Hour,
+  parity: Size,
+  model: ProofOnly<BatchHour>,
+) -> Half {
+  proved require (model.source.seed, model.first_day, model.count, model.hour)
+    == (seed, first_day, count, hour)
+  claim result.days == every_other(parity) and result.is_at(model, 0)
 
+  var a = no_words, b = no_words, c = no_words, ticks = no_words
   for lane in 0..half_width {
-    day = first_day + 2 * lane
-    (half.a[lane], half.b[lane], half.c[lane]) = dice.start(seed, day, hour)
-    half.ticks[lane] = if day < end_day { 0 } else { ticks_per_hour }
+    invariant every done in 0..lane {
+      stream = model.stream(parity + 2 * done)
+      Dice { a: a[done], b: b[done], c: c[done] } == stream.dice_after(0)
+        and ticks[done] == stream.ticks_after(0)
+    }
+
+    day = parity + 2 * lane
+    (a[lane], b[lane], c[lane]) = dice.start(seed, first_day + day, hour)
+    ticks[lane] = if day < count { 0 } else { ticks_per_hour }
+    proof unfold model.stream(day)
+    proof unfold model.stream(day).dice_after(0)
+    proof unfold model.stream(day).ticks_after(0)
   }
 
-  half
+  Half { a, b, c, ticks, days: proof_only(every_other(parity)) }
 }
 
 // Replaces the line with the hour's next customers, and returns whether there may be more.
 pub fn Draw.fill(edit self, edit line: Line, source: Source) -> Bool {
+  proved require @is_on_course(), identical(source, @hour.source)
+  claim @has_drawn(line, old self, old @throws()) and line.size > 0
+  claim result or @hour.is_over_after(@throws())
+
   match source.services {
     some(services) => @fill_by_table(edit line, services)
     none => @fill_by_formula(edit line, source.chances.kinds)
@@ -82,41 +118,74 @@ pub fn Draw.fill(edit self, edit line: Line, source: Source) -> Bool {
 }
 
 simd fn Draw.fill_by_table(edit self, edit line: Line, services: ServiceTable) -> Bool {
+  proved require @is_on_course(), @hour.source.services is some(own) and identical(own, services)
+  claim @has_drawn(line, old self, old @throws()) and line.size > 0
+  claim result or @hour.is_over_after(@throws())
+
   simd.enable_gathers()
   @fill_with(edit line, ByTable { bands: services.bands, entries: services.entries })
 }
 
 simd fn Draw.fill_by_formula(edit self, edit line: Line, kinds: [Kind]) -> Bool {
+  proved require @is_on_course(),
+    @hour.source.services is none,
+    identical(kinds, @hour.source.chances.kinds)
+  claim @has_drawn(line, old self, old @throws()) and line.size > 0
+  claim result or @hour.is_over_after(@throws())
+
   @fill_with(edit line, ByFormula { kinds })
 }
 
 inline fn Draw.fill_with<T: TimesOrders>(edit self, edit line: Line, timer: T) -> Bool {
+  proved require @is_on_course(), timing.follows(timer, @hour.source)
+  claim @has_drawn(line, old self, old @throws()) and line.size > 0
+  claim result or @hour.is_over_after(@throws())
+
   (line.customers, line.size) = (zeros, 0)
+  proof unfold @hour.has_counts(zeros, @throws(), @throws())
   if @places is none {
     busy = @draw_both_halves(edit line, timer)
+    proof no_bits_when_over(busy, @hour, @throws())
     if busy == 0 { return false }
     if busy.count_ones() < half_width { @pack(busy) }
   }
 
   places = @places else return true
-  @draw_packed_half(edit line, places, timer)
+  @draw_packed_half(edit line, places, timer, proof_only(old @throws()))
 }
 
 // Draws until the line is full or under half of the lanes are busy, and returns a mask of those.
 inline fn Draw.draw_both_halves<T: TimesOrders>(edit self, edit line: Line, timer: T) -> u32 {
+  spec first = old @throws()
+  proved require @is_on_course(), @places is none, timing.follows(timer, @hour.source)
+  proved require @hour.has_line(line, @throws(), @throws())
+  claim @has_drawn(line, old self, first)
+    and line.size > 0
+    and is_busy_mask(result, @hour, @throws())
+
   var even = @even, odd = @odd, customers = line.customers, busy = u32.max_value()
   while busy.count_ones() >= half_width and line.size < max_groups {
+    invariant @rolls == old @rolls + 2 * group_size * line.size
+    invariant are_halves(even, odd, @hour, @throws())
+    invariant @hour.has_groups(line, first) and @hour.has_counts(customers, first, @throws())
+    invariant if line.size == 0 {
+      busy == u32.max_value()
+    } else {
+      is_busy_mask(busy, @hour, @throws())
+    }
+
     rolls = @take_rolls()
+    edit group = line.groups[line.size]
     busy = draw_group(
       edit even,
       edit odd,
       rolls,
       @mean_gap,
       timer,
-      edit line.groups[line.size],
+      edit group,
       edit customers,
       @hour,
-      proof_only(0),
+      proof_only(first),
     )
     line.size += 1
   }
@@ -131,20 +200,32 @@ inline fn Draw.draw_packed_half<T: TimesOrders>(
   edit line: Line,
   places: Row,
   timer: T,
+  first: ProofOnly<Int>,
 ) -> Bool {
+  proved require @is_on_course(), @places == places, timing.follows(timer, @hour.source)
+  proved require @hour.has_line(line, first, @throws())
+  claim @has_drawn(line, old self, first) and line.size > 0
+  claim result or @hour.is_over_after(@throws())
+
   var half = @even, customers = line.customers, has_more = true
   while has_more and line.size < max_groups {
+    invariant @rolls == 2 * (first + group_size * line.size)
+    invariant half.is_packed(places, @hour, @throws())
+    invariant @hour.has_groups(line, first) and @hour.has_counts(customers, first, @throws())
+    invariant has_more or line.size > 0 and @hour.is_over_after(@throws())
+
     rolls = @take_rolls()
+    edit group = line.groups[line.size]
     has_more = draw_packed_group(
       edit half,
       places,
       rolls,
       @mean_gap,
       timer,
-      edit line.groups[line.size],
+      edit group,
       edit customers,
       @hour,
-      proof_only(0),
+      first,
     )
     line.size += 1
   }
@@ -252,9 +333,8 @@ inline fn draw_packed_group<T: TimesOrders>(
 ) -> Bool {
   spec throws = rolls / 2
   proved require can_draw(hour, mean_gap, timer, rolls, customers, first)
-  proved require half.is_at(hour, throws), half.days.have_places(places, hour, throws)
-  claim half.is_at(hour, throws + group_size),
-    half.days.have_places(places, hour, throws + group_size)
+  proved require half.is_packed(places, hour, throws)
+  claim half.is_packed(places, hour, throws + group_size)
   claim hour.has_group(group, throws), hour.has_counts(customers, first, throws + group_size)
   claim result != hour.is_over_after(throws + group_size)
 
@@ -407,27 +487,58 @@ inline fn Draw.take_rolls(edit self) -> u32 { replace(edit @rolls, @rolls + 2 * 
 // Moves the busy lanes to the front of `even`, with finished ones after them. Since its last lane
 // is a finished one, the days that are left out get their empty places from there.
 inline fn Draw.pack(edit self, busy: u32) {
+  proved require @is_on_course(), @places is none
+  proved require is_busy_mask(busy, @hour, @throws()), busy.count_ones() < half_width
+  claim @is_on_course()
+
+  (picks, places) = choose_lanes(busy)
+  spec days = Days { by_lane: range_list(0, half_width).map(lane => picks[lane]) }
+  packed = Half {
+    a: pick(@even.a, @odd.a, picks),
+    b: pick(@even.b, @odd.b, picks),
+    c: pick(@even.c, @odd.c, picks),
+    ticks: pick(@even.ticks, @odd.ticks, picks),
+    days: proof_only(days),
+  }
+
+  proof picks_follow(@even, @odd, picks, packed, @hour, @throws())
+  proof places_follow(days, busy, picks, places, @hour, @throws())
+  (@even, @places) = (packed, places)
+}
+
+// Returns the day for each lane of the packed half, and the place for each day.
+inline fn choose_lanes(busy: u32) -> (Words, Row) {
+  proved require busy.count_ones() < half_width
+  claim are_chosen(busy, result.0, result.1)
+
   var picks = no_words, places: Row = [u16(width - 2); width]
   var in_turn = u64(busy) | (u64(~busy) << width)
+  proof first_in_turn(busy)
   for packed_lane in 0..half_width {
+    invariant are_in_turn(in_turn, busy, packed_lane)
+    invariant every done in 0..packed_lane { picks[done] < width }
+    invariant every day in 0..width {
+      places[day] < 2 * packed_lane and places[day] % 2 == 0 and picks[places[day] / 2] == day
+        or places[day] == width - 2 and (has_bit(in_turn, day) or not has_bit(busy, day))
+    }
+
+    invariant packed_lane < half_width or not has_bit(busy, picks[half_width - 1])
+
+    proof next_in_turn(in_turn, busy, packed_lane)
     lane = masks.first_set_bit(in_turn) % width
     in_turn = masks.clear_first_set_bit(in_turn)
     picks[packed_lane] = u32(lane)
     places[lane] = u16(2 * packed_lane)
   }
 
-  @places = places
-  @even = Half {
-    a: pick(@even.a, @odd.a, picks),
-    b: pick(@even.b, @odd.b, picks),
-    c: pick(@even.c, @odd.c, picks),
-    ticks: pick(@even.ticks, @odd.ticks, picks),
-    days: proof_only(Days { by_lane: picks.map(pick => Int(pick)) }),
-  }
+  proof none_in_turn(in_turn, busy)
+  (picks, places)
 }
 
 // Returns the words of the days in `picks`.
 inline fn pick(even: Words, odd: Words, picks: Words) -> Words {
+  claim are_picked(result, even, odd, picks)
+
   var words = no_words
   for lane in 0..half_width {
     at = Int(picks[lane] / 2 % half_width)

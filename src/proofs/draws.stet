@@ -177,3 +177,125 @@ proof fn no_bits_when_over(busy: u32, hour: BatchHour, throws: Int) {
   unfold is_busy_mask(busy, hour, throws)
   prove busy == 0 or masks.first_set_bit(busy) < width and has_bit(busy, masks.first_set_bit(busy))
 }
+
+spec fn Half.is_packed(self, places: Row, hour: BatchHour, throws: Int) -> Bool {
+  @is_at(hour, throws) and @days.have_places(places, hour, throws)
+}
+
+spec fn are_picked(words: Words, even: Words, odd: Words, picks: Words) -> Bool {
+  every lane in 0..half_width {
+    at = picks[lane] / 2 % half_width
+    words[lane] == if picks[lane] % 2 == 0 { even[at] } else { odd[at] }
+  }
+}
+
+// Each day's place is a lane that picks it, unless neither it nor that lane is busy.
+spec fn are_chosen(busy: u32, picks: Words, places: Row) -> Bool {
+  (every pick in picks { pick < width }) and every day in 0..width {
+    places[day] < width
+      and places[day] % 2 == 0
+      and (picks[places[day] / 2] == day
+        or not has_bit(busy, day) and not has_bit(busy, picks[places[day] / 2]))
+  }
+}
+
+// The low half has the busy lanes that haven't been taken, and the high half the finished ones.
+spec fn are_in_turn(in_turn: u64, busy: u32, taken: Int) -> Bool {
+  opaque
+  low = u32.wrap(in_turn)
+  high = u32(in_turn >> width)
+  high & busy == 0
+    and (low == 0 or low.count_ones() + taken < half_width)
+    and (high.count_ones() + taken >= half_width)
+}
+
+proof fn first_in_turn(busy: u32) {
+  require busy.count_ones() < half_width
+
+  spec in_turn = u64(busy) | (u64(~busy) << width)
+  claim are_in_turn(in_turn, busy, 0)
+  claim every day in 0..width { has_bit(in_turn, day) == has_bit(busy, day) }
+
+  prove u32.wrap(in_turn) == busy and u32(in_turn >> width) == ~busy by bits
+  prove (~busy).count_ones() == width - busy.count_ones() by bits
+  unfold are_in_turn(in_turn, busy, 0)
+}
+
+proof fn next_in_turn(in_turn: u64, busy: u32, taken: Int) {
+  require are_in_turn(in_turn, busy, taken), 0 <= taken < half_width
+  claim in_turn != 0 and are_in_turn(masks.clear_first_set_bit(in_turn), busy, taken + 1)
+  claim taken < half_width - 1 or not has_bit(busy, masks.first_set_bit(in_turn) % width)
+
+  unfold are_in_turn(in_turn, busy, taken)
+  next = masks.clear_first_set_bit(in_turn)
+  low = u32.wrap(in_turn)
+  high = u32(in_turn >> width)
+  prove u32.wrap(next) == low & (low -% 1) by bits
+  prove u32(next >> width) == if low == 0 { high & (high -% 1) } else { high } by bits
+  one_fewer(low)
+  one_fewer(high)
+  prove high & busy != 0 or (high & (high -% 1)) & busy == 0 by bits
+  prove low != 0
+    or high & busy != 0
+    or high == 0
+    or not has_bit(busy, masks.first_set_bit(in_turn) % width) by bits
+  unfold are_in_turn(next, busy, taken + 1)
+}
+
+proof fn one_fewer(mask: u32) {
+  claim (mask == 0) == (mask.count_ones() == 0) by bits
+  claim mask == 0 or (mask & (mask -% 1)).count_ones() == mask.count_ones() - 1 by bits
+}
+
+proof fn none_in_turn(in_turn: u64, busy: u32) {
+  require are_in_turn(in_turn, busy, half_width)
+  claim every day in 0..width { not has_bit(in_turn, day) }
+
+  unfold are_in_turn(in_turn, busy, half_width)
+  prove u32.wrap(in_turn) == 0
+}
+
+proof fn picks_follow(
+  even: Half,
+  odd: Half,
+  picks: Words,
+  packed: Half,
+  hour: BatchHour,
+  throws: Int,
+) {
+  require are_halves(even, odd, hour, throws)
+  require every lane in 0..half_width {
+    picks[lane] < width and packed.days.of(lane) == picks[lane]
+  }
+
+  require are_picked(packed.a, even.a, odd.a, picks), are_picked(packed.b, even.b, odd.b, picks)
+  require are_picked(packed.c, even.c, odd.c, picks),
+    are_picked(packed.ticks, even.ticks, odd.ticks, picks)
+  claim packed.is_at(hour, throws)
+
+  prove packed.days.have_dice(packed.a, packed.b, packed.c, hour, throws) by {
+    unfold even.days.have_dice(even.a, even.b, even.c, hour, throws)
+    unfold odd.days.have_dice(odd.a, odd.b, odd.c, hour, throws)
+    unfold packed.days.have_dice(packed.a, packed.b, packed.c, hour, throws)
+  }
+
+  unfold even.days.have_clocks(even.ticks, hour, throws, group_size + 1)
+  unfold odd.days.have_clocks(odd.ticks, hour, throws, group_size + 1)
+  unfold packed.days.have_clocks(packed.ticks, hour, throws, group_size + 1)
+}
+
+proof fn places_follow(
+  days: Days,
+  busy: u32,
+  picks: Words,
+  places: Row,
+  hour: BatchHour,
+  throws: Int,
+) {
+  require are_chosen(busy, picks, places), is_busy_mask(busy, hour, throws)
+  require every lane in 0..half_width { days.of(lane) == picks[lane] }
+  claim days.have_places(places, hour, throws)
+
+  unfold is_busy_mask(busy, hour, throws)
+  unfold days.have_places(places, hour, throws)
+}
