@@ -1,15 +1,18 @@
 // The fast simulation. It draws a batch of days a line of customers at a time, and serves each line
 // under every plan before it draws the next. So all plans face the same customers.
+import ./batch_hour { BatchDays, BatchHour }
 import ./cafe { Hour, Staff, seconds_per_hour }
 import ./counter { Counter, are_true_of, overnight }
 import ./dice { Day }
 import ./draws { Draw }
-import ./made_up { Source }
-import ./lanes { Line, Row, WideRow, group_size, hour_end, width }
+import ./made_up { Question, Source }
+import ./plain { Customer }
+import ./lanes { Line, WideRow, width }
 import ./skipping { extra_are_idle }
 import ./so_far { DaysSoFar }
 import ./tally { Findings }
 import ./totals { Measure, Totals }
+import ./watching { Nobody, Recorder, Waits, Watcher }
 
 // Only the first `in_play` counters are kept up to date. Each of the others would be serving the
 // same customers as the last of those, at the same times, with its extra servers idle.
@@ -46,6 +49,44 @@ pub spec fn Batch.total(self, plan: Int, measure: Measure) -> Int {
   if measure is :customers { @customers } else { @counters[plan].totals.of(measure) }
 }
 
+pub spec fn Batch.question(self, plan: Int, measure: Measure) -> Question {
+  require 0 <= plan < @counters.size
+
+  Question { staff: @counters[plan].staff(), measure, patience: @patience }
+}
+
+pub spec fn Batch.has_same_plans(self, before: Batch) -> Bool {
+  have_same_staff(@counters, before.counters) and @patience == before.patience
+}
+
+// Since `before`, each total has gained just what the days gained in going from `from` to `to`.
+spec fn Batch.has_gained(self, before: Batch, from: [[Customer]], to: [[Customer]]) -> Bool {
+  @has_same_plans(before) and every plan in 0..@counters.size {
+    every measure: Measure {
+      question = @question(plan, measure)
+      @total(plan, measure) - before.total(plan, measure)
+        == question.answer_for_all(to) - question.answer_for_all(from)
+    }
+  }
+}
+
+// Since `before`, each total has gained just those of the days from `first_day` up to `end`.
+pub spec fn Batch.has_played(
+  self,
+  before: Batch,
+  source: Source,
+  first_day: Int,
+  end: Int,
+) -> Bool {
+  @has_same_plans(before) and every plan in 0..@counters.size {
+    every measure: Measure {
+      question = @question(plan, measure)
+      @total(plan, measure) - before.total(plan, measure)
+        == source.total(question, end) - source.total(question, first_day)
+    }
+  }
+}
+
 // A wait of more than `patience` seconds is too long.
 pub fn Batch.new(plans: [Staff], patience: u32) -> Batch {
   require plans.size > 0, plans.is_sorted()
@@ -66,9 +107,25 @@ pub fn Batch.new(plans: [Staff], patience: u32) -> Batch {
 
 // Plays `count` days, starting at `first_day`.
 pub fn Batch.play(edit self, source: Source, first_day: Day, count: Size) {
-  each_line(source, first_day, count, (line, elapsed) => {
-    @serve(line, elapsed, (_, _, _) => {})
-  })
+  claim @has_played(old self, source, first_day, first_day + count)
+
+  var line = Line {}, nobody = Nobody {}, done: Size = 0
+  while done < count {
+    invariant done <= count and @has_played(old self, source, first_day, first_day + done)
+
+    days = min(width, count - done)
+    @play_side_by_side(source, first_day + done, days, edit line, edit nobody)
+    done += days
+  }
+}
+
+// Plays one batch of days and returns its waits, for comparing with the plain simulation.
+pub fn Batch.waits(edit self, source: Source, first_day: Day, count: Size) -> Waits {
+  require count <= width
+
+  var line = Line {}, recorder = Recorder(@counters.size)
+  @play_side_by_side(source, first_day, count, edit line, edit recorder)
+  recorder.waits
 }
 
 // Returns each plan's totals, over all the days that have been played.
@@ -81,47 +138,105 @@ pub fn Batch.totals(self) -> List<Totals> {
   @counters.map(counter => Totals { ..counter.totals, customers: @customers })
 }
 
-// Passes `on_line` each line, and the seconds from the start of the last line's hour to its own.
-inline fn each_line(source: Source, first_day: Day, count: Size, on_line: fn(Line, u32)) {
-  var line = Line {}
-  for done in 0..count by width {
-    var elapsed = overnight
-    for hour, gap in source.chances.mean_gaps {
-      if gap is some(mean_gap) {
-        var draw = Draw(source, first_day + done, min(width, count - done), hour, mean_gap)
-        var has_more = true
-        while has_more {
-          has_more = draw.fill(edit line, source)
-          on_line(line, replace(edit elapsed, 0))
-        }
-      }
+// Plays a day in each of the first `count` lanes. `line` is only room to draw in.
+inline fn Batch.play_side_by_side<W: Watcher>(
+  edit self,
+  source: Source,
+  first_day: Day,
+  count: Size,
+  edit line: Line,
+  edit watcher: W,
+) {
+  proved require count <= width
+  claim @has_played(old self, source, first_day, first_day + count)
 
+  spec days = BatchDays { source, first_day, count }
+  var elapsed = overnight
+  proof batch_hour.opens(days, @days)
+  for hour, gap in source.chances.mean_gaps {
+    invariant days.are_due(@days, elapsed, hour)
+    invariant @has_gained(old self, days.customers_by(0), days.customers_by(hour))
+
+    if gap is some(mean_gap) {
+      @play_hour(source, first_day, count, hour, mean_gap, elapsed, edit line, edit watcher)
+      elapsed = seconds_per_hour
+    } else {
+      proof batch_hour.nobody_comes(days, @days, elapsed, hour)
       if elapsed != overnight { elapsed += seconds_per_hour }
     }
   }
+
+  prove every plan in 0..@counters.size {
+    every measure: Measure { days.add_up(@question(plan, measure)) }
+  } by {
+    batch_hour.lanes_add_up(days, @question(plan, measure))
+  }
 }
 
-// Passes `watch` the positions of a plan and a slot, and the slot's waits under that plan. Nobody
-// in the line waits under a plan that it leaves out.
-simd fn Batch.serve(edit self, line: Line, elapsed: u32, watch: fn(Int, Int, WideRow)) {
-  spec days = (old @days).later(elapsed, line.hour)
-  proved require @days.can_reach(elapsed, line.hour), days.lead_to(line)
-  claim @plans() == (old self).plans() and @days == days.after(line)
-  claim every plan, staff in @plans() {
-    every measure: Measure {
-      @total(plan, measure)
-        == (old self).total(plan, measure) + days.amount(line, staff, measure, @patience)
-    }
+// `elapsed` is the seconds since the start of the last line's hour.
+inline fn Batch.play_hour<W: Watcher>(
+  edit self,
+  source: Source,
+  first_day: Day,
+  count: Size,
+  hour: Hour,
+  mean_gap: F32,
+  elapsed: u32,
+  edit line: Line,
+  edit watcher: W,
+) {
+  spec days = BatchDays { source, first_day, count }
+  spec model = BatchHour { source, first_day, count, hour, mean_gap }
+  proved require model.is_as_planned(), days.are_due(@days, elapsed, hour)
+  claim days.are_due(@days, seconds_per_hour, hour + 1)
+  claim @has_gained(old self, days.customers_by(hour), days.customers_by(hour + 1))
+
+  var draw = Draw(source, first_day, count, hour, mean_gap), has_more = true, since = elapsed
+  proof batch_hour.begins(model, @days, elapsed)
+  while has_more {
+    invariant draw.is_on_course() and identical(draw.hour, model)
+    invariant has_more or since == 0 and model.is_over_after(draw.throws())
+    invariant @days.can_reach(since, hour)
+      and model.has_days(@days.later(since, hour), draw.throws())
+    invariant @has_gained(old self, days.customers_by(hour), @days.later(since, hour).customers())
+
+    spec first = draw.throws()
+    line.hour = proof_only(hour)
+    has_more = draw.fill(edit line, source)
+    proof batch_hour.goes_on(model, @days.later(since, hour), line, first, draw.throws())
+    @serve(line, since, edit watcher)
+    since = 0
   }
 
+  proof batch_hour.ends(model, @days, draw.throws())
+}
+
+simd fn Batch.serve<W: Watcher>(edit self, line: Line, elapsed: u32, edit watcher: W) {
+  spec days = (old @days).later(elapsed, line.hour)
+  proved require @days.can_reach(elapsed, line.hour), days.lead_to(line)
+  claim @days == days.after(line) and @has_gained(old self, days.customers(), @days.customers())
+
   pass_time(edit @counters, @in_play, elapsed, @days, line.hour)
-  @in_play = serve_plans(edit @counters, @in_play, line, @patience, proof_only(days), watch)
+  @in_play = serve_plans(
+    edit @counters,
+    @in_play,
+    line,
+    @patience,
+    proof_only(days),
+    (plan, slot, waits) => { watcher.see(plan, slot, waits) },
+  )
+  watcher.end_line(line)
   @customers += lanes.sum(line.customers)
   @days = proof_only(days.after(line))
-  prove every staff in @plans() {
-    days.amount(line, staff, :customers, @patience) == line.customers.sum()
+  prove every plan in 0..@counters.size {
+    every measure: Measure {
+      question = @question(plan, measure)
+      @total(plan, measure) - (old self).total(plan, measure)
+        == question.answer_for_all(@days.customers()) - question.answer_for_all(days.customers())
+    }
   } by {
-    so_far.customers_are_counted(days, line, staff, @patience)
+    so_far.customers_are_counted(days, line, @counters[plan].staff(), @patience)
+    so_far.answers_grow(days, line, @question(plan, measure))
   }
 }
 
@@ -251,29 +366,4 @@ inline fn serve_plans(
   }
 
   counters.size
-}
-
-// Every wait of a batch, by plan and then by lane.
-pub type Waits = List<List<List<Int>>>
-
-// Plays one batch of days and returns its waits, for comparing with the plain simulation.
-pub fn Batch.waits(edit self, source: Source, first_day: Day, count: Size) -> Waits {
-  require count <= width
-
-  var waits = List.filled(@counters.size, List.filled(width, List<Int>()))
-  each_line(source, first_day, count, (line, elapsed) => @record(line, elapsed, edit waits))
-  waits
-}
-
-fn Batch.record(edit self, line: Line, elapsed: u32, edit waits: Waits) {
-  var rows = List.filled(waits.size, List.filled(line.size * group_size, [u32(0); width]))
-  @serve(line, elapsed, (plan, slot, row) => { rows[plan][slot] = row })
-  for plan, slots in rows {
-    for slot, row in slots {
-      arrival = line.groups[slot / group_size][slot % group_size].arrival
-      for lane in 0..width {
-        if arrival[lane] < hour_end { waits[plan][lane].push(row[lane]) }
-      }
-    }
-  }
 }

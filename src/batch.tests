@@ -1,23 +1,23 @@
 import random
 import ./cafes { any_cafe }
-import ./lanes { Slot, max_groups }
+import ./lanes { Slot, group_size, hour_end, max_groups }
 import ./odds { Odds, max_service }
-import ./plain { Customer }
+import ./plain
 
 // Serves a day in each lane, in lines of at most `groups` groups, and returns the waits.
 fn Batch.serve_days(edit self, days: [List<Customer>], groups: Size) -> Waits {
-  var waits = List.filled(@counters.size, List.filled(width, List<Int>())), elapsed = overnight
+  var recorder = Recorder(@counters.size), elapsed = overnight
   for hour in 0..crowded_hours {
     came = days.map(day => day.filter(customer => customer.arrival / seconds_per_hour == hour))
     longest = came.map(day => day.size).max() else panic("there's a day in each lane")
     for first in 0..=longest by groups * group_size {
-      @record(line_of(came, first, groups), replace(edit elapsed, 0), edit waits)
+      @serve(line_of(came, first, groups), replace(edit elapsed, 0), edit recorder)
     }
 
     elapsed = seconds_per_hour
   }
 
-  waits
+  recorder.waits
 }
 
 // Lays out an hour's customers from the one at `first` on.
@@ -119,10 +119,8 @@ test "the longest line that a batch can hold doesn't wrap" {
   }
 
   lines = Int(u32.max_value() - hour_end) / max_service / per_line
-  var batch = Batch([1], 0)
-  for _ in 0..lines {
-    batch.serve(line, 0, (_, _, _) => {})
-  }
+  var batch = Batch([1], 0), nobody = Nobody {}
+  for _ in 0..lines { batch.serve(line, 0, edit nobody) }
 
   count = lines * per_line
   expect batch.totals()[0] == Totals {

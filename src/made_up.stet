@@ -196,6 +196,11 @@ pub spec fn Question.answer_for(self, customers: [Customer]) -> Int {
   totals.amount(@measure, waits_of(customers, @staff), @patience)
 }
 
+pub spec fn Question.answer_for_all(self, days: [[Customer]]) -> Int {
+  opaque
+  days.sum(customers => @answer_for(customers))
+}
+
 // Counts each of the days before `end` once, and each of a day's customers once.
 pub spec fn Source.total(self, question: Question, end: Int) -> Int {
   opaque

@@ -5,6 +5,7 @@ part proofs/so_far
 import ./cafe { Hour, Staff, seconds_per_hour }
 import ./counter { overnight }
 import ./lanes { Line, Row, WideRow, group_size, hour_end, width }
+import ./made_up { Question }
 import ./odds { max_service }
 import ./plain { Customer, free_after, free_by, waits_of }
 import ./queue { Instant, Visit, is_queue }
@@ -330,4 +331,34 @@ pub proof fn customers_are_counted(days: DaysSoFar, line: Line, staff: Staff, pa
   claim days.amount(line, staff, :customers, patience) == line.customers.sum()
 
   prove every lane in 0..width { days.waits(line, staff)[lane].size == line.customers[lane] }
+}
+
+pub spec fn DaysSoFar.customers(self) -> [[Customer]] {
+  opaque
+
+  claim result.size == width
+  claim every lane in 0..width { result[lane] == @by_lane[lane].customers }
+
+  @by_lane.map(day => day.customers)
+}
+
+// Later customers don't change earlier ones' waits, so a line adds just its own.
+pub proof fn answers_grow(days: DaysSoFar, line: Line, question: Question) {
+  claim question.answer_for_all(days.after(line).customers())
+    == question.answer_for_all(days.customers())
+      + days.amount(line, question.staff, question.measure, question.patience)
+
+  before = days.customers()
+  after = days.after(line).customers()
+  waits = days.waits(line, question.staff)
+  prove every lane in 0..width {
+    question.answer_for(after[lane])
+      == question.answer_for(before[lane])
+        + totals.amount(question.measure, waits[lane], question.patience)
+  } by {
+    answer_grows(before[lane], after[lane], question)
+  }
+
+  unfold question.answer_for_all(before)
+  unfold question.answer_for_all(after)
 }

@@ -163,3 +163,16 @@ proof fn time_passes_in_lane(
 
   unfold next.matches(after, staff, limit)
 }
+
+proof fn answer_grows(before: [Customer], after: [Customer], question: Question) {
+  require before.size <= after.size, after[..before.size] == before
+
+  spec later = waits_of(after, question.staff)[before.size..]
+  claim question.answer_for(after)
+    == question.answer_for(before) + totals.amount(question.measure, later, question.patience)
+
+  prove every at in 0..before.size { after[..at] == before[..at] and after[at] == before[at] }
+  prove waits_of(after, question.staff) == waits_of(before, question.staff) + later
+  unfold question.answer_for(before)
+  unfold question.answer_for(after)
+}
