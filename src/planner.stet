@@ -1,4 +1,6 @@
 // Plays every plan over all the days, and adds up the waits.
+part proofs/planner
+
 import parallel
 import ./batch { Batch }
 import ./cafe { Cafe, Staff }
@@ -43,21 +45,58 @@ const min_customers_for_table = 3_000_000
 
 // Returns the totals for each plan, in the study's order.
 pub fn compare(study: Study) -> List<Totals> {
-  source = source_for(study)
-  var plans = study.plans.sorted(), totals = List<Totals>()
+  claim are_totals(result, source_for(study), study.plans, study.patience, 0, study.days)
+
+  var plans = study.plans.sorted()
   plans.dedup()
+  totals = play_in_rounds(study, source_for(study), plans)
+  study.plans.map(staff => totals[position_of(staff, plans)])
+}
+
+fn position_of(staff: Staff, plans: [Staff]) -> Size {
+  proved require is_rising(plans), plans.has(staff)
+  claim result < plans.size and plans[result] == staff
+
+  plans.partition_point(other => other < staff)
+}
+
+fn play_in_rounds(study: Study, source: Source, plans: [Staff]) -> List<Totals> {
+  proved require is_rising(plans)
+  claim are_totals(result, source, plans, study.patience, 0, study.days)
+
+  var totals = List<Totals>()
   while totals.size < plans.size {
+    invariant totals.size <= plans.size
+    invariant are_totals(totals, source, plans[..totals.size], study.patience, 0, study.days)
+
     totals.append(play_plans(study, source, first_together(plans[totals.size..])))
 
     // If nobody ever waited, then nobody would under the larger plans.
     largest = totals[totals.size - 1]
-    if largest.seconds_waited == 0 { totals.grow_to(plans.size, largest) }
+    if largest.seconds_waited == 0 {
+      prove every plan in totals.size..plans.size {
+        source.gives(largest, plans[plan], study.patience, 0, study.days)
+      } by {
+        more_change_nothing(
+          source,
+          largest,
+          plans[totals.size - 1],
+          plans[plan],
+          study.patience,
+          study.days,
+        )
+      }
+
+      totals.grow_to(plans.size, largest)
+    }
   }
 
-  study.plans.map(staff => totals[plans.partition_point(other => other < staff)])
+  totals
 }
 
 fn source_for(study: Study) -> Source {
+  claim identical(result.chances, Odds(study.cafe)) and result.seed == study.seed
+
   chances = Odds(study.cafe)
   customers = study.days * study.cafe.hours.sum(hourly => Int(hourly))
   is_worth_a_table = customers / chances.kinds.size >= min_customers_for_table
@@ -66,6 +105,8 @@ fn source_for(study: Study) -> Source {
 }
 
 fn first_together(plans: [Staff]) -> [Staff] {
+  claim result.is_prefix_of(plans) and (result.size > 0 or plans.size == 0)
+
   var servers = 0
   for at, staff in plans {
     servers += staff
@@ -76,25 +117,51 @@ fn first_together(plans: [Staff]) -> [Staff] {
 }
 
 fn play_plans(study: Study, source: Source, plans: [Staff]) -> List<Totals> {
+  claim are_totals(result, source, plans, study.patience, 0, study.days)
+
   starts = part_starts(study.days)
   parts = parallel.filled_by(starts.size - 1, part => {
-    // allow(slow-guard): checking that a few plans are in order is nothing beside playing them
-    var batch = Batch(plans, study.patience)
-    batch.play(source, starts[part], starts[part + 1] - starts[part])
-    batch.totals()
+    play_part(source, plans, study.patience, starts[part], starts[part + 1])
   })
 
   var totals = List.filled(plans.size, Totals {})
-  for part in parts {
-    for plan, found in part { totals[plan].add(found) }
+  for at, part in parts {
+    invariant are_totals(totals, source, plans, study.patience, 0, starts[at])
+
+    prove are_totals(part, source, plans, study.patience, starts[at], starts[at + 1])
+    for plan, found in part {
+      invariant totals.size == plans.size and every other in 0..totals.size {
+        end = if other < plan { starts[at + 1] } else { starts[at] }
+        source.gives(totals[other], plans[other], study.patience, 0, end)
+      }
+
+      totals[plan].add(found)
+    }
   }
 
   totals
 }
 
+fn play_part(
+  source: Source,
+  plans: [Staff],
+  patience: u32,
+  first_day: Int,
+  end: Int,
+) -> List<Totals> {
+  claim are_totals(result, source, plans, patience, first_day, end)
+
+  // allow(slow-guard): checking that a few plans are in order is nothing beside playing them
+  var batch = Batch(plans, patience)
+  batch.play(source, first_day, end - first_day)
+  batch.totals()
+}
+
 // Returns the first day of each part, and then `days`. Parts are whole batches, and get smaller
 // toward the end, so that the cores finish together.
 fn part_starts(days: Days) -> List<Int> {
+  claim result.size > 0 and result[0] == 0 and result[result.size - 1] == days
+
   var starts = List.filled_by(part_count + 1, part => {
     days_left = days * (part_count - part).pow(2) / part_count.pow(2)
     min((days - days_left).round_up(width), days)

@@ -1,0 +1,99 @@
+part of planner
+
+spec fn is_rising(plans: [Staff]) -> Bool {
+  every larger in 0..plans.size {
+    every smaller in 0..larger { plans[smaller] <= plans[larger] }
+  }
+}
+
+// A larger plan's totals, beside a smaller one's.
+spec fn is_no_worse(larger: Outcome, smaller: Outcome) -> Bool {
+  larger.customers == smaller.customers
+    and 0 <= larger.kept_too_long <= min(larger.seconds_waited, smaller.kept_too_long)
+    and larger.kept_too_long <= larger.customers
+    and larger.seconds_waited <= smaller.seconds_waited
+}
+
+spec data Outcome { customers: Int, seconds_waited: Int, kept_too_long: Int }
+
+spec fn outcome_of(answer: fn(Measure) -> Int) -> Outcome {
+  Outcome {
+    customers: answer(:customers),
+    seconds_waited: answer(:seconds_waited),
+    kept_too_long: answer(:kept_too_long),
+  }
+}
+
+spec fn day_outcome(customers: [plain.Customer], staff: Staff, patience: u32) -> Outcome {
+  outcome_of(measure => Question { staff, measure, patience }.answer_for(customers))
+}
+
+spec fn outcome(source: Source, staff: Staff, patience: u32, days: Int) -> Outcome {
+  outcome_of(measure => source.total(Question { staff, measure, patience }, days))
+}
+
+proof fn a_day_is_no_worse(customers: [plain.Customer], fewer: Staff, more: Staff, patience: u32) {
+  require fewer <= more
+  claim is_no_worse(day_outcome(customers, more, patience), day_outcome(customers, fewer, patience))
+
+  shorter = plain.waits_of(customers, more)
+  longer = plain.waits_of(customers, fewer)
+  prove every at in 0..customers.size { 0 <= shorter[at] <= longer[at] } by {
+    plain.wait_is_no_longer(customers[..at], customers[at], fewer, more)
+  }
+
+  shorter_waits_add_up_to_less(shorter, longer, patience)
+}
+
+proof fn shorter_waits_add_up_to_less(shorter: [Int], longer: [Int], patience: u32) {
+  require shorter.size == longer.size,
+    every at in 0..shorter.size { 0 <= shorter[at] <= longer[at] }
+  decreases shorter.size
+  claim shorter.count(wait => wait > patience) <= shorter.sum() <= longer.sum()
+  claim shorter.count(wait => wait > patience) <= longer.count(wait => wait > patience)
+
+  if shorter.size > 0 {
+    shorter_waits_add_up_to_less(shorter[..shorter.size - 1], longer[..shorter.size - 1], patience)
+  }
+}
+
+proof fn days_are_no_worse(source: Source, fewer: Staff, more: Staff, patience: u32, days: Int) {
+  require fewer <= more, days >= 0
+  decreases days
+  claim is_no_worse(outcome(source, more, patience, days), outcome(source, fewer, patience, days))
+
+  if days > 0 {
+    days_are_no_worse(source, fewer, more, patience, days - 1)
+    a_day_is_no_worse(source.customers(days - 1), fewer, more, patience)
+  }
+}
+
+proof fn has_outcome(source: Source, found: Totals, staff: Staff, patience: u32, days: Int) {
+  spec expected = outcome(source, staff, patience, days)
+  claim source.gives(found, staff, patience, 0, days)
+    == (found.customers == expected.customers
+      and found.seconds_waited == expected.seconds_waited
+      and found.kept_too_long == expected.kept_too_long)
+
+  prove every measure: Measure { source.total(Question { staff, measure, patience }, 0) == 0 }
+  prove found.of(:customers) == found.customers
+  prove found.of(:seconds_waited) == found.seconds_waited
+  prove found.of(:kept_too_long) == found.kept_too_long
+}
+
+proof fn more_change_nothing(
+  source: Source,
+  found: Totals,
+  fewer: Staff,
+  more: Staff,
+  patience: u32,
+  days: Days,
+) {
+  require fewer <= more, source.gives(found, fewer, patience, 0, days), found.seconds_waited == 0
+  claim source.gives(found, more, patience, 0, days)
+
+  days_are_no_worse(source, fewer, fewer, patience, days)
+  days_are_no_worse(source, fewer, more, patience, days)
+  has_outcome(source, found, fewer, patience, days)
+  has_outcome(source, found, more, patience, days)
+}
