@@ -1,5 +1,7 @@
 // Which customers a seed makes up for each day, and what their waits add up to. The plain
 // simulation and the vector one are both proved to follow this model. Only `Source` is built.
+part proofs/made_up
+
 import ./cafe { Hour, Staff, seconds_per_hour }
 import ./dice { Day }
 import ./odds { Kind, Odds, max_service, ticks_per_hour, ticks_per_second }
@@ -43,6 +45,15 @@ pub spec fn Source.service(self, gap_roll: u32, service_roll: u32) -> u32 {
   match @services {
     some(services) => look_up(services.bands, services.entries, gap_roll, service_roll)
     none => by_formula(@chances.kinds, gap_roll, service_roll)
+  }
+}
+
+// It has no table, or else one that gives the formula's time for every pair of rolls.
+pub spec fn Source.has_exact_times(self) -> Bool {
+  @services is none or every gap_roll: u32 {
+    every service_roll: u32 {
+      @service(gap_roll, service_roll) == by_formula(@chances.kinds, gap_roll, service_roll)
+    }
   }
 }
 
@@ -223,5 +234,45 @@ pub spec fn Source.gives(
   every measure: Measure {
     question = Question { staff, measure, patience }
     found.of(measure) == @total(question, end) - @total(question, first_day)
+  }
+}
+
+pub proof fn exact_times_change_nothing(
+  source: Source,
+  plain_source: Source,
+  question: Question,
+  end: Int,
+) {
+  require is_exact_for(source, plain_source), end >= 0
+  decreases end
+  claim source.total(question, end) == plain_source.total(question, end)
+
+  if end > 0 {
+    exact_times_change_nothing(source, plain_source, question, end - 1)
+    days_agree(source, plain_source, end - 1, source.chances.mean_gaps.size)
+  }
+}
+
+// The plain queue serves customers in the list's order, which is the order that they came in.
+pub proof fn customers_are_in_order(source: Source, day: Int, hours: Int) {
+  require 0 <= hours <= source.chances.mean_gaps.size
+  decreases hours
+  claim arrive_in_order(source.customers_by(day, hours), 0, hours * seconds_per_hour)
+
+  unfold source.customers_by(day, hours)
+  if hours > 0 {
+    customers_are_in_order(source, day, hours - 1)
+    if source.chances.mean_gaps[hours - 1] is some(mean_gap) {
+      stream = source.stream(day, hours - 1, mean_gap, true)
+      an_hour_is_in_order(stream, max_throws)
+      unfold stream.customers()
+    }
+  }
+}
+
+pub spec fn arrive_in_order(customers: [Customer], from: Int, end: Int) -> Bool {
+  every later, customer in customers {
+    from <= customer.arrival < end
+      and every earlier in 0..later { customers[earlier].arrival <= customer.arrival }
   }
 }

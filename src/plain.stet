@@ -12,6 +12,9 @@ pub data Customer { arrival: u32, service: u32 }
 pub fn customers_of(chances: Odds, seed: u64, day: Day) -> List<Customer> {
   spec source = Source { chances, seed }
   claim result == source.customers(day)
+  claim made_up.arrive_in_order(result, 0, chances.mean_gaps.size * seconds_per_hour) by {
+    made_up.customers_are_in_order(source, day, chances.mean_gaps.size)
+  }
 
   var customers = List<Customer>()
   for hour, gap in chances.mean_gaps {

@@ -199,3 +199,51 @@ pub fn compare_plainly(study: Study) -> List<Totals> {
 
   totals
 }
+
+// The table of service times is the one part of `compare` that's only tested.
+pub proof fn the_simulations_agree(study: Study) {
+  claim if source_for(study) returns source
+      and source.has_exact_times()
+      and compare(study) returns fast
+      and compare_plainly(study) returns slow {
+    fast == slow
+  }
+
+  if source_for(study) returns source
+      and source.has_exact_times()
+      and compare(study) returns fast
+      and compare_plainly(study) returns slow {
+    exact_totals_are_equal(study, source, fast, slow)
+  }
+}
+
+// Take a plan from each of two runs that differ only in their lists of plans. They have the same
+// customers, and the larger plan never looks worse. So equal plans get equal totals.
+pub proof fn more_staff_never_looks_worse(
+  study: Study,
+  other_plans: List<Staff>,
+  at: Size,
+  other_at: Size,
+) {
+  require at < study.plans.size, other_at < other_plans.size
+  require study.plans[at] <= other_plans[other_at]
+
+  spec other = Study { ..study, plans: other_plans }
+  claim if source_for(study) returns _
+      and compare(study) returns fewer
+      and compare(other) returns more {
+    more[other_at].customers == fewer[at].customers
+      and 0 <= more[other_at].seconds_waited <= fewer[at].seconds_waited
+      and 0 <= more[other_at].kept_too_long <= fewer[at].kept_too_long <= fewer[at].customers
+  }
+
+  if source_for(study) returns source
+      and compare(study) returns fewer
+      and compare(other) returns more {
+    prove identical(source_for(other), source)
+    has_outcome(source, fewer[at], study.plans[at], study.patience, study.days)
+    has_outcome(source, more[other_at], other_plans[other_at], study.patience, study.days)
+    days_are_no_worse(source, study.plans[at], study.plans[at], study.patience, study.days)
+    days_are_no_worse(source, study.plans[at], other_plans[other_at], study.patience, study.days)
+  }
+}

@@ -97,3 +97,26 @@ proof fn more_change_nothing(
   has_outcome(source, found, fewer, patience, days)
   has_outcome(source, found, more, patience, days)
 }
+
+proof fn exact_totals_are_equal(study: Study, source: Source, fast: [Totals], slow: [Totals]) {
+  spec plain_source = Source { ..source, services: none }
+
+  require source.has_exact_times()
+  require are_totals(fast, source, study.plans, study.patience, 0, study.days)
+  require are_totals(slow, plain_source, study.plans, study.patience, 0, study.days)
+
+  claim fast == slow
+
+  prove every plan, staff in study.plans { fast[plan] == slow[plan] } by {
+    prove every measure: Measure {
+      question = Question { staff, measure, patience: study.patience }
+      source.total(question, study.days) == plain_source.total(question, study.days)
+    } by {
+      question = Question { staff, measure, patience: study.patience }
+      made_up.exact_times_change_nothing(source, plain_source, question, study.days)
+    }
+
+    has_outcome(source, fast[plan], staff, study.patience, study.days)
+    has_outcome(plain_source, slow[plan], staff, study.patience, study.days)
+  }
+}
