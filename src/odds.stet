@@ -1,7 +1,7 @@
 // How rolls of the dice become customers. Arrivals are a Poisson process whose rate changes on the
 // hour. An order's time follows a Rayleigh distribution around the typical time for its kind.
 import math { pi }
-import ./cafe { Cafe, max_hours, max_typical_seconds, seconds_per_hour }
+import ./cafe { Cafe, Order, max_hours, max_typical_seconds, seconds_per_hour }
 import ./dice
 
 // Arrivals are placed by a finer clock and then rounded down, since rounding each gap to a whole
@@ -22,17 +22,63 @@ pub data Kind { first_ticket: u32, scale: F32 }
 pub data Odds { mean_gaps: List<F32?>, kinds: List<Kind> } where mean_gaps.size <= max_hours
 
 pub fn Odds.new(cafe: Cafe) -> Odds {
+  claim result.mean_gaps.size == cafe.hours.size and result.kinds.size == cafe.menu.size
+  claim every hour, customers in cafe.hours { (result.mean_gaps[hour] is none) == (customers == 0) }
+  claim result.kinds[0].first_ticket == 0
+
+  // Each kind's share of the tickets is its share of the weights, to within one ticket.
+  claim every at, order in cafe.menu {
+    total = weight_of(cafe.menu)
+    (tickets_of(result.kinds, at) * total - order.weight * ticket_count).abs() < total
+  }
+
   mean_gaps = cafe.hours.map(customers => mean_gap(customers))
   total_weight = cafe.menu.sum(order => Int(order.weight))
   var kinds = List<Kind>(), weight_before = 0
-  for order in cafe.menu {
+  for at, order in cafe.menu {
+    invariant kinds.size == at and weight_before == weight_of(cafe.menu[..at])
+    invariant every done in 0..at { kinds[done].first_ticket == first_ticket_of(cafe.menu, done) }
+
     // The square root of an exponential variate has a mean of sqrt(pi) / 2.
     scale = F32(F64(order.seconds) * 2.0 / pi.sqrt())
     kinds.push(Kind { first_ticket: u32(i128(weight_before) * ticket_count / total_weight), scale })
     weight_before += order.weight
   }
 
+  prove every at, order in cafe.menu {
+    tickets_of(kinds, at) == first_ticket_of(cafe.menu, at + 1) - first_ticket_of(cafe.menu, at)
+      and (tickets_of(kinds, at) * total_weight - order.weight * ticket_count).abs() < total_weight
+  } by {
+    shares_are_close(cafe.menu, at)
+  }
+
   Odds { mean_gaps, kinds }
+}
+
+pub spec fn weight_of(menu: [Order]) -> Int { menu.sum(order => order.weight) }
+
+pub spec fn tickets_of(kinds: [Kind], at: Int) -> Int {
+  require 0 <= at < kinds.size
+
+  end = if at + 1 < kinds.size { kinds[at + 1].first_ticket } else { ticket_count }
+  end - kinds[at].first_ticket
+}
+
+spec fn first_ticket_of(menu: [Order], at: Int) -> Int {
+  require 0 <= at <= menu.size
+
+  weight_of(menu[..at]) * ticket_count / max(weight_of(menu), 1)
+}
+
+proof fn shares_are_close(menu: [Order], at: Int) {
+  require 0 <= at < menu.size
+
+  spec tickets = first_ticket_of(menu, at + 1) - first_ticket_of(menu, at)
+  claim (tickets * weight_of(menu) - menu[at].weight * ticket_count).abs() < weight_of(menu)
+  claim first_ticket_of(menu, menu.size) == ticket_count
+
+  prove weight_of(menu) >= 1 and weight_of(menu[..at]) >= 0
+  prove weight_of(menu[..at + 1]) == weight_of(menu[..at]) + menu[at].weight
 }
 
 fn mean_gap(hourly_customers: Int) -> F32? {

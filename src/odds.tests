@@ -1,5 +1,3 @@
-import ./cafe { Order }
-
 test "kinds of order get tickets in proportion to their weights" {
   menu = [
     Order { seconds: 60, weight: 1 },

@@ -30,6 +30,7 @@ pub fn text(study: Study, results: [Totals]) -> Text {
 
 fn rounded(amount: i128, divisor: Int) -> Int {
   require amount >= 0, divisor > 0
+  claim -divisor < 2 * (result * divisor - amount) <= divisor
 
   Int((2 * amount + divisor) / (2 * i128(divisor)))
 }
@@ -53,6 +54,10 @@ fn average_wait(totals: Totals) -> Text {
 
 // Shows "0.0%" only for nobody, and "100.0%" only for everybody.
 fn percent(part: Int, whole: Int) -> Text {
+  claim if 0 <= part <= whole {
+    (result == "0.0%") == (part == 0) and (result == "100.0%") == (part == whole)
+  }
+
   tenths = rounded(i128(part) * 1000, whole)
   if tenths == 0 and part > 0 { return "<0.1%" }
   if tenths == 1000 and part < whole { return ">99.9%" }
