@@ -111,7 +111,8 @@ pub fn Batch.play(edit self, source: Source, first_day: Day, count: Size) {
 
   var line = Line {}, nobody = Nobody {}, done: Size = 0
   while done < count {
-    invariant done <= count and @has_played(old self, source, first_day, first_day + done)
+    // Each day so far has been counted once.
+    invariant @has_played(old self, source, first_day, first_day + done)
 
     days = min(width, count - done)
     @play_side_by_side(source, first_day + done, days, edit line, edit nobody)
@@ -154,6 +155,7 @@ inline fn Batch.play_side_by_side<W: Watcher>(
   var elapsed = overnight
   proof batch_hour.opens(days, @days)
   for hour, gap in source.chances.mean_gaps {
+    // Each lane has its day's customers up to this hour, and the totals have their waits.
     invariant days.are_due(@days, elapsed, hour)
     invariant @has_gained(old self, days.customers_by(0), days.customers_by(hour))
 
@@ -194,10 +196,9 @@ inline fn Batch.play_hour<W: Watcher>(
   var draw = Draw(source, first_day, count, hour, mean_gap), has_more = true, since = elapsed
   proof batch_hour.begins(model, @days, elapsed)
   while has_more {
-    invariant draw.is_on_course() and identical(draw.hour, model)
+    // The customers who have been served are just those who have been drawn.
+    invariant model.has_days(@days.later(since, hour), draw.throws())
     invariant has_more or since == 0 and model.is_over_after(draw.throws())
-    invariant @days.can_reach(since, hour)
-      and model.has_days(@days.later(since, hour), draw.throws())
     invariant @has_gained(old self, days.customers_by(hour), @days.later(since, hour).customers())
 
     spec first = draw.throws()
@@ -269,20 +270,7 @@ inline fn pass_time(
     are_ready(counters, in_play, days.later(elapsed, hour))
   claim every plan in 0..counters.size { counters[plan].totals == (old counters)[plan].totals }
 
-  for plan in 0..in_play {
-    invariant have_same_staff(counters, old counters)
-    invariant every other in 0..counters.size {
-      if other < plan {
-        counters[other].is_ready(days.later(elapsed, hour))
-          and counters[other].totals == (old counters)[other].totals
-          and (counters[other].is_narrow() or not (old counters)[other].is_narrow())
-      } else {
-        identical(counters[other], (old counters)[other])
-      }
-    }
-
-    counters[plan].pass_time(elapsed, days, hour)
-  }
+  for plan in 0..in_play { counters[plan].pass_time(elapsed, days, hour) }
 
   prove every plan in in_play..counters.size {
     extra_are_idle(days.later(elapsed, hour), counters[plan - 1].staff(), counters[plan].staff())
@@ -312,7 +300,6 @@ inline fn serve_plans(
 
   var findings = Findings {}
   for plan in 0..counters.size {
-    invariant have_same_staff(counters, old counters)
     invariant every other in 0..plan {
       counters[other].is_at(days.after(line))
         and counters[other].has_added((old counters)[other].totals, days, line, patience)

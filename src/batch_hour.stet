@@ -48,16 +48,6 @@ pub spec fn stands_for(arrival: Int, service: Int, stream: Stream, throw: Int) -
     }
 }
 
-pub proof fn place_is_right(arrival: Int, service: Int, stream: Stream, throw: Int) {
-  require stands_for(arrival, service, stream, throw), throw >= 0
-  claim place_for(arrival, service) == visit_of(stream, throw)
-  claim (arrival >= hour_end) == stream.is_over_after(throw + 1)
-  claim came_in(stream, throw, throw + 1) == Int(arrival < hour_end)
-
-  unfold visit_of(stream, throw)
-  unfold stream.customers_after(throw + 1)
-}
-
 pub spec fn BatchHour.has_slot(self, slot: Slot, throw: Int) -> Bool {
   opaque
   every lane in 0..width { slot.visit(lane) == visit_of(@stream(lane), throw) }
@@ -156,13 +146,7 @@ pub spec fn BatchDays.add_up(self, question: Question) -> Bool {
     == @source.total(question, @first_day + @count) - @source.total(question, @first_day)
 }
 
-pub proof fn opens(batch: BatchDays, days: DaysSoFar) {
-  claim batch.are_due(days, overnight, 0)
-
-  prove every lane in 0..width { batch.customers_by(0)[lane].is_empty() } by {
-    unfold batch.source.customers_by(batch.first_day + lane, 0)
-  }
-}
+pub proof fn opens(batch: BatchDays, days: DaysSoFar) { claim batch.are_due(days, overnight, 0) }
 
 pub proof fn nobody_comes(batch: BatchDays, days: DaysSoFar, elapsed: u32, hour: Hour) {
   require hour < batch.source.chances.mean_gaps.size, batch.source.chances.mean_gaps[hour] is none
@@ -174,14 +158,6 @@ pub proof fn nobody_comes(batch: BatchDays, days: DaysSoFar, elapsed: u32, hour:
     if elapsed == overnight { elapsed } else { u32.wrap(elapsed + seconds_per_hour) },
     hour + 1,
   )
-
-  unfold batch.are_due(days, elapsed, hour)
-  prove elapsed == overnight or elapsed == (hour - days.by_lane[0].hour) * seconds_per_hour
-  prove every lane in 0..width {
-    batch.customers_by(hour + 1)[lane] == batch.customers_by(hour)[lane]
-  } by {
-    unfold batch.source.customers_by(batch.first_day + lane, hour + 1)
-  }
 }
 
 pub proof fn begins(hour: BatchHour, days: DaysSoFar, elapsed: u32) {
@@ -190,17 +166,6 @@ pub proof fn begins(hour: BatchHour, days: DaysSoFar, elapsed: u32) {
   spec next = days.later(elapsed, hour.hour)
   claim days.can_reach(elapsed, hour.hour), hour.has_days(next, 0)
   claim next.customers() == hour.days().customers_by(hour.hour)
-
-  unfold hour.days().are_due(days, elapsed, hour.hour)
-  prove every lane in 0..width { hour.stream(lane).customers_after(0).is_empty() } by {
-    unfold hour.stream(lane).customers_after(0)
-  }
-
-  prove every lane in 0..width {
-    next.customers()[lane] == hour.days().customers_by(hour.hour)[lane]
-  }
-
-  unfold hour.has_days(next, 0)
 }
 
 // A drawn line is fit to be served, and takes each day on by just its throws.
@@ -211,15 +176,12 @@ pub proof fn goes_on(hour: BatchHour, days: DaysSoFar, line: Line, first: Int, e
   claim days.lead_to(line), hour.has_days(next, end)
   claim next.can_reach(0, hour.hour) and next.later(0, hour.hour) == next
 
-  unfold hour.has_days(days, first)
-  unfold hour.has_counts(line.customers, first, end)
   prove every lane in 0..width {
     every at in 0..end - first {
       line.visits(lane)[at] == visit_of(hour.stream(lane), first + at)
     }
   } by {
     prove hour.has_slot(line.groups[at / group_size][at % group_size], first + at)
-    unfold hour.has_slot(line.groups[at / group_size][at % group_size], first + at)
   }
 
   prove every lane, day in days.by_lane {
@@ -240,9 +202,6 @@ pub proof fn goes_on(hour: BatchHour, days: DaysSoFar, line: Line, first: Int, e
       first,
     )
   }
-
-  unfold hour.has_days(next, end)
-  prove next.later(0, hour.hour).by_lane == next.by_lane
 }
 
 proof fn lane_goes_on(
@@ -259,12 +218,7 @@ proof fn lane_goes_on(
 
   unfold day.after(visits)
   if visits.last() is some(last) {
-    throw = first + visits.size - 1
     lane_goes_on(day, earlier, stream, visits[..visits.size - 1], first)
-    unfold visit_of(stream, throw)
-    unfold stream.ticks_after(throw + 1)
-    unfold stream.customers_after(throw + 1)
-    prove so_far.is_sound(last) and last.arrival == stream.ticks_after(throw + 1) / ticks_per_second
   }
 }
 
@@ -277,38 +231,22 @@ pub proof fn ends(hour: BatchHour, days: DaysSoFar, throws: Int) {
   claim now.customers() == hour.days().customers_by(hour.hour + 1)
   claim hour.days().are_due(days, seconds_per_hour, hour.hour + 1)
 
-  unfold hour.has_days(now, throws)
   prove every lane in 0..width {
     now.customers()[lane] == hour.days().customers_by(hour.hour + 1)[lane]
   } by {
     stream = hour.stream(lane)
     made_up.nobody_comes_later(stream, throws)
-    unfold hour.stream(lane)
-    unfold hour.source.customers_by(hour.first_day + lane, hour.hour + 1)
-    if lane >= hour.count {
-      unfold stream.ticks_after(0)
-      unfold stream.customers_after(0)
-      made_up.nobody_comes_later(stream, 0)
-    }
+    if lane >= hour.count { made_up.nobody_comes_later(stream, 0) }
   }
-
-  unfold hour.days().are_due(days, seconds_per_hour, hour.hour + 1)
 }
 
 pub proof fn lanes_add_up(batch: BatchDays, question: Question) {
   require batch.first_day >= 0, 0 <= batch.count <= width
   claim batch.add_up(question)
 
-  closing = batch.customers_by(batch.source.chances.mean_gaps.size)
-  unfold question.answer_for([])
-  prove every lane in 0..width { question.answer_for(batch.customers_by(0)[lane]) == 0 } by {
-    unfold batch.source.customers_by(batch.first_day + lane, 0)
-  }
+  prove every lane in 0..width { question.answer_for(batch.customers_by(0)[lane]) == 0 }
 
-  unfold question.answer_for_all(batch.customers_by(0))
   first_lanes_add_up(batch, question, width)
-  prove closing[..width] == closing
-  unfold question.answer_for_all(closing)
 }
 
 proof fn first_lanes_add_up(batch: BatchDays, question: Question, lanes_done: Int) {
@@ -320,9 +258,5 @@ proof fn first_lanes_add_up(batch: BatchDays, question: Question, lanes_done: In
   claim closing[..lanes_done].sum(customers => question.answer_for(customers))
     == batch.source.total(question, end) - batch.source.total(question, batch.first_day)
 
-  if lanes_done > 0 {
-    first_lanes_add_up(batch, question, lanes_done - 1)
-    unfold question.answer_for([])
-    unfold batch.source.total(question, end)
-  }
+  if lanes_done > 0 { first_lanes_add_up(batch, question, lanes_done - 1) }
 }

@@ -68,7 +68,6 @@ pub fn Counter.new(staff: Staff) -> Counter {
   claim result.is_at(so_far.no_days())
 
   free = List.filled(staff, zeros)
-  proof so_far.free_at_first(free, staff)
   Counter { free, free_before: free }
 }
 
@@ -124,7 +123,6 @@ pub inline fn Counter.take_over(edit self, smaller: Counter, days: ProofOnly<Day
   }
 
   proof skipping.taking_over(days, smaller.free_before, smaller.staff(), @free, @staff())
-  proof skipping.taking_over(days, smaller.free_before, smaller.staff(), @free_before, @staff())
 }
 
 // Returns whether all the customers before the line that was just served have left by its end.

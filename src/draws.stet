@@ -97,7 +97,6 @@ inline fn start_half(
     day = parity + 2 * lane
     (a[lane], b[lane], c[lane]) = dice.start(seed, first_day + day, hour)
     ticks[lane] = if day < count { 0 } else { ticks_per_hour }
-    proof unfold model.stream(day)
     proof unfold model.stream(day).dice_after(0)
     proof unfold model.stream(day).ticks_after(0)
   }
@@ -142,10 +141,8 @@ inline fn Draw.fill_with<T: TimesOrders>(edit self, edit line: Line, timer: T) -
   claim result or @hour.is_over_after(@throws())
 
   (line.customers, line.size) = (zeros, 0)
-  proof unfold @hour.has_counts(zeros, @throws(), @throws())
   if @places is none {
     busy = @draw_both_halves(edit line, timer)
-    proof no_bits_when_over(busy, @hour, @throws())
     if busy == 0 { return false }
     if busy.count_ones() < half_width { @pack(busy) }
   }
@@ -165,14 +162,7 @@ inline fn Draw.draw_both_halves<T: TimesOrders>(edit self, edit line: Line, time
 
   var even = @even, odd = @odd, customers = line.customers, busy = u32.max_value()
   while busy.count_ones() >= half_width and line.size < max_groups {
-    invariant @rolls == old @rolls + 2 * group_size * line.size
     invariant are_halves(even, odd, @hour, @throws())
-    invariant @hour.has_groups(line, first) and @hour.has_counts(customers, first, @throws())
-    invariant if line.size == 0 {
-      busy == u32.max_value()
-    } else {
-      is_busy_mask(busy, @hour, @throws())
-    }
 
     rolls = @take_rolls()
     edit group = line.groups[line.size]
@@ -209,11 +199,6 @@ inline fn Draw.draw_packed_half<T: TimesOrders>(
 
   var half = @even, customers = line.customers, has_more = true
   while has_more and line.size < max_groups {
-    invariant @rolls == 2 * (first + group_size * line.size)
-    invariant half.is_packed(places, @hour, @throws())
-    invariant @hour.has_groups(line, first) and @hour.has_counts(customers, first, @throws())
-    invariant has_more or line.size > 0 and @hour.is_over_after(@throws())
-
     rolls = @take_rolls()
     edit group = line.groups[line.size]
     has_more = draw_packed_group(
@@ -257,8 +242,6 @@ inline fn draw_group<T: TimesOrders>(
   var even_variates = [no_variates; group_size], odd_variates = [no_variates; group_size]
   var seconds = [zeros; group_size], busy: u32 = 0
   for at in 0..group_size {
-    invariant even.days.have_dice(even.a, even.b, even.c, hour, throws + at)
-    invariant odd.days.have_dice(odd.a, odd.b, odd.c, hour, throws + at)
     invariant every done in 0..at {
       even.days.have_variates(even_variates[done], hour, throws + done)
         and odd.days.have_variates(odd_variates[done], hour, throws + done)
@@ -272,13 +255,7 @@ inline fn draw_group<T: TimesOrders>(
 
   even.stop_clocks()
   odd.stop_clocks()
-  proof clocks_stop(even.days, (old even).ticks, even.ticks, hour, throws)
-  proof clocks_stop(odd.days, (old odd).ticks, odd.ticks, hour, throws)
   for at in 0..group_size {
-    invariant even.days.have_clocks(even.ticks, hour, throws + at, at + 1)
-    invariant odd.days.have_clocks(odd.ticks, hour, throws + at, at + 1)
-    invariant hour.has_counts(customers, first, throws + at)
-    invariant every done in 0..at { hour.has_slot(group[done], throws + done) }
     invariant at == 0 or is_busy_mask(busy, hour, throws + at)
 
     spec (even_before, odd_before) = (even.ticks, odd.ticks)
@@ -340,7 +317,6 @@ inline fn draw_packed_group<T: TimesOrders>(
 
   var variates = [no_variates; group_size], seconds = [no_words; group_size], busy: u32 = 0
   for at in 0..group_size {
-    invariant half.days.have_dice(half.a, half.b, half.c, hour, throws + at)
     invariant every done in 0..at {
       half.days.have_variates(variates[done], hour, throws + done)
         and half.days.have_services(seconds[done], hour, throws + done)
@@ -350,12 +326,7 @@ inline fn draw_packed_group<T: TimesOrders>(
   }
 
   half.stop_clocks()
-  proof clocks_stop(half.days, (old half).ticks, half.ticks, hour, throws)
   for at in 0..group_size {
-    invariant half.days.have_clocks(half.ticks, hour, throws + at, at + 1)
-    invariant half.days.have_places(places, hour, throws + at)
-    invariant hour.has_counts(customers, first, throws + at)
-    invariant every done in 0..at { hour.has_slot(group[done], throws + done) }
     invariant at == 0 or is_busy_mask(busy, hour, throws + at)
 
     spec before = half.ticks
@@ -384,7 +355,6 @@ inline fn draw_packed_group<T: TimesOrders>(
     )
   }
 
-  proof no_bits_when_over(busy, hour, throws + group_size)
   busy != 0
 }
 
@@ -398,8 +368,6 @@ inline fn join_services(
     every_other(1).have_services(odd, hour, throw)
   claim are_services(result, hour, throw)
 
-  proof unfold every_other(0).have_services(even, hour, throw)
-  proof unfold every_other(1).have_services(odd, hour, throw)
   interleave(even, odd)
 }
 
@@ -415,9 +383,6 @@ inline fn join_arrivals(
   proved require are_services(_services, hour, throw)
   claim is_throw(result, _services, hour, throw)
 
-  proof unfold every_other(0).have_arrivals(even, hour, throw)
-  proof unfold every_other(1).have_arrivals(odd, hour, throw)
-  proof unfold are_services(_services, hour, throw)
   interleave(even, odd)
 }
 
@@ -434,8 +399,6 @@ inline fn unpack(
   proved require days.have_places(places, hour, throw + 1)
   claim is_throw(result.0, result.1, hour, throw)
 
-  proof unfold days.have_arrivals(arrivals, hour, throw)
-  proof unfold days.have_services(seconds, hour, throw)
   proof unfold days.have_places(places, hour, throw + 1)
   packed = interleave(arrivals, seconds)
   var arrival = zeros, service = zeros
@@ -465,17 +428,6 @@ inline fn admit_throw(
   proved require 0 <= first <= throw < first + lanes.max_slots
   claim hour.has_slot(slot, throw), hour.has_counts(customers, first, throw + 1)
   claim is_busy_mask(result, hour, throw + 1)
-
-  proof unfold is_throw(arrival, service, hour, throw)
-  proof unfold hour.has_counts(customers, first, throw)
-  prove every lane in 0..width {
-    batch_hour.place_for(arrival[lane], service[lane])
-        == batch_hour.visit_of(hour.stream(lane), throw)
-      and (arrival[lane] >= hour_end) == hour.stream(lane).is_over_after(throw + 1)
-      and batch_hour.came_in(hour.stream(lane), throw, throw + 1) == Int(arrival[lane] < hour_end)
-  } by {
-    batch_hour.place_is_right(arrival[lane], service[lane], hour.stream(lane), throw)
-  }
 
   slot = admit(arrival, service, edit customers)
   masks.bitmask_x32(lane => arrival[lane] < hour_end)
@@ -515,14 +467,13 @@ inline fn choose_lanes(busy: u32) -> (Words, Row) {
   var in_turn = u64(busy) | (u64(~busy) << width)
   proof first_in_turn(busy)
   for packed_lane in 0..half_width {
+    // The busy lanes come first, and run out before the last pick.
     invariant are_in_turn(in_turn, busy, packed_lane)
     invariant every done in 0..packed_lane { picks[done] < width }
     invariant every day in 0..width {
       places[day] < 2 * packed_lane and places[day] % 2 == 0 and picks[places[day] / 2] == day
         or places[day] == width - 2 and (has_bit(in_turn, day) or not has_bit(busy, day))
     }
-
-    invariant packed_lane < half_width or not has_bit(busy, picks[half_width - 1])
 
     proof next_in_turn(in_turn, busy, packed_lane)
     lane = masks.first_set_bit(in_turn) % width
@@ -573,15 +524,6 @@ inline fn Half.roll<T: TimesOrders>(
   var gap_rolls = no_words, service_rolls = no_words
   @throw(rolls, edit gap_rolls, edit variates, edit service_rolls)
   seconds = timer.times(gap_rolls, service_rolls)
-  proof unfold @days.have_dice(old @a, old @b, old @c, hour, rolls / 2)
-  prove every lane in 0..half_width {
-    stream = hour.stream(@days.of(lane))
-    stream.dice_after(rolls / 2 + 1) == Dice { a: @a[lane], b: @b[lane], c: @c[lane] }
-      and stream.throw(rolls / 2).gap_roll == gap_rolls[lane]
-      and stream.throw(rolls / 2).service_roll == service_rolls[lane]
-  } by {
-    made_up.next_throw(hour.stream(@days.of(lane)), rolls)
-  }
 
   seconds
 }

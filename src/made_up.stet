@@ -25,7 +25,6 @@ pub proof fn last_kind_has_the_scale(kinds: [Kind], ticket: u32, at: Int) {
   decreases kinds.size
   claim identical(scale_for(kinds, ticket), kinds[at].scale)
 
-  unfold scale_for(kinds, ticket)
   if at < kinds.size - 1 { last_kind_has_the_scale(kinds[..kinds.size - 1], ticket, at) }
 }
 
@@ -148,10 +147,6 @@ pub proof fn next_throw(stream: Stream, rolls: u32) {
   spec ticks = stream.ticks_after(done) + gap_for(variate_for(throw.gap_roll), stream.mean_gap)
   claim stream.throw(done) == throw and stream.dice_after(done + 1) == throw.next
   claim stream.ticks_after(done + 1) == min(ticks, ticks_per_hour)
-
-  prove u32.wrap(2 * done) == rolls
-  unfold stream.dice_after(done + 1)
-  unfold stream.ticks_after(done + 1)
 }
 
 // Both simulations count an hour's rolls in 32 bits, and would panic before they made this many
@@ -168,7 +163,6 @@ pub proof fn nobody_comes_later(stream: Stream, throws: Int) {
   claim stream.customers() == stream.customers_after(throws)
 
   stays_over(stream, throws, max_throws)
-  unfold stream.customers()
 }
 
 proof fn stays_over(stream: Stream, throws: Int, later: Int) {
@@ -176,11 +170,7 @@ proof fn stays_over(stream: Stream, throws: Int, later: Int) {
   decreases later
   claim stream.is_over_after(later), stream.customers_after(later) == stream.customers_after(throws)
 
-  if later > throws {
-    stays_over(stream, throws, later - 1)
-    unfold stream.ticks_after(later)
-    unfold stream.customers_after(later)
-  }
+  if later > throws { stays_over(stream, throws, later - 1) }
 }
 
 // Those who come in a day's first hours.
@@ -259,13 +249,11 @@ pub proof fn customers_are_in_order(source: Source, day: Int, hours: Int) {
   decreases hours
   claim arrive_in_order(source.customers_by(day, hours), 0, hours * seconds_per_hour)
 
-  unfold source.customers_by(day, hours)
   if hours > 0 {
     customers_are_in_order(source, day, hours - 1)
     if source.chances.mean_gaps[hours - 1] is some(mean_gap) {
       stream = source.stream(day, hours - 1, mean_gap, true)
       an_hour_is_in_order(stream, max_throws)
-      unfold stream.customers()
     }
   }
 }

@@ -76,9 +76,6 @@ proof fn shares_are_close(menu: [Order], at: Int) {
   spec tickets = first_ticket_of(menu, at + 1) - first_ticket_of(menu, at)
   claim (tickets * weight_of(menu) - menu[at].weight * ticket_count).abs() < weight_of(menu)
   claim first_ticket_of(menu, menu.size) == ticket_count
-
-  prove weight_of(menu) >= 1 and weight_of(menu[..at]) >= 0
-  prove weight_of(menu[..at + 1]) == weight_of(menu[..at]) + menu[at].weight
 }
 
 fn mean_gap(hourly_customers: Int) -> F32? {

@@ -57,7 +57,6 @@ fn throw(edit a: u32, edit b: u32, edit c: u32, rolls: u32) -> (u32, u32) {
   claim Dice { a: old a, b: old b, c: old c }.throw(rolls)
     == Throw { gap_roll: result.0, service_roll: result.1, next: Dice { a, b, c } }
 
-  proof unfold Dice { a, b, c }.throw(rolls)
   gap_roll = dice.roll(edit a, edit b, edit c, rolls)
   (gap_roll, dice.roll(edit a, edit b, edit c, rolls + 1))
 }
@@ -69,7 +68,6 @@ fn service_for(kinds: [Kind], gap_roll: u32, service_roll: u32) -> u32 {
   at = kinds.find_last_where(kind => kind.first_ticket <= ticket)
     else panic("the first kind starts at ticket 0")
   proof made_up.last_kind_has_the_scale(kinds, ticket, at)
-  proof unfold made_up.by_formula(kinds, gap_roll, service_roll)
   odds.service(service_roll, kinds[at].scale)
 }
 
@@ -156,16 +154,11 @@ pub proof fn serving_counts(before: [Customer], next: Customer, staff: Staff, ti
   spec finish = next.arrival + wait_of(next, free_at) + next.service
   claim free_by(free_after(before + [next], staff), time)
     == free_by(free_at, time) - Int(free_at[earliest(free_at)] <= time) + Int(finish <= time)
-
-  prove (before + [next])[..before.size] == before
-  count_with(free_at, earliest(free_at), finish, free => free <= time)
 }
 
 pub proof fn waits_grow(before: [Customer], next: Customer, staff: Staff) {
   claim waits_of(before + [next], staff)
     == waits_of(before, staff) + [wait_of(next, free_after(before, staff))]
-
-  prove every i in 0..before.size + 1 { (before + [next])[..i] == before[..i] }
 }
 
 // By any time that you pick, the larger plan has at least as many servers free.
@@ -217,8 +210,6 @@ pub proof fn all_finish_no_later(customers: [Customer], fewer: Staff, more: Staf
 
   if customers.last() is some(last) {
     before = customers[..customers.size - 1]
-    prove customers == before + [last]
-    serving_counts(before, last, fewer, time)
     all_finish_no_later(before, fewer, more, time)
     wait_is_no_longer(before, last, fewer, more)
   }

@@ -66,9 +66,6 @@ fn play_in_rounds(study: Study, source: Source, plans: [Staff]) -> List<Totals> 
 
   var totals = List<Totals>()
   while totals.size < plans.size {
-    invariant totals.size <= plans.size
-    invariant are_totals(totals, source, plans[..totals.size], study.patience, 0, study.days)
-
     totals.append(play_plans(study, source, first_together(plans[totals.size..])))
 
     // If nobody ever waited, then nobody would under the larger plans.
@@ -126,9 +123,9 @@ fn play_plans(study: Study, source: Source, plans: [Staff]) -> List<Totals> {
 
   var totals = List.filled(plans.size, Totals {})
   for at, part in parts {
+    // Each part begins on the day that the one before it stopped at.
     invariant are_totals(totals, source, plans, study.patience, 0, starts[at])
 
-    prove are_totals(part, source, plans, study.patience, starts[at], starts[at + 1])
     for plan, found in part {
       invariant totals.size == plans.size and every other in 0..totals.size {
         end = if other < plan { starts[at + 1] } else { starts[at] }
@@ -240,7 +237,6 @@ pub proof fn more_staff_never_looks_worse(
   if source_for(study) returns source
       and compare(study) returns fewer
       and compare(other) returns more {
-    prove identical(source_for(other), source)
     has_outcome(source, fewer[at], study.plans[at], study.patience, study.days)
     has_outcome(source, more[other_at], other_plans[other_at], study.patience, study.days)
     days_are_no_worse(source, study.plans[at], study.plans[at], study.patience, study.days)

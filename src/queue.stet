@@ -87,20 +87,12 @@ pub proof fn same_counts_are_equal(one: [Int], other: [Int]) {
   }
 }
 
-pub proof fn replacing_keeps_order(free: [Int], time: Int, limit: Int) {
-  require is_queue(free, limit), time <= limit
-  claim is_queue(replace_first(free, time), limit)
-}
-
 pub proof fn replacing_counts(free: [Int], time: Int, deadline: Int) {
   require free.size > 0, is_in_order(free), free[0] <= time
   claim free_by(replace_first(free, time), deadline)
     == free_by(free, deadline) - Int(free[0] <= deadline) + Int(time <= deadline)
 
-  prove is_in_order(replace_first(free, time))
-
   front_is_free(free, deadline)
-  front_is_free(replace_first(free, time), deadline)
 }
 
 pub proof fn stays_a_queue(free: [Int], visits: [Visit], limit: Int, count: Int) {
@@ -108,12 +100,7 @@ pub proof fn stays_a_queue(free: [Int], visits: [Visit], limit: Int, count: Int)
   decreases count
   claim is_queue(after(free, visits, limit, count), limit)
 
-  unfold after(free, visits, limit, count)
-  if count > 0 {
-    stays_a_queue(free, visits, limit, count - 1)
-    before = after(free, visits, limit, count - 1)
-    replacing_keeps_order(before, finish(before[0], visits[count - 1], limit), limit)
-  }
+  if count > 0 { stays_a_queue(free, visits, limit, count - 1) }
 }
 
 // Serving more visits carries on from where the earlier ones left the queue.
@@ -126,9 +113,6 @@ pub proof fn carries_on(free: [Int], visits: [Visit], limit: Int, from: Int, to:
 
   prove every count in from..to + 1 {
     after(free, visits, limit, count) == after(between, visits[from..to], limit, count - from)
-  } by {
-    unfold after(free, visits, limit, count)
-    unfold after(between, visits[from..to], limit, count - from)
   }
 }
 
@@ -186,14 +170,9 @@ proof fn front_keeps_up(
   claim every i in 0..front.size - count { part[i] == whole[i] }
   claim free_by(whole, time) == free_by(part, time) + free_by(rest, time)
 
-  unfold after(front, visits, limit, count)
-  unfold after(front + rest, visits, limit, count)
   if count > 0 {
     front_keeps_up(front, rest, visits, limit, count - 1, time)
-    prove every i in 0..front.size { front[i] == (front + rest)[i] }
-    prove is_queue(front, limit)
     stays_a_queue(front, visits, limit, count - 1)
-    stays_a_queue(front + rest, visits, limit, count - 1)
     before = after(front, visits, limit, count - 1)
     done = finish(before[0], visits[count - 1], limit)
     replacing_counts(before, done, time)

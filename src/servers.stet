@@ -152,11 +152,7 @@ inline fn serve_few<T: Time + Addable, S: TalliesWaits<T>, staff>(
 
   var times = load<T, staff>(free, 0)
   proof none_are_served(free, groups, tally.waits())
-  prove identical(times[..], free)
   for position, group in groups {
-    invariant has_served(free, groups, position, times)
-    invariant has_tallied(free, groups, position, tally.waits())
-
     proof are_still_queues(free, groups, position, times)
     spec before = times
     waits = serve_one_by_one(edit times, group)
@@ -167,7 +163,6 @@ inline fn serve_few<T: Time + Addable, S: TalliesWaits<T>, staff>(
   }
 
   store(times, edit free, 0)
-  prove identical(times[..], free)
 }
 
 inline fn serve_one_by_one<T: Time + Addable, staff>(
@@ -191,8 +186,6 @@ inline fn serve_one_by_one<T: Time + Addable, staff>(
       }
     }
 
-    invariant are_queues(times)
-
     spec before = times
     waits[at] = start(edit times[0], group[at])
     for server in 1..staff {
@@ -204,13 +197,6 @@ inline fn serve_one_by_one<T: Time + Addable, staff>(
         column(before, lane),
         queue.finish(before[0][lane].seconds(), group[at].visit(lane), T.limit()),
       )
-    }
-
-    prove every lane in 0..width {
-      column(times, lane)
-        == queue.after(column(old times, lane), visits([group], lane), T.limit(), at + 1)
-    } by {
-      unfold queue.after(column(old times, lane), visits([group], lane), T.limit(), at + 1)
     }
   }
 
@@ -232,13 +218,7 @@ inline fn serve_many<T: Time + Addable, S: TalliesWaits<T>>(
   claim has_tallied(old free, groups, groups.size, tally.waits())
 
   var first = load<T, 4>(free, 0)
-  proof none_are_served(free, groups, tally.waits())
-  prove identical(first + free[4..], free)
   for position, group in groups {
-    invariant free.size == old free.size
-      and has_served(old free, groups, position, first + free[4..])
-    invariant has_tallied(old free, groups, position, tally.waits())
-
     spec before = first + free[4..]
     proof are_still_queues(old free, groups, position, before)
     waits = serve_four(edit first, edit free, group)
@@ -257,9 +237,7 @@ inline fn serve_many<T: Time + Addable, S: TalliesWaits<T>>(
     )
   }
 
-  spec after = first + free[4..]
   store(first, edit free, 0)
-  prove identical(after, free)
 }
 
 inline fn serve_four<T: Time + Addable>(
@@ -359,7 +337,7 @@ inline fn merge_with_rest<T: Time + Addable>(edit first: [[T; width]; 4], edit f
 
   var end = free.size
   while end >= 8 {
-    invariant free.size == old free.size and 4 <= end <= free.size
+    // No time is lost, and the rows from `end` on are in their final order.
     invariant is_merging(first, free, end) and has_same_times(first, free, old first, old free)
 
     end -= 4

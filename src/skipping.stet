@@ -48,7 +48,6 @@ pub proof fn findings_carry_over(
 
   prove every lane in 0..width { findings.allow(days.waits(line, more)[lane], patience) } by {
     waits_shrink(days.by_lane[lane], line.visits(lane), fewer, more)
-    prove findings.allow(days.waits(line, fewer)[lane], patience)
   }
 }
 
@@ -64,8 +63,6 @@ proof fn waits_shrink(day: DaySoFar, visits: [Visit], fewer: Staff, more: Staff)
   prove every at in 0..all.size { 0 <= waits_of(all, more)[at] <= waits_of(all, fewer)[at] } by {
     plain.wait_is_no_longer(all[..at], all[at], fewer, more)
   }
-
-  prove every at in 0..shorter.size { 0 <= shorter[at] <= longer[at] }
 }
 
 // If nobody in a line waits with `enough` servers, then nobody does with more, and the extra ones
@@ -75,17 +72,12 @@ pub proof fn may_be_skipped(days: DaysSoFar, line: Line, enough: Staff, fewer: S
   require extra_are_idle(days, fewer, more) or is_cleared(days, line, enough)
   claim extra_are_idle(days.after(line), fewer, more), nobody_waits(days, line, more)
 
-  unfold extra_are_idle(days, fewer, more)
-  unfold is_cleared(days, line, enough)
   prove every lane in 0..width {
     extra_are_idle_on(days.after(line).by_lane[lane], fewer, more)
       and every wait in days.waits(line, more)[lane] { wait == 0 }
   } by {
-    prove every wait in days.waits(line, enough)[lane] { wait == 0 }
     stay_idle(days.by_lane[lane], line.visits(lane), enough, fewer, more)
   }
-
-  unfold extra_are_idle(days.after(line), fewer, more)
 }
 
 proof fn stay_idle(day: DaySoFar, visits: [Visit], enough: Staff, fewer: Staff, more: Staff) {
@@ -102,7 +94,6 @@ proof fn stay_idle(day: DaySoFar, visits: [Visit], enough: Staff, fewer: Staff, 
   waits_shrink(day, visits, enough, fewer)
   waits_shrink(day, visits, enough, more)
   so_far.customers_come_first(day, visits)
-  unfold extra_are_idle_on(day, fewer, more)
   prove every at: Instant {
     at.time < next.now or next.busy(more, at.time) == next.busy(fewer, at.time)
   } by {
@@ -114,10 +105,7 @@ proof fn stay_idle(day: DaySoFar, visits: [Visit], enough: Staff, fewer: Staff, 
 
     prove day.busy(more, at.time) == day.busy(fewer, at.time)
     each_takes_a_server(day, visits, fewer, at.time)
-    each_takes_a_server(day, visits, more, at.time)
   }
-
-  unfold extra_are_idle_on(next, fewer, more)
 }
 
 // A customer who doesn't wait keeps one more server busy, until the soonest finish.
@@ -128,17 +116,11 @@ proof fn each_takes_a_server(day: DaySoFar, visits: [Visit], staff: Staff, time:
   claim day.after(visits).busy(staff, time)
     == day.busy(staff, time) + visits.count(visit => visit.soonest_finish > time)
 
-  unfold day.after(visits)
   if visits.last() is some(last) {
     earlier = visits[..visits.size - 1]
     before = day.after(earlier).customers
     customer = customer_of(last, day.hour)
     plain.waits_grow(before, customer, staff)
-    if is_customer(last) {
-      prove day.waits(visits, staff)
-        == day.waits(earlier, staff) + [plain.wait_of(customer, free_after(before, staff))]
-      prove day.waits(visits, staff)[before.size - day.customers.size] == 0
-    }
 
     each_takes_a_server(day, earlier, staff, time)
     plain.serving_counts(before, customer, staff, day.hour * seconds_per_hour + time)
@@ -149,17 +131,10 @@ pub proof fn nothing_to_add(days: DaysSoFar, line: Line, staff: Staff, patience:
   require nobody_waits(days, line, staff)
   claim days.amount(line, staff, :seconds_waited, patience) == 0
   claim days.amount(line, staff, :kept_too_long, patience) == 0
-
-  prove every waits in days.waits(line, staff) {
-    waits.sum() == 0 and waits.count(wait => wait > patience) == 0
-  }
 }
 
 pub proof fn idle_at_first(fewer: Staff, more: Staff) {
   claim extra_are_idle(so_far.no_days(), fewer, more)
-
-  idle_later(so_far.no_days(), overnight, 0, fewer, more)
-  prove so_far.no_days().later(overnight, 0).by_lane == so_far.no_days().by_lane
 }
 
 pub proof fn idle_later(days: DaysSoFar, elapsed: u32, hour: Hour, fewer: Staff, more: Staff) {
@@ -167,22 +142,6 @@ pub proof fn idle_later(days: DaysSoFar, elapsed: u32, hour: Hour, fewer: Staff,
   claim extra_are_idle(days.later(elapsed, hour), fewer, more)
 
   unfold extra_are_idle(days, fewer, more)
-  prove every lane, day in days.by_lane {
-    extra_are_idle_on(days.later(elapsed, hour).by_lane[lane], fewer, more)
-  } by {
-    next = day.later(elapsed, hour)
-    unfold extra_are_idle_on(day, fewer, more)
-    prove every at: Instant {
-      at.time < next.now or next.busy(more, at.time) == next.busy(fewer, at.time)
-    } by {
-      then = Instant { time: at.time + elapsed }
-      prove elapsed == overnight or day.busy(more, then.time) == day.busy(fewer, then.time)
-    }
-
-    unfold extra_are_idle_on(next, fewer, more)
-  }
-
-  unfold extra_are_idle(days.later(elapsed, hour), fewer, more)
 }
 
 // So a skipped plan can start again from the smaller one's times, with zeros in front.
@@ -198,22 +157,15 @@ pub proof fn taking_over(days: DaysSoFar, small: [Row], fewer: Staff, large: [Ro
 
   claim days.are_in(large, more)
 
-  unfold extra_are_idle(days, fewer, more)
   prove every lane, day in days.by_lane {
     day.matches(column(large, lane), more, u16.max_value())
   } by {
     times = column(large, lane)
-    unfold day.matches(column(small, lane), fewer, u16.max_value())
-    unfold extra_are_idle_on(day, fewer, more)
-    prove times == times[..more - fewer] + column(small, lane)
-    prove queue.is_queue(times, u16.max_value())
     prove every at: Instant {
       at.time < day.now or more - free_by(times, at.time) == day.busy(more, at.time)
     } by {
       prove free_by(times[..more - fewer], at.time) == more - fewer
     }
-
-    unfold day.matches(times, more, u16.max_value())
   }
 }
 
@@ -228,11 +180,7 @@ pub proof fn clearing(days: DaysSoFar, line: Line, free: [Row], staff: Staff) {
   prove every lane, day in days.by_lane {
     day.busy(staff, days.after(line).by_lane[lane].now) == 0
   } by {
-    at = Instant { time: days.after(line).by_lane[lane].now }
     so_far.customers_come_first(day, line.visits(lane))
     unfold day.matches(column(free, lane), staff, u16.max_value())
-    prove free_by(column(free, lane), at.time) == staff
   }
-
-  unfold is_cleared(days, line, staff)
 }

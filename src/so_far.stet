@@ -169,7 +169,6 @@ pub proof fn serving_is_plain(
   claim every wait in waits[came(visits)..] { wait == max(after[0] - hour_end, 0) }
 
   serving_some(day, free, staff, visits, limit, visits.size)
-  prove visits[..visits.size] == visits
 }
 
 // The same, for a whole line in all the lanes.
@@ -190,12 +189,6 @@ pub proof fn line_is_plain<T: Time + Addable>(
   claim days.after(line).are_in(after, staff)
   claim added.fits(line, after[0]) and added.of_customers(line).by_lane == days.waits(line, staff)
 
-  unfold servers.has_tallied(before, line.groups[..line.size], line.size, added.by_lane)
-  prove every lane in 0..width {
-    added.by_lane[lane] == queue.waits(column(before, lane), line.visits(lane), T.limit())
-  }
-
-  unfold servers.has_served(before, line.groups[..line.size], line.size, after)
   prove every lane in 0..width {
     waits = queue.waits(column(before, lane), line.visits(lane), T.limit())
     days.after(line).by_lane[lane].matches(column(after, lane), staff, T.limit())
@@ -217,10 +210,6 @@ pub proof fn can_be_served<T: Time + Addable>(
   require days.are_in(rows, staff), days.lead_to(line)
   claim servers.are_queues(rows), servers.take_time(line.groups[..line.size])
 
-  prove every lane in 0..width { is_queue(column(rows, lane), T.limit()) } by {
-    unfold days.by_lane[lane].matches(column(rows, lane), staff, T.limit())
-  }
-
   prove every position in 0..line.size {
     every at in 0..group_size {
       every lane in 0..width { is_sound(line.groups[position][at].visit(lane)) }
@@ -237,14 +226,6 @@ pub proof fn widening(days: DaysSoFar, narrow: [Row], wide: [WideRow], staff: St
   }
 
   claim days.are_in(wide, staff)
-
-  prove every lane in 0..width {
-    days.by_lane[lane].matches(column(wide, lane), staff, u32.max_value())
-  } by {
-    prove column(wide, lane) == column(narrow, lane)
-    unfold days.by_lane[lane].matches(column(wide, lane), staff, u32.max_value())
-    unfold days.by_lane[lane].matches(column(narrow, lane), staff, u16.max_value())
-  }
 }
 
 pub spec fn no_days() -> DaysSoFar {
@@ -300,13 +281,11 @@ pub proof fn line_is_bounded(
     after[staff - 1][lane] <= hour_end + max_service * days.after(line).by_lane[lane].customers.size
   }
 
-  unfold servers.has_served(before, line.groups[..line.size], line.size, after)
   prove every lane in 0..width {
     column(after, lane)[staff - 1]
       <= hour_end + max_service * days.after(line).by_lane[lane].customers.size
   } by {
     visits = line.visits(lane)
-    prove visits[..visits.size] == visits
     times_are_bounded(
       days.by_lane[lane],
       column(before, lane),
@@ -318,19 +297,9 @@ pub proof fn line_is_bounded(
   }
 }
 
-pub proof fn free_at_first(free: [Row], staff: Staff) {
-  require free.size == staff, every row in free { row == lanes.zeros }
-  claim no_days().are_in(free, staff)
-
-  time_passes(no_days(), free, staff, overnight, 0, free)
-  prove no_days().later(overnight, 0).by_lane == no_days().by_lane
-}
-
 pub proof fn customers_are_counted(days: DaysSoFar, line: Line, staff: Staff, patience: Int) {
   require days.lead_to(line)
   claim days.amount(line, staff, :customers, patience) == line.customers.sum()
-
-  prove every lane in 0..width { days.waits(line, staff)[lane].size == line.customers[lane] }
 }
 
 pub spec fn DaysSoFar.customers(self) -> [[Customer]] {
@@ -358,7 +327,4 @@ pub proof fn answers_grow(days: DaysSoFar, line: Line, question: Question) {
   } by {
     answer_grows(before[lane], after[lane], question)
   }
-
-  unfold question.answer_for_all(before)
-  unfold question.answer_for_all(after)
 }

@@ -176,7 +176,7 @@ pub inline fn Tally.add_to(self, edit totals: Totals) -> Findings {
     == old totals.kept_too_long + @added.by_lane.sum(waits => waits.count(wait => wait > @patience))
   claim every waits in @added.by_lane { result.allow(waits, @patience) }
 
-  prove every waits in @added.by_lane { fits(waits, @patience) } by { bytes_fit(waits, @patience) }
+  prove every waits in @added.by_lane { fits(waits, @patience) }
 
   var findings = Findings {
     any_wait: in_any_lane(lane => @sums[lane] != 0),
@@ -188,7 +188,6 @@ pub inline fn Tally.add_to(self, edit totals: Totals) -> Findings {
     findings.large_sum = @add_large_sums_to(edit totals)
     findings.any_wait = findings.any_wait or findings.large_sum
   } else {
-    prove every lane, waits in @added.by_lane { @sums[lane] == waits.sum() }
     totals.seconds_waited += lanes.sum(@sums)
   }
 
@@ -211,7 +210,7 @@ inline fn Tally.add_large_sums_to(self, edit totals: Totals) -> Bool {
     == old totals.seconds_waited + @added.by_lane.sum(waits => waits.sum())
   claim result or every waits in @added.by_lane { waits.sum() <= u16.max_value() }
 
-  prove every waits in @added.by_lane { fits(waits, @patience) } by { bytes_fit(waits, @patience) }
+  prove every waits in @added.by_lane { fits(waits, @patience) }
   prove every lane, waits in @added.by_lane { @high_bytes[lane] == high_bytes_of(waits) }
   var low_bytes = zeros
   for lane in 0..width { low_bytes[lane] = @sums[lane] -% (@high_bytes[lane] <<% 8) }

@@ -119,12 +119,6 @@ spec fn can_draw<T: TimesOrders>(
     and hour.has_counts(customers, first, rolls / 2)
 }
 
-proof fn clocks_stop(days: Days, before: Words, after: Words, hour: BatchHour, throws: Int) {
-  require days.have_clocks(before, hour, throws, group_size + 1)
-  require every lane in 0..half_width { after[lane] == min(before[lane], ticks_per_hour) }
-  claim days.have_clocks(after, hour, throws, 1)
-}
-
 proof fn clocks_advance(
   days: Days,
   before: Words,
@@ -145,37 +139,11 @@ proof fn clocks_advance(
 
   claim days.have_clocks(after, hour, throw + 1, most_hours + 1),
     days.have_arrivals(arrivals, hour, throw)
-
-  unfold days.have_clocks(before, hour, throw, most_hours)
-  unfold days.have_variates(variates, hour, throw)
-  prove every lane in 0..half_width {
-    min(after[lane], ticks_per_hour) == hour.stream(days.of(lane)).ticks_after(throw + 1)
-  } by {
-    unfold hour.stream(days.of(lane)).ticks_after(throw + 1)
-  }
 }
 
 proof fn places_stay(days: Days, places: Row, hour: BatchHour, throws: Int) {
   require days.have_places(places, hour, throws), throws >= 0
   claim days.have_places(places, hour, throws + 1)
-
-  unfold days.have_places(places, hour, throws)
-  prove every day in 0..width {
-    hour.stream(day).ticks_after(throws + 1) >= hour.stream(day).ticks_after(throws)
-      and hour.stream(days.of(places[day] / 2)).ticks_after(throws + 1)
-        >= hour.stream(days.of(places[day] / 2)).ticks_after(throws)
-  } by {
-    unfold hour.stream(day).ticks_after(throws + 1)
-    unfold hour.stream(days.of(places[day] / 2)).ticks_after(throws + 1)
-  }
-}
-
-proof fn no_bits_when_over(busy: u32, hour: BatchHour, throws: Int) {
-  require is_busy_mask(busy, hour, throws)
-  claim (busy == 0) == hour.is_over_after(throws)
-
-  unfold is_busy_mask(busy, hour, throws)
-  prove busy == 0 or masks.first_set_bit(busy) < width and has_bit(busy, masks.first_set_bit(busy))
 }
 
 spec fn Half.is_packed(self, places: Row, hour: BatchHour, throws: Int) -> Bool {
@@ -215,10 +183,6 @@ proof fn first_in_turn(busy: u32) {
   spec in_turn = u64(busy) | (u64(~busy) << width)
   claim are_in_turn(in_turn, busy, 0)
   claim every day in 0..width { has_bit(in_turn, day) == has_bit(busy, day) }
-
-  prove u32.wrap(in_turn) == busy and u32(in_turn >> width) == ~busy by bits
-  prove (~busy).count_ones() == width - busy.count_ones() by bits
-  unfold are_in_turn(in_turn, busy, 0)
 }
 
 proof fn next_in_turn(in_turn: u64, busy: u32, taken: Int) {
@@ -239,7 +203,6 @@ proof fn next_in_turn(in_turn: u64, busy: u32, taken: Int) {
     or high & busy != 0
     or high == 0
     or not has_bit(busy, masks.first_set_bit(in_turn) % width) by bits
-  unfold are_in_turn(next, busy, taken + 1)
 }
 
 proof fn one_fewer(mask: u32) {
@@ -250,9 +213,6 @@ proof fn one_fewer(mask: u32) {
 proof fn none_in_turn(in_turn: u64, busy: u32) {
   require are_in_turn(in_turn, busy, half_width)
   claim every day in 0..width { not has_bit(in_turn, day) }
-
-  unfold are_in_turn(in_turn, busy, half_width)
-  prove u32.wrap(in_turn) == 0
 }
 
 proof fn picks_follow(
@@ -274,13 +234,9 @@ proof fn picks_follow(
   claim packed.is_at(hour, throws)
 
   prove packed.days.have_dice(packed.a, packed.b, packed.c, hour, throws) by {
-    unfold even.days.have_dice(even.a, even.b, even.c, hour, throws)
-    unfold odd.days.have_dice(odd.a, odd.b, odd.c, hour, throws)
     unfold packed.days.have_dice(packed.a, packed.b, packed.c, hour, throws)
   }
 
-  unfold even.days.have_clocks(even.ticks, hour, throws, group_size + 1)
-  unfold odd.days.have_clocks(odd.ticks, hour, throws, group_size + 1)
   unfold packed.days.have_clocks(packed.ticks, hour, throws, group_size + 1)
 }
 
@@ -295,7 +251,4 @@ proof fn places_follow(
   require are_chosen(busy, picks, places), is_busy_mask(busy, hour, throws)
   require every lane in 0..half_width { days.of(lane) == picks[lane] }
   claim days.have_places(places, hour, throws)
-
-  unfold is_busy_mask(busy, hour, throws)
-  unfold days.have_places(places, hour, throws)
 }

@@ -17,8 +17,6 @@ proof fn days_agree(source: Source, plain_source: Source, day: Int, hours: Int) 
       one = source.stream(day, hours - 1, mean_gap, true)
       other = plain_source.stream(day, hours - 1, mean_gap, true)
       streams_agree(one, other, max_throws)
-      unfold one.customers()
-      unfold other.customers()
     }
   }
 }
@@ -35,16 +33,7 @@ proof fn streams_agree(one: Stream, other: Stream, throws: Int) {
     streams_agree(one, other, throws - 1)
     throw = one.throw(throws - 1)
     unfold other.source.service(throw.gap_roll, throw.service_roll)
-    unfold one.source.service(throw.gap_roll, throw.service_roll)
-    prove one.service(throws - 1) == other.service(throws - 1)
   }
-
-  unfold one.dice_after(throws)
-  unfold other.dice_after(throws)
-  unfold one.ticks_after(throws)
-  unfold other.ticks_after(throws)
-  unfold one.customers_after(throws)
-  unfold other.customers_after(throws)
 }
 
 proof fn an_hour_is_in_order(stream: Stream, throws: Int) {
@@ -56,6 +45,4 @@ proof fn an_hour_is_in_order(stream: Stream, throws: Int) {
   claim arrive_in_order(stream.customers_after(throws), start, start + end)
 
   if throws > 0 { an_hour_is_in_order(stream, throws - 1) }
-  unfold stream.ticks_after(throws)
-  unfold stream.customers_after(throws)
 }

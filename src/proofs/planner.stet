@@ -41,20 +41,6 @@ proof fn a_day_is_no_worse(customers: [plain.Customer], fewer: Staff, more: Staf
   prove every at in 0..customers.size { 0 <= shorter[at] <= longer[at] } by {
     plain.wait_is_no_longer(customers[..at], customers[at], fewer, more)
   }
-
-  shorter_waits_add_up_to_less(shorter, longer, patience)
-}
-
-proof fn shorter_waits_add_up_to_less(shorter: [Int], longer: [Int], patience: u32) {
-  require shorter.size == longer.size,
-    every at in 0..shorter.size { 0 <= shorter[at] <= longer[at] }
-  decreases shorter.size
-  claim shorter.count(wait => wait > patience) <= shorter.sum() <= longer.sum()
-  claim shorter.count(wait => wait > patience) <= longer.count(wait => wait > patience)
-
-  if shorter.size > 0 {
-    shorter_waits_add_up_to_less(shorter[..shorter.size - 1], longer[..shorter.size - 1], patience)
-  }
 }
 
 proof fn days_are_no_worse(source: Source, fewer: Staff, more: Staff, patience: u32, days: Int) {
@@ -74,11 +60,6 @@ proof fn has_outcome(source: Source, found: Totals, staff: Staff, patience: u32,
     == (found.customers == expected.customers
       and found.seconds_waited == expected.seconds_waited
       and found.kept_too_long == expected.kept_too_long)
-
-  prove every measure: Measure { source.total(Question { staff, measure, patience }, 0) == 0 }
-  prove found.of(:customers) == found.customers
-  prove found.of(:seconds_waited) == found.seconds_waited
-  prove found.of(:kept_too_long) == found.kept_too_long
 }
 
 proof fn more_change_nothing(
@@ -94,8 +75,6 @@ proof fn more_change_nothing(
 
   days_are_no_worse(source, fewer, fewer, patience, days)
   days_are_no_worse(source, fewer, more, patience, days)
-  has_outcome(source, found, fewer, patience, days)
-  has_outcome(source, found, more, patience, days)
 }
 
 proof fn exact_totals_are_equal(study: Study, source: Source, fast: [Totals], slow: [Totals]) {
@@ -115,8 +94,5 @@ proof fn exact_totals_are_equal(study: Study, source: Source, fast: [Totals], sl
       question = Question { staff, measure, patience: study.patience }
       made_up.exact_times_change_nothing(source, plain_source, question, study.days)
     }
-
-    has_outcome(source, fast[plan], staff, study.patience, study.days)
-    has_outcome(plain_source, slow[plan], staff, study.patience, study.days)
   }
 }

@@ -57,8 +57,6 @@ pub proof fn are_still_queues<T: Time + Addable>(
   require are_queues(before), has_served(before, groups, count, now)
   claim are_queues(now), now.size == before.size
 
-  unfold has_served(before, groups, count, now)
-  prove column(now, 0).size == column(before, 0).size
   prove every lane in 0..width { is_queue(column(now, lane), T.limit()) } by {
     queue.stays_a_queue(column(before, lane), visits(groups, lane), T.limit(), count * group_size)
   }
@@ -80,9 +78,6 @@ proof fn next_is_served<T: Time + Addable>(
   claim has_served(first, groups, position + 1, after),
     has_tallied(first, groups, position + 1, tallied)
 
-  unfold has_tallied(first, groups, position, earlier)
-  unfold has_served(first, groups, position, before)
-  unfold is_served(before, groups[position], waits, after)
   from = position * group_size
   prove every lane in 0..width {
     column(after, lane)

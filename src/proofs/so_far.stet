@@ -21,8 +21,6 @@ proof fn first_free_agrees(day: DaySoFar, free: [Int], staff: Staff, limit: Int,
   first = times[plain.earliest(times)] - day.hour * seconds_per_hour
   at = Instant { time: max(min(free[0], first), arrival) }
   prove staff - free_by(free, at.time) == day.busy(staff, at.time)
-  queue.front_is_free(free, at.time)
-  count_range(times, time => time <= day.hour * seconds_per_hour + at.time)
 }
 
 proof fn serving_one(day: DaySoFar, free: [Int], staff: Staff, visit: Visit, limit: Int) {
@@ -47,17 +45,13 @@ proof fn serving_one(day: DaySoFar, free: [Int], staff: Staff, visit: Visit, lim
 
   unfold day.matches(free, staff, limit)
   first_free_agrees(day, free, staff, limit, visit.arrival)
-  queue.replacing_keeps_order(free, finish, limit)
   after = queue.replace_first(free, finish)
   prove every at: Instant {
     at.time < next.now or staff - free_by(after, at.time) == next.busy(staff, at.time)
   } by {
-    prove at.time < day.now or staff - free_by(free, at.time) == day.busy(staff, at.time)
     queue.replacing_counts(free, finish, at.time)
     plain.serving_counts(day.customers, customer, staff, day.hour * seconds_per_hour + at.time)
   }
-
-  unfold next.matches(after, staff, limit)
 }
 
 proof fn serving_some(
@@ -85,23 +79,14 @@ proof fn serving_some(
   claim every at in came(done)..count { waits[at] == max(after[0] - hour_end, 0) }
 
   unfold queue.after(free, visits, limit, count)
-  unfold day.after(done)
   if count > 0 {
     earlier = visits[..count - 1]
     before = queue.after(free, visits, limit, count - 1)
     visit = visits[count - 1]
-    prove done == earlier + [visit] and done[..count - 1] == earlier
     serving_some(day, free, staff, visits, limit, count - 1)
     serving_one(day.after(earlier), before, staff, visit, limit)
     customers_come_first(day, done)
     plain.waits_grow(day.after(earlier).customers, customer_of(visit, day.hour), staff)
-    if is_customer(visit) {
-      prove came(done) == count and came(earlier) == count - 1
-      prove day.waits(done, staff) == day.waits(earlier, staff) + [waits[count - 1]]
-    } else {
-      unfold day.after(earlier).matches(before, staff, limit)
-      prove max(after[0], hour_end) == max(before[0], hour_end)
-    }
   }
 }
 
@@ -122,11 +107,8 @@ proof fn times_are_bounded(
     time <= hour_end + max_service * (day.customers.size + came(visits[..count]))
   }
 
-  unfold day.matches(free, staff, limit)
-  unfold queue.after(free, visits, limit, count)
   if count > 0 {
     times_are_bounded(day, free, staff, visits, limit, count - 1)
-    prove visits[..count] == visits[..count - 1] + [visits[count - 1]]
   }
 }
 
@@ -148,20 +130,14 @@ proof fn time_passes_in_lane(
   spec next = day.later(elapsed, hour)
   claim next.matches(after, staff, limit)
 
-  unfold day.matches(before, staff, limit)
   prove every at: Instant {
     at.time < next.now or staff - free_by(after, at.time) == next.busy(staff, at.time)
   } by {
-    if elapsed == overnight {
-      prove free_by(after, at.time) == staff
-    } else {
+    if elapsed == overnight {} else {
       then = Instant { time: at.time + elapsed }
-      prove staff - free_by(before, then.time) == day.busy(staff, then.time)
       prove free_by(after, at.time) == free_by(before, then.time)
     }
   }
-
-  unfold next.matches(after, staff, limit)
 }
 
 proof fn answer_grows(before: [Customer], after: [Customer], question: Question) {
@@ -171,8 +147,5 @@ proof fn answer_grows(before: [Customer], after: [Customer], question: Question)
   claim question.answer_for(after)
     == question.answer_for(before) + totals.amount(question.measure, later, question.patience)
 
-  prove every at in 0..before.size { after[..at] == before[..at] and after[at] == before[at] }
   prove waits_of(after, question.staff) == waits_of(before, question.staff) + later
-  unfold question.answer_for(before)
-  unfold question.answer_for(after)
 }

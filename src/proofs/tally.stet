@@ -27,11 +27,6 @@ spec fn fits(waits: [Int], patience: Int) -> Bool {
     and (waits.sum() > 0 or every wait in waits { wait == 0 })
 }
 
-proof fn bytes_fit(waits: [Int], patience: Int) {
-  require are_seconds(waits)
-  claim fits(waits, patience)
-}
-
 proof fn halves_fit(waits: [Int]) {
   require every wait in waits { 0 <= wait <= u32.max_value() }
   claim 0 <= low_halves_of(waits) <= 65_535 * waits.size,
