@@ -63,23 +63,43 @@ On four cores of a 2.7 GHz Xeon with AVX-512:
 With only AVX2, a long run takes about twice as long.
 
 ## What's checked
-**Proved,** of the plain simulation's queue (src/plain.stet), for any customers and any two plans:
-- Each customer gets exactly one wait, which lasts until the first server is free.
-- No wait is negative, and more servers never make anyone wait longer.
+**Proved,** for any café, plans, days and seed, of a run that finishes:
+- **Both simulations print from the same totals,** if the table of service times gives the formula's
+  times. That condition is only tested, and a run that uses no table doesn't need it
+  (`the_simulations_agree` in src/planner.stet).
+- **Every wait that the vector code adds up is the plain queue's** for that customer. Finishing times
+  stay in order in 16 bits, in 32, and across the move from one to the other.
+- **Skipping is safe.** Nobody would have waited under a skipped plan, and it takes over with the
+  smaller plan's finishing times and idle servers.
+- **Each day and each customer is counted once,** and nobody else is, across lines, hours, batches,
+  parts and rounds of plans. The sums that wrap give the exact totals, and empty places add nothing.
+- **A plan's totals don't depend on the other plans listed,** or on which core plays which days. All
+  plans face the same customers, with the same service times.
+- **More servers never make anyone wait longer,** so a larger plan never has a larger total wait, or
+  more customers kept too long.
+- In the plain queue, customers are served in the order that they came. Each gets one wait, which is
+  never negative and lasts until the first server is free.
+- Each kind's share of the 65,536 tickets that choose an order is its share of the weights, to within
+  one ticket.
+- A printed number's division is rounded to the nearest, and a share shows as 0.0% only for nobody and
+  as 100.0% only for everybody.
+- The small table of logarithms that AVX-512 reads gives just what other processors get by multiplying.
 
-It's also proved that the small table of logarithms that AVX-512 reads (src/dice.stet) gives just
-what other processors get by multiplying.
+Both simulations are proved against one model of the made-up days (src/made_up.stet). All three share
+the dice and the formulas in src/dice.stet and src/odds.stet, so the proofs wouldn't notice a mistake
+in those. They begin once the options have been read, and apart from the rounding they end at each
+plan's totals. They don't show that a run finishes, or that it never panics.
 
 **Only tested:**
-- The vector simulation, which is the one that normally runs, and its skipping of larger plans. Each
-  of its waits is compared with the plain one's, and with the wait under one server fewer, on
-  generated days and on the whole first run above. Its printed table is compared with the plain
-  one's on 10,001 days of the station café, and at the options' limits.
-- The table of service times. It's compared with the formula on every roll for nine typical times,
-  and on some rolls for generated menus.
-- A plan's numbers don't depend on the other plans listed, or on the number of cores.
-- The made-up days have the rates and service times asked for, and one server's average wait is what
-  queueing theory predicts.
-- Adding up the waits, reading the options and printing the table.
+- The table of service times. test/every_roll.stet compares it with the formula on every roll that can
+  change a time, for every typical time that gets a table, and on every ticket of some 450 generated
+  menus. It's proved only that no table can give an order of over five hours.
+- The dice and the formulas. The made-up days have the rates and service times asked for, and one
+  server's average wait is what queueing theory predicts.
+- Reading the options, and the rest of printing the table.
+- The built program, with the processor's real vector instructions. Each wait of the whole first run
+  above is compared with the plain one's. The printed table is compared on 10,001 days of the station
+  café, at the options' limits, and on one core.
 
-**Checked as it runs:** no finishing time passes 32 bits.
+**Checked as it runs:** no finishing time passes 32 bits, or the program stops. It's proved that this
+takes a day of over 238,000 customers, where the busiest day that the options allow expects 86,400.
