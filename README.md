@@ -64,7 +64,7 @@ With only AVX2, a long run takes about twice as long.
 
 ## What's checked
 **Proved,** for any café, plans, days and seed, of a run that finishes:
-- **Both simulations print from the same totals,** if the table of service times gives the formula's
+- **Both simulations give the same totals,** if the table of service times gives the formula's
   times. That condition is only tested, and a run that uses no table doesn't need it
   (`the_simulations_agree` in src/planner.stet).
 - **Every wait that the vector code adds up is the plain queue's** for that customer. Finishing times
@@ -91,9 +91,10 @@ in those. They begin once the options have been read, and apart from the roundin
 plan's totals. They don't show that a run finishes, or that it never panics.
 
 **Only tested:**
-- The table of service times. test/every_roll.stet compares it with the formula on every roll that can
-  change a time, for every typical time that gets a table, and on every ticket of some 450 generated
-  menus. It's proved only that no table can give an order of over five hours.
+- The table of service times. slow/every_time.sh, which has to be run by hand, compares it with the
+  formula on every roll that can change a time, for every typical time that gets a table.
+  test/every_roll.stet does so for nine times, and tries one roll in 61 for the rest, and every ticket
+  of some 450 generated menus. It's proved only that no table can give an order of over five hours.
 - The dice and the formulas. The made-up days have the rates and service times asked for, and one
   server's average wait is what queueing theory predicts.
 - Reading the options, and the rest of printing the table.

@@ -1,6 +1,6 @@
-// Tries the table of service times on every roll that can make a difference, for every typical time
-// that the options allow, and on every ticket of generated menus. The proofs take it for granted
-// that the table gives the formula's times.
+// Compares the table of service times with the formula, which the proofs can't do. It tries every
+// ticket of generated menus, and every typical time that the options allow. A few times get every
+// roll that can make a difference, and the others a sample. With --all, they all get every roll.
 import parallel
 import random
 import cpu/simd
@@ -11,6 +11,9 @@ import /src/service_table { ServiceTable, look_up }
 
 // Every typical time up to this has a table, so that refusing them all wouldn't pass.
 const always_fits = 530
+
+const usual_times = [1, 30, 60, 90, 150, 240, 300, 360, 530]
+const sample_step = 61
 
 const kind_count = 8
 const menu_count = 1000
@@ -24,7 +27,11 @@ fn main() -> u8 {
     }
   }
 
-  are_right = parallel.filled_by(max_typical_seconds, at => is_right(at + 1))
+  tries_all = Env.args().any(arg => arg == "--all")
+  are_right = parallel.filled_by(max_typical_seconds, at => {
+    is_right(at + 1, if tries_all or usual_times.has(at + 1) { 1 } else { sample_step })
+  })
+
   if are_right.find(false) is some(at) {
     Log.line("the table for {at + 1}s is wrong or missing")
     return 1
@@ -39,7 +46,7 @@ fn main() -> u8 {
 }
 
 // The times take turns at each of the table's places for a kind.
-fn is_right(seconds: TypicalSeconds) -> Bool {
+fn is_right(seconds: TypicalSeconds, step: u32) -> Bool {
   place = seconds % kind_count
   menu = List.filled_by(place + 1, at => Order {
     seconds: if at == place { seconds } else { 1 },
@@ -48,16 +55,16 @@ fn is_right(seconds: TypicalSeconds) -> Bool {
 
   kinds = Odds(Cafe { hours: [1], menu }).kinds
   services = ServiceTable.of(kinds) else return seconds > always_fits
-  count_wrong(services, kinds[place]) == 0
+  count_wrong(services, kinds[place], step) == 0
 }
 
 // A gap roll of 255 chooses the last kind. A service roll's low seven bits only help to choose it.
-simd fn count_wrong(services: ServiceTable, kind: Kind) -> Int {
+simd fn count_wrong(services: ServiceTable, kind: Kind, step: u32) -> Int {
   simd.enable_gathers()
   var wrong = [u32(0); 16]
-  for first in 0..1 << 25 by 16 {
+  for first in 0..(1 << 25) / Int(step) by 16 {
     for lane in 0..16 {
-      roll = u32.wrap(first + lane) <<% 7
+      roll = (u32.wrap(first + lane) *% step) <<% 7
       looked_up = look_up(services.bands, services.entries, 255, roll)
       wrong[lane] = wrong[lane] +% u32(looked_up != odds.service(roll, kind.scale))
     }
