@@ -16,7 +16,8 @@
 
 ## Other rules
 - A day has up to 24 hours, an hour up to 3,600 expected customers, and an order a typical time of
-  up to an hour. These keep every time inside a 32-bit lane. Anything more is refused.
+  up to an hour. Anything more is refused. These keep every time inside a 32-bit lane, unless a day
+  draws over 238,000 customers, when the command would stop rather than print a wrong table.
 - A plan has 1 to 1,000 servers, and a run up to a billion days.
 - Expected customers are whole numbers, and a single number is a day of one hour.
 - Times need a unit and have to be whole seconds, so `90` and `1.5s` are refused.
