@@ -64,6 +64,14 @@ test "one server's waits are those that queueing theory predicts" {
   expect (F64(totals.seconds_waited) / F64(totals.customers) / predicted - 1.0).abs() < 0.03
 }
 
+// The server is busy for 8 seconds in 9, so queueing theory predicts a wait of about five seconds.
+test "one server keeps up with 3,200 one-second orders an hour" {
+  cafe = Cafe { hours: List.filled(8, 3200), menu: [Order { seconds: 1, weight: 1 }] }
+  totals = compare(Study { cafe, plans: [1], patience: 300, days: 32, seed: 1 })[0]
+  expect 4.5 < F64(totals.seconds_waited) / F64(totals.customers) < 6.0
+  expect totals.kept_too_long == 0
+}
+
 test "the parts cover every day once" (days: Days) {
   starts = part_starts(days)
   expect starts.is_sorted() and starts.first() == 0 and starts.last() == days
