@@ -21,7 +21,8 @@
 - A plan has 1 to 1,000 servers, and a run up to a billion days.
 - Expected customers are whole numbers, and a single number is a day of one hour.
 - Times need a unit and have to be whole seconds, so `90` and `1.5s` are refused.
-- An order takes at least a second, so a typical time of a few seconds averages a little high.
+- An order's time is rounded to the nearest second, so a very quick one can take no time. Its
+  customer still waits for a free server.
 - A weight that's left out is 1. Each kind's share of the orders is kept to within 1 in 65,536.
 - Averages and shares are over all the customers of all the days, so busy days count for more.
 - A share shows as 0.0% only for nobody, and as 100.0% only for everybody.

@@ -46,7 +46,7 @@ fn crowded_day(edit rng: random.Rng, longest_service: Int) -> List<Customer> {
   lull_at = rng.below(80)
   for at in 0..rng.below(60) {
     arrival += if at == lull_at { seconds_per_hour - 20 } else { rng.below(3) }
-    day.push(Customer { arrival: u32(arrival), service: u32(rng.between(1, longest)) })
+    day.push(Customer { arrival: u32(arrival), service: u32(rng.between(0, longest)) })
   }
 
   day
@@ -151,7 +151,7 @@ test "plans that are played together each get their own waits" (seed: u64, patie
     var day = List<Customer>(), arrival = 0
     longest = [30, 200, 1000, max_service][rng.below(4)]
     while arrival < crowded_hours * seconds_per_hour {
-      day.push(Customer { arrival: u32(arrival), service: u32(rng.between(1, longest)) })
+      day.push(Customer { arrival: u32(arrival), service: u32(rng.between(0, longest)) })
       arrival += rng.below([2, 2, 20, 500][rng.below(4)])
     }
 

@@ -93,7 +93,8 @@ pub inline fn ticket(gap_roll: u32, service_roll: u32) -> u32 {
   ((gap_roll & 0xff) << 8) | (service_roll & 0xff)
 }
 
-// Returns the seconds that an order takes, which is at least one.
+// Returns the seconds that an order takes, to the nearest. That can be 0, since rounding the
+// quickest orders up would raise the average.
 pub inline fn service(service_roll: u32, scale: F32) -> u32 {
-  u32((dice.exponential(service_roll).sqrt() * scale + 0.5).to_int_clamped(1, max_service))
+  u32((dice.exponential(service_roll).sqrt() * scale + 0.5).to_int_clamped(0, max_service))
 }

@@ -18,13 +18,17 @@ test "customers who arrive in the same second keep their order" {
   expect waits(line_of([(7, 30), (7, 20), (7, 10), (7, 10)]), 2) == [0, 0, 20, 30]
 }
 
+test "an order that takes no time still waits its turn, and holds nobody up" {
+  expect waits(line_of([(0, 10), (4, 0), (4, 5), (20, 0), (20, 5)]), 1) == [0, 6, 6, 0, 0]
+}
+
 // Watches the counter as each second passes, with no finishing times at all.
 fn waits_by_the_clock(customers: [Customer], staff: Int) -> List<Int> {
   var work_left = List<Int>(), waited = List<Int>(), now = 0
   while customers.get(waited.size) is some(next) {
     if next.arrival <= now and work_left.size < staff {
       waited.push(now - next.arrival)
-      work_left.push(next.service)
+      if next.service > 0 { work_left.push(next.service) }
     } else {
       now += 1
       work_left = work_left.map(left => left - 1).filter(left => left > 0)
@@ -35,7 +39,7 @@ fn waits_by_the_clock(customers: [Customer], staff: Int) -> List<Int> {
 }
 
 type Gap = u32 where it <= 8
-type Work = u32 where 1 <= it <= 30
+type Work = u32 where it <= 30
 type FewStaff = Int where 1 <= it <= 5
 
 test "the waits are those seen by watching the clock" (steps: List<(Gap, Work)>, staff: FewStaff) {
