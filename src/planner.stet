@@ -94,6 +94,9 @@ fn play_in_rounds(study: Study, source: Source, plans: [Staff]) -> List<Totals> 
 fn source_for(study: Study) -> Source {
   claim identical(result.chances, Odds(study.cafe)) and result.seed == study.seed
 
+  // Any table is the one for this menu, which is what the tests of tables compare with the formula.
+  claim result.services is none or identical(result.services, ServiceTable.of(result.chances.kinds))
+
   chances = Odds(study.cafe)
   customers = study.days * study.cafe.hours.sum(hourly => Int(hourly))
   is_worth_a_table = customers / chances.kinds.size >= min_customers_for_table
