@@ -4,6 +4,11 @@
 - SPEC.md asks whether another server is "worth the wages", but lists no wages among the inputs.
   The command prints waits, and leaves the money to the owner.
 - A plan is taken to be one number of servers for the whole day. There are no shifts or breaks.
+- Do very rare, very long orders matter? Shares are kept in steps of 1 in 65,536, which falls short
+  of rule 6 for such a kind, and the menu's order decides which way it's rounded. With
+  `--customers 40x10 --staff 1 --days 1000000`, `--service 1h:1,1m:5000` gives 2m 03.4s, and
+  `1m:5000,1h:1` gives 2m 07.6s. In `1h:1,1m:100000` the long order never comes. Finer shares would
+  take a third roll for each customer, which would be slower and change every seed's days.
 
 ## Rules that must always hold
 1. Every wait is the one that I'd get by playing that day by itself, with the same seed.
@@ -30,4 +35,5 @@
 - Plans are printed in the order given. An option that's given twice is refused.
 - Changing one hour's rate leaves the other hours' customers as they were, and more days leave the
   earlier days as they were.
-- A mistake on the command line exits with 2, and output that can't be written with 1.
+- A mistake on the command line exits with 2, and a table that can't be written with 1. Help that
+  can't be written exits with 101.

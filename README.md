@@ -79,8 +79,8 @@ With only AVX2, a long run takes about twice as long.
   more customers kept too long.
 - In the plain queue, customers are served in the order that they came. Each gets one wait, which is
   never negative and lasts until the first server is free.
-- Each kind's share of the 65,536 tickets that choose an order is its share of the weights, to within
-  one ticket.
+- Each kind of order gets its share of the weights, to within 1 in 65,536. So a kind that's rarer
+  than that may never be ordered, or be ordered too often.
 - A printed number's division is rounded to the nearest, and a share shows as 0.0% only for nobody and
   as 100.0% only for everybody.
 - The small table of logarithms that AVX-512 reads gives just what other processors get by multiplying.
@@ -94,9 +94,10 @@ plan's totals. They don't show that a run finishes, or that it never panics.
 - The table of service times. slow/every_time.sh, which has to be run by hand, compares it with the
   formula on every roll that can change a time, for every typical time that gets a table.
   test/every_roll.stet does so for nine times, and tries one roll in 61 for the rest, and every ticket
-  of some 450 generated menus. It's proved only that no table can give an order of over five hours.
-- The dice and the formulas. The made-up days have the rates and service times asked for, and one
-  server's average wait is what queueing theory predicts.
+  of some 450 generated menus. It's proved only that a run's table was made for its menu, and that
+  no table can give an order of over five hours.
+- The dice and the formulas. Every hourly rate and typical time that the options allow averages what
+  was asked for, to within 0.02%, and one server's average wait is what queueing theory predicts.
 - Reading the options, and the rest of printing the table.
 - The built program, with the processor's real vector instructions. Each wait of the whole first run
   above is compared with the plain one's. The printed table is compared on 10,001 days of the station
