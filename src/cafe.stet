@@ -26,3 +26,8 @@ pub type Hours = List<HourlyCustomers> where 1 <= it.size <= max_hours
 pub type Menu = List<Order> where it.size >= 1
 
 pub data Cafe { hours: Hours, menu: Menu }
+
+pub type Money = Decimal(2)
+
+// One server's pay for an hour.
+pub type Wage = Money where 0 <= it <= 1_000_000

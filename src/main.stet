@@ -9,12 +9,12 @@ import ./report
 
 fn main() -> u8 {
   given = cli.read<Options>("cafe-waits", reject_repeats: true) catch e { return cli.report(e) }
-  study = given.study() catch mistake {
+  (study, extras) = (given.study(), given.extras()) catch mistake {
     return cli.report(cli.invalid("cafe-waits", mistake.message))
   }
 
   results = if given.plain { planner.compare_plainly(study) } else { planner.compare(study) }
-  text = report.text(study, results)
+  text = report.text(study, results, extras)
   io.with_stdout(add => add(text)) catch e {
     return io.report(1, "cafe-waits: output was lost: {e}")
   }

@@ -44,3 +44,10 @@ test "a mistake on the command line names its option" with scenarios {
       == refusal("--too-long takes a time in whole seconds from 0s to 4294967295s, as in 90s or 5m")
   })
 }
+
+test "a bad wage names its option" with scenarios {
+  with_tool(() => {
+    expect run_command("--customers 40,95,80 --service 2m --staff 3 --wage {each("15.505", "-1")}")
+      == refusal("--wage takes an amount from 0 to 1000000 with up to two decimals, as in 15.50")
+  })
+}

@@ -2,15 +2,17 @@
 import cli
 import time
 import ./cafe {
-  Cafe, HourlyCustomers, Hours, Menu, Order, Staff, TypicalSeconds, Weight, max_hours,
+  Cafe, HourlyCustomers, Hours, Menu, Order, Staff, TypicalSeconds, Wage, Weight, Money, max_hours,
 }
 import ./planner { Days, Study }
+import ./report { Extras }
 
 // Simulates café days, to show how long customers would wait under each staffing plan.
 pub data Options {
   customers: Text,  // customers expected in each hour, as in 30,80,45x6 (45 for six hours)
   service: Text,  // typical time for an order, as in 2m, or times with weights, as in 1m:3,4m:1
   staff: Text,  // numbers of servers to compare, as in 2,3,5 or 1-6
+  wage: Text?,  // one server's pay for an hour, as in 15.50, to show each plan's wages
   too_long: Text = "5m",  // a wait of more than this is too long
   days: Days = 20_000,  // how many days to simulate
   seed: u64 = 1,  // another seed gives other days
@@ -21,6 +23,7 @@ pub Options is cli.Cli {
   customers as "--customers LIST",
   service as "--service LIST",
   staff as "--staff LIST",
+  wage as "--wage AMOUNT",
   too_long as "--too-long TIME"
 }
 
@@ -30,6 +33,7 @@ pub table Mistake | message: LogLine {
   service         | "--service takes times in whole seconds from 1s to 1h, as in 90s or 1m:3,4m:1"
   weight          | "--service takes weights that are whole numbers from 1 to 4294967295, as in 1m:3,4m:1"
   staff           | "--staff takes whole numbers or rising ranges from 1 to 1000, as in 2,3,5 or 1-6"
+  wage            | "--wage takes an amount from 0 to 1000000 with up to two decimals, as in 15.50"
   too_long        | "--too-long takes a time in whole seconds from 0s to 4294967295s, as in 90s or 5m"
 }
 
@@ -42,6 +46,12 @@ pub fn Options.study(self) -> Study {
     days: @days,
     seed: @seed,
   }
+}
+
+pub fn Options.extras(self) -> Extras {
+  var extras = Extras {}
+  if @wage is some(text) { extras.wage = read_wage(text) else fail Mistake.wage }
+  extras
 }
 
 fn read_hours(text: Str) -> Hours {
@@ -88,6 +98,17 @@ fn read_plans(text: Str) -> List<Staff> {
 }
 
 fn read_staff(text: Str) -> Staff? { Staff.of(try whole_number(text)) }
+
+fn read_wage(text: Str) -> Wage? {
+  (whole, decimals) = text.cut('.')
+  if not is_digits(whole) { return none }
+  if decimals is some(digits) and not (is_digits(digits) and digits.size <= 2) { return none }
+  Wage.of(try Money.read(text))
+}
+
+fn is_digits(text: Str) -> Bool {
+  not text.is_empty() and text.bytes.all(byte => byte.is_digit())
+}
 
 fn read_patience(text: Str) -> u32? { u32.of(try whole_seconds(text)) }
 

@@ -44,3 +44,32 @@ test read_patience {
   "500ms"       => none
   "4294967296s" => none
 }
+
+test read_wage {
+  "0"                          => 0
+  "15.5"                       => 15.50
+  "15.05"                      => 15.05
+  "1000000.00"                 => 1_000_000
+  "00000000000000000000000015" => 15
+}
+
+test "a wage is digits with up to two decimals, and at most a million" {
+  expect read_wage(
+    each(
+      "",
+      ".",
+      ".5",
+      "15.",
+      "15.505",
+      "15.500",
+      "1.2.3",
+      "1.-5",
+      "-0",
+      "+1",
+      " 1",
+      "1,000",
+      "1e3",
+    )
+  ) is none
+  expect read_wage(each("1000000.01", "99999999999999999999")) is none
+}

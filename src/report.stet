@@ -1,31 +1,49 @@
 // The text that the command prints. It's all worked out in whole numbers, rounding halves up.
 import unicode
+import ./cafe { Money, Wage }
 import ./planner { Study }
 import ./totals { Totals }
 
+// What to show beside the waits. The simulation never sees these.
+pub data Extras { wage: Wage? = none }
+
 // `results` has the totals for each of the study's plans.
-pub fn text(study: Study, results: [Totals]) -> Text {
+pub fn text(study: Study, results: [Totals], extras: Extras = Extras {}) -> Text {
   require results.size == study.plans.size, results.size > 0
 
   customers = results[0].customers
   days = "{study.days.with_commas()} {if study.days == 1 { "day" } else { "days" }}"
   if customers == 0 { return "No customers came in {days}.\n" }
 
-  var rows: List<List<Text>> = [
-    ["Staff", "Average wait", "Waited over {short_time(study.patience)}"],
-  ]
-  for plan, totals in results {
-    rows.push([
-      "{study.plans[plan]}",
-      average_wait(totals),
-      percent(totals.kept_too_long, totals.customers),
-    ])
-  }
-
   hours = study.cafe.hours.size.with_noun("hour", "hours")
   daily = tenths_text(rounded(i128(customers) * 10, study.days))
-  "{days} of {hours}, with {daily} customers a day\n\n"
-    + unicode.format_table(rows, [:right, :right, :right])
+  "{days} of {hours}, with {daily} customers a day\n\n" + main_table(study, results, extras)
+}
+
+fn main_table(study: Study, results: [Totals], extras: Extras) -> Text {
+  var titles: List<Text> = ["Staff", "Average wait", "Waited over {short_time(study.patience)}"]
+  if extras.wage is not none { titles.push("Wages a day") }
+
+  var rows: List<List<Text>> = [titles]
+  for at, totals in results {
+    staff = study.plans[at]
+    var row: List<Text> = [
+      "{staff}",
+      average_wait(totals),
+      percent(totals.kept_too_long, totals.customers),
+    ]
+    if extras.wage is some(wage) { row.push(wages_text(wage, staff * study.cafe.hours.size)) }
+    rows.push(row)
+  }
+
+  table_text(rows)
+}
+
+fn table_text(rows: [List<Text>]) -> Text { unicode.format_table(rows, rows[0].map(_ => :right)) }
+
+fn wages_text(wage: Wage, staff_hours: Int) -> Text {
+  wages: Money = wage * staff_hours
+  wages.text().with_commas()
 }
 
 fn rounded(amount: i128, divisor: Int) -> Int {

@@ -52,3 +52,24 @@ test "each plan gets a row, in the order given" {
 test "with no customers there's no average to print" {
   expect text(Study { ..study, days: 1 }, [Totals {}, Totals {}]) == "No customers came in 1 day.\n"
 }
+
+test wages_text {
+  0, 24              => "0.00"
+  0.01, 7            => "0.07"
+  15.5, 30           => "465.00"
+  1234.05, 6         => "7,404.30"
+  999_999.99, 23_999 => "23,998,999,760.01"
+  1_000_000, 24_000  => "24,000,000,000.00"
+}
+
+test "a wage adds a last column" {
+  results = List.filled(2, Totals { customers: 2050, seconds_waited: 4100 })
+  expect text(study, results, Extras { wage: 50.25 }) == """
+    1,000 days of 2 hours, with 2.1 customers a day
+
+    Staff  Average wait  Waited over 5m  Wages a day
+       12          2.0s            0.0%     1,206.00
+        2          2.0s            0.0%       201.00
+
+    """
+}
