@@ -1,7 +1,7 @@
 // The fast simulation. It draws a batch of days a line of customers at a time, and serves each line
 // under every plan before it draws the next. So all plans face the same customers.
 import ./batch_hour { BatchDays, BatchHour }
-import ./cafe { Hour, Staff, seconds_per_hour }
+import ./cafe { Hour, Staff, max_hours, seconds_per_hour }
 import ./counter { Counter, are_true_of, overnight }
 import ./dice { Day }
 import ./draws { Draw }
@@ -11,7 +11,7 @@ import ./lanes { Line, WideRow, width }
 import ./skipping { extra_are_idle }
 import ./so_far { DaysSoFar }
 import ./tally { Findings }
-import ./totals { Measure, Totals }
+import ./totals { Figure, HourlyTotals }
 import ./watching { Nobody, Recorder, Waits, Watcher }
 
 // Only the first `in_play` counters are kept up to date. Each of the others would be serving the
@@ -20,7 +20,7 @@ pub type Batch {
   counters: List<Counter>,
   in_play: Size = 1,
   pub readonly patience: u32,
-  customers: Int = 0,
+  customers: [Int; max_hours] = [0; max_hours],
   days: ProofOnly<DaysSoFar> = proof_only(so_far.no_days()),
 }
   claim 1 <= @in_play <= @counters.size and are_sorted(@counters)
@@ -43,16 +43,20 @@ spec fn are_idle(counters: [Counter], first: Int, days: DaysSoFar) -> Bool {
 
 pub spec fn Batch.plans(self) -> [Staff] { @counters.map(counter => counter.staff()) }
 
-pub spec fn Batch.total(self, plan: Int, measure: Measure) -> Int {
+pub spec fn Batch.total(self, plan: Int, figure: Figure) -> Int {
   require 0 <= plan < @counters.size
 
-  if measure is :customers { @customers } else { @counters[plan].totals.of(measure) }
+  if figure.measure is :customers {
+    @customers[figure.hour]
+  } else {
+    @counters[plan].totals.of(figure)
+  }
 }
 
-pub spec fn Batch.question(self, plan: Int, measure: Measure) -> Question {
+pub spec fn Batch.question(self, plan: Int, figure: Figure) -> Question {
   require 0 <= plan < @counters.size
 
-  Question { staff: @counters[plan].staff(), measure, patience: @patience }
+  made_up.question_for(@counters[plan].staff(), figure, @patience)
 }
 
 pub spec fn Batch.has_same_plans(self, before: Batch) -> Bool {
@@ -62,9 +66,9 @@ pub spec fn Batch.has_same_plans(self, before: Batch) -> Bool {
 // Since `before`, each total has gained just what the days gained in going from `from` to `to`.
 spec fn Batch.has_gained(self, before: Batch, from: [[Customer]], to: [[Customer]]) -> Bool {
   @has_same_plans(before) and every plan in 0..@counters.size {
-    every measure: Measure {
-      question = @question(plan, measure)
-      @total(plan, measure) - before.total(plan, measure)
+    every figure: Figure {
+      question = @question(plan, figure)
+      @total(plan, figure) - before.total(plan, figure)
         == question.answer_for_all(to) - question.answer_for_all(from)
     }
   }
@@ -79,9 +83,9 @@ pub spec fn Batch.has_played(
   end: Int,
 ) -> Bool {
   @has_same_plans(before) and every plan in 0..@counters.size {
-    every measure: Measure {
-      question = @question(plan, measure)
-      @total(plan, measure) - before.total(plan, measure)
+    every figure: Figure {
+      question = @question(plan, figure)
+      @total(plan, figure) - before.total(plan, figure)
         == source.total(question, end) - source.total(question, first_day)
     }
   }
@@ -92,7 +96,7 @@ pub fn Batch.new(plans: [Staff], patience: u32) -> Batch {
   require plans.size > 0, plans.is_sorted()
   claim result.plans() == plans and result.patience == patience
   claim every plan in 0..plans.size {
-    every measure: Measure { result.total(plan, measure) == 0 }
+    every figure: Figure { result.total(plan, figure) == 0 }
   }
 
   counters = plans.map(staff => Counter(staff))
@@ -130,13 +134,13 @@ pub fn Batch.waits(edit self, source: Source, first_day: Day, count: Size) -> Wa
 }
 
 // Returns each plan's totals, over all the days that have been played.
-pub fn Batch.totals(self) -> List<Totals> {
+pub fn Batch.totals(self) -> List<HourlyTotals> {
   claim result.size == @plans().size
   claim every plan, totals in result {
-    every measure: Measure { totals.of(measure) == @total(plan, measure) }
+    every figure: Figure { totals.of(figure) == @total(plan, figure) }
   }
 
-  @counters.map(counter => Totals { ..counter.totals, customers: @customers })
+  @counters.map(counter => counter.totals.with_customers(@customers))
 }
 
 // Plays a day in each of the first `count` lanes. `line` is only room to draw in.
@@ -169,9 +173,9 @@ inline fn Batch.play_side_by_side<W: Watcher>(
   }
 
   prove every plan in 0..@counters.size {
-    every measure: Measure { days.add_up(@question(plan, measure)) }
+    every figure: Figure { days.add_up(@question(plan, figure)) }
   } by {
-    batch_hour.lanes_add_up(days, @question(plan, measure))
+    batch_hour.lanes_add_up(days, @question(plan, figure))
   }
 }
 
@@ -202,7 +206,7 @@ inline fn Batch.play_hour<W: Watcher>(
     invariant @has_gained(old self, days.customers_by(hour), @days.later(since, hour).customers())
 
     spec first = draw.throws()
-    line.hour = proof_only(hour)
+    line.hour = hour
     has_more = draw.fill(edit line, source)
     proof batch_hour.goes_on(model, @days.later(since, hour), line, first, draw.throws())
     @serve(line, since, edit watcher)
@@ -217,7 +221,7 @@ simd fn Batch.serve<W: Watcher>(edit self, line: Line, elapsed: u32, edit watche
   proved require @days.can_reach(elapsed, line.hour), days.lead_to(line)
   claim @days == days.after(line) and @has_gained(old self, days.customers(), @days.customers())
 
-  pass_time(edit @counters, @in_play, elapsed, @days, line.hour)
+  pass_time(edit @counters, @in_play, elapsed, @days, proof_only(line.hour))
   @in_play = serve_plans(
     edit @counters,
     @in_play,
@@ -227,17 +231,17 @@ simd fn Batch.serve<W: Watcher>(edit self, line: Line, elapsed: u32, edit watche
     (plan, slot, waits) => { watcher.see(plan, slot, waits) },
   )
   watcher.end_line(line)
-  @customers += lanes.sum(line.customers)
+  @customers[line.hour] += lanes.sum(line.customers)
   @days = proof_only(days.after(line))
   prove every plan in 0..@counters.size {
-    every measure: Measure {
-      question = @question(plan, measure)
-      @total(plan, measure) - (old self).total(plan, measure)
+    every figure: Figure {
+      question = @question(plan, figure)
+      @total(plan, figure) - (old self).total(plan, figure)
         == question.answer_for_all(@days.customers()) - question.answer_for_all(days.customers())
     }
   } by {
     so_far.customers_are_counted(days, line, @counters[plan].staff(), @patience)
-    so_far.answers_grow(days, line, @question(plan, measure))
+    so_far.answers_grow(days, line, @question(plan, figure))
   }
 }
 

@@ -3,6 +3,7 @@ import ./cafes { any_cafe }
 import ./lanes { Slot, group_size, hour_end, max_groups }
 import ./odds { Odds, max_service }
 import ./plain
+import ./totals { Totals }
 
 // Serves a day in each lane, in lines of at most `groups` groups, and returns the waits.
 fn Batch.serve_days(edit self, days: [List<Customer>], groups: Size) -> Waits {
@@ -11,7 +12,7 @@ fn Batch.serve_days(edit self, days: [List<Customer>], groups: Size) -> Waits {
     came = days.map(day => day.filter(customer => customer.arrival / seconds_per_hour == hour))
     longest = came.map(day => day.size).max() else panic("there's a day in each lane")
     for first in 0..=longest by groups * group_size {
-      @serve(line_of(came, first, groups), replace(edit elapsed, 0), edit recorder)
+      @serve(Line { ..line_of(came, first, groups), hour }, replace(edit elapsed, 0), edit recorder)
     }
 
     elapsed = seconds_per_hour
@@ -59,20 +60,25 @@ fn crowded_days(edit rng: random.Rng) -> List<List<Customer>> {
   days
 }
 
-fn totals_of(days: [List<Int>], patience: u32) -> Totals {
-  all = days.flat_map(waits => waits)
-  Totals {
-    customers: all.size,
-    seconds_waited: all.sum(),
-    kept_too_long: all.count(wait => wait > patience),
+fn totals_of(days: [List<Customer>], waits: [List<Int>], patience: u32) -> HourlyTotals {
+  var hourly = HourlyTotals {}
+  for lane, day in days {
+    for at, wait in waits[lane] {
+      edit totals = hourly.hours[day[at].arrival / seconds_per_hour]
+      totals.customers += 1
+      totals.seconds_waited += wait
+      if wait > patience { totals.kept_too_long += 1 }
+    }
   }
+
+  hourly
 }
 
 fn expect_plain_waits(days: [List<Customer>], plans: [Staff], patience: u32, groups: Size) {
   var batch = Batch(plans, patience)
   expected = plans.map(staff => days.map(day => plain.waits(day, staff)))
   expect batch.serve_days(days, groups) == expected
-  expect batch.totals() == expected.map(waits => totals_of(waits, patience))
+  expect batch.totals() == expected.map(waits => totals_of(days, waits, patience))
 }
 
 type SomeStaff = Int where 1 <= it <= 20
@@ -123,7 +129,7 @@ test "the longest line that a batch can hold doesn't wrap" {
   for _ in 0..lines { batch.serve(line, 0, edit nobody) }
 
   count = lines * per_line
-  expect batch.totals()[0] == Totals {
+  expect batch.totals()[0].whole_day() == Totals {
     customers: width * count,
     seconds_waited: width * max_service * count * (count - 1) / 2,
     kept_too_long: width * (count - 1),

@@ -8,7 +8,7 @@ import ./servers
 import ./skipping
 import ./so_far { DaysSoFar }
 import ./tally { Added, Findings, Tally, WideTally }
-import ./totals { Totals }
+import ./totals { Figure, HourlyTotals }
 
 // After this many seconds every server is free, so it's the time from one day to the next.
 pub const overnight = u32.max_value()
@@ -16,12 +16,13 @@ pub const overnight = u32.max_value()
 // The lists have the times when the servers are free, earliest first.
 pub type Counter {
   free: List<Row>,
-  free_before: List<Row>,                   // as they were before the latest line
-  wide_free: List<WideRow> = [],            // in place of the others, unless it's empty
-  pub readonly totals: Totals = Totals {},  // with no count of customers, which the plans share
+  free_before: List<Row>,         // as they were before the latest line
+  wide_free: List<WideRow> = [],  // in place of the others, unless it's empty
+  // with no count of customers, which the plans share
+  pub readonly totals: HourlyTotals = HourlyTotals {},
 }
   claim 1 <= @free.size <= max_staff and @free_before.size == @free.size
-  claim @totals.customers == 0
+  claim every hour in @totals.hours { hour.customers == 0 }
 
 pub spec fn Counter.staff(self) -> Staff { @free.size }
 
@@ -42,15 +43,15 @@ pub spec fn Counter.is_ready(self, days: DaysSoFar) -> Bool {
 // Since `before`, the totals have gained just the plain simulation's waits for this line.
 pub spec fn Counter.has_added(
   self,
-  before: Totals,
+  before: HourlyTotals,
   days: DaysSoFar,
   line: Line,
   patience: Int,
 ) -> Bool {
-  @totals.seconds_waited
-      == before.seconds_waited + days.amount(line, @staff(), :seconds_waited, patience)
-    and @totals.kept_too_long
-      == before.kept_too_long + days.amount(line, @staff(), :kept_too_long, patience)
+  every figure: Figure {
+    figure.measure is :customers
+      or @totals.of(figure) == before.of(figure) + days.gain(line, @staff(), figure, patience)
+  }
 }
 
 pub spec fn are_true_of(
@@ -64,7 +65,7 @@ pub spec fn are_true_of(
 }
 
 pub fn Counter.new(staff: Staff) -> Counter {
-  claim result.staff() == staff and result.totals == Totals {} and result.is_narrow()
+  claim result.staff() == staff and result.totals == HourlyTotals {} and result.is_narrow()
   claim result.is_at(so_far.no_days())
 
   free = List.filled(staff, zeros)
@@ -210,7 +211,7 @@ simd fn Counter.serve_narrow(
   proof so_far.line_is_plain(days, before, staff, line, @free, tally.added)
   tally.remove_empty_places(line, @free[0])
   are_the_plain_waits(tally.added, proof_only(Added { by_lane: days.waits(line, staff) }))
-  tally.add_to(edit @totals)
+  tally.add_to(edit @totals.hours[line.hour])
 }
 
 // Every wait that goes into the totals is the one that the plain simulation gives that customer.
@@ -245,7 +246,7 @@ simd fn Counter.serve_wide(
   proof so_far.line_is_plain(days, before, staff, line, @wide_free, tally.added)
   tally.remove_empty_places(line, @wide_free[0])
   are_the_plain_waits(tally.added, proof_only(Added { by_lane: days.waits(line, staff) }))
-  tally.add_to(edit @totals)
+  tally.add_to(edit @totals.hours[line.hour])
 }
 
 // The busiest day that the options allow expects 86,400 customers, give or take 300. Nothing but

@@ -43,7 +43,7 @@ pub data Line {
     [[Slot { arrival: zeros, soonest_finish: zeros }; group_size]; max_groups],
   customers: Row = zeros,
   size: GroupCount = 0,
-  hour: ProofOnly<Hour> = proof_only(0),
+  hour: Hour = 0,
 }
 
 pub type GroupCount = Int where 0 <= it <= max_groups

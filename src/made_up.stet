@@ -7,7 +7,7 @@ import ./dice { Day }
 import ./odds { Kind, Odds, max_service, ticks_per_hour, ticks_per_second }
 import ./plain { Customer, waits_of }
 import ./service_table { ServiceTable, look_up }
-import ./totals { Measure, Totals }
+import ./totals { Figure, HourlyTotals, Measure }
 
 // What the days are drawn from. `services` only makes it faster, and is for the kinds in `chances`.
 pub data Source { chances: Odds, seed: u64, services: ServiceTable? = none }
@@ -189,12 +189,33 @@ pub spec fn Source.customers(self, day: Int) -> [Customer] {
   @customers_by(day, @chances.mean_gaps.size)
 }
 
-// One of the totals of one plan.
-pub spec data Question { staff: Staff, measure: Measure, patience: u32 }
+// One of the totals of one plan, for those who came in `hour`, or else for the whole day.
+pub spec data Question { staff: Staff, hour: Hour?, measure: Measure, patience: u32 }
+
+pub spec fn question_for(staff: Staff, figure: Figure, patience: u32) -> Question {
+  Question { staff, hour: figure.hour, measure: figure.measure, patience }
+}
+
+pub spec fn Question.counts(self, customer: Customer) -> Bool {
+  @hour is none or @hour == customer.arrival / seconds_per_hour
+}
+
+// Picks the waits of the customers that it counts.
+pub spec fn Question.pick(self, customers: [Customer], waits: [Int]) -> [Int] {
+  opaque
+
+  require waits.size == customers.size
+  decreases customers.size
+
+  last = customers.size - 1
+  if last < 0 { return [] }
+  earlier = @pick(customers[..last], waits[..last])
+  if @counts(customers[last]) { earlier + [waits[last]] } else { earlier }
+}
 
 pub spec fn Question.answer_for(self, customers: [Customer]) -> Int {
   opaque
-  totals.amount(@measure, waits_of(customers, @staff), @patience)
+  totals.amount(@measure, @pick(customers, waits_of(customers, @staff)), @patience)
 }
 
 pub spec fn Question.answer_for_all(self, days: [[Customer]]) -> Int {
@@ -215,15 +236,15 @@ pub spec fn Source.total(self, question: Question, end: Int) -> Int {
 // These are the totals of the days from `first_day` up to `end`.
 pub spec fn Source.gives(
   self,
-  found: Totals,
+  found: HourlyTotals,
   staff: Staff,
   patience: u32,
   first_day: Int,
   end: Int,
 ) -> Bool {
-  every measure: Measure {
-    question = Question { staff, measure, patience }
-    found.of(measure) == @total(question, end) - @total(question, first_day)
+  every figure: Figure {
+    question = question_for(staff, figure, patience)
+    found.of(figure) == @total(question, end) - @total(question, first_day)
   }
 }
 

@@ -3,13 +3,13 @@ part proofs/planner
 
 import parallel
 import ./batch { Batch }
-import ./cafe { Cafe, Staff }
+import ./cafe { Cafe, Staff, seconds_per_hour }
 import ./made_up { Question, Source }
 import ./lanes { width }
 import ./odds { Odds }
-import ./plain
+import ./plain { Customer }
 import ./service_table { ServiceTable }
-import ./totals { Measure, Totals }
+import ./totals { Figure, HourlyTotals, Measure, Totals }
 
 pub const max_days = 1_000_000_000
 
@@ -20,7 +20,7 @@ pub data Study { cafe: Cafe, plans: List<Staff>, patience: u32, days: Days, seed
 
 // Each plan's totals are those of the days from `first_day` up to `end`.
 spec fn are_totals(
-  found: [Totals],
+  found: [HourlyTotals],
   source: Source,
   plans: [Staff],
   patience: u32,
@@ -44,7 +44,7 @@ const max_servers_together = 2000
 const min_customers_for_table = 3_000_000
 
 // Returns the totals for each plan, in the study's order.
-pub fn compare(study: Study) -> List<Totals> {
+pub fn compare(study: Study) -> List<HourlyTotals> {
   claim are_totals(result, source_for(study), study.plans, study.patience, 0, study.days)
 
   var plans = study.plans.sorted()
@@ -60,17 +60,17 @@ fn position_of(staff: Staff, plans: [Staff]) -> Size {
   plans.partition_point(other => other < staff)
 }
 
-fn play_in_rounds(study: Study, source: Source, plans: [Staff]) -> List<Totals> {
+fn play_in_rounds(study: Study, source: Source, plans: [Staff]) -> List<HourlyTotals> {
   proved require is_rising(plans)
   claim are_totals(result, source, plans, study.patience, 0, study.days)
 
-  var totals = List<Totals>()
+  var totals = List<HourlyTotals>()
   while totals.size < plans.size {
     totals.append(play_plans(study, source, first_together(plans[totals.size..])))
 
     // If nobody ever waited, then nobody would under the larger plans.
     largest = totals[totals.size - 1]
-    if largest.seconds_waited == 0 {
+    if largest.whole_day().seconds_waited == 0 {
       prove every plan in totals.size..plans.size {
         source.gives(largest, plans[plan], study.patience, 0, study.days)
       } by {
@@ -116,7 +116,7 @@ fn first_together(plans: [Staff]) -> [Staff] {
   plans
 }
 
-fn play_plans(study: Study, source: Source, plans: [Staff]) -> List<Totals> {
+fn play_plans(study: Study, source: Source, plans: [Staff]) -> List<HourlyTotals> {
   claim are_totals(result, source, plans, study.patience, 0, study.days)
 
   starts = part_starts(study.days)
@@ -124,7 +124,7 @@ fn play_plans(study: Study, source: Source, plans: [Staff]) -> List<Totals> {
     play_part(source, plans, study.patience, starts[part], starts[part + 1])
   })
 
-  var totals = List.filled(plans.size, Totals {})
+  var totals = List.filled(plans.size, HourlyTotals {})
   for at, part in parts {
     // Each part begins on the day that the one before it stopped at.
     invariant are_totals(totals, source, plans, study.patience, 0, starts[at])
@@ -148,7 +148,7 @@ fn play_part(
   patience: u32,
   first_day: Int,
   end: Int,
-) -> List<Totals> {
+) -> List<HourlyTotals> {
   claim are_totals(result, source, plans, patience, first_day, end)
 
   // allow(slow-guard): checking that a few plans are in order is nothing beside playing them
@@ -172,12 +172,12 @@ fn part_starts(days: Days) -> List<Int> {
 }
 
 // Gives the same totals as `compare`, one day at a time.
-pub fn compare_plainly(study: Study) -> List<Totals> {
+pub fn compare_plainly(study: Study) -> List<HourlyTotals> {
   spec source = Source { chances: Odds(study.cafe), seed: study.seed }
   claim are_totals(result, source, study.plans, study.patience, 0, study.days)
 
   chances = Odds(study.cafe)
-  var totals = List.filled(study.plans.size, Totals {})
+  var totals = List.filled(study.plans.size, HourlyTotals {})
   for day in 0..study.days {
     invariant are_totals(totals, source, study.plans, study.patience, 0, day)
 
@@ -188,16 +188,29 @@ pub fn compare_plainly(study: Study) -> List<Totals> {
         source.gives(totals[other], study.plans[other], study.patience, 0, end)
       }
 
-      waits = plain.waits(customers, staff)
-      totals[plan].add(Totals {
-        customers: waits.size,
-        seconds_waited: waits.sum(),
-        kept_too_long: waits.count(wait => wait > study.patience),
-      })
+      add_day(edit totals[plan], customers, plain.waits(customers, staff), study.patience)
     }
   }
 
   totals
+}
+
+// Counts each customer in the hour in which they arrived.
+fn add_day(edit totals: HourlyTotals, customers: [Customer], waits: [Int], patience: u32) {
+  require waits.size == customers.size
+
+  var first: Size = 0
+  while first < customers.size {
+    hour = customers[first].arrival / seconds_per_hour
+    end = customers.partition_point(customer => customer.arrival / seconds_per_hour <= hour)
+    totals.hours[hour].add(Totals {
+      customers: end - first,
+      seconds_waited: waits[first..end].sum(),
+      kept_too_long: waits[first..end].count(wait => wait > patience),
+    })
+
+    first = end
+  }
 }
 
 // The table of service times is the one part of `compare` that's only tested.
@@ -217,8 +230,14 @@ pub proof fn the_simulations_agree(study: Study) {
   }
 }
 
+spec fn looks_no_worse(more: Totals, fewer: Totals) -> Bool {
+  more.customers == fewer.customers
+    and 0 <= more.seconds_waited <= fewer.seconds_waited
+    and 0 <= more.kept_too_long <= fewer.kept_too_long <= fewer.customers
+}
+
 // Take a plan from each of two runs that differ only in their lists of plans. They have the same
-// customers, and the larger plan never looks worse. So equal plans get equal totals.
+// customers in each hour, and the larger plan never looks worse. So equal plans get equal totals.
 pub proof fn more_staff_never_looks_worse(
   study: Study,
   other_plans: List<Staff>,
@@ -232,9 +251,10 @@ pub proof fn more_staff_never_looks_worse(
   claim if source_for(study) returns _
       and compare(study) returns fewer
       and compare(other) returns more {
-    more[other_at].customers == fewer[at].customers
-      and 0 <= more[other_at].seconds_waited <= fewer[at].seconds_waited
-      and 0 <= more[other_at].kept_too_long <= fewer[at].kept_too_long <= fewer[at].customers
+    looks_no_worse(more[other_at].whole_day(), fewer[at].whole_day())
+      and every hour, totals in more[other_at].hours {
+        looks_no_worse(totals, fewer[at].hours[hour])
+      }
   }
 
   if source_for(study) returns source

@@ -45,15 +45,15 @@ test "a wait of exactly the limit isn't too long" {
   day = Study { ..small_study, plans: [1], days: 1 }
   longest =
     plain.waits(plain.customers_of(Odds(day.cafe), 1, 0), 1).max() else panic("somebody came")
-  expect compare(Study { ..day, patience: u32(longest) })[0].kept_too_long == 0
-  expect compare(Study { ..day, patience: u32(longest - 1) })[0].kept_too_long == 1
+  expect compare(Study { ..day, patience: u32(longest) })[0].whole_day().kept_too_long == 0
+  expect compare(Study { ..day, patience: u32(longest - 1) })[0].whole_day().kept_too_long == 1
 }
 
 // This checks the whole simulation against an answer that shares none of its code.
 test "one server's waits are those that queueing theory predicts" {
   menu = [Order { seconds: 20, weight: 3 }, Order { seconds: 60, weight: 1 }]
   cafe = Cafe { hours: List.filled(24, 60), menu }
-  totals = compare(Study { cafe, plans: [1], patience: 0, days: 300, seed: 1 })[0]
+  totals = compare(Study { cafe, plans: [1], patience: 0, days: 300, seed: 1 })[0].whole_day()
 
   // The server is busy half of the time, so half of the customers have to wait.
   expect (F64(totals.kept_too_long) / F64(totals.customers) - 0.5).abs() < 0.01
@@ -67,7 +67,7 @@ test "one server's waits are those that queueing theory predicts" {
 // The server is busy for 8 seconds in 9, so queueing theory predicts a wait of about five seconds.
 test "one server keeps up with 3,200 one-second orders an hour" {
   cafe = Cafe { hours: List.filled(8, 3200), menu: [Order { seconds: 1, weight: 1 }] }
-  totals = compare(Study { cafe, plans: [1], patience: 300, days: 32, seed: 1 })[0]
+  totals = compare(Study { cafe, plans: [1], patience: 300, days: 32, seed: 1 })[0].whole_day()
   expect 4.5 < F64(totals.seconds_waited) / F64(totals.customers) < 6.0
   expect totals.kept_too_long == 0
 }
@@ -75,4 +75,21 @@ test "one server keeps up with 3,200 one-second orders an hour" {
 test "the parts cover every day once" (days: Days) {
   starts = part_starts(days)
   expect starts.is_sorted() and starts.first() == 0 and starts.last() == days
+}
+
+test "each customer is counted in the hour in which they arrived, however late they're served" {
+  cafe = Cafe { hours: [9, 0, 4], menu: [Order { seconds: 3600, weight: 1 }] }
+  customers = plain.customers_of(Odds(cafe), 1, 0)
+  waits = plain.waits(customers, 1)
+  early = customers.count(customer => customer.arrival < 3600)
+  expect waits[early - 1] > 3 * 3600 and early < customers.size
+
+  hourly = compare(Study { ..small_study, cafe, plans: [1], days: 1 })[0]
+  expect hourly.hours[..3].map(hour => (hour.customers, hour.seconds_waited))
+    == [(early, waits[..early].sum()), (0, 0), (waits.size - early, waits[early..].sum())]
+  expect hourly.whole_day() == Totals {
+    customers: waits.size,
+    seconds_waited: waits.sum(),
+    kept_too_long: waits.count(wait => wait > 60),
+  }
 }

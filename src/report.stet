@@ -2,16 +2,16 @@
 import unicode
 import ./cafe { Money, Wage }
 import ./planner { Study }
-import ./totals { Totals }
+import ./totals { HourlyTotals, Totals }
 
 // What to show beside the waits. The simulation never sees these.
 pub data Extras { wage: Wage? = none }
 
 // `results` has the totals for each of the study's plans.
-pub fn text(study: Study, results: [Totals], extras: Extras = Extras {}) -> Text {
+pub fn text(study: Study, results: [HourlyTotals], extras: Extras = Extras {}) -> Text {
   require results.size == study.plans.size, results.size > 0
 
-  customers = results[0].customers
+  customers = results[0].whole_day().customers
   days = "{study.days.with_commas()} {if study.days == 1 { "day" } else { "days" }}"
   if customers == 0 { return "No customers came in {days}.\n" }
 
@@ -20,12 +20,13 @@ pub fn text(study: Study, results: [Totals], extras: Extras = Extras {}) -> Text
   "{days} of {hours}, with {daily} customers a day\n\n" + main_table(study, results, extras)
 }
 
-fn main_table(study: Study, results: [Totals], extras: Extras) -> Text {
+fn main_table(study: Study, results: [HourlyTotals], extras: Extras) -> Text {
   var titles: List<Text> = ["Staff", "Average wait", "Waited over {short_time(study.patience)}"]
   if extras.wage is not none { titles.push("Wages a day") }
 
   var rows: List<List<Text>> = [titles]
-  for at, totals in results {
+  for at, hourly in results {
+    totals = hourly.whole_day()
     staff = study.plans[at]
     var row: List<Text> = [
       "{staff}",

@@ -34,10 +34,16 @@ const study = Study {
   seed: 1,
 }
 
+fn by_hour(hours: [Totals]) -> HourlyTotals {
+  var hourly = HourlyTotals {}
+  for hour, totals in hours { hourly.hours[hour] = totals }
+  hourly
+}
+
 test "each plan gets a row, in the order given" {
   results = [
-    Totals { customers: 2050, seconds_waited: 4100, kept_too_long: 0 },
-    Totals { customers: 2050, seconds_waited: 205_000, kept_too_long: 410 },
+    by_hour([Totals { customers: 2050, seconds_waited: 4100, kept_too_long: 0 }]),
+    by_hour([Totals { customers: 2050, seconds_waited: 205_000, kept_too_long: 410 }]),
   ]
   expect text(study, results) == """
     1,000 days of 2 hours, with 2.1 customers a day
@@ -50,7 +56,8 @@ test "each plan gets a row, in the order given" {
 }
 
 test "with no customers there's no average to print" {
-  expect text(Study { ..study, days: 1 }, [Totals {}, Totals {}]) == "No customers came in 1 day.\n"
+  expect text(Study { ..study, days: 1 }, [by_hour([]), by_hour([])])
+    == "No customers came in 1 day.\n"
 }
 
 test wages_text {
@@ -63,7 +70,7 @@ test wages_text {
 }
 
 test "a wage adds a last column" {
-  results = List.filled(2, Totals { customers: 2050, seconds_waited: 4100 })
+  results = List.filled(2, by_hour([Totals { customers: 2050, seconds_waited: 4100 }]))
   expect text(study, results, Extras { wage: 50.25 }) == """
     1,000 days of 2 hours, with 2.1 customers a day
 

@@ -11,7 +11,7 @@ import ./plain { Customer, free_after, free_by, waits_of }
 import ./queue { Instant, Visit, is_queue }
 import ./servers { Time, column }
 import ./tally { Added }
-import ./totals { Measure }
+import ./totals { Figure, Measure }
 
 // `now` is in seconds since `hour` began. Nobody who is still to come arrives before it.
 pub spec data DaySoFar { customers: [Customer], hour: Hour, now: u16 }
@@ -141,6 +141,11 @@ pub spec fn DaysSoFar.amount(
   patience: Int,
 ) -> Int {
   @waits(line, staff).sum(waits => totals.amount(measure, waits, patience))
+}
+
+// They add to the totals of the line's own hour, and to no other's.
+pub spec fn DaysSoFar.gain(self, line: Line, staff: Staff, figure: Figure, patience: Int) -> Int {
+  if figure.hour == line.hour { @amount(line, staff, figure.measure, patience) } else { 0 }
 }
 
 pub spec fn DaysSoFar.are_in<T: Time + Addable>(self, rows: [[T; width]], staff: Staff) -> Bool {

@@ -1,5 +1,7 @@
 // What one plan's customers went through. The sums are whole numbers, so the order in which days
 // are added makes no difference.
+import ./cafe { Hour, max_hours }
+
 pub data Totals { customers: Int = 0, seconds_waited: i128 = 0, kept_too_long: Int = 0 }
 
 pub fn Totals.add(edit self, other: Totals) {
@@ -29,3 +31,35 @@ pub spec fn amount(measure: Measure, waits: [Int], patience: Int) -> Int {
     :kept_too_long => waits.count(wait => wait > patience)
   }
 }
+
+// One plan's totals, by the hour in which the customers arrived.
+pub data HourlyTotals { hours: [Totals; max_hours] = [Totals {}; max_hours] }
+
+pub fn HourlyTotals.add(edit self, other: HourlyTotals) {
+  claim every figure: Figure { @of(figure) == (old self).of(figure) + other.of(figure) }
+
+  for hour in 0..max_hours { @hours[hour].add(other.hours[hour]) }
+}
+
+pub fn HourlyTotals.with_customers(self, customers: [Int; max_hours]) -> HourlyTotals {
+  claim every hour in 0..max_hours {
+    result.hours[hour] == Totals { ..@hours[hour], customers: customers[hour] }
+  }
+
+  var counted = copy self
+  for hour in 0..max_hours { counted.hours[hour].customers = customers[hour] }
+  counted
+}
+
+pub fn HourlyTotals.whole_day(self) -> Totals {
+  claim every measure: Measure { result.of(measure) == @hours.sum(hour => hour.of(measure)) }
+
+  var day = Totals {}
+  for hour in @hours { day.add(hour) }
+  day
+}
+
+// One of the totals of one hour.
+pub spec data Figure { hour: Hour, measure: Measure }
+
+pub spec fn HourlyTotals.of(self, figure: Figure) -> Int { @hours[figure.hour].of(figure.measure) }

@@ -25,11 +25,11 @@ spec fn outcome_of(answer: fn(Measure) -> Int) -> Outcome {
 }
 
 spec fn day_outcome(customers: [plain.Customer], staff: Staff, patience: u32) -> Outcome {
-  outcome_of(measure => Question { staff, measure, patience }.answer_for(customers))
+  outcome_of(measure => Question { staff, hour: none, measure, patience }.answer_for(customers))
 }
 
 spec fn outcome(source: Source, staff: Staff, patience: u32, days: Int) -> Outcome {
-  outcome_of(measure => source.total(Question { staff, measure, patience }, days))
+  outcome_of(measure => source.total(Question { staff, hour: none, measure, patience }, days))
 }
 
 proof fn a_day_is_no_worse(customers: [plain.Customer], fewer: Staff, more: Staff, patience: u32) {
@@ -54,30 +54,37 @@ proof fn days_are_no_worse(source: Source, fewer: Staff, more: Staff, patience: 
   }
 }
 
-proof fn has_outcome(source: Source, found: Totals, staff: Staff, patience: u32, days: Int) {
+proof fn has_outcome(source: Source, found: HourlyTotals, staff: Staff, patience: u32, days: Int) {
   spec expected = outcome(source, staff, patience, days)
   claim source.gives(found, staff, patience, 0, days)
-    == (found.customers == expected.customers
-      and found.seconds_waited == expected.seconds_waited
-      and found.kept_too_long == expected.kept_too_long)
+    == (found.whole_day().customers == expected.customers
+      and found.whole_day().seconds_waited == expected.seconds_waited
+      and found.whole_day().kept_too_long == expected.kept_too_long)
 }
 
 proof fn more_change_nothing(
   source: Source,
-  found: Totals,
+  found: HourlyTotals,
   fewer: Staff,
   more: Staff,
   patience: u32,
   days: Days,
 ) {
-  require fewer <= more, source.gives(found, fewer, patience, 0, days), found.seconds_waited == 0
+  require fewer <= more,
+    source.gives(found, fewer, patience, 0, days),
+    found.whole_day().seconds_waited == 0
   claim source.gives(found, more, patience, 0, days)
 
   days_are_no_worse(source, fewer, fewer, patience, days)
   days_are_no_worse(source, fewer, more, patience, days)
 }
 
-proof fn exact_totals_are_equal(study: Study, source: Source, fast: [Totals], slow: [Totals]) {
+proof fn exact_totals_are_equal(
+  study: Study,
+  source: Source,
+  fast: [HourlyTotals],
+  slow: [HourlyTotals],
+) {
   spec plain_source = Source { ..source, services: none }
 
   require source.has_exact_times()
@@ -87,11 +94,11 @@ proof fn exact_totals_are_equal(study: Study, source: Source, fast: [Totals], sl
   claim fast == slow
 
   prove every plan, staff in study.plans { fast[plan] == slow[plan] } by {
-    prove every measure: Measure {
-      question = Question { staff, measure, patience: study.patience }
+    prove every figure: Figure {
+      question = made_up.question_for(staff, figure, study.patience)
       source.total(question, study.days) == plain_source.total(question, study.days)
     } by {
-      question = Question { staff, measure, patience: study.patience }
+      question = made_up.question_for(staff, figure, study.patience)
       made_up.exact_times_change_nothing(source, plain_source, question, study.days)
     }
   }
