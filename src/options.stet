@@ -13,6 +13,7 @@ pub data Options {
   service: Text,  // typical time for an order, as in 2m, or times with weights, as in 1m:3,4m:1
   staff: Text,  // numbers of servers to compare, as in 2,3,5 or 1-6
   wage: Text?,  // one server's pay for an hour, as in 15.50, to show each plan's wages
+  by_hour: Bool,  // also show each plan's waits, by the hour in which the customers came
   too_long: Text = "5m",  // a wait of more than this is too long
   days: Days = 20_000,  // how many days to simulate
   seed: u64 = 1,  // another seed gives other days
@@ -49,7 +50,7 @@ pub fn Options.study(self) -> Study {
 }
 
 pub fn Options.extras(self) -> Extras {
-  var extras = Extras {}
+  var extras = Extras { by_hour: @by_hour }
   if @wage is some(text) { extras.wage = read_wage(text) else fail Mistake.wage }
   extras
 }

@@ -1,11 +1,11 @@
 // The text that the command prints. It's all worked out in whole numbers, rounding halves up.
 import unicode
-import ./cafe { Money, Wage }
+import ./cafe { Money, Staff, Wage }
 import ./planner { Study }
 import ./totals { HourlyTotals, Totals }
 
 // What to show beside the waits. The simulation never sees these.
-pub data Extras { wage: Wage? = none }
+pub data Extras { wage: Wage? = none, by_hour: Bool = false }
 
 // `results` has the totals for each of the study's plans.
 pub fn text(study: Study, results: [HourlyTotals], extras: Extras = Extras {}) -> Text {
@@ -16,28 +16,48 @@ pub fn text(study: Study, results: [HourlyTotals], extras: Extras = Extras {}) -
   if customers == 0 { return "No customers came in {days}.\n" }
 
   hours = study.cafe.hours.size.with_noun("hour", "hours")
-  daily = tenths_text(rounded(i128(customers) * 10, study.days))
-  "{days} of {hours}, with {daily} customers a day\n\n" + main_table(study, results, extras)
+  var out = "{days} of {hours}, with {per_day(customers, study.days)} customers a day\n\n"
+  out.add(main_table(study, results, extras))
+  if extras.by_hour {
+    for at, staff in study.plans {
+      out.add("\nStaff {staff}, by the hour\n{hourly_table(study, staff, results[at])}")
+    }
+  }
+
+  out
 }
 
 fn main_table(study: Study, results: [HourlyTotals], extras: Extras) -> Text {
-  var titles: List<Text> = ["Staff", "Average wait", "Waited over {short_time(study.patience)}"]
+  var titles = wait_titles(["Staff"], study.patience)
   if extras.wage is not none { titles.push("Wages a day") }
 
   var rows: List<List<Text>> = [titles]
-  for at, hourly in results {
-    totals = hourly.whole_day()
-    staff = study.plans[at]
-    var row: List<Text> = [
-      "{staff}",
-      average_wait(totals),
-      percent(totals.kept_too_long, totals.customers),
-    ]
+  for at, staff in study.plans {
+    var row = wait_cells(["{staff}"], results[at].whole_day())
     if extras.wage is some(wage) { row.push(wages_text(wage, staff * study.cafe.hours.size)) }
     rows.push(row)
   }
 
   table_text(rows)
+}
+
+fn hourly_table(study: Study, staff: Staff, hourly: HourlyTotals) -> Text {
+  var rows: List<List<Text>> = [wait_titles(["Hour", "Customers", "Staff"], study.patience)]
+  for hour, totals in hourly.hours[..study.cafe.hours.size] {
+    rows.push(wait_cells(["{hour + 1}", per_day(totals.customers, study.days), "{staff}"], totals))
+  }
+
+  table_text(rows)
+}
+
+// These two add the columns of waits to the start of a row.
+fn wait_titles(take start: List<Text>, patience: u32) -> List<Text> {
+  start + ["Average wait", "Waited over {short_time(patience)}"]
+}
+
+fn wait_cells(take start: List<Text>, totals: Totals) -> List<Text> {
+  if totals.customers == 0 { return start + ["-", "-"] }
+  start + [average_wait(totals), percent(totals.kept_too_long, totals.customers)]
 }
 
 fn table_text(rows: [List<Text>]) -> Text { unicode.format_table(rows, rows[0].map(_ => :right)) }
@@ -46,6 +66,8 @@ fn wages_text(wage: Wage, staff_hours: Int) -> Text {
   wages: Money = wage * staff_hours
   wages.text().with_commas()
 }
+
+fn per_day(customers: Int, days: Int) -> Text { tenths_text(rounded(i128(customers) * 10, days)) }
 
 fn rounded(amount: i128, divisor: Int) -> Int {
   require amount >= 0, divisor > 0

@@ -80,3 +80,26 @@ test "a wage adds a last column" {
 
     """
 }
+
+test "by the hour, each plan gets a table, with no waits for an hour that nobody came in" {
+  results = [
+    by_hour([Totals {}, Totals { customers: 1_234_560, seconds_waited: 0 }]),
+    by_hour([
+      Totals {},
+      Totals { customers: 1_234_560, seconds_waited: 1_234_560, kept_too_long: 1 },
+    ]),
+  ]
+  expect text(study, results, Extras { by_hour: true }) == text(study, results) + """
+
+    Staff 12, by the hour
+    Hour  Customers  Staff  Average wait  Waited over 5m
+       1        0.0     12             -               -
+       2    1,234.6     12          0.0s            0.0%
+
+    Staff 2, by the hour
+    Hour  Customers  Staff  Average wait  Waited over 5m
+       1        0.0      2             -               -
+       2    1,234.6      2          1.0s           <0.1%
+
+    """
+}
