@@ -8,11 +8,17 @@ pub const max_staff = 1000
 pub const max_hourly_customers = 3600
 pub const max_typical_seconds = 3600
 
-// The number of servers behind the counter, all day.
+// The number of servers behind the counter.
 pub type Staff = Int where 1 <= it <= max_staff
 
 // An hour of the day, counted from opening time.
 pub type Hour = Int where 0 <= it < max_hours
+
+// The servers in each hour from opening. The last number applies from then on, so a plan with just
+// one has that many servers all day.
+pub type Plan = List<Staff> where 1 <= it.size <= max_hours
+
+pub fn staff_in(plan: Plan, hour: Size) -> Staff { plan[min(hour, plan.size - 1)] }
 
 pub type HourlyCustomers = Int where 0 <= it <= max_hourly_customers
 pub type TypicalSeconds = Int where 1 <= it <= max_typical_seconds
