@@ -20,6 +20,8 @@ pub type Plan = List<Staff> where 1 <= it.size <= max_hours
 
 pub fn staff_in(plan: Plan, hour: Size) -> Staff { plan[min(hour, plan.size - 1)] }
 
+pub fn most_staff(plan: Plan) -> Staff { plan.max() else panic("a plan has an hour") }
+
 pub type HourlyCustomers = Int where 0 <= it <= max_hourly_customers
 pub type TypicalSeconds = Int where 1 <= it <= max_typical_seconds
 pub type Weight = u32 where it >= 1

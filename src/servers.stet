@@ -451,7 +451,7 @@ inline fn start<T: Time + Addable>(edit free: [T; width], slot: Slot) -> [T; wid
 
 // Returns the minimums and the maximums. Editing two rows in place would keep them out of
 // registers.
-inline fn in_order<T: Time + Addable>(
+pub inline fn in_order<T: Time + Addable>(
   one: [T; width],
   other: [T; width],
 ) -> ([T; width], [T; width]) {

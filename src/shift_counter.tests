@@ -1,0 +1,45 @@
+import arrays
+import random
+import ./cafe { Staff, max_hours }
+import ./crowds { crowded_days, crowded_hours, lines_of, totals_of }
+import ./odds { max_service }
+import ./plain { Customer }
+import ./shifts
+import ./watching { Recorder }
+
+fn expect_plain_waits(days: [List<Customer>], plan: Plan, patience: u32, groups: Size) {
+  var counter = ShiftCounter(plan), recorder = Recorder(1)
+  for hour in 0..crowded_hours {
+    for line in lines_of(days, hour, groups) {
+      counter.serve(line, patience, (slot, waits) => recorder.see(0, slot, waits))
+      recorder.end_line(line)
+    }
+  }
+
+  expected = days.map(day => shifts.waits(day, plan))
+  expect recorder.waits[0] == expected
+  totals = totals_of(days, expected, patience)
+  expect counter.totals.with_customers(arrays.map(totals.hours, hour => hour.customers)) == totals
+}
+
+// The plan may end before the customers do, or go on long after them.
+test "every wait, and each total, is the plain simulation's" (seed: u64, patience: u8) {
+  var rng = random.new(seed), plan = List<Staff>()
+  most = [2, 5, 30][rng.below(3)]
+  for _ in 0..rng.between(2, [4, max_hours][rng.below(2)]) { plan.push(rng.between(1, most)) }
+  expect_plain_waits(crowded_days(edit rng), plan, patience, rng.between(1, 8))
+}
+
+test "a start on either side of the hour goes by the right hour's number" {
+  end = u32(each(3599, 3600, 3601, 7199, 7200, 7201))
+  var days = List.filled(width, List<Customer>())
+  days[width - 1] = [end, 9000, 0, 5, 5].map(service => Customer { arrival: 0, service })
+  expect_plain_waits(days, [2, each(1, 3), each(1, 3)], 3600, 1)
+}
+
+test "a line that outlasts 16 bits waits through every hour of the day" {
+  var days = List.filled(width, List<Customer>()), plan = List.filled(max_hours, Staff(1))
+  days[0] = List.filled(40, Customer { arrival: 3599, service: max_service })
+  plan[each(1, 12, 22, 23)] = 9
+  expect_plain_waits(days, plan, 65_536, 4)
+}
