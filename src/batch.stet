@@ -1,32 +1,36 @@
 // The fast simulation. It draws a batch of days a line of customers at a time, and serves each line
 // under every plan before it draws the next. So all plans face the same customers.
 import ./batch_hour { BatchDays, BatchHour }
-import ./cafe { Hour, Staff, max_hours, seconds_per_hour }
+import ./cafe { Hour, Plan, is_all_day, max_hours, seconds_per_hour }
 import ./counter { Counter, are_true_of, overnight }
 import ./dice { Day }
 import ./draws { Draw }
 import ./made_up { Question, Source }
 import ./plain { Customer }
 import ./lanes { Line, WideRow, width }
+import ./shift_counter { ShiftCounter }
 import ./skipping { extra_are_idle }
 import ./so_far { DaysSoFar }
 import ./tally { Findings }
 import ./totals { Figure, HourlyTotals }
 import ./watching { Nobody, Recorder, Waits, Watcher }
 
+// The all-day plans come first, smallest first, and then the shift plans.
+//
 // Only the first `in_play` counters are kept up to date. Each of the others would be serving the
 // same customers as the last of those, at the same times, with its extra servers idle.
 pub type Batch {
   counters: List<Counter>,
-  in_play: Size = 1,
+  in_play: Size,
+  shift_counters: List<ShiftCounter>,
   pub readonly patience: u32,
   customers: [Int; max_hours] = [0; max_hours],
   days: ProofOnly<DaysSoFar> = proof_only(so_far.no_days()),
 }
-  claim 1 <= @in_play <= @counters.size and are_sorted(@counters)
+  claim min(1, @counters.size) <= @in_play <= @counters.size and are_sorted(@counters)
   claim every plan in 0..@in_play { @counters[plan].is_at(@days) }
   claim @in_play == @counters.size or @counters[@in_play - 1].is_narrow()
-  claim are_idle(@counters, @in_play, @days)
+  claim @counters.is_empty() or are_idle(@counters, @in_play, @days)
 
 spec fn are_sorted(counters: [Counter]) -> Bool {
   every larger in 0..counters.size {
@@ -41,31 +45,41 @@ spec fn are_idle(counters: [Counter], first: Int, days: DaysSoFar) -> Bool {
   }
 }
 
-pub spec fn Batch.plans(self) -> [Staff] { @counters.map(counter => counter.staff()) }
+pub spec fn Batch.plan_count(self) -> Int { @counters.size + @shift_counters.size }
 
-pub spec fn Batch.total(self, plan: Int, figure: Figure) -> Int {
-  require 0 <= plan < @counters.size
+pub spec fn Batch.plan(self, at: Int) -> Plan {
+  require 0 <= at < @plan_count()
 
-  if figure.measure is :customers {
-    @customers[figure.hour]
+  if at < @counters.size {
+    [@counters[at].staff()]
   } else {
-    @counters[plan].totals.of(figure)
+    @shift_counters[at - @counters.size].plan
   }
 }
 
-pub spec fn Batch.question(self, plan: Int, figure: Figure) -> Question {
-  require 0 <= plan < @counters.size
+pub spec fn Batch.total(self, plan: Int, figure: Figure) -> Int {
+  require 0 <= plan < @plan_count()
 
-  made_up.question_for(@counters[plan].staff(), figure, @patience)
+  if figure.measure is :customers { return @customers[figure.hour] }
+  if plan < @counters.size { return @counters[plan].totals.of(figure) }
+  @shift_counters[plan - @counters.size].totals.of(figure)
+}
+
+pub spec fn Batch.question(self, plan: Int, figure: Figure) -> Question {
+  require 0 <= plan < @plan_count()
+
+  made_up.question_for(@plan(plan), figure, @patience)
 }
 
 pub spec fn Batch.has_same_plans(self, before: Batch) -> Bool {
-  have_same_staff(@counters, before.counters) and @patience == before.patience
+  @patience == before.patience
+    and @plan_count() == before.plan_count()
+    and every plan in 0..@plan_count() { @plan(plan) == before.plan(plan) }
 }
 
 // Since `before`, each total has gained just what the days gained in going from `from` to `to`.
 spec fn Batch.has_gained(self, before: Batch, from: [[Customer]], to: [[Customer]]) -> Bool {
-  @has_same_plans(before) and every plan in 0..@counters.size {
+  @has_same_plans(before) and every plan in 0..@plan_count() {
     every figure: Figure {
       question = @question(plan, figure)
       @total(plan, figure) - before.total(plan, figure)
@@ -82,7 +96,7 @@ pub spec fn Batch.has_played(
   first_day: Int,
   end: Int,
 ) -> Bool {
-  @has_same_plans(before) and every plan in 0..@counters.size {
+  @has_same_plans(before) and every plan in 0..@plan_count() {
     every figure: Figure {
       question = @question(plan, figure)
       @total(plan, figure) - before.total(plan, figure)
@@ -91,22 +105,33 @@ pub spec fn Batch.has_played(
   }
 }
 
+pub spec fn are_in_playing_order(plans: [Plan]) -> Bool {
+  every later in 0..plans.size {
+    every earlier in 0..later {
+      plans[later].size > 1 or plans[earlier].size == 1 and plans[earlier][0] <= plans[later][0]
+    }
+  }
+}
+
 // A wait of more than `patience` seconds is too long.
-pub fn Batch.new(plans: [Staff], patience: u32) -> Batch {
-  require plans.size > 0, plans.is_sorted()
-  claim result.plans() == plans and result.patience == patience
+pub fn Batch.new(plans: [Plan], patience: u32) -> Batch {
+  proved require are_in_playing_order(plans)
+  claim result.plan_count() == plans.size and result.patience == patience
+  claim every at, plan in plans { result.plan(at) == plan }
   claim every plan in 0..plans.size {
     every figure: Figure { result.total(plan, figure) == 0 }
   }
 
-  counters = plans.map(staff => Counter(staff))
-  prove every plan in 1..plans.size {
-    extra_are_idle(so_far.no_days(), plans[plan - 1], plans[plan])
+  first_shift = plans.partition_point(plan => is_all_day(plan))
+  counters = plans[..first_shift].map(plan => Counter(plan[0]))
+  prove every plan in 1..first_shift {
+    extra_are_idle(so_far.no_days(), plans[plan - 1][0], plans[plan][0])
   } by {
-    skipping.idle_at_first(plans[plan - 1], plans[plan])
+    skipping.idle_at_first(plans[plan - 1][0], plans[plan][0])
   }
 
-  Batch { counters, patience }
+  shift_counters = plans[first_shift..].map(plan => ShiftCounter(plan))
+  Batch { counters, in_play: min(1, first_shift), shift_counters, patience }
 }
 
 // Plays `count` days, starting at `first_day`.
@@ -128,19 +153,20 @@ pub fn Batch.play(edit self, source: Source, first_day: Day, count: Size) {
 pub fn Batch.waits(edit self, source: Source, first_day: Day, count: Size) -> Waits {
   require count <= width
 
-  var line = Line {}, recorder = Recorder(@counters.size)
+  var line = Line {}, recorder = Recorder(@counters.size + @shift_counters.size)
   @play_side_by_side(source, first_day, count, edit line, edit recorder)
   recorder.waits
 }
 
 // Returns each plan's totals, over all the days that have been played.
 pub fn Batch.totals(self) -> List<HourlyTotals> {
-  claim result.size == @plans().size
+  claim result.size == @plan_count()
   claim every plan, totals in result {
     every figure: Figure { totals.of(figure) == @total(plan, figure) }
   }
 
   @counters.map(counter => counter.totals.with_customers(@customers))
+    + @shift_counters.map(counter => counter.totals.with_customers(@customers))
 }
 
 // Plays a day in each of the first `count` lanes. `line` is only room to draw in.
@@ -172,7 +198,7 @@ inline fn Batch.play_side_by_side<W: Watcher>(
     }
   }
 
-  prove every plan in 0..@counters.size {
+  prove every plan in 0..@plan_count() {
     every figure: Figure { days.add_up(@question(plan, figure)) }
   } by {
     batch_hour.lanes_add_up(days, @question(plan, figure))
@@ -221,19 +247,27 @@ simd fn Batch.serve<W: Watcher>(edit self, line: Line, elapsed: u32, edit watche
   proved require @days.can_reach(elapsed, line.hour), days.lead_to(line)
   claim @days == days.after(line) and @has_gained(old self, days.customers(), @days.customers())
 
-  pass_time(edit @counters, @in_play, elapsed, @days, proof_only(line.hour))
-  @in_play = serve_plans(
-    edit @counters,
-    @in_play,
-    line,
-    @patience,
-    proof_only(days),
-    (plan, slot, waits) => { watcher.see(plan, slot, waits) },
-  )
+  if not @counters.is_empty() {
+    pass_time(edit @counters, @in_play, elapsed, @days, proof_only(line.hour))
+    @in_play = serve_plans(
+      edit @counters,
+      @in_play,
+      line,
+      @patience,
+      proof_only(days),
+      (plan, slot, waits) => { watcher.see(plan, slot, waits) },
+    )
+  }
+
+  for at, edit counter in @shift_counters {
+    if elapsed == overnight { counter.start_day() }
+    counter.serve(line, @patience, (slot, waits) => watcher.see(@counters.size + at, slot, waits))
+  }
+
   watcher.end_line(line)
   @customers[line.hour] += lanes.sum(line.customers)
   @days = proof_only(days.after(line))
-  prove every plan in 0..@counters.size {
+  prove every plan in 0..@plan_count() {
     every figure: Figure {
       question = @question(plan, figure)
       @total(plan, figure) - (old self).total(plan, figure)

@@ -1,9 +1,11 @@
 import random
+import ./cafe { Staff, all_day_plans }
 import ./cafes { any_cafe }
 import ./crowds { crowded_days, crowded_hours, lines_of, totals_of }
 import ./lanes { Slot, group_size, hour_end, max_groups }
 import ./odds { Odds, max_service }
 import ./plain
+import ./shifts
 import ./totals { Totals }
 
 // Serves a day in each lane, in lines of at most `groups` groups, and returns the waits.
@@ -21,7 +23,7 @@ fn Batch.serve_days(edit self, days: [List<Customer>], groups: Size) -> Waits {
 }
 
 fn expect_plain_waits(days: [List<Customer>], plans: [Staff], patience: u32, groups: Size) {
-  var batch = Batch(plans, patience)
+  var batch = Batch(all_day_plans(plans), patience)
   expected = plans.map(staff => days.map(day => plain.waits(day, staff)))
   expect batch.serve_days(days, groups) == expected
   expect batch.totals() == expected.map(waits => totals_of(days, waits, patience))
@@ -39,7 +41,9 @@ test "every wait, and each total, is the plain simulation's" (
 }
 
 test "another server never makes anyone wait longer" (seed: u64, staff: SomeStaff) {
-  var rng = random.new(seed), fewer = Batch([staff], 0), more = Batch([staff + 1], 0)
+  var rng = random.new(seed)
+  var fewer = Batch(all_day_plans([staff]), 0)
+  var more = Batch(all_day_plans([staff + 1]), 0)
   days = crowded_days(edit rng)
   after = more.serve_days(days, 4)[0]
   for lane, day in fewer.serve_days(days, 4)[0] {
@@ -49,7 +53,7 @@ test "another server never makes anyone wait longer" (seed: u64, staff: SomeStaf
 }
 
 test "a line is carried over closed hours, and never into the next day" (seed: u64) {
-  var rng = random.new(seed), batch = Batch([1, 3], 0)
+  var rng = random.new(seed), batch = Batch([[1], [3], [3, 1, 1, 2]], 0)
   chances = Odds(any_cafe(edit rng))
   batch.play(Source { chances, seed }, 0, 2)
   waits = batch.waits(Source { chances, seed }, 2, 2)
@@ -57,6 +61,7 @@ test "a line is carried over closed hours, and never into the next day" (seed: u
     customers = plain.customers_of(chances, seed, 2 + lane)
     expect waits[0][lane] == plain.waits(customers, 1)
     expect waits[1][lane] == plain.waits(customers, 3)
+    expect waits[2][lane] == shifts.waits(customers, [3, 1, 1, 2])
   }
 }
 
@@ -71,7 +76,7 @@ test "the longest line that a batch can hold doesn't wrap" {
   }
 
   lines = Int(u32.max_value() - hour_end) / max_service / per_line
-  var batch = Batch([1], 0), nobody = Nobody {}
+  var batch = Batch(all_day_plans([1]), 0), nobody = Nobody {}
   for _ in 0..lines { batch.serve(line, 0, edit nobody) }
 
   count = lines * per_line

@@ -18,6 +18,10 @@ pub type Hour = Int where 0 <= it < max_hours
 // one has that many servers all day.
 pub type Plan = List<Staff> where 1 <= it.size <= max_hours
 
+pub fn is_all_day(plan: Plan) -> Bool { plan.size == 1 }
+
+pub fn all_day_plans(levels: [Staff]) -> List<Plan> { levels.map(staff => [staff]) }
+
 pub fn staff_in(plan: Plan, hour: Size) -> Staff { plan[min(hour, plan.size - 1)] }
 
 pub fn most_staff(plan: Plan) -> Staff { plan.max() else panic("a plan has an hour") }

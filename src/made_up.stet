@@ -2,11 +2,12 @@
 // simulation and the vector one are both proved to follow this model. Only `Source` is built.
 part proofs/made_up
 
-import ./cafe { Hour, Staff, seconds_per_hour }
+import ./cafe { Hour, Plan, seconds_per_hour }
 import ./dice { Day }
 import ./odds { Kind, Odds, max_service, ticks_per_hour, ticks_per_second }
-import ./plain { Customer, waits_of }
+import ./plain { Customer }
 import ./service_table { ServiceTable, look_up }
+import ./shifts { waits_under }
 import ./totals { Figure, HourlyTotals, Measure }
 
 // What the days are drawn from. `services` only makes it faster, and is for the kinds in `chances`.
@@ -190,10 +191,10 @@ pub spec fn Source.customers(self, day: Int) -> [Customer] {
 }
 
 // One of the totals of one plan, for those who came in `hour`, or else for the whole day.
-pub spec data Question { staff: Staff, hour: Hour?, measure: Measure, patience: u32 }
+pub spec data Question { plan: Plan, hour: Hour?, measure: Measure, patience: u32 }
 
-pub spec fn question_for(staff: Staff, figure: Figure, patience: u32) -> Question {
-  Question { staff, hour: figure.hour, measure: figure.measure, patience }
+pub spec fn question_for(plan: Plan, figure: Figure, patience: u32) -> Question {
+  Question { plan, hour: figure.hour, measure: figure.measure, patience }
 }
 
 pub spec fn Question.counts(self, customer: Customer) -> Bool {
@@ -215,7 +216,7 @@ pub spec fn Question.pick(self, customers: [Customer], waits: [Int]) -> [Int] {
 
 pub spec fn Question.answer_for(self, customers: [Customer]) -> Int {
   opaque
-  totals.amount(@measure, @pick(customers, waits_of(customers, @staff)), @patience)
+  totals.amount(@measure, @pick(customers, waits_under(customers, @plan)), @patience)
 }
 
 pub spec fn Question.answer_for_all(self, days: [[Customer]]) -> Int {
@@ -237,13 +238,13 @@ pub spec fn Source.total(self, question: Question, end: Int) -> Int {
 pub spec fn Source.gives(
   self,
   found: HourlyTotals,
-  staff: Staff,
+  plan: Plan,
   patience: u32,
   first_day: Int,
   end: Int,
 ) -> Bool {
   every figure: Figure {
-    question = question_for(staff, figure, patience)
+    question = question_for(plan, figure, patience)
     found.of(figure) == @total(question, end) - @total(question, first_day)
   }
 }

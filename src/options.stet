@@ -42,7 +42,7 @@ pub table Mistake | message: LogLine {
 pub fn Options.study(self) -> Study {
   Study {
     cafe: Cafe { hours: read_hours(@customers), menu: read_menu(@service) },
-    plans: read_plans(@staff),
+    plans: cafe.all_day_plans(read_plans(@staff)),
     patience: read_patience(@too_long) else fail Mistake.too_long,
     days: @days,
     seed: @seed,

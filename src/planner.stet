@@ -2,13 +2,14 @@
 part proofs/planner
 
 import parallel
-import ./batch { Batch }
-import ./cafe { Cafe, Staff, seconds_per_hour }
+import ./batch { Batch, are_in_playing_order }
+import ./cafe { Cafe, Plan, Staff, all_day_plans, is_all_day, seconds_per_hour }
 import ./made_up { Question, Source }
 import ./lanes { width }
 import ./odds { Odds }
 import ./plain { Customer }
 import ./service_table { ServiceTable }
+import ./shifts
 import ./totals { Figure, HourlyTotals, Measure, Totals }
 
 pub const max_days = 1_000_000_000
@@ -16,19 +17,19 @@ pub const max_days = 1_000_000_000
 pub type Days = Int where 1 <= it <= max_days
 
 // A customer is kept too long by a wait of more than `patience` seconds.
-pub data Study { cafe: Cafe, plans: List<Staff>, patience: u32, days: Days, seed: u64 }
+pub data Study { cafe: Cafe, plans: List<Plan>, patience: u32, days: Days, seed: u64 }
 
 // Each plan's totals are those of the days from `first_day` up to `end`.
 spec fn are_totals(
   found: [HourlyTotals],
   source: Source,
-  plans: [Staff],
+  plans: [Plan],
   patience: u32,
   first_day: Int,
   end: Int,
 ) -> Bool {
   found.size == plans.size
-    and every plan, staff in plans { source.gives(found[plan], staff, patience, first_day, end) }
+    and every at, plan in plans { source.gives(found[at], plan, patience, first_day, end) }
 }
 
 // The days are split into this many parts, which the cores share.
@@ -47,31 +48,38 @@ const min_customers_for_table = 3_000_000
 pub fn compare(study: Study) -> List<HourlyTotals> {
   claim are_totals(result, source_for(study), study.plans, study.patience, 0, study.days)
 
-  var plans = study.plans.sorted()
-  plans.dedup()
-  totals = play_in_rounds(study, source_for(study), plans)
-  study.plans.map(staff => totals[position_of(staff, plans)])
+  var levels = study.plans.filter_map(plan => if is_all_day(plan) { plan[0] } else { none })
+  levels.sort()
+  levels.dedup()
+  shift_plans = study.plans.filter(plan => not is_all_day(plan))
+  totals = play_in_rounds(study, source_for(study), all_day_plans(levels) + shift_plans)
+  study.plans.map(plan => {
+    if is_all_day(plan) { return totals[position_of(plan[0], levels)] }
+    at = shift_plans.find(plan) else panic("every shift plan was played")
+    totals[levels.size + at]
+  })
 }
 
-fn position_of(staff: Staff, plans: [Staff]) -> Size {
-  proved require is_rising(plans), plans.has(staff)
-  claim result < plans.size and plans[result] == staff
+fn position_of(staff: Staff, levels: [Staff]) -> Size {
+  proved require is_rising(levels), levels.has(staff)
+  claim result < levels.size and levels[result] == staff
 
-  plans.partition_point(other => other < staff)
+  levels.partition_point(other => other < staff)
 }
 
-fn play_in_rounds(study: Study, source: Source, plans: [Staff]) -> List<HourlyTotals> {
-  proved require is_rising(plans)
+fn play_in_rounds(study: Study, source: Source, plans: [Plan]) -> List<HourlyTotals> {
+  proved require are_in_playing_order(plans)
   claim are_totals(result, source, plans, study.patience, 0, study.days)
 
+  all_day_count = plans.partition_point(plan => is_all_day(plan))
   var totals = List<HourlyTotals>()
   while totals.size < plans.size {
     totals.append(play_plans(study, source, first_together(plans[totals.size..])))
 
-    // If nobody ever waited, then nobody would under the larger plans.
+    // If nobody ever waited, then nobody would under the larger all-day plans.
     largest = totals[totals.size - 1]
-    if largest.whole_day().seconds_waited == 0 {
-      prove every plan in totals.size..plans.size {
+    if totals.size < all_day_count and largest.whole_day().seconds_waited == 0 {
+      prove every plan in totals.size..all_day_count {
         source.gives(largest, plans[plan], study.patience, 0, study.days)
       } by {
         more_change_nothing(
@@ -84,7 +92,7 @@ fn play_in_rounds(study: Study, source: Source, plans: [Staff]) -> List<HourlyTo
         )
       }
 
-      totals.grow_to(plans.size, largest)
+      totals.grow_to(all_day_count, largest)
     }
   }
 
@@ -104,19 +112,20 @@ fn source_for(study: Study) -> Source {
   Source { chances, seed: study.seed, services }
 }
 
-fn first_together(plans: [Staff]) -> [Staff] {
+fn first_together(plans: [Plan]) -> [Plan] {
   claim result.is_prefix_of(plans) and (result.size > 0 or plans.size == 0)
 
   var servers = 0
-  for at, staff in plans {
-    servers += staff
+  for at, plan in plans {
+    servers += cafe.most_staff(plan)
     if servers > max_servers_together { return plans[..at] }
   }
 
   plans
 }
 
-fn play_plans(study: Study, source: Source, plans: [Staff]) -> List<HourlyTotals> {
+fn play_plans(study: Study, source: Source, plans: [Plan]) -> List<HourlyTotals> {
+  proved require are_in_playing_order(plans)
   claim are_totals(result, source, plans, study.patience, 0, study.days)
 
   starts = part_starts(study.days)
@@ -144,14 +153,14 @@ fn play_plans(study: Study, source: Source, plans: [Staff]) -> List<HourlyTotals
 
 fn play_part(
   source: Source,
-  plans: [Staff],
+  plans: [Plan],
   patience: u32,
   first_day: Int,
   end: Int,
 ) -> List<HourlyTotals> {
+  proved require are_in_playing_order(plans)
   claim are_totals(result, source, plans, patience, first_day, end)
 
-  // allow(slow-guard): checking that a few plans are in order is nothing beside playing them
   var batch = Batch(plans, patience)
   batch.play(source, first_day, end - first_day)
   batch.totals()
@@ -182,13 +191,19 @@ pub fn compare_plainly(study: Study) -> List<HourlyTotals> {
     invariant are_totals(totals, source, study.plans, study.patience, 0, day)
 
     customers = plain.customers_of(chances, study.seed, day)
-    for plan, staff in study.plans {
+    for at, plan in study.plans {
       invariant totals.size == study.plans.size and every other in 0..totals.size {
-        end = if other < plan { day + 1 } else { day }
+        end = if other < at { day + 1 } else { day }
         source.gives(totals[other], study.plans[other], study.patience, 0, end)
       }
 
-      add_day(edit totals[plan], customers, plain.waits(customers, staff), study.patience)
+      waits = if is_all_day(plan) {
+        plain.waits(customers, plan[0])
+      } else {
+        shifts.waits(customers, plan)
+      }
+
+      add_day(edit totals[at], customers, waits, study.patience)
     }
   }
 
@@ -240,12 +255,12 @@ spec fn looks_no_worse(more: Totals, fewer: Totals) -> Bool {
 // customers in each hour, and the larger plan never looks worse. So equal plans get equal totals.
 pub proof fn more_staff_never_looks_worse(
   study: Study,
-  other_plans: List<Staff>,
+  other_plans: List<Plan>,
   at: Size,
   other_at: Size,
 ) {
   require at < study.plans.size, other_at < other_plans.size
-  require study.plans[at] <= other_plans[other_at]
+  require shifts.covers(other_plans[other_at], study.plans[at])
 
   spec other = Study { ..study, plans: other_plans }
   claim if source_for(study) returns _

@@ -1,6 +1,6 @@
 // The text that the command prints. It's all worked out in whole numbers, rounding halves up.
 import unicode
-import ./cafe { Money, Staff, Wage }
+import ./cafe { Money, Plan, Wage, staff_in }
 import ./planner { Study }
 import ./totals { HourlyTotals, Totals }
 
@@ -19,8 +19,8 @@ pub fn text(study: Study, results: [HourlyTotals], extras: Extras = Extras {}) -
   var out = "{days} of {hours}, with {per_day(customers, study.days)} customers a day\n\n"
   out.add(main_table(study, results, extras))
   if extras.by_hour {
-    for at, staff in study.plans {
-      out.add("\nStaff {staff}, by the hour\n{hourly_table(study, staff, results[at])}")
+    for at, plan in study.plans {
+      out.add("\nStaff {plan_text(plan)}, by the hour\n{hourly_table(study, plan, results[at])}")
     }
   }
 
@@ -32,19 +32,23 @@ fn main_table(study: Study, results: [HourlyTotals], extras: Extras) -> Text {
   if extras.wage is not none { titles.push("Wages a day") }
 
   var rows: List<List<Text>> = [titles]
-  for at, staff in study.plans {
-    var row = wait_cells(["{staff}"], results[at].whole_day())
-    if extras.wage is some(wage) { row.push(wages_text(wage, staff * study.cafe.hours.size)) }
+  for at, plan in study.plans {
+    var row = wait_cells([plan_text(plan)], results[at].whole_day())
+    if extras.wage is some(wage) {
+      row.push(wages_text(wage, staff_hours(plan, study.cafe.hours.size)))
+    }
+
     rows.push(row)
   }
 
   table_text(rows)
 }
 
-fn hourly_table(study: Study, staff: Staff, hourly: HourlyTotals) -> Text {
+fn hourly_table(study: Study, plan: Plan, hourly: HourlyTotals) -> Text {
   var rows: List<List<Text>> = [wait_titles(["Hour", "Customers", "Staff"], study.patience)]
   for hour, totals in hourly.hours[..study.cafe.hours.size] {
-    rows.push(wait_cells(["{hour + 1}", per_day(totals.customers, study.days), "{staff}"], totals))
+    customers = per_day(totals.customers, study.days)
+    rows.push(wait_cells(["{hour + 1}", customers, "{staff_in(plan, hour)}"], totals))
   }
 
   table_text(rows)
@@ -62,8 +66,28 @@ fn wait_cells(take start: List<Text>, totals: Totals) -> List<Text> {
 
 fn table_text(rows: [List<Text>]) -> Text { unicode.format_table(rows, rows[0].map(_ => :right)) }
 
-fn wages_text(wage: Wage, staff_hours: Int) -> Text {
-  wages: Money = wage * staff_hours
+// Shows a plan hour by hour, with three or more equal hours joined, as in "3,5,5,2x7".
+fn plan_text(plan: Plan) -> Text {
+  var parts = List<Text>()
+  for run in plan.chunks_by(staff => staff) {
+    if run.size >= 3 {
+      parts.push("{run[0]}x{run.size}")
+    } else {
+      parts.grow_by(run.size, "{run[0]}")
+    }
+  }
+
+  parts.join(",")
+}
+
+fn staff_hours(plan: Plan, hours: Size) -> Int {
+  var total = 0
+  for hour in 0..hours { total += staff_in(plan, hour) }
+  total
+}
+
+fn wages_text(wage: Wage, hours: Int) -> Text {
+  wages: Money = wage * hours
   wages.text().with_commas()
 }
 

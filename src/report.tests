@@ -28,7 +28,7 @@ test short_time {
 
 const study = Study {
   cafe: Cafe { hours: [1, 1], menu: [Order { seconds: 60, weight: 1 }] },
-  plans: [12, 2],
+  plans: [[12], [2]],
   patience: 300,
   days: 1000,
   seed: 1,
@@ -102,4 +102,16 @@ test "by the hour, each plan gets a table, with no waits for an hour that nobody
        2    1,234.6      2          1.0s           <0.1%
 
     """
+}
+
+test plan_text {
+  [3]                         => "3"
+  [3, 3]                      => "3,3"
+  [1000, 1000, 1000]          => "1000x3"
+  [3, 5, 5, 2, 2, 2, 2, 3, 3] => "3,5,5,2x4,3,3"
+}
+
+test staff_hours {
+  [3], 10      => 30
+  [2, 5, 4], 3 => 11
 }

@@ -1,6 +1,6 @@
 // The plain simulation of a plan whose staff changes by the hour, and the rule that it follows. It
 // says what every wait should be, so keep it obvious and not fast.
-import ./cafe { Plan, seconds_per_hour, staff_in }
+import ./cafe { Plan, max_hours, seconds_per_hour, staff_in }
 import ./plain { Customer }
 
 // Returns each customer's wait, from arriving until a server starts on the order.
@@ -94,4 +94,11 @@ pub spec fn waits_under(customers: [Customer], plan: Plan) -> [Int] {
 
   range_list(0, customers.size)
     .map(i => start_of(customers[..i], customers[i], plan) - customers[i].arrival)
+}
+
+// `more` has at least as many servers as `fewer` in every hour.
+pub spec fn covers(more: Plan, fewer: Plan) -> Bool {
+  every hour in 0..max_hours {
+    staff_at(more, hour * seconds_per_hour) >= staff_at(fewer, hour * seconds_per_hour)
+  }
 }

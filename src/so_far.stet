@@ -320,11 +320,11 @@ pub spec fn DaysSoFar.customers(self) -> [[Customer]] {
 pub proof fn answers_grow(days: DaysSoFar, line: Line, question: Question) {
   claim question.answer_for_all(days.after(line).customers())
     == question.answer_for_all(days.customers())
-      + days.amount(line, question.staff, question.measure, question.patience)
+      + days.amount(line, question.plan[0], question.measure, question.patience)
 
   before = days.customers()
   after = days.after(line).customers()
-  waits = days.waits(line, question.staff)
+  waits = days.waits(line, question.plan[0])
   prove every lane in 0..width {
     question.answer_for(after[lane])
       == question.answer_for(before[lane])

@@ -24,7 +24,7 @@ fn main() -> u8 {
   chances = Odds(sample)
   services = ServiceTable.of(chances.kinds) else panic("the sample's menu fits a table")
   source = Source { chances, seed, services }
-  var batch = Batch([1, 2, 3, 4, 5, 6], 300), compared = 0
+  var batch = Batch([[1], [2], [3], [4], [5], [6]], 300), compared = 0
   for first_day in 0..20_000 by width {
     by_plan = batch.waits(source, first_day, width)
     for lane in 0..width {

@@ -24,27 +24,25 @@ spec fn outcome_of(answer: fn(Measure) -> Int) -> Outcome {
   }
 }
 
-spec fn day_outcome(customers: [plain.Customer], staff: Staff, patience: u32) -> Outcome {
-  outcome_of(measure => Question { staff, hour: none, measure, patience }.answer_for(customers))
+spec fn day_outcome(customers: [plain.Customer], plan: Plan, patience: u32) -> Outcome {
+  outcome_of(measure => Question { plan, hour: none, measure, patience }.answer_for(customers))
 }
 
-spec fn outcome(source: Source, staff: Staff, patience: u32, days: Int) -> Outcome {
-  outcome_of(measure => source.total(Question { staff, hour: none, measure, patience }, days))
+spec fn outcome(source: Source, plan: Plan, patience: u32, days: Int) -> Outcome {
+  outcome_of(measure => source.total(Question { plan, hour: none, measure, patience }, days))
 }
 
-proof fn a_day_is_no_worse(customers: [plain.Customer], fewer: Staff, more: Staff, patience: u32) {
-  require fewer <= more
+proof fn a_day_is_no_worse(customers: [plain.Customer], fewer: Plan, more: Plan, patience: u32) {
+  require shifts.covers(more, fewer)
   claim is_no_worse(day_outcome(customers, more, patience), day_outcome(customers, fewer, patience))
 
-  shorter = plain.waits_of(customers, more)
-  longer = plain.waits_of(customers, fewer)
-  prove every at in 0..customers.size { 0 <= shorter[at] <= longer[at] } by {
-    plain.wait_is_no_longer(customers[..at], customers[at], fewer, more)
-  }
+  shorter = shifts.waits_under(customers, more)
+  longer = shifts.waits_under(customers, fewer)
+  prove every at in 0..customers.size { 0 <= shorter[at] <= longer[at] }
 }
 
-proof fn days_are_no_worse(source: Source, fewer: Staff, more: Staff, patience: u32, days: Int) {
-  require fewer <= more, days >= 0
+proof fn days_are_no_worse(source: Source, fewer: Plan, more: Plan, patience: u32, days: Int) {
+  require shifts.covers(more, fewer), days >= 0
   decreases days
   claim is_no_worse(outcome(source, more, patience, days), outcome(source, fewer, patience, days))
 
@@ -54,9 +52,9 @@ proof fn days_are_no_worse(source: Source, fewer: Staff, more: Staff, patience: 
   }
 }
 
-proof fn has_outcome(source: Source, found: HourlyTotals, staff: Staff, patience: u32, days: Int) {
-  spec expected = outcome(source, staff, patience, days)
-  claim source.gives(found, staff, patience, 0, days)
+proof fn has_outcome(source: Source, found: HourlyTotals, plan: Plan, patience: u32, days: Int) {
+  spec expected = outcome(source, plan, patience, days)
+  claim source.gives(found, plan, patience, 0, days)
     == (found.whole_day().customers == expected.customers
       and found.whole_day().seconds_waited == expected.seconds_waited
       and found.whole_day().kept_too_long == expected.kept_too_long)
@@ -65,12 +63,12 @@ proof fn has_outcome(source: Source, found: HourlyTotals, staff: Staff, patience
 proof fn more_change_nothing(
   source: Source,
   found: HourlyTotals,
-  fewer: Staff,
-  more: Staff,
+  fewer: Plan,
+  more: Plan,
   patience: u32,
   days: Days,
 ) {
-  require fewer <= more,
+  require shifts.covers(more, fewer),
     source.gives(found, fewer, patience, 0, days),
     found.whole_day().seconds_waited == 0
   claim source.gives(found, more, patience, 0, days)
@@ -93,12 +91,12 @@ proof fn exact_totals_are_equal(
 
   claim fast == slow
 
-  prove every plan, staff in study.plans { fast[plan] == slow[plan] } by {
+  prove every at, plan in study.plans { fast[at] == slow[at] } by {
     prove every figure: Figure {
-      question = made_up.question_for(staff, figure, study.patience)
+      question = made_up.question_for(plan, figure, study.patience)
       source.total(question, study.days) == plain_source.total(question, study.days)
     } by {
-      question = made_up.question_for(staff, figure, study.patience)
+      question = made_up.question_for(plan, figure, study.patience)
       made_up.exact_times_change_nothing(source, plain_source, question, study.days)
     }
   }

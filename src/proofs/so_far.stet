@@ -143,9 +143,9 @@ proof fn time_passes_in_lane(
 proof fn answer_grows(before: [Customer], after: [Customer], question: Question) {
   require before.size <= after.size, after[..before.size] == before
 
-  spec later = waits_of(after, question.staff)[before.size..]
+  spec later = waits_of(after, question.plan[0])[before.size..]
   claim question.answer_for(after)
     == question.answer_for(before) + totals.amount(question.measure, later, question.patience)
 
-  prove waits_of(after, question.staff) == waits_of(before, question.staff) + later
+  prove waits_of(after, question.plan[0]) == waits_of(before, question.plan[0]) + later
 }
