@@ -1,4 +1,4 @@
-// cafe-waits --customers LIST --service LIST --staff LIST
+// cafe-waits --customers LIST --service LIST [--staff LIST] [--shifts PLANS]
 //
 // Exits with 2 for a mistake on the command line, and with 1 if the table couldn't be written.
 import cli

@@ -2,7 +2,8 @@
 import cli
 import time
 import ./cafe {
-  Cafe, HourlyCustomers, Hours, Menu, Order, Staff, TypicalSeconds, Wage, Weight, Money, max_hours,
+  Cafe, HourlyCustomers, Hours, Menu, Order, Plan, Staff, TypicalSeconds, Wage, Weight, Money,
+  max_hours,
 }
 import ./planner { Days, Study }
 import ./report { Extras }
@@ -11,7 +12,8 @@ import ./report { Extras }
 pub data Options {
   customers: Text,  // customers expected in each hour, as in 30,80,45x6 (45 for six hours)
   service: Text,  // typical time for an order, as in 2m, or times with weights, as in 1m:3,4m:1
-  staff: Text,  // numbers of servers to compare, as in 2,3,5 or 1-6
+  staff: Text?,  // numbers of servers to compare, as in 2,3,5 or 1-6
+  shifts: Text?,  // plans to compare that give the servers for each hour, as in 2,5,3x6/3x8
   wage: Text?,  // one server's pay for an hour, as in 15.50, to show each plan's wages
   by_hour: Bool,  // also show each plan's waits, by the hour in which the customers came
   too_long: Text = "5m",  // a wait of more than this is too long
@@ -24,6 +26,7 @@ pub Options is cli.Cli {
   customers as "--customers LIST",
   service as "--service LIST",
   staff as "--staff LIST",
+  shifts as "--shifts PLANS",
   wage as "--wage AMOUNT",
   too_long as "--too-long TIME"
 }
@@ -34,15 +37,24 @@ pub table Mistake | message: LogLine {
   service         | "--service takes times in whole seconds from 1s to 1h, as in 90s or 1m:3,4m:1"
   weight          | "--service takes weights that are whole numbers from 1 to 4294967295, as in 1m:3,4m:1"
   staff           | "--staff takes whole numbers or rising ranges from 1 to 1000, as in 2,3,5 or 1-6"
+  shifts          | "--shifts takes whole numbers from 1 to 1000, with / between plans, as in 2,5,3x6/3x8"
+  shift_hours     | "--shifts takes plans with just as many hours as --customers"
+  no_plans        | "--staff or --shifts is needed"
   wage            | "--wage takes an amount from 0 to 1000000 with up to two decimals, as in 15.50"
   too_long        | "--too-long takes a time in whole seconds from 0s to 4294967295s, as in 90s or 5m"
 }
 
 // Fails with the first Mistake.
 pub fn Options.study(self) -> Study {
+  if @staff is none and @shifts is none { fail Mistake.no_plans }
+  (hours, menu) = (read_hours(@customers), read_menu(@service))
+  var plans = List<Plan>()
+  if @staff is some(text) { plans = cafe.all_day_plans(read_plans(text)) }
+  if @shifts is some(text) { plans.append(read_shifts(text, hours.size)) }
+
   Study {
-    cafe: Cafe { hours: read_hours(@customers), menu: read_menu(@service) },
-    plans: cafe.all_day_plans(read_plans(@staff)),
+    cafe: Cafe { hours, menu },
+    plans,
     patience: read_patience(@too_long) else fail Mistake.too_long,
     days: @days,
     seed: @seed,
@@ -50,7 +62,7 @@ pub fn Options.study(self) -> Study {
 }
 
 pub fn Options.extras(self) -> Extras {
-  var extras = Extras { by_hour: @by_hour }
+  var extras = Extras { staff_hours: @shifts is not none, by_hour: @by_hour }
   if @wage is some(text) { extras.wage = read_wage(text) else fail Mistake.wage }
   extras
 }
@@ -58,16 +70,20 @@ pub fn Options.extras(self) -> Extras {
 fn read_hours(text: Str) -> Hours {
   var hours = List<HourlyCustomers>()
   for part in text.split(',') {
-    (count_text, repeat_text) = part.cut('x')
-    count = whole_number(count_text) else fail Mistake.customers
+    (count, repeats) = read_run(part) else fail Mistake.customers
     customers = HourlyCustomers.of(count) else fail Mistake.customers
-    repeats = whole_number(repeat_text else "1") else fail Mistake.customers
-    if repeats == 0 { fail Mistake.customers }
     if repeats > max_hours - hours.size { fail Mistake.hours }
     hours.grow_by(repeats, customers)
   }
 
   hours
+}
+
+// Reads a number and how many hours it lasts, as in "45" or "45x6".
+fn read_run(text: Str) -> (Int, Int)? {
+  (count_text, repeat_text) = text.cut('x')
+  repeats = try whole_number(repeat_text else "1")
+  if repeats == 0 { none } else { (try whole_number(count_text), repeats) }
 }
 
 fn read_menu(text: Str) -> Menu {
@@ -93,6 +109,24 @@ fn read_plans(text: Str) -> List<Staff> {
     last = read_staff(last_text else first_text) else fail Mistake.staff
     if last < first { fail Mistake.staff }
     for staff in first..=last { plans.push(staff) }
+  }
+
+  plans
+}
+
+fn read_shifts(text: Str, hours: Size) -> List<Plan> {
+  var plans = List<Plan>()
+  for plan_text in text.split('/') {
+    var plan = List<Staff>()
+    for part in plan_text.split(',') {
+      (count, repeats) = read_run(part) else fail Mistake.shifts
+      staff = Staff.of(count) else fail Mistake.shifts
+      if repeats > hours - plan.size { fail Mistake.shift_hours }
+      plan.grow_by(repeats, staff)
+    }
+
+    if plan.size < hours { fail Mistake.shift_hours }
+    plans.push(plan)
   }
 
   plans

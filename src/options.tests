@@ -73,3 +73,23 @@ test "a wage is digits with up to two decimals, and at most a million" {
   ) is none
   expect read_wage(each("1000000.01", "99999999999999999999")) is none
 }
+
+test read_shifts {
+  "7", 1             => [[7]]
+  "2, 5,4/1000x3", 3 => [[2, 5, 4], [1000, 1000, 1000]]
+  "1x2,3x1/1,1,3", 3 => [[1, 1, 3], [1, 1, 3]]
+}
+
+test "shifts that can't be read are refused" {
+  expect read_shifts(
+    each("", "2,2/", "/2,2", "2,", "2,0", "1001,2", "2x0,2,2", "2x", "1-2", "2,-1", "2x1x2"),
+    2,
+  ) fails :shifts
+}
+
+test "a shift plan has exactly the day's hours" {
+  expect read_shifts(
+    each("2", "2x3", "2,2,2", "2,2/3", "1,1x9223372036854775807"),
+    2,
+  ) fails :shift_hours
+}

@@ -5,7 +5,7 @@ import ./planner { Study }
 import ./totals { HourlyTotals, Totals }
 
 // What to show beside the waits. The simulation never sees these.
-pub data Extras { wage: Wage? = none, by_hour: Bool = false }
+pub data Extras { staff_hours: Bool = false, wage: Wage? = none, by_hour: Bool = false }
 
 // `results` has the totals for each of the study's plans.
 pub fn text(study: Study, results: [HourlyTotals], extras: Extras = Extras {}) -> Text {
@@ -29,14 +29,15 @@ pub fn text(study: Study, results: [HourlyTotals], extras: Extras = Extras {}) -
 
 fn main_table(study: Study, results: [HourlyTotals], extras: Extras) -> Text {
   var titles = wait_titles(["Staff"], study.patience)
+  if extras.staff_hours { titles.push("Staff hours") }
   if extras.wage is not none { titles.push("Wages a day") }
 
   var rows: List<List<Text>> = [titles]
   for at, plan in study.plans {
     var row = wait_cells([plan_text(plan)], results[at].whole_day())
-    if extras.wage is some(wage) {
-      row.push(wages_text(wage, staff_hours(plan, study.cafe.hours.size)))
-    }
+    hours = staff_hours(plan, study.cafe.hours.size)
+    if extras.staff_hours { row.push(hours.with_commas()) }
+    if extras.wage is some(wage) { row.push(wages_text(wage, hours)) }
 
     rows.push(row)
   }
