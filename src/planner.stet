@@ -19,6 +19,13 @@ pub type Days = Int where 1 <= it <= max_days
 // A customer is kept too long by a wait of more than `patience` seconds.
 pub data Study { cafe: Cafe, plans: List<Plan>, patience: u32, days: Days, seed: u64 }
 
+// The totals for each plan, in the study's order. A plan that's listed again shares them.
+pub type Results = List<Frozen<HourlyTotals>>
+
+spec fn values_of(results: [Frozen<HourlyTotals>]) -> [HourlyTotals] {
+  results.map(found => found.value)
+}
+
 // Each plan's totals are those of the days from `first_day` up to `end`.
 spec fn are_totals(
   found: [HourlyTotals],
@@ -44,15 +51,15 @@ const max_servers_together = 2000
 // it saves.
 const min_customers_for_table = 3_000_000
 
-// Returns the totals for each plan, in the study's order.
-pub fn compare(study: Study) -> List<HourlyTotals> {
-  claim are_totals(result, source_for(study), study.plans, study.patience, 0, study.days)
+pub fn compare(study: Study) -> Results {
+  claim are_totals(values_of(result), source_for(study), study.plans, study.patience, 0, study.days)
 
   var levels = study.plans.filter_map(plan => if is_all_day(plan) { plan[0] } else { none })
   levels.sort()
   levels.dedup()
   shift_plans = study.plans.filter(plan => not is_all_day(plan))
   totals = play_in_rounds(study, source_for(study), all_day_plans(levels) + shift_plans)
+    .map(found => Frozen.of(found))
   study.plans.map(plan => {
     if is_all_day(plan) { return totals[position_of(plan[0], levels)] }
     at = shift_plans.find(plan) else panic("every shift plan was played")
@@ -181,9 +188,9 @@ fn part_starts(days: Days) -> List<Int> {
 }
 
 // Gives the same totals as `compare`, one day at a time.
-pub fn compare_plainly(study: Study) -> List<HourlyTotals> {
+pub fn compare_plainly(study: Study) -> Results {
   spec source = Source { chances: Odds(study.cafe), seed: study.seed }
-  claim are_totals(result, source, study.plans, study.patience, 0, study.days)
+  claim are_totals(values_of(result), source, study.plans, study.patience, 0, study.days)
 
   chances = Odds(study.cafe)
   var totals = List.filled(study.plans.size, HourlyTotals {})
@@ -207,7 +214,7 @@ pub fn compare_plainly(study: Study) -> List<HourlyTotals> {
     }
   }
 
-  totals
+  totals.map(found => Frozen.of(found))
 }
 
 // Counts each customer in the hour in which they arrived.
@@ -241,7 +248,7 @@ pub proof fn the_simulations_agree(study: Study) {
       and source.has_exact_times()
       and compare(study) returns fast
       and compare_plainly(study) returns slow {
-    exact_totals_are_equal(study, source, fast, slow)
+    exact_totals_are_equal(study, source, values_of(fast), values_of(slow))
   }
 }
 

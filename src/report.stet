@@ -8,7 +8,7 @@ import ./totals { HourlyTotals, Totals }
 pub data Extras { staff_hours: Bool = false, wage: Wage? = none, by_hour: Bool = false }
 
 // `results` has the totals for each of the study's plans.
-pub fn text(study: Study, results: [HourlyTotals], extras: Extras = Extras {}) -> Text {
+pub fn text(study: Study, results: [Frozen<HourlyTotals>], extras: Extras = Extras {}) -> Text {
   require results.size == study.plans.size, results.size > 0
 
   customers = results[0].whole_day().customers
@@ -27,7 +27,7 @@ pub fn text(study: Study, results: [HourlyTotals], extras: Extras = Extras {}) -
   out
 }
 
-fn main_table(study: Study, results: [HourlyTotals], extras: Extras) -> Text {
+fn main_table(study: Study, results: [Frozen<HourlyTotals>], extras: Extras) -> Text {
   var titles = wait_titles(["Staff"], study.patience)
   if extras.staff_hours { titles.push("Staff hours") }
   if extras.wage is not none { titles.push("Wages a day") }

@@ -34,10 +34,10 @@ const study = Study {
   seed: 1,
 }
 
-fn by_hour(hours: [Totals]) -> HourlyTotals {
+fn by_hour(hours: [Totals]) -> Frozen<HourlyTotals> {
   var hourly = HourlyTotals {}
   for hour, totals in hours { hourly.hours[hour] = totals }
-  hourly
+  Frozen.of(hourly)
 }
 
 test "each plan gets a row, in the order given" {
