@@ -1,7 +1,11 @@
 // The plain simulation of a plan whose staff changes by the hour, and the rule that it follows. It
 // says what every wait should be, so keep it obvious and not fast.
-import ./cafe { Plan, max_hours, seconds_per_hour, staff_in }
-import ./plain { Customer }
+part proofs/shifts
+
+import ./cafe { Plan, Staff, max_hours, seconds_per_hour, staff_in }
+import ./odds { max_service }
+import ./plain { Customer, free_after, free_by, waits_of }
+import ./queue { Instant }
 
 // Returns each customer's wait, from arriving until a server starts on the order.
 pub fn waits(customers: [Customer], plan: Plan) -> List<Int> {
@@ -10,21 +14,49 @@ pub fn waits(customers: [Customer], plan: Plan) -> List<Int> {
 
   // `ends` has the times when the orders that are under way will end.
   var ends = List<Int>(), waited = List<Int>(), now = 0
-  for customer in customers {
+  for at, customer in customers {
+    invariant waited == waits_under(customers[..at], plan) and now >= 0
+    invariant agree_from(ends, ends_of(customers[..at], plan), now)
+
+    // Whoever came before `now` has been behind somebody who had no room.
+    invariant at == customers.size
+      or is_full(ends_of(customers[..at], plan), plan, customers[at].arrival, now)
+
+    spec all = ends_of(customers[..at], plan)
     now = max(now, Int(customer.arrival))
-    ends.retain(end => end > now)
+    drop_ended(edit ends, now)
     while ends.size >= staff_in(plan, now / seconds_per_hour) {
+      invariant now >= customer.arrival and is_full(all, plan, customer.arrival, now)
+      invariant agree_from(ends, all, now) and every end in ends { end > now }
+
       // Nothing changes until an order ends or an hour begins.
       first_end = ends.min() else panic("every hour has a server")
-      now = min(first_end, (now / seconds_per_hour + 1) * seconds_per_hour)
-      ends.retain(end => end > now)
+      next = min(first_end, (now / seconds_per_hour + 1) * seconds_per_hour)
+      proof stays_full(ends, all, plan, now, next)
+      now = next
+      drop_ended(edit ends, now)
     }
 
+    proof is_started(customers[..at], customer, plan, ends, now)
+    prove customers[..at + 1] == customers[..at] + [customer]
     waited.push(now - customer.arrival)
     ends.push(now + customer.service)
   }
 
   waited
+}
+
+fn drop_ended(edit ends: List<Int>, now: Int) {
+  claim agree_from(ends, old ends, now) and every end in ends { end > now }
+
+  ends.retain(end => end > now)
+}
+
+// From `now` on, both lists have as many orders under way.
+spec fn agree_from(one: [Int], other: [Int], now: Int) -> Bool {
+  every at: Instant {
+    at.time < now or under_way(one, at.time) == under_way(other, at.time)
+  }
 }
 
 pub spec fn are_in_order(customers: [Customer]) -> Bool {
@@ -100,5 +132,75 @@ pub spec fn waits_under(customers: [Customer], plan: Plan) -> [Int] {
 pub spec fn covers(more: Plan, fewer: Plan) -> Bool {
   every hour in 0..max_hours {
     staff_at(more, hour * seconds_per_hour) >= staff_at(fewer, hour * seconds_per_hour)
+  }
+}
+
+// Nobody is started while the servers are all busy, or kept waiting while one is free, or started
+// before somebody who came earlier.
+pub proof fn the_line_is_kept(customers: [Customer], plan: Plan, earlier: Size, at: Size) {
+  require are_in_order(customers), earlier <= at < customers.size
+
+  spec ends = ends_of(customers[..at], plan)
+  spec start = customers[at].arrival + waits_under(customers, plan)[at]
+  claim has_room(ends, plan, start) and is_full(ends, plan, customers[at].arrival, start)
+  claim customers[earlier].arrival + waits_under(customers, plan)[earlier] <= start
+
+  ends_stay(customers[..at], plan, earlier)
+  prove customers[..at][..earlier] == customers[..earlier]
+  prove has_room(ends[..earlier], plan, start)
+}
+
+pub proof fn more_staff_never_lengthens_a_wait(customers: [Customer], fewer: Plan, more: Plan) {
+  require covers(more, fewer)
+  claim every at in 0..customers.size {
+    0 <= waits_under(customers, more)[at] <= waits_under(customers, fewer)[at]
+  }
+
+  prove every at in 0..customers.size {
+    start_of(customers[..at], customers[at], more)
+      <= start_of(customers[..at], customers[at], fewer)
+  } by {
+    end_no_later(customers[..at], fewer, more)
+    room_comes_no_later(
+      ends_of(customers[..at], fewer),
+      ends_of(customers[..at], more),
+      fewer,
+      more,
+      customers[at].arrival,
+    )
+  }
+}
+
+// A plan that never changes gives just the waits of plain.stet, where each customer goes to the
+// first server who is free.
+pub proof fn steady_is_all_day(customers: [Customer], plan: Plan, staff: Staff) {
+  require every number in plan { number == staff }
+  claim waits_under(customers, plan) == waits_of(customers, staff)
+
+  prove every at in 0..customers.size {
+    waits_under(customers, plan)[at] == waits_of(customers, staff)[at]
+  } by {
+    as_many_are_busy(customers[..at], plan, staff)
+    starts_agree(customers[..at], customers[at], plan, staff)
+  }
+}
+
+// No order ends later than closing time and all of the day's orders put end to end. So it takes
+// over 238,000 customers for one to pass 32 bits.
+pub proof fn ends_are_bounded(customers: [Customer], plan: Plan) {
+  spec closing = max_hours * seconds_per_hour
+
+  require every customer in customers {
+    customer.arrival <= closing and customer.service <= max_service
+  }
+
+  decreases customers.size
+
+  claim every end in ends_of(customers, plan) { end <= closing + max_service * customers.size }
+
+  if customers.last() is some(last) {
+    before = customers[..customers.size - 1]
+    ends_are_bounded(before, plan)
+    prove has_room(ends_of(before, plan), plan, closing + max_service * before.size)
   }
 }
