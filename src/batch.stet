@@ -31,6 +31,7 @@ pub type Batch {
   claim every plan in 0..@in_play { @counters[plan].is_at(@days) }
   claim @in_play == @counters.size or @counters[@in_play - 1].is_narrow()
   claim @counters.is_empty() or are_idle(@counters, @in_play, @days)
+  claim every counter in @shift_counters { counter.is_at(@days) }
 
 spec fn are_sorted(counters: [Counter]) -> Bool {
   every larger in 0..counters.size {
@@ -259,10 +260,9 @@ simd fn Batch.serve<W: Watcher>(edit self, line: Line, elapsed: u32, edit watche
     )
   }
 
-  for at, edit counter in @shift_counters {
-    if elapsed == overnight { counter.start_day() }
-    counter.serve(line, @patience, (slot, waits) => watcher.see(@counters.size + at, slot, waits))
-  }
+  serve_shifts(edit @shift_counters, line, elapsed, @patience, @days, (plan, slot, waits) => {
+    watcher.see(@counters.size + plan, slot, waits)
+  })
 
   watcher.end_line(line)
   @customers[line.hour] += lanes.sum(line.customers)
@@ -274,8 +274,47 @@ simd fn Batch.serve<W: Watcher>(edit self, line: Line, elapsed: u32, edit watche
         == question.answer_for_all(@days.customers()) - question.answer_for_all(days.customers())
     }
   } by {
-    so_far.customers_are_counted(days, line, @counters[plan].staff(), @patience)
-    so_far.answers_grow(days, line, @question(plan, figure))
+    if plan < @counters.size {
+      so_far.all_day_gain(days, line, @counters[plan].staff(), figure, @patience)
+    }
+
+    so_far.customers_are_counted(days, line, @plan(plan), figure, @patience)
+    so_far.answers_grow(days, line, @plan(plan), figure, @patience)
+  }
+}
+
+// No shift plan is skipped, since one may have more servers in one hour and fewer in the next.
+inline fn serve_shifts(
+  edit counters: [ShiftCounter],
+  line: Line,
+  elapsed: u32,
+  patience: u32,
+  earlier: ProofOnly<DaysSoFar>,
+  watch: fn(Int, Int, WideRow),
+) {
+  spec days = earlier.later(elapsed, line.hour)
+  proved require earlier.can_reach(elapsed, line.hour), days.lead_to(line)
+  proved require every counter in counters { counter.is_at(earlier) }
+  claim counters.size == old counters.size and every plan, counter in counters {
+    counter.plan == (old counters)[plan].plan
+      and counter.is_at(days.after(line))
+      and counter.has_added((old counters)[plan].totals, days, line, patience)
+  }
+
+  for plan in 0..counters.size {
+    invariant every done in 0..plan {
+      counters[done].plan == (old counters)[done].plan
+        and counters[done].is_at(days.after(line))
+        and counters[done].has_added((old counters)[done].totals, days, line, patience)
+    }
+
+    invariant every other in plan..counters.size {
+      identical(counters[other], (old counters)[other])
+    }
+
+    edit counter = counters[plan]
+    counter.pass_time(elapsed, earlier, proof_only(line.hour))
+    counter.serve(line, patience, proof_only(days), (slot, waits) => watch(plan, slot, waits))
   }
 }
 

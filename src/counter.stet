@@ -8,7 +8,7 @@ import ./servers
 import ./skipping
 import ./so_far { DaysSoFar }
 import ./tally { Added, Findings, Tally, WideTally }
-import ./totals { Figure, HourlyTotals }
+import ./totals { HourlyTotals }
 
 // After this many seconds every server is free, so it's the time from one day to the next.
 pub const overnight = u32.max_value()
@@ -48,10 +48,12 @@ pub spec fn Counter.has_added(
   line: Line,
   patience: Int,
 ) -> Bool {
-  every figure: Figure {
-    figure.measure is :customers
-      or @totals.of(figure) == before.of(figure) + days.gain(line, @staff(), figure, patience)
-  }
+  @totals.has_gained(
+    before,
+    line.hour,
+    days.amount(line, @staff(), :seconds_waited, patience),
+    days.amount(line, @staff(), :kept_too_long, patience),
+  )
 }
 
 pub spec fn are_true_of(

@@ -2,7 +2,7 @@
 // simulation and the vector one are both proved to follow this model. Only `Source` is built.
 part proofs/made_up
 
-import ./cafe { Hour, Plan, seconds_per_hour }
+import ./cafe { Hour, Plan, max_hours, seconds_per_hour }
 import ./dice { Day }
 import ./odds { Kind, Odds, max_service, ticks_per_hour, ticks_per_second }
 import ./plain { Customer }
@@ -207,11 +207,16 @@ pub spec fn Question.pick(self, customers: [Customer], waits: [Int]) -> [Int] {
 
   require waits.size == customers.size
   decreases customers.size
+  claim if @hour is none { result == waits }
 
   last = customers.size - 1
   if last < 0 { return [] }
   earlier = @pick(customers[..last], waits[..last])
   if @counts(customers[last]) { earlier + [waits[last]] } else { earlier }
+}
+
+pub spec fn came_in(customers: [Customer], hour: Int) -> Bool {
+  every customer in customers { customer.arrival / seconds_per_hour == hour }
 }
 
 pub spec fn Question.answer_for(self, customers: [Customer]) -> Int {

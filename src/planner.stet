@@ -3,7 +3,7 @@ part proofs/planner
 
 import parallel
 import ./batch { Batch, are_in_playing_order }
-import ./cafe { Cafe, Plan, Staff, all_day_plans, is_all_day, seconds_per_hour }
+import ./cafe { Cafe, Hour, Plan, Staff, max_hours, all_day_plans, is_all_day, seconds_per_hour }
 import ./made_up { Question, Source }
 import ./lanes { width }
 import ./odds { Odds }
@@ -210,7 +210,8 @@ pub fn compare_plainly(study: Study) -> Results {
         shifts.waits(customers, plan)
       }
 
-      add_day(edit totals[at], customers, waits, study.patience)
+      proof if is_all_day(plan) { shifts.steady_is_all_day(customers, plan, plan[0]) }
+      add_day(edit totals[at], customers, waits, study.patience, proof_only(plan))
     }
   }
 
@@ -218,19 +219,46 @@ pub fn compare_plainly(study: Study) -> Results {
 }
 
 // Counts each customer in the hour in which they arrived.
-fn add_day(edit totals: HourlyTotals, customers: [Customer], waits: [Int], patience: u32) {
-  require waits.size == customers.size
+fn add_day(
+  edit totals: HourlyTotals,
+  customers: [Customer],
+  waits: [Int],
+  patience: u32,
+  plan: ProofOnly<Plan>,
+) {
+  proved require shifts.are_in_order(customers), waits == shifts.waits_under(customers, plan)
+  claim every figure: Figure {
+    totals.of(figure)
+      == (old totals).of(figure)
+        + made_up.question_for(plan, figure, patience).answer_for(customers)
+  }
 
   var first: Size = 0
   while first < customers.size {
+    invariant first <= customers.size
+      and has_counted(totals, old totals, customers[..first], waits[..first], plan, patience)
+
     hour = customers[first].arrival / seconds_per_hour
     end = customers.partition_point(customer => customer.arrival / seconds_per_hour <= hour)
+    spec before = totals
     totals.hours[hour].add(Totals {
       customers: end - first,
       seconds_waited: waits[first..end].sum(),
       kept_too_long: waits[first..end].count(wait => wait > patience),
     })
 
+    prove first < end and made_up.came_in(customers[first..end], hour)
+    proof counts_an_hour(
+      old totals,
+      before,
+      totals,
+      customers[..end],
+      waits[..end],
+      plan,
+      patience,
+      first,
+      hour,
+    )
     first = end
   }
 }
@@ -282,9 +310,55 @@ pub proof fn more_staff_never_looks_worse(
   if source_for(study) returns source
       and compare(study) returns fewer
       and compare(other) returns more {
-    has_outcome(source, fewer[at], study.plans[at], study.patience, study.days)
-    has_outcome(source, more[other_at], other_plans[other_at], study.patience, study.days)
-    days_are_no_worse(source, study.plans[at], study.plans[at], study.patience, study.days)
-    days_are_no_worse(source, study.plans[at], other_plans[other_at], study.patience, study.days)
+    (small, large) = (study.plans[at], other_plans[other_at])
+    if fewer[at].whole_day() returns small_day and more[other_at].whole_day() returns large_day {
+      day_has_outcome(source, fewer[at].value, small_day, small, study.patience, study.days)
+      day_has_outcome(source, more[other_at].value, large_day, large, study.patience, study.days)
+      days_are_no_worse(source, small, small, none, study.patience, study.days)
+      days_are_no_worse(source, small, large, none, study.patience, study.days)
+    }
+
+    prove every hour in 0..max_hours {
+      looks_no_worse(more[other_at].hours[hour], fewer[at].hours[hour])
+    } by {
+      hour_has_outcome(source, fewer[at].value, small, hour, study.patience, study.days)
+      hour_has_outcome(source, more[other_at].value, large, hour, study.patience, study.days)
+      days_are_no_worse(source, small, small, hour, study.patience, study.days)
+      days_are_no_worse(source, small, large, hour, study.patience, study.days)
+    }
+  }
+}
+
+// A plan's row in the main table counts every customer once, and so do the café's hours between
+// them.
+pub proof fn the_hours_add_up_to_the_day(study: Study, at: Size, measure: Measure) {
+  require at < study.plans.size
+
+  spec question = Question { plan: study.plans[at], hour: none, measure, patience: study.patience }
+  claim if source_for(study) returns source
+      and compare(study) returns results
+      and results[at].whole_day() returns day {
+    day.of(measure) == source.total(question, study.days)
+      and day.of(measure)
+        == results[at].hours[..study.cafe.hours.size].sum(hour => hour.of(measure))
+  }
+
+  if source_for(study) returns source and compare(study) returns results {
+    add_up_to_the_day(
+      source,
+      results[at].value,
+      question.plan,
+      study.patience,
+      study.days,
+      max_hours,
+    )
+    add_up_to_the_day(
+      source,
+      results[at].value,
+      question.plan,
+      study.patience,
+      study.days,
+      study.cafe.hours.size,
+    )
   }
 }

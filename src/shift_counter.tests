@@ -11,7 +11,12 @@ fn expect_plain_waits(days: [List<Customer>], plan: Plan, patience: u32, groups:
   var counter = ShiftCounter(plan), recorder = Recorder(1)
   for hour in 0..crowded_hours {
     for line in lines_of(days, hour, groups) {
-      counter.serve(line, patience, (slot, waits) => recorder.see(0, slot, waits))
+      counter.serve(
+        line,
+        patience,
+        proof_only(so_far.no_days()),
+        (slot, waits) => recorder.see(0, slot, waits),
+      )
       recorder.end_line(line)
     }
   }

@@ -2,7 +2,7 @@
 // of the hour, to the plain simulation of the same customers. Nothing here runs.
 part proofs/so_far
 
-import ./cafe { Hour, Staff, seconds_per_hour }
+import ./cafe { Hour, Plan, Staff, seconds_per_hour }
 import ./counter { overnight }
 import ./lanes { Line, Row, WideRow, group_size, hour_end, width }
 import ./made_up { Question }
@@ -10,6 +10,7 @@ import ./odds { max_service }
 import ./plain { Customer, free_after, free_by, waits_of }
 import ./queue { Instant, Visit, is_queue }
 import ./servers { Time, column }
+import ./shifts { waits_under }
 import ./tally { Added }
 import ./totals { Figure, Measure }
 
@@ -61,6 +62,11 @@ pub spec fn DaySoFar.after(self, visits: [Visit]) -> DaySoFar {
 // The plain simulation's waits for the customers among these visits.
 pub spec fn DaySoFar.waits(self, visits: [Visit], staff: Staff) -> [Int] {
   waits_of(@after(visits).customers, staff)[@customers.size..]
+}
+
+// The same under any plan.
+pub spec fn DaySoFar.waits_under(self, visits: [Visit], plan: Plan) -> [Int] {
+  waits_under(@after(visits).customers, plan)[@customers.size..]
 }
 
 // How many servers the plain simulation has busy, at a time that counts from the hour's start.
@@ -146,6 +152,26 @@ pub spec fn DaysSoFar.amount(
 // They add to the totals of the line's own hour, and to no other's.
 pub spec fn DaysSoFar.gain(self, line: Line, staff: Staff, figure: Figure, patience: Int) -> Int {
   if figure.hour == line.hour { @amount(line, staff, figure.measure, patience) } else { 0 }
+}
+
+// The same under any plan.
+pub spec fn DaysSoFar.gain_under(
+  self,
+  line: Line,
+  plan: Plan,
+  figure: Figure,
+  patience: Int,
+) -> Int {
+  opaque
+
+  if figure.hour != line.hour { return 0 }
+  range_list(0, width).sum(lane => {
+    totals.amount(figure.measure, @by_lane[lane].waits_under(line.visits(lane), plan), patience)
+  })
+}
+
+pub spec fn DaysSoFar.are_in_hour(self, hour: Hour) -> Bool {
+  every day in @by_lane { day.hour == hour }
 }
 
 pub spec fn DaysSoFar.are_in<T: Time + Addable>(self, rows: [[T; width]], staff: Staff) -> Bool {
@@ -302,9 +328,40 @@ pub proof fn line_is_bounded(
   }
 }
 
-pub proof fn customers_are_counted(days: DaysSoFar, line: Line, staff: Staff, patience: Int) {
+pub proof fn customers_are_counted(
+  days: DaysSoFar,
+  line: Line,
+  plan: Plan,
+  figure: Figure,
+  patience: Int,
+) {
   require days.lead_to(line)
-  claim days.amount(line, staff, :customers, patience) == line.customers.sum()
+  claim if figure.measure is :customers {
+    days.gain_under(line, plan, figure, patience)
+      == if figure.hour == line.hour { line.customers.sum() } else { 0 }
+  }
+
+  unfold days.gain_under(line, plan, figure, patience)
+  prove every lane in 0..width {
+    days.by_lane[lane].waits_under(line.visits(lane), plan).size == line.customers[lane]
+  }
+}
+
+pub proof fn all_day_gain(
+  days: DaysSoFar,
+  line: Line,
+  staff: Staff,
+  figure: Figure,
+  patience: Int,
+) {
+  claim days.gain_under(line, [staff], figure, patience) == days.gain(line, staff, figure, patience)
+
+  unfold days.gain_under(line, [staff], figure, patience)
+  prove every lane in 0..width {
+    days.by_lane[lane].waits_under(line.visits(lane), [staff]) == days.waits(line, staff)[lane]
+  } by {
+    shifts.steady_is_all_day(days.by_lane[lane].after(line.visits(lane)).customers, [staff], staff)
+  }
 }
 
 pub spec fn DaysSoFar.customers(self) -> [[Customer]] {
@@ -317,19 +374,23 @@ pub spec fn DaysSoFar.customers(self) -> [[Customer]] {
 }
 
 // Later customers don't change earlier ones' waits, so a line adds just its own.
-pub proof fn answers_grow(days: DaysSoFar, line: Line, question: Question) {
+pub proof fn answers_grow(days: DaysSoFar, line: Line, plan: Plan, figure: Figure, patience: u32) {
+  require days.are_in_hour(line.hour)
+
+  spec question = made_up.question_for(plan, figure, patience)
   claim question.answer_for_all(days.after(line).customers())
-    == question.answer_for_all(days.customers())
-      + days.amount(line, question.plan[0], question.measure, question.patience)
+    == question.answer_for_all(days.customers()) + days.gain_under(line, plan, figure, patience)
 
   before = days.customers()
   after = days.after(line).customers()
-  waits = days.waits(line, question.plan[0])
+  unfold days.gain_under(line, plan, figure, patience)
   prove every lane in 0..width {
+    waits = days.by_lane[lane].waits_under(line.visits(lane), plan)
     question.answer_for(after[lane])
       == question.answer_for(before[lane])
-        + totals.amount(question.measure, waits[lane], question.patience)
+        + if figure.hour == line.hour { totals.amount(figure.measure, waits, patience) } else { 0 }
   } by {
-    answer_grows(before[lane], after[lane], question)
+    come_in_the_hour(days.by_lane[lane], line.visits(lane))
+    answer_grows(before[lane], after[lane], question, line.hour)
   }
 }

@@ -52,14 +52,38 @@ pub fn HourlyTotals.with_customers(self, customers: [Int; max_hours]) -> HourlyT
 }
 
 pub fn HourlyTotals.whole_day(self) -> Totals {
-  claim every measure: Measure { result.of(measure) == @hours.sum(hour => hour.of(measure)) }
+  claim @add_up_to(result)
 
   var day = Totals {}
-  for hour in @hours { day.add(hour) }
+  for at, hour in @hours {
+    invariant every measure: Measure {
+      day.of(measure) == @hours[..at].sum(done => done.of(measure))
+    }
+
+    day.add(hour)
+  }
+
   day
+}
+
+pub spec fn HourlyTotals.add_up_to(self, day: Totals) -> Bool {
+  every measure: Measure { day.of(measure) == @hours.sum(hour => hour.of(measure)) }
 }
 
 // One of the totals of one hour.
 pub spec data Figure { hour: Hour, measure: Measure }
 
 pub spec fn HourlyTotals.of(self, figure: Figure) -> Int { @hours[figure.hour].of(figure.measure) }
+
+// Since `before`, this hour has gained these waits, and nothing else has changed.
+pub spec fn HourlyTotals.has_gained(
+  self,
+  before: HourlyTotals,
+  hour: Hour,
+  seconds_waited: Int,
+  kept_too_long: Int,
+) -> Bool {
+  @hours[hour].seconds_waited == before.hours[hour].seconds_waited + seconds_waited
+    and @hours[hour].kept_too_long == before.hours[hour].kept_too_long + kept_too_long
+    and every other in 0..max_hours { other == hour or @hours[other] == before.hours[other] }
+}

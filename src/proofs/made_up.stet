@@ -46,3 +46,120 @@ proof fn an_hour_is_in_order(stream: Stream, throws: Int) {
 
   if throws > 0 { an_hour_is_in_order(stream, throws - 1) }
 }
+
+// If the customers from `first` on came in one hour, their waits are picked for just that hour.
+pub proof fn picks_an_hour(
+  question: Question,
+  customers: [Customer],
+  waits: [Int],
+  first: Int,
+  hour: Int,
+) {
+  require waits.size == customers.size, 0 <= first <= customers.size
+  require came_in(customers[first..], hour), question.hour is not none
+  decreases customers.size
+
+  spec earlier = question.pick(customers[..first], waits[..first])
+  claim question.pick(customers, waits)
+    == if question.hour == hour { earlier + waits[first..] } else { earlier }
+
+  last = customers.size - 1
+  if first <= last {
+    unfold question.pick(customers, waits)
+    picks_an_hour(question, customers[..last], waits[..last], first, hour)
+  }
+}
+
+// What the first hours' questions get from these waits, between them.
+spec fn Question.sum_of_hours(self, customers: [Customer], waits: [Int], hours: Int) -> Int {
+  require waits.size == customers.size, hours <= max_hours
+  decreases hours
+
+  if hours <= 0 { return 0 }
+  picked = Question { ..self, hour: hours - 1 }.pick(customers, waits)
+  @sum_of_hours(customers, waits, hours - 1) + totals.amount(@measure, picked, @patience)
+}
+
+proof fn one_hour_counts_the_last(
+  question: Question,
+  customers: [Customer],
+  waits: [Int],
+  hours: Int,
+) {
+  require waits.size == customers.size > 0, 0 <= hours <= max_hours
+  decreases hours
+
+  spec last = customers.size - 1
+  spec share = totals.amount(question.measure, [waits[last]], question.patience)
+  claim question.sum_of_hours(customers, waits, hours)
+    == question.sum_of_hours(customers[..last], waits[..last], hours)
+      + if customers[last].arrival < hours * seconds_per_hour { share } else { 0 }
+
+  if hours > 0 {
+    one_hour_counts_the_last(question, customers, waits, hours - 1)
+    unfold Question { ..question, hour: hours - 1 }.pick(customers, waits)
+  }
+}
+
+proof fn a_day_adds_up(question: Question, customers: [Customer], waits: [Int], hours: Int) {
+  require waits.size == customers.size, 0 <= hours <= max_hours, question.hour is none
+  require every customer in customers { customer.arrival < hours * seconds_per_hour }
+  decreases customers.size
+  claim question.sum_of_hours(customers, waits, hours)
+    == totals.amount(question.measure, waits, question.patience)
+
+  last = customers.size - 1
+  unfold question.pick(customers, waits)
+  if last >= 0 {
+    a_day_adds_up(question, customers[..last], waits[..last], hours)
+    one_hour_counts_the_last(question, customers, waits, hours)
+    prove waits == waits[..last] + [waits[last]]
+  } else {
+    prove every count in 0..hours + 1 { question.sum_of_hours(customers, waits, count) == 0 }
+  }
+}
+
+pub spec fn Source.sum_of_hours(self, question: Question, end: Int, hours: Int) -> Int {
+  require hours <= max_hours
+  decreases hours
+
+  if hours <= 0 { return 0 }
+  @sum_of_hours(question, end, hours - 1) + @total(Question { ..question, hour: hours - 1 }, end)
+}
+
+proof fn hours_gain_a_day(source: Source, question: Question, end: Int, hours: Int) {
+  require end >= 0, 0 <= hours <= max_hours
+  decreases hours
+
+  spec customers = source.customers(end - 1)
+  claim source.sum_of_hours(question, end, hours)
+    == if end == 0 {
+      0
+    } else {
+      source.sum_of_hours(question, end - 1, hours)
+        + question.sum_of_hours(customers, waits_under(customers, question.plan), hours)
+    }
+
+  if hours > 0 {
+    hours_gain_a_day(source, question, end, hours - 1)
+    hourly = Question { ..question, hour: hours - 1 }
+    unfold source.total(hourly, end)
+    unfold hourly.answer_for(customers)
+  }
+}
+
+// Any hours that include the café's add up to the whole day.
+pub proof fn hours_add_up(source: Source, question: Question, end: Int, hours: Int) {
+  require end >= 0, source.chances.mean_gaps.size <= hours <= max_hours, question.hour is none
+  decreases end
+  claim source.sum_of_hours(question, end, hours) == source.total(question, end)
+
+  hours_gain_a_day(source, question, end, hours)
+  if end > 0 {
+    customers = source.customers(end - 1)
+    hours_add_up(source, question, end - 1, hours)
+    customers_are_in_order(source, end - 1, source.chances.mean_gaps.size)
+    a_day_adds_up(question, customers, waits_under(customers, question.plan), hours)
+    unfold question.answer_for(customers)
+  }
+}

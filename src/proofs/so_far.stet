@@ -140,12 +140,23 @@ proof fn time_passes_in_lane(
   }
 }
 
-proof fn answer_grows(before: [Customer], after: [Customer], question: Question) {
+proof fn come_in_the_hour(day: DaySoFar, visits: [Visit]) {
+  decreases visits.size
+  claim made_up.came_in(day.after(visits).customers[day.customers.size..], day.hour)
+
+  unfold day.after(visits)
+  if visits.size > 0 { come_in_the_hour(day, visits[..visits.size - 1]) }
+}
+
+proof fn answer_grows(before: [Customer], after: [Customer], question: Question, hour: Hour) {
   require before.size <= after.size, after[..before.size] == before
+  require made_up.came_in(after[before.size..], hour), question.hour is not none
 
-  spec later = waits_of(after, question.plan[0])[before.size..]
+  spec waits = waits_under(after, question.plan)
+  spec later = totals.amount(question.measure, waits[before.size..], question.patience)
   claim question.answer_for(after)
-    == question.answer_for(before) + totals.amount(question.measure, later, question.patience)
+    == question.answer_for(before) + if question.hour == hour { later } else { 0 }
 
-  prove waits_of(after, question.plan[0]) == waits_of(before, question.plan[0]) + later
+  shifts.waits_stay(after, question.plan, before.size)
+  made_up.picks_an_hour(question, after, waits, before.size, hour)
 }
