@@ -125,6 +125,8 @@ pub fn Batch.new(plans: [Plan], patience: u32) -> Batch {
 
   first_shift = plans.partition_point(plan => is_all_day(plan))
   counters = plans[..first_shift].map(plan => Counter(plan[0]))
+
+  // Before any customer has come, each larger plan's extra servers are idle.
   prove every plan in 1..first_shift {
     extra_are_idle(so_far.no_days(), plans[plan - 1][0], plans[plan][0])
   } by {
@@ -184,6 +186,8 @@ inline fn Batch.play_side_by_side<W: Watcher>(
 
   spec days = BatchDays { source, first_day, count }
   var elapsed = overnight
+
+  // Nothing is carried over from the last batch's days.
   proof batch_hour.opens(days, @days)
   for hour, gap in source.chances.mean_gaps {
     // Each lane has its day's customers up to this hour, and the totals have their waits.
@@ -302,16 +306,6 @@ inline fn serve_shifts(
   }
 
   for plan in 0..counters.size {
-    invariant every done in 0..plan {
-      counters[done].plan == (old counters)[done].plan
-        and counters[done].is_at(days.after(line))
-        and counters[done].has_added((old counters)[done].totals, days, line, patience)
-    }
-
-    invariant every other in plan..counters.size {
-      identical(counters[other], (old counters)[other])
-    }
-
     edit counter = counters[plan]
     counter.pass_time(elapsed, earlier, proof_only(line.hour))
     counter.serve(line, patience, proof_only(days), (slot, waits) => watch(plan, slot, waits))

@@ -18,7 +18,8 @@ pub type Counter {
   free: List<Row>,
   free_before: List<Row>,         // as they were before the latest line
   wide_free: List<WideRow> = [],  // in place of the others, unless it's empty
-  // with no count of customers, which the plans share
+
+  // These have no count of customers, which the plans share.
   pub readonly totals: HourlyTotals = HourlyTotals {},
 }
   claim 1 <= @free.size <= max_staff and @free_before.size == @free.size

@@ -195,8 +195,6 @@ pub fn compare_plainly(study: Study) -> Results {
   chances = Odds(study.cafe)
   var totals = List.filled(study.plans.size, HourlyTotals {})
   for day in 0..study.days {
-    invariant are_totals(totals, source, study.plans, study.patience, 0, day)
-
     customers = plain.customers_of(chances, study.seed, day)
     for at, plan in study.plans {
       invariant totals.size == study.plans.size and every other in 0..totals.size {
@@ -235,6 +233,7 @@ fn add_day(
 
   var first: Size = 0
   while first < customers.size {
+    // Each customer before `first` has been counted once, in their own hour.
     invariant first <= customers.size
       and has_counted(totals, old totals, customers[..first], waits[..first], plan, patience)
 
@@ -247,7 +246,6 @@ fn add_day(
       kept_too_long: waits[first..end].count(wait => wait > patience),
     })
 
-    prove first < end and made_up.came_in(customers[first..end], hour)
     proof counts_an_hour(
       old totals,
       before,

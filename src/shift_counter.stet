@@ -64,12 +64,7 @@ pub spec fn ShiftCounter.has_added(
 pub fn ShiftCounter.new(plan: Plan) -> ShiftCounter {
   claim result.plan == plan and result.totals == HourlyTotals {} and result.is_at(so_far.no_days())
 
-  ends = List.filled(cafe.most_staff(plan), wide_zeros)
-  prove every lane in 0..width {
-    has_orders_of(column(ends, lane), so_far.no_days().by_lane[lane], plan)
-  }
-
-  ShiftCounter { plan, ends }
+  ShiftCounter { plan, ends: List.filled(cafe.most_staff(plan), wide_zeros) }
 }
 
 // Moves on to an hour that begins `elapsed` seconds later. Call this before each line.
@@ -84,19 +79,6 @@ pub inline fn ShiftCounter.pass_time(
 
   if elapsed == overnight {
     for edit row in @ends { row = wide_zeros }
-  }
-
-  prove every lane in 0..width {
-    has_orders_of(column(@ends, lane), days.by_lane[lane].later(elapsed, hour), @plan)
-  } by {
-    time_passes(
-      days.by_lane[lane],
-      column(old @ends, lane),
-      @plan,
-      elapsed,
-      hour,
-      column(@ends, lane),
-    )
   }
 }
 
@@ -116,8 +98,7 @@ pub simd fn ShiftCounter.serve(
   var tally = WideTally(patience)
   proof none_are_served(self, days, line)
   for position, group in line.groups[..line.size] {
-    invariant @ends.size == old @ends.size
-      and has_served(@ends, @plan, days, line, position * group_size)
+    // The tally has the plain simulation's waits so far, and a zero for each empty place.
     invariant has_tallied(tally.added.by_lane, @plan, days, line, position * group_size)
 
     var waits = [wide_zeros; group_size]
@@ -147,7 +128,6 @@ pub simd fn ShiftCounter.serve(
     )
   }
 
-  proof all_are_served(self, days, line)
   proof line_is_tallied(tally.added.by_lane, @plan, days, line, patience)
   tally.add_to(edit @totals.hours[line.hour])
 }
@@ -214,7 +194,6 @@ inline fn sort_in(edit ends: [WideRow], end: WideRow, now: WideRow) {
       earlier[lane] == passed_to(column(old ends, lane), end[lane], at)
     }
 
-    invariant every row in at..ends.size { ends[row] == (old ends)[row] }
     invariant every row in 0..at {
       every lane in 0..width {
         ends[row][lane]
@@ -227,8 +206,6 @@ inline fn sort_in(edit ends: [WideRow], end: WideRow, now: WideRow) {
         every row in at..ends.size {
           passed_to(column(old ends, lane), end[lane], row) <= now[lane]
         }
-      } by {
-        only_gets_earlier(column(old ends, lane), end[lane], at, row)
       }
 
       break

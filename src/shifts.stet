@@ -15,10 +15,9 @@ pub fn waits(customers: [Customer], plan: Plan) -> List<Int> {
   // `ends` has the times when the orders that are under way will end.
   var ends = List<Int>(), waited = List<Int>(), now = 0
   for at, customer in customers {
-    invariant waited == waits_under(customers[..at], plan) and now >= 0
     invariant agree_from(ends, ends_of(customers[..at], plan), now)
 
-    // Whoever came before `now` has been behind somebody who had no room.
+    // If the next customer came before `now`, there has been no room for them since.
     invariant at == customers.size
       or is_full(ends_of(customers[..at], plan), plan, customers[at].arrival, now)
 
@@ -26,19 +25,17 @@ pub fn waits(customers: [Customer], plan: Plan) -> List<Int> {
     now = max(now, Int(customer.arrival))
     drop_ended(edit ends, now)
     while ends.size >= staff_in(plan, now / seconds_per_hour) {
+      // The customer has had no room at any second so far.
       invariant now >= customer.arrival and is_full(all, plan, customer.arrival, now)
       invariant agree_from(ends, all, now) and every end in ends { end > now }
 
       // Nothing changes until an order ends or an hour begins.
       first_end = ends.min() else panic("every hour has a server")
-      next = min(first_end, (now / seconds_per_hour + 1) * seconds_per_hour)
-      proof stays_full(ends, all, plan, now, next)
-      now = next
+      now = min(first_end, (now / seconds_per_hour + 1) * seconds_per_hour)
       drop_ended(edit ends, now)
     }
 
     proof is_started(customers[..at], customer, plan, ends, now)
-    prove customers[..at + 1] == customers[..at] + [customer]
     waited.push(now - customer.arrival)
     ends.push(now + customer.service)
   }
@@ -144,10 +141,6 @@ pub proof fn the_line_is_kept(customers: [Customer], plan: Plan, earlier: Size, 
   spec start = customers[at].arrival + waits_under(customers, plan)[at]
   claim has_room(ends, plan, start) and is_full(ends, plan, customers[at].arrival, start)
   claim customers[earlier].arrival + waits_under(customers, plan)[earlier] <= start
-
-  ends_stay(customers[..at], plan, earlier)
-  prove customers[..at][..earlier] == customers[..earlier]
-  prove has_room(ends[..earlier], plan, start)
 }
 
 pub proof fn more_staff_never_lengthens_a_wait(customers: [Customer], fewer: Plan, more: Plan) {

@@ -340,11 +340,6 @@ pub proof fn customers_are_counted(
     days.gain_under(line, plan, figure, patience)
       == if figure.hour == line.hour { line.customers.sum() } else { 0 }
   }
-
-  unfold days.gain_under(line, plan, figure, patience)
-  prove every lane in 0..width {
-    days.by_lane[lane].waits_under(line.visits(lane), plan).size == line.customers[lane]
-  }
 }
 
 pub proof fn all_day_gain(
@@ -356,7 +351,6 @@ pub proof fn all_day_gain(
 ) {
   claim days.gain_under(line, [staff], figure, patience) == days.gain(line, staff, figure, patience)
 
-  unfold days.gain_under(line, [staff], figure, patience)
   prove every lane in 0..width {
     days.by_lane[lane].waits_under(line.visits(lane), [staff]) == days.waits(line, staff)[lane]
   } by {
@@ -383,7 +377,6 @@ pub proof fn answers_grow(days: DaysSoFar, line: Line, plan: Plan, figure: Figur
 
   before = days.customers()
   after = days.after(line).customers()
-  unfold days.gain_under(line, plan, figure, patience)
   prove every lane in 0..width {
     waits = days.by_lane[lane].waits_under(line.visits(lane), plan)
     question.answer_for(after[lane])

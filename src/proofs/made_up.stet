@@ -65,7 +65,6 @@ pub proof fn picks_an_hour(
 
   last = customers.size - 1
   if first <= last {
-    unfold question.pick(customers, waits)
     picks_an_hour(question, customers[..last], waits[..last], first, hour)
   }
 }
@@ -97,7 +96,6 @@ proof fn one_hour_counts_the_last(
 
   if hours > 0 {
     one_hour_counts_the_last(question, customers, waits, hours - 1)
-    unfold Question { ..question, hour: hours - 1 }.pick(customers, waits)
   }
 }
 
@@ -109,13 +107,9 @@ proof fn a_day_adds_up(question: Question, customers: [Customer], waits: [Int], 
     == totals.amount(question.measure, waits, question.patience)
 
   last = customers.size - 1
-  unfold question.pick(customers, waits)
   if last >= 0 {
     a_day_adds_up(question, customers[..last], waits[..last], hours)
     one_hour_counts_the_last(question, customers, waits, hours)
-    prove waits == waits[..last] + [waits[last]]
-  } else {
-    prove every count in 0..hours + 1 { question.sum_of_hours(customers, waits, count) == 0 }
   }
 }
 
@@ -140,12 +134,7 @@ proof fn hours_gain_a_day(source: Source, question: Question, end: Int, hours: I
         + question.sum_of_hours(customers, waits_under(customers, question.plan), hours)
     }
 
-  if hours > 0 {
-    hours_gain_a_day(source, question, end, hours - 1)
-    hourly = Question { ..question, hour: hours - 1 }
-    unfold source.total(hourly, end)
-    unfold hourly.answer_for(customers)
-  }
+  if hours > 0 { hours_gain_a_day(source, question, end, hours - 1) }
 }
 
 // Any hours that include the café's add up to the whole day.
@@ -160,6 +149,5 @@ pub proof fn hours_add_up(source: Source, question: Question, end: Int, hours: I
     hours_add_up(source, question, end - 1, hours)
     customers_are_in_order(source, end - 1, source.chances.mean_gaps.size)
     a_day_adds_up(question, customers, waits_under(customers, question.plan), hours)
-    unfold question.answer_for(customers)
   }
 }

@@ -196,9 +196,6 @@ proof fn day_has_outcome(
   claim outcome_in(day) == outcome(source, plan, none, patience, days)
 
   add_up_to_the_day(source, found, plan, patience, days, max_hours)
-  prove every measure: Measure {
-    day.of(measure) == source.total(Question { plan, hour: none, measure, patience }, days)
-  }
 }
 
 proof fn more_change_nothing(
@@ -221,7 +218,6 @@ proof fn more_change_nothing(
   prove every figure: Figure {
     found.of(figure) == source.total(made_up.question_for(more, figure, patience), days)
   } by {
-    prove found.hours[figure.hour].seconds_waited == 0
     hour_has_outcome(source, found, fewer, figure.hour, patience, days)
     days_are_no_worse(source, fewer, fewer, figure.hour, patience, days)
     days_are_no_worse(source, fewer, more, figure.hour, patience, days)
@@ -300,7 +296,6 @@ proof fn counts_an_hour(
 
   claim has_counted(now, first_totals, customers, waits, plan, patience)
 
-  unfold has_counted(before, first_totals, customers[..first], waits[..first], plan, patience)
   prove every figure: Figure {
     picked = made_up.question_for(plan, figure, patience).pick(customers, waits)
     now.of(figure) == first_totals.of(figure) + totals.amount(figure.measure, picked, patience)

@@ -115,23 +115,6 @@ spec fn has_tallied(tallied: [[Int]], plan: Plan, days: DaysSoFar, line: Line, c
   }
 }
 
-proof fn only_gets_earlier(latest: [Int], end: Int, from: Int, row: Int) {
-  require 0 <= from <= row <= latest.size
-  decreases row
-  claim passed_to(latest, end, row) <= passed_to(latest, end, from)
-
-  if from < row { only_gets_earlier(latest, end, from, row - 1) }
-}
-
-proof fn row_says(latest: [Int], ends: [Int], now: Int, row: Int, time: Int) {
-  require are_latest(latest, ends, now), 0 <= row < latest.size, now <= time
-  claim (latest[row] > time) == (under_way(ends, time) > row)
-
-  unfold are_latest(latest, ends, now)
-  at = Instant { time }
-  prove (latest[row] > at.time) == (under_way(ends, at.time) > row)
-}
-
 // Looking an hour at a time finds the first second that has room.
 proof fn start_is_first_room(
   latest: [Int],
@@ -150,21 +133,8 @@ proof fn start_is_first_room(
   start = max(from, latest[staff - 1])
   next = (hour + 1) * seconds_per_hour
   is_put_off = hour + 1 < plan.size and start >= next
-  prove every time in from..if is_put_off { next } else { start } {
-    not shifts.has_room(ends, plan, time)
-  } by {
-    row_says(latest, ends, now, staff - 1, time)
-    prove shifts.staff_at(plan, time) == staff
-  }
 
-  if is_put_off {
-    start_is_first_room(latest, ends, now, plan, hour + 1, next)
-    shifts.first_room_is(ends, plan, from, first_room(ends, plan, next))
-  } else {
-    row_says(latest, ends, now, staff - 1, start)
-    prove shifts.staff_at(plan, start) == staff
-    shifts.first_room_is(ends, plan, from, start)
-  }
+  if is_put_off { start_is_first_room(latest, ends, now, plan, hour + 1, next) }
 }
 
 proof fn passed_says(latest: [Int], ends: [Int], now: Int, end: Int, row: Int, time: Int) {
@@ -172,10 +142,7 @@ proof fn passed_says(latest: [Int], ends: [Int], now: Int, end: Int, row: Int, t
   decreases row
   claim (passed_to(latest, end, row) > time) == (end > time and under_way(ends, time) >= row)
 
-  if row > 0 {
-    passed_says(latest, ends, now, end, row - 1, time)
-    row_says(latest, ends, now, row - 1, time)
-  }
+  if row > 0 { passed_says(latest, ends, now, end, row - 1, time) }
 }
 
 proof fn visit_is_plain(
@@ -199,7 +166,6 @@ proof fn visit_is_plain(
   end = start_for(before, plan, day.hour, visit) + visit.soonest_finish - visit.arrival
   if is_customer(visit) {
     start_is_first_room(before, ends, now, plan, day.hour, customer.arrival)
-    shifts.serving_one(day.customers, customer, plan)
   }
 
   prove every at: Instant {
@@ -208,13 +174,10 @@ proof fn visit_is_plain(
     }
   } by {
     if at.time >= customer.arrival {
-      prove under_way(ends_of(customers, plan), at.time)
-        == under_way(ends, at.time) + Int(end > at.time)
       prove every row in 0..after.size {
         (after[row] > at.time) == (under_way(ends, at.time) + Int(end > at.time) > row)
       } by {
         passed_says(before, ends, now, end, row, at.time)
-        row_says(before, ends, now, row, at.time)
       }
     }
   }
@@ -240,8 +203,6 @@ proof fn slot_is_plain(
 
   claim has_served(after, plan, days, line, slot + 1), are_waits(waits, plan, days, line, slot)
 
-  unfold has_served(before, plan, days, line, slot)
-  unfold is_served(before, plan, line.hour, line.groups[position][at], waits, after)
   prove every lane in 0..width {
     has_orders_of(
       column(after, lane),
@@ -249,7 +210,6 @@ proof fn slot_is_plain(
       plan,
     ) and waits[lane] == waits_for(days.by_lane[lane], line.visits(lane), plan)[slot]
   } by {
-    prove line.visits(lane)[slot] == line.groups[position][at].visit(lane)
     next_is_plain(
       days.by_lane[lane],
       line.visits(lane),
@@ -278,28 +238,11 @@ proof fn next_is_plain(
   claim wait == waits_for(day, visits, plan)[slot]
 
   visit_is_plain(day.after(visits[..slot]), before, plan, visits[slot], wait, after)
-  prove visits[..slot + 1][..slot] == visits[..slot]
-  unfold day.after(visits[..slot + 1])
 }
 
 proof fn none_are_served(counter: ShiftCounter, days: DaysSoFar, line: Line) {
   require counter.is_at(days)
   claim has_served(counter.ends, counter.plan, days, line, 0)
-
-  unfold counter.is_at(days)
-  prove every lane in 0..width {
-    days.by_lane[lane].after(line.visits(lane)[..0]) == days.by_lane[lane]
-  }
-}
-
-proof fn all_are_served(counter: ShiftCounter, days: DaysSoFar, line: Line) {
-  require has_served(counter.ends, counter.plan, days, line, line.size * group_size)
-  claim counter.is_at(days.after(line))
-
-  unfold has_served(counter.ends, counter.plan, days, line, line.size * group_size)
-  prove every lane in 0..width {
-    line.visits(lane)[..line.size * group_size] == line.visits(lane)
-  }
 }
 
 proof fn group_is_tallied(
@@ -315,14 +258,10 @@ proof fn group_is_tallied(
   require every at in 0..group_size { are_waits(waits[at], plan, days, line, first + at) }
   claim has_tallied(tallied, plan, days, line, first + group_size)
 
-  prove are_waits(waits[group_size - 1], plan, days, line, first + group_size - 1)
-  prove first + group_size <= line.size * group_size
   prove every lane in 0..width {
     every at in 0..group_size {
       column(waits, lane)[at] == waits_for(days.by_lane[lane], line.visits(lane), plan)[first + at]
     }
-  } by {
-    unfold are_waits(waits[at], plan, days, line, first + at)
   }
 }
 
@@ -372,24 +311,4 @@ proof fn line_is_tallied(tallied: [[Int]], plan: Plan, days: DaysSoFar, line: Li
     prove tallied[lane] == waits_for(days.by_lane[lane], line.visits(lane), plan)
     lane_is_tallied(days.by_lane[lane], line.visits(lane), plan, patience)
   }
-}
-
-proof fn time_passes(
-  day: DaySoFar,
-  before: [Int],
-  plan: Plan,
-  elapsed: u32,
-  hour: Hour,
-  after: [Int],
-) {
-  require day.can_reach(elapsed, hour), has_orders_of(before, day, plan)
-  require if elapsed == overnight {
-    every end in after { end == 0 }
-  } else {
-    after == before
-  }
-
-  claim has_orders_of(after, day.later(elapsed, hour), plan)
-
-  unfold are_latest(before, ends_of(day.customers, plan), day.hour * seconds_per_hour + day.now)
 }

@@ -1,47 +1,9 @@
 part of shifts
 
-pub proof fn first_room_is(ends: [Int], plan: Plan, from: Int, time: Int) {
-  require from <= time, is_full(ends, plan, from, time), has_room(ends, plan, time)
-  claim first_room(ends, plan, from) == time
-}
-
 pub proof fn serving_one(before: [Customer], next: Customer, plan: Plan) {
   spec start = start_of(before, next, plan)
   claim ends_of(before + [next], plan) == ends_of(before, plan) + [start + next.service]
   claim waits_under(before + [next], plan) == waits_under(before, plan) + [start - next.arrival]
-
-  unfold ends_of(before + [next], plan)
-  waits_stay(before + [next], plan, before.size)
-}
-
-// Later customers don't change earlier ones' ends, or their waits.
-proof fn ends_stay(customers: [Customer], plan: Plan, count: Int) {
-  require 0 <= count <= customers.size
-  decreases customers.size
-  claim ends_of(customers, plan)[..count] == ends_of(customers[..count], plan)
-
-  if count < customers.size { ends_stay(customers[..customers.size - 1], plan, count) }
-}
-
-pub proof fn waits_stay(customers: [Customer], plan: Plan, count: Int) {
-  require 0 <= count <= customers.size
-  claim waits_under(customers, plan)[..count] == waits_under(customers[..count], plan)
-
-  prove every at in 0..count { customers[..count][..at] == customers[..at] }
-}
-
-proof fn stays_full(ends: [Int], all: [Int], plan: Plan, now: Int, next: Int) {
-  require agree_from(ends, all, now), ends.size >= staff_at(plan, now)
-  require 0 <= now, next <= (now / seconds_per_hour + 1) * seconds_per_hour
-  require every end in ends { end >= next }
-  claim is_full(all, plan, now, next)
-
-  prove every time in now..next { not has_room(all, plan, time) } by {
-    at = Instant { time }
-    prove under_way(ends, at.time) == under_way(all, at.time)
-    prove under_way(ends, time) == ends.size
-    prove time / seconds_per_hour == now / seconds_per_hour
-  }
 }
 
 proof fn is_started(before: [Customer], next: Customer, plan: Plan, ends: [Int], now: Int) {
@@ -56,8 +18,6 @@ proof fn is_started(before: [Customer], next: Customer, plan: Plan, ends: [Int],
 
   at = Instant { time: now }
   prove under_way(ends, at.time) == under_way(all, at.time)
-  first_room_is(all, plan, next.arrival, now)
-  serving_one(before, next, plan)
 }
 
 spec fn are_no_later(sooner: [Int], later: [Int]) -> Bool {
@@ -71,8 +31,6 @@ proof fn room_comes_no_later(later: [Int], sooner: [Int], fewer: Plan, more: Pla
   time = first_room(later, fewer, from)
   hour = min(max(time, 0) / seconds_per_hour, max_hours - 1)
   prove staff_at(more, hour * seconds_per_hour) >= staff_at(fewer, hour * seconds_per_hour)
-  prove under_way(sooner, time) <= under_way(later, time)
-  prove has_room(sooner, more, time)
 }
 
 proof fn end_no_later(customers: [Customer], fewer: Plan, more: Plan) {
@@ -84,8 +42,6 @@ proof fn end_no_later(customers: [Customer], fewer: Plan, more: Plan) {
     before = customers[..customers.size - 1]
     end_no_later(before, fewer, more)
     room_comes_no_later(ends_of(before, fewer), ends_of(before, more), fewer, more, last.arrival)
-    unfold ends_of(customers, more)
-    unfold ends_of(customers, fewer)
   }
 }
 
@@ -105,7 +61,6 @@ proof fn starts_agree(before: [Customer], next: Customer, plan: Plan, staff: Sta
 
   free = free_after(before, staff)
   at = Instant { time: min(start_of(before, next, plan), next.arrival + plain.wait_of(next, free)) }
-  prove staff - free_by(free, at.time) == min(under_way(ends_of(before, plan), at.time), staff)
   prove has_room(ends_of(before, plan), plan, at.time) == (free[plain.earliest(free)] <= at.time)
 }
 
@@ -118,16 +73,5 @@ proof fn as_many_are_busy(customers: [Customer], plan: Plan, staff: Staff) {
     before = customers[..customers.size - 1]
     as_many_are_busy(before, plan, staff)
     starts_agree(before, last, plan, staff)
-    serving_one(before, last, plan)
-    prove customers == before + [last]
-    free = free_after(before, staff)
-    prove every at: Instant {
-      at.time < 0
-        or staff - free_by(free_after(customers, staff), at.time)
-          == min(under_way(ends_of(customers, plan), at.time), staff)
-    } by {
-      plain.serving_counts(before, last, staff, at.time)
-      prove (free_by(free, at.time) > 0) == (free[plain.earliest(free)] <= at.time)
-    }
   }
 }

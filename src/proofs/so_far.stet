@@ -43,7 +43,6 @@ proof fn serving_one(day: DaySoFar, free: [Int], staff: Staff, visit: Visit, lim
   claim next.matches(queue.replace_first(free, finish), staff, limit)
   claim queue.wait(free[0], visit) == plain.wait_of(customer, free_after(day.customers, staff))
 
-  unfold day.matches(free, staff, limit)
   first_free_agrees(day, free, staff, limit, visit.arrival)
   after = queue.replace_first(free, finish)
   prove every at: Instant {
@@ -78,7 +77,6 @@ proof fn serving_some(
   claim waits[..came(done)] == day.waits(done, staff)
   claim every at in came(done)..count { waits[at] == max(after[0] - hour_end, 0) }
 
-  unfold queue.after(free, visits, limit, count)
   if count > 0 {
     earlier = visits[..count - 1]
     before = queue.after(free, visits, limit, count - 1)
@@ -86,7 +84,6 @@ proof fn serving_some(
     serving_some(day, free, staff, visits, limit, count - 1)
     serving_one(day.after(earlier), before, staff, visit, limit)
     customers_come_first(day, done)
-    plain.waits_grow(day.after(earlier).customers, customer_of(visit, day.hour), staff)
   }
 }
 
@@ -144,7 +141,6 @@ proof fn come_in_the_hour(day: DaySoFar, visits: [Visit]) {
   decreases visits.size
   claim made_up.came_in(day.after(visits).customers[day.customers.size..], day.hour)
 
-  unfold day.after(visits)
   if visits.size > 0 { come_in_the_hour(day, visits[..visits.size - 1]) }
 }
 
@@ -157,6 +153,5 @@ proof fn answer_grows(before: [Customer], after: [Customer], question: Question,
   claim question.answer_for(after)
     == question.answer_for(before) + if question.hour == hour { later } else { 0 }
 
-  shifts.waits_stay(after, question.plan, before.size)
   made_up.picks_an_hour(question, after, waits, before.size, hour)
 }
