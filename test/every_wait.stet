@@ -1,13 +1,14 @@
 // Compares each of the sample run's sixty million waits with the plain simulation's, and with the
-// same customer's wait under one server fewer. Unlike the tests in src/, this uses the processor's
-// real vector instructions.
+// same customer's wait under one server fewer, and then each wait under three shift plans. Unlike
+// the tests in src/, this uses the processor's real vector instructions.
 import /src/batch { Batch }
-import /src/cafe { Cafe, Order }
+import /src/cafe { Cafe, Order, Plan }
 import /src/made_up { Source }
 import /src/lanes { width }
 import /src/odds { Odds }
 import /src/plain
 import /src/service_table { ServiceTable }
+import /src/shifts
 
 const sample = Cafe {
   hours: [40, 95, 80, 45, 40, 60, 55, 35, 30, 20],
@@ -19,6 +20,12 @@ const sample = Cafe {
 }
 
 const seed = 1
+
+const shift_plans: List<Plan> = [
+  [2, 5, 4, 3, 3, 3, 3, 2, 2, 2],
+  [1, 2, 1, 2, 1, 2, 1, 2, 1, 1],
+  [20, 1, 9, 2, 2, 2, 2, 2, 1, 30],
+]
 
 fn main() -> u8 {
   chances = Odds(sample)
@@ -48,8 +55,30 @@ fn main() -> u8 {
     }
   }
 
-  Console.print("{compared.with_commas()} waits match")
+  if not have_plain_waits(source, shift_plans) { return 1 }
+
+  Console.print("{compared.with_commas()} waits match, as do the shift plans'")
   0
+}
+
+fn have_plain_waits(source: Source, plans: [Plan]) -> Bool {
+  proved require every plan in plans { plan.size > 1 }
+
+  var batch = Batch(plans, 300)
+  for first_day in 0..20_000 by width {
+    by_plan = batch.waits(source, first_day, width)
+    for lane in 0..width {
+      customers = plain.customers_of(source.chances, seed, first_day + lane)
+      for at, plan in plans {
+        if by_plan[at][lane] != shifts.waits(customers, plan) {
+          Log.line("day {first_day + lane} differs from the plain simulation in shift plan {at}")
+          return false
+        }
+      }
+    }
+  }
+
+  true
 }
 
 fn is_any_longer(waits: [Int], before: [Int]) -> Bool {

@@ -41,6 +41,19 @@ compare --customers 100x10 --service 10m,20m --staff 1-100 --days 100
 compare --customers 3600x24 --service 1h --staff 1,1000 --days 17 --seed 18446744073709551615
 compare --customers 3600x24 --service 1s --staff 1,2 --days 17 --too-long 0s
 
+# Six shift plans by the hour, beside an all-day one, and then over a million days.
+cafe="--customers 40,95,80,45,40,60,55,35,30,20 --service 1m:5,2m30s:4,5m:1"
+shifts="2,5,4,3x4,2x3/3x10/3,5,5,3,3,4,3,3,2,2/1,2,1,2,1,2,1,2,1,1/6x10/20,1,9,2x6,30"
+compare $cafe --staff 3 --shifts $shifts --wage 15.50 --by-hour
+"$PROGRAM" $cafe --shifts $shifts --by-hour --days 1000000 > hourly
+"$PROGRAM" $cafe --shifts $shifts --days 1000000 > daily
+[ "$(grep -c ', by the hour$' hourly)" = 6 ]
+head -n 9 hourly | diff daily -
+
+# The longest line under the largest rises and falls.
+compare --customers 3600x24 --service 1h --shifts 1x23,1000/1000,1x23/1000x11,1,1000x12 \
+  --wage 1000000 --by-hour --days 3
+
 code=0
 "$PROGRAM" --customers 50 --service 2m --staff 0 > out 2> err || code=$?
 [ "$code" = 2 ]
