@@ -19,11 +19,54 @@ Staff  Average wait  Waited over 5m
 
 In this café, a third person cuts the average wait from 25 minutes to a little over two.
 
+Three servers keep 16% waiting too long, but `--by-hour` shows that in the third hour it's nearly
+half. `--shifts` tries extra people for just the rush, and `--wage` shows what each plan costs.
+
+    ./cafe-waits --customers 40,95,80,45,40,60,55,35,30,20 --service 1m:5,2m30s:4,5m:1 \
+      --staff 3 --shifts 2,5,4,3x4,2x3 --wage 15.50 --by-hour
+
+```text
+20,000 days of 10 hours, with 500.3 customers a day
+
+        Staff  Average wait  Waited over 5m  Staff hours  Wages a day
+            3      2m 16.5s           16.2%           30       465.00
+2,5,4,3x4,2x3         31.6s            1.5%           29       449.50
+
+Staff 3, by the hour
+Hour  Customers  Staff  Average wait  Waited over 5m
+   1       40.0      3         10.5s            0.1%
+   2       95.0      3      4m 42.7s           37.3%
+   3       80.1      3      6m 32.9s           48.6%
+   4       45.0      3      1m 32.0s           10.1%
+   5       40.1      3         12.0s            0.2%
+   6       60.0      3         42.2s            2.0%
+   7       55.0      3         34.5s            1.4%
+   8       35.0      3          9.1s            0.2%
+   9       30.1      3          4.8s           <0.1%
+  10       20.0      3          1.6s           <0.1%
+
+Staff 2,5,4,3x4,2x3, by the hour
+Hour  Customers  Staff  Average wait  Waited over 5m
+   1       40.0      2      1m 06.9s            5.4%
+   2       95.0      5         15.6s            0.2%
+   3       80.1      4         30.5s            0.9%
+   4       45.0      3         19.9s            0.6%
+   5       40.1      3         11.6s            0.1%
+   6       60.0      3         42.2s            2.0%
+   7       55.0      3         35.3s            1.6%
+   8       35.0      2         56.9s            4.3%
+   9       30.1      2         36.6s            2.1%
+  10       20.0      2         14.5s            0.5%
+```
+
 | Option | Meaning |
 |-|-|
 | `--customers 30,80,45x6` | The customers expected in each hour from opening, which is how you give a morning rush. `45x6` is 45 an hour for six hours. |
 | `--service 1m:3,4m:1` | The typical time for each kind of order, with a weight: here three quick orders for each slow one. One time, such as `2m`, will do. |
-| `--staff 2,3,5` | The numbers of servers to compare. `1-6` is a range. |
+| `--staff 2,3,5` | The numbers of servers to compare, each for the whole day. `1-6` is a range. |
+| `--shifts 2,5,3x6/3x8` | Plans to compare, separated by `/`. Each gives the servers for every hour of the day, written as in `--customers`. This adds the column `Staff hours`. Give `--staff`, `--shifts` or both. |
+| `--wage 15.50` | One server's pay for an hour. This adds the column `Wages a day`, which is the plan's staff hours times the wage. Staying on to finish orders, after a shift or after closing, isn't counted. |
+| `--by-hour` | Adds a table of each plan's hours. Customers belong to the hour in which they arrived, whenever they're served. |
 | `--too-long 5m` | A wait of more than this is too long. The default is 5m. |
 | `--days 20000` | How many days to simulate. The default is 20,000. |
 | `--seed 1` | Another seed gives other days. The default is 1. |
@@ -36,6 +79,11 @@ under half of it, and one in 23 over double (a Rayleigh distribution). At closin
 shuts, and everyone in the line is still served. Nobody gives up, so a plan that can't keep up shows
 waits of hours. Time is kept in whole seconds.
 
+The customer at the front of the line is started at the first second when fewer orders are under way
+than that hour's number of servers. So when the number rises, the newcomers start on the line at once.
+When it falls, idle servers leave first, and then those who finish first. After closing, the last
+hour's number applies until everyone is served.
+
 ## How it works
 Thirty-two days run side by side, one in each 16-bit lane. A short line of their customers is drawn
 and then served under every plan (src/batch.stet), and the batches of days are shared among the cores.
@@ -46,7 +94,10 @@ and then served under every plan (src/batch.stet), and the batches of days are s
 - **Serving** keeps each lane's finishing times in order by minimums and maximums, so the first
   server free is always at hand (src/servers.stet). Times count from the start of the hour, and
   move to 32 bits only for a line that would last over 18 hours (src/counter.stet).
-- **Larger plans are skipped** while a smaller one keeps nobody waiting, since more servers never
+- **A shift plan** keeps the ends of each lane's latest orders in order, in 32 bits. With n servers
+  there's room once the nth latest has ended, and whoever finds none within the hour goes by the next
+  hour's number (src/shift_counter.stet). That's slower than `--staff`, and no shift plan is skipped.
+- **Larger all-day plans are skipped** while a smaller one keeps nobody waiting, since more servers never
   make anyone wait longer.
 
 On four cores of a 2.7 GHz Xeon with AVX-512:
@@ -60,25 +111,32 @@ On four cores of a 2.7 GHz Xeon with AVX-512:
     ./cafe-waits --customers 90,220,260,150,90,130,210,170,90,80,100,110,70,30 \
       --service 30s:4,1m:6,1m30s:5,2m30s:4,4m:2,6m:1 --staff 3-14 --days 1000000
 
-With only AVX2, a long run takes about twice as long.
+Six shift plans for the first café, by the hour, take about 1.2 s for a million days. With only AVX2,
+a long run takes two or three times as long.
 
 ## What's checked
 **Proved,** for any café, plans, days and seed, of a run that finishes:
-- **Both simulations give the same totals,** if the table of service times gives the formula's
+- **Both simulations give the same totals, hour by hour,** if the table of service times gives the formula's
   times. That condition is only tested, and a run that uses no table doesn't need it
   (`the_simulations_agree` in src/planner.stet).
-- **Every wait that the vector code adds up is the plain queue's** for that customer. Finishing times
-  stay in order in 16 bits, in 32, and across the move from one to the other.
+- **Every wait that the vector code adds up is the plain queue's** for that customer, under all-day plans
+  and shift plans. An all-day plan's finishing times stay in order in 16 bits, in 32, and across the move from one to the other.
 - **Skipping is safe.** Nobody would have waited under a skipped plan, and it takes over with the
   smaller plan's finishing times and idle servers.
 - **Each day and each customer is counted once,** and nobody else is, across lines, hours, batches,
   parts and rounds of plans. The sums that wrap give the exact totals, and empty places add nothing.
+- **Each customer is counted in the hour in which they arrived,** and the café's hours add up to the
+  day's totals (`the_hours_add_up_to_the_day` in src/planner.stet). The simulation isn't told about
+  `--by-hour`.
 - **A plan's totals don't depend on the other plans listed,** or on which core plays which days. All
   plans face the same customers, with the same service times.
-- **More servers never make anyone wait longer,** so a larger plan never has a larger total wait, or
-  more customers kept too long.
+- **A plan with at least as many servers in every hour never makes anyone wait longer,** so it never
+  has a larger total wait, or more customers kept too long, in any hour or over the day.
+- **A shift plan that never changes gives just the waits of that `--staff` plan** (`steady_is_all_day`
+  in src/shifts.stet).
 - In the plain queue, customers are served in the order that they came. Each gets one wait, which is
-  never negative and lasts until the first server is free.
+  never negative and lasts until the first second when fewer orders are under way than the plan has
+  servers (`the_line_is_kept` in src/shifts.stet).
 - Each kind of order gets its share of the weights, to within 1 in 65,536. So a kind that's rarer
   than that may never be ordered, or be ordered too often.
 - A printed number's division is rounded to the nearest, and a share shows as 0.0% only for nobody and
@@ -98,10 +156,12 @@ plan's totals. They don't show that a run finishes, or that it never panics.
   no table can give an order of over five hours.
 - The dice and the formulas. Every hourly rate and typical time that the options allow averages what
   was asked for, to within 0.02%, and one server's average wait is what queueing theory predicts.
-- Reading the options, and the rest of printing the table.
+- Reading the options, the staff hours and wages, and the rest of printing the tables.
 - The built program, with the processor's real vector instructions. Each wait of the whole first run
-  above is compared with the plain one's. The printed table is compared on 10,001 days of the station
-  café, at the options' limits, and on one core.
+  above, and of three shift plans for that café, is compared with the plain one's. The printed tables
+  are compared on 10,001 days of the station café, for six shift plans by the hour, at the options'
+  limits, and on one core.
 
 **Checked as it runs:** no finishing time passes 32 bits, or the program stops. It's proved that this
 takes a day of over 238,000 customers, where the busiest day that the options allow expects 86,400.
+For a shift plan, that's proved of the plain queue's times, and not of the vector code's check itself.
