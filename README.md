@@ -116,11 +116,12 @@ a long run takes two or three times as long.
 
 ## What's checked
 **Proved,** for any café, plans, days and seed, of a run that finishes:
-- **Both simulations give the same totals, hour by hour,** if the table of service times gives the formula's
-  times. That condition is only tested, and a run that uses no table doesn't need it
+- **Both simulations give the same totals, hour by hour,** if the table of service times gives
+  the formula's times. That condition is only tested, and a run that uses no table doesn't need it
   (`the_simulations_agree` in src/planner.stet).
 - **Every wait that the vector code adds up is the plain queue's** for that customer, under all-day plans
-  and shift plans. An all-day plan's finishing times stay in order in 16 bits, in 32, and across the move from one to the other.
+  and shift plans. An all-day plan's finishing times stay in order in 16 bits, in 32, and across the
+  move from one to the other.
 - **Skipping is safe.** Nobody would have waited under a skipped plan, and it takes over with the
   smaller plan's finishing times and idle servers.
 - **Each day and each customer is counted once,** and nobody else is, across lines, hours, batches,

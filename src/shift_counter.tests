@@ -1,10 +1,10 @@
-import arrays
 import random
 import ./cafe { Staff, max_hours }
 import ./crowds { crowded_days, crowded_hours, lines_of, totals_of }
 import ./odds { max_service }
 import ./plain { Customer }
 import ./shifts
+import ./totals { Totals }
 import ./watching { Recorder }
 
 fn expect_plain_waits(days: [List<Customer>], plan: Plan, patience: u32, groups: Size) {
@@ -24,7 +24,9 @@ fn expect_plain_waits(days: [List<Customer>], plan: Plan, patience: u32, groups:
   expected = days.map(day => shifts.waits(day, plan))
   expect recorder.waits[0] == expected
   totals = totals_of(days, expected, patience)
-  expect counter.totals.with_customers(arrays.map(totals.hours, hour => hour.customers)) == totals
+  for hour, found in counter.totals.hours {
+    expect found == Totals { ..totals.hours[hour], customers: 0 }
+  }
 }
 
 // The plan may end before the customers do, or go on long after them.
