@@ -1,7 +1,10 @@
 # Notes
 
 ## Open questions
-None.
+- Who serves the customers who are left when a plan's last hour has 0 servers? Any hour may have 0,
+  but the last hour's number applies after closing (rule 4), so they'd wait forever and couldn't be
+  counted (rule 5). For now, the command is refused if that happens to anyone on any of its days, so
+  a plan that passes may be refused with more days or another seed. Should someone stay on instead?
 
 ## Rules that must always hold
 1. Every wait is the one that I'd get by playing that day by itself, with the same seed, whatever
@@ -12,7 +15,8 @@ None.
 4. Customers are served in the order they came. The one at the front of the line is started at the
    first second when fewer orders are under way than that hour's number of servers. An order that
    ends at a second is no longer under way then, and no order is dropped or handed over. After
-   closing, the last hour's number applies.
+   closing, the last hour's number applies. No order is started during an hour with 0 servers, not
+   even one that takes no time.
 5. Everyone who came in is counted once, however long the line gets, and nobody else is. Each is
    counted in the hour in which they arrived, so the hours add up to the day, and `--by-hour` never
    changes the main table.
@@ -24,7 +28,10 @@ None.
 - A day has up to 24 hours, an hour up to 3,600 expected customers, and an order a typical time of
   up to an hour. Anything more is refused. These keep every time inside a 32-bit lane, unless a day
   draws over 238,000 customers, when the command would stop rather than print a wrong table.
-- A plan has 1 to 1,000 servers in each hour, and a run up to a billion days.
+- A `--staff` plan has 1 to 1,000 servers, a shift plan 0 to 1,000 in each hour, and a run up to a
+  billion days.
+- A plan that leaves someone unserved is a mistake on the command line. The message names the first
+  such plan, and no table is printed.
 - A wage is from 0 to 1000000, written as digits, which a point and one or two more digits may
   follow. So `.5`, `15.`, `+15` and one with spaces around it are refused.
 - `Staff hours` is shown only with `--shifts`. `--wage` by itself adds just `Wages a day`.
