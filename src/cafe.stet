@@ -11,18 +11,21 @@ pub const max_typical_seconds = 3600
 // The number of servers behind the counter.
 pub type Staff = Int where 1 <= it <= max_staff
 
+// A shift plan may have nobody there for an hour.
+pub type HourlyStaff = Int where 0 <= it <= max_staff
+
 // An hour of the day, counted from opening time.
 pub type Hour = Int where 0 <= it < max_hours
 
 // The servers in each hour from opening. The last number applies from then on, so a plan with just
-// one has that many servers all day.
-pub type Plan = List<Staff> where 1 <= it.size <= max_hours
+// one has that many servers all day. It's never 0, so every wait comes to an end.
+pub type Plan = List<HourlyStaff> where 1 <= it.size <= max_hours and it[it.size - 1] >= 1
 
 pub fn is_all_day(plan: Plan) -> Bool { plan.size == 1 }
 
 pub fn all_day_plans(levels: [Staff]) -> List<Plan> { levels.map(staff => [staff]) }
 
-pub fn staff_in(plan: Plan, hour: Size) -> Staff { plan[min(hour, plan.size - 1)] }
+pub fn staff_in(plan: Plan, hour: Size) -> HourlyStaff { plan[min(hour, plan.size - 1)] }
 
 pub fn most_staff(plan: Plan) -> Staff { plan.max() else panic("a plan has an hour") }
 

@@ -2,8 +2,8 @@
 import cli
 import time
 import ./cafe {
-  Cafe, HourlyCustomers, Hours, Menu, Order, Plan, Staff, TypicalSeconds, Wage, Weight, Money,
-  max_hours,
+  Cafe, HourlyCustomers, HourlyStaff, Hours, Menu, Order, Plan, Staff, TypicalSeconds, Wage, Weight,
+  Money, max_hours,
 }
 import ./planner { Days, Study }
 import ./report { Extras }
@@ -117,7 +117,7 @@ fn read_plans(text: Str) -> List<Staff> {
 fn read_shifts(text: Str, hours: Size) -> List<Plan> {
   var plans = List<Plan>()
   for plan_text in text.split('/') {
-    var plan = List<Staff>()
+    var plan = List<HourlyStaff>()
     for part in plan_text.split(',') {
       (count, repeats) = read_run(part) else fail Mistake.shifts
       staff = Staff.of(count) else fail Mistake.shifts

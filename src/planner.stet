@@ -54,7 +54,7 @@ const min_customers_for_table = 3_000_000
 pub fn compare(study: Study) -> Results {
   claim are_totals(values_of(result), source_for(study), study.plans, study.patience, 0, study.days)
 
-  var levels = study.plans.filter_map(plan => if is_all_day(plan) { plan[0] } else { none })
+  var levels = study.plans.filter_map(plan => if is_all_day(plan) { Staff(plan[0]) } else { none })
   levels.sort()
   levels.dedup()
   shift_plans = study.plans.filter(plan => not is_all_day(plan))

@@ -1,6 +1,6 @@
 import math { pi }
 import random
-import ./cafe { Order }
+import ./cafe { HourlyStaff, Order }
 import ./cafes { any_cafe }
 
 const small_study = Study {
@@ -101,7 +101,7 @@ test "shift plans get the plain simulation's totals, alone or among others" (
   var rng = random.new(seed), plans = List<Plan>()
   cafe = any_cafe(edit rng)
   for _ in 0..rng.between(1, 4) {
-    var plan = List<Staff>()
+    var plan = List<HourlyStaff>()
     most = [2, 14][rng.below(2)]
     for _ in 0..[1, cafe.hours.size, cafe.hours.size][rng.below(3)] {
       plan.push(rng.between(1, most))

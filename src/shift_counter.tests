@@ -1,5 +1,5 @@
 import random
-import ./cafe { Staff, max_hours }
+import ./cafe { HourlyStaff, max_hours }
 import ./crowds { crowded_days, crowded_hours, lines_of, totals_of }
 import ./odds { max_service }
 import ./plain { Customer }
@@ -31,7 +31,7 @@ fn expect_plain_waits(days: [List<Customer>], plan: Plan, patience: u32, groups:
 
 // The plan may end before the customers do, or go on long after them.
 test "every wait, and each total, is the plain simulation's" (seed: u64, patience: u8) {
-  var rng = random.new(seed), plan = List<Staff>()
+  var rng = random.new(seed), plan = List<HourlyStaff>()
   most = [2, 5, 30][rng.below(3)]
   for _ in 0..rng.between(2, [4, max_hours][rng.below(2)]) { plan.push(rng.between(1, most)) }
   expect_plain_waits(crowded_days(edit rng), plan, patience, rng.between(1, 8))
@@ -45,7 +45,7 @@ test "a start on either side of the hour goes by the right hour's number" {
 }
 
 test "a line that outlasts 16 bits waits through every hour of the day" {
-  var days = List.filled(width, List<Customer>()), plan = List.filled(max_hours, Staff(1))
+  var days = List.filled(width, List<Customer>()), plan = List.filled(max_hours, HourlyStaff(1))
   days[0] = List.filled(40, Customer { arrival: 3599, service: max_service })
   plan[each(1, 12, 22, 23)] = 9
   expect_plain_waits(days, plan, 65_536, 4)

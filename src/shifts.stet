@@ -30,8 +30,8 @@ pub fn waits(customers: [Customer], plan: Plan) -> List<Int> {
       invariant agree_from(ends, all, now) and every end in ends { end > now }
 
       // Nothing changes until an order ends or an hour begins.
-      first_end = ends.min() else panic("every hour has a server")
-      now = min(first_end, (now / seconds_per_hour + 1) * seconds_per_hour)
+      next_hour = (now / seconds_per_hour + 1) * seconds_per_hour
+      now = if ends.min() is some(first_end) { min(first_end, next_hour) } else { next_hour }
       drop_ended(edit ends, now)
     }
 

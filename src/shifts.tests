@@ -1,5 +1,4 @@
 import random
-import ./cafe { Staff }
 
 fn line_of(pairs: [(u32, u32)]) -> List<Customer> {
   pairs.map(((arrival, service)) => Customer { arrival, service })
@@ -31,8 +30,25 @@ test "after closing, the last hour's number applies" {
   expect waits(line_of(List.filled(5, (3600, 10_000))), [4, 2]) == [0, 0, 10_000, 10_000, 20_000]
 }
 
+test "with no servers, not even an order that takes no time is started" {
+  expect waits(line_of([(3599, 0), (3600, 0), (7199, 0), (7200, 0)]), [1, 0, 1]) == [0, 3600, 1, 0]
+}
+
+test "an order is finished during a break, and the line behind it waits until the break is over" {
+  expect waits(line_of([(3000, each(600, 900)), (3100, 50), (5000, 5)]), [1, 0, 1])
+    == [0, 4100, 2250]
+}
+
+test "an order that outlasts a break is still under way after it" {
+  expect waits(line_of([(3000, 5000), (4000, 5)]), [1, 0, 1]) == [0, 4000]
+}
+
+test "a day may begin with several hours of nobody" {
+  expect waits(line_of([(0, 60), (10, 60), (3600, 60)]), [0, 0, 2]) == [7200, 7190, 3660]
+}
+
 // Watches the counter as each second passes, in the ticket's words.
-fn waits_by_the_clock(customers: [Customer], plan: [Staff]) -> List<Int> {
+fn waits_by_the_clock(customers: [Customer], plan: Plan) -> List<Int> {
   var work_left = List<Int>(), waited = List<Int>(), now = 0
   while customers.get(waited.size) is some(next) {
     staff = plan.get(now / 3600) else plan[plan.size - 1]
@@ -61,7 +77,7 @@ fn any_day(edit rng: random.Rng) -> List<Customer> {
 }
 
 fn any_plan(edit rng: random.Rng) -> Plan {
-  [rng.between(1, 5), rng.between(1, 5), rng.between(1, 5)]
+  [rng.between(0, 5), rng.between(0, 5), rng.between(1, 5)]
 }
 
 test "the waits are those seen by watching the clock" (seed: u64) {
