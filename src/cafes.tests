@@ -1,5 +1,5 @@
 import random
-import ./cafe { Cafe, Order }
+import ./cafe { Cafe, HourlyStaff, Order, Plan, Staff }
 
 pub fn any_cafe(edit rng: random.Rng) -> Cafe {
   var hours = List<cafe.HourlyCustomers>(), menu = List<Order>()
@@ -10,4 +10,12 @@ pub fn any_cafe(edit rng: random.Rng) -> Cafe {
   }
 
   Cafe { hours, menu }
+}
+
+pub fn any_plan(edit rng: random.Rng, hours: Int, most: Staff) -> Plan {
+  var plan = List<HourlyStaff>()
+  least = rng.below(2)
+  for _ in 1..hours { plan.push(rng.between(least, most)) }
+  plan.push(rng.between(1, most))
+  plan
 }

@@ -1,7 +1,7 @@
 import math { pi }
 import random
-import ./cafe { HourlyStaff, Order }
-import ./cafes { any_cafe }
+import ./cafe { Order }
+import ./cafes { any_cafe, any_plan }
 
 const small_study = Study {
   cafe: Cafe { hours: [40, 10], menu: [Order { seconds: 120, weight: 1 }] },
@@ -101,13 +101,9 @@ test "shift plans get the plain simulation's totals, alone or among others" (
   var rng = random.new(seed), plans = List<Plan>()
   cafe = any_cafe(edit rng)
   for _ in 0..rng.between(1, 4) {
-    var plan = List<HourlyStaff>()
     most = [2, 14][rng.below(2)]
-    for _ in 0..[1, cafe.hours.size, cafe.hours.size][rng.below(3)] {
-      plan.push(rng.between(1, most))
-    }
-
-    plans.push(plan)
+    hours = [1, cafe.hours.size, cafe.hours.size][rng.below(3)]
+    plans.push(any_plan(edit rng, hours, most))
   }
 
   study = Study { cafe, plans, patience, days: rng.between(1, 4), seed }

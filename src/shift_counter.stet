@@ -139,7 +139,7 @@ inline fn serve_slot(edit ends: [WideRow], plan: Plan, hour: Hour, slot: Slot) -
   claim ends.size == old ends.size and is_served(old ends, plan, hour, slot, result, ends)
 
   var arrival = wide_zeros, start = wide_zeros, waits = wide_zeros, end = wide_zeros
-  room = ends[staff_in(plan, hour) - 1]
+  room = room_in(ends, plan, hour)
   for lane in 0..width {
     arrival[lane] = u32(hour * seconds_per_hour) + u32(slot.arrival[lane])
     start[lane] = if slot.arrival[lane] < hour_end { max(arrival[lane], room[lane]) } else { 0 }
@@ -159,6 +159,12 @@ inline fn serve_slot(edit ends: [WideRow], plan: Plan, hour: Hour, slot: Slot) -
   waits
 }
 
+// When there's room, going by this hour's number. With no servers, there's none before it's over.
+inline fn room_in(ends: [WideRow], plan: Plan, hour: Size) -> WideRow {
+  staff = staff_in(plan, hour)
+  if staff == 0 { [u32((hour + 1) * seconds_per_hour); width] } else { ends[staff - 1] }
+}
+
 // Whoever finds no room before an hour is over has to go by the next hour's number.
 inline fn put_off(edit start: WideRow, ends: [WideRow], plan: Plan, hour: Hour) {
   proved require fits(plan, ends.size)
@@ -174,7 +180,7 @@ inline fn put_off(edit start: WideRow, ends: [WideRow], plan: Plan, hour: Hour) 
 
     begins = u32(next * seconds_per_hour)
     if not in_any_lane(lane => start[lane] >= begins) { break }
-    room = ends[plan[next] - 1]
+    room = room_in(ends, plan, next)
     for lane in 0..width {
       start[lane] = if start[lane] >= begins { max(begins, room[lane]) } else { start[lane] }
     }

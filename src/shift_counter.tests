@@ -1,5 +1,6 @@
 import random
 import ./cafe { HourlyStaff, max_hours }
+import ./cafes { any_plan }
 import ./crowds { crowded_days, crowded_hours, lines_of, totals_of }
 import ./odds { max_service }
 import ./plain { Customer }
@@ -31,9 +32,10 @@ fn expect_plain_waits(days: [List<Customer>], plan: Plan, patience: u32, groups:
 
 // The plan may end before the customers do, or go on long after them.
 test "every wait, and each total, is the plain simulation's" (seed: u64, patience: u8) {
-  var rng = random.new(seed), plan = List<HourlyStaff>()
+  var rng = random.new(seed)
   most = [2, 5, 30][rng.below(3)]
-  for _ in 0..rng.between(2, [4, max_hours][rng.below(2)]) { plan.push(rng.between(1, most)) }
+  hours = rng.between(2, [4, max_hours][rng.below(2)])
+  plan = any_plan(edit rng, hours, most)
   expect_plain_waits(crowded_days(edit rng), plan, patience, rng.between(1, 8))
 }
 
@@ -42,6 +44,14 @@ test "a start on either side of the hour goes by the right hour's number" {
   var days = List.filled(width, List<Customer>())
   days[width - 1] = [end, 9000, 0, 5, 5].map(service => Customer { arrival: 0, service })
   expect_plain_waits(days, [2, each(1, 3), each(1, 3)], 3600, 1)
+}
+
+test "nobody is started in an hour with no servers, from its first second to its last" {
+  arrival = u32(each(0, 3599, 3600, 7199, 7200))
+  var days = List.filled(width, List<Customer>())
+  days[width - 1] =
+    [0, u32(each(1, 3601, 9000)), 0, 5].map(service => Customer { arrival, service })
+  expect_plain_waits(days, [each(0, 1), 0, each(0, 1), 9], 3600, 1)
 }
 
 test "a line that outlasts 16 bits waits through every hour of the day" {
