@@ -17,9 +17,23 @@ pub type HourlyStaff = Int where 0 <= it <= max_staff
 // An hour of the day, counted from opening time.
 pub type Hour = Int where 0 <= it < max_hours
 
+// If a day ends with nobody on the counter, whoever is left is never served. To find them, its plan
+// has a server come at this hour. So they wait for over a day, as nobody else under that plan can.
+pub const rescue_hour = 2 * max_hours
+
 // The servers in each hour from opening. The last number applies from then on, so a plan with just
 // one has that many servers all day. It's never 0, so every wait comes to an end.
-pub type Plan = List<HourlyStaff> where 1 <= it.size <= max_hours and it[it.size - 1] >= 1
+pub type Plan = List<HourlyStaff> where 1 <= it.size <= rescue_hour + 1 and it[it.size - 1] >= 1
+
+// The servers in each of the café's hours.
+pub type Rota = List<HourlyStaff> where 1 <= it.size <= max_hours
+
+pub fn plan_for(take rota: Rota) -> Plan {
+  if rota[rota.size - 1] > 0 { return rota }
+  rota + List.filled(rescue_hour - rota.size, HourlyStaff(0)) + [1]
+}
+
+pub fn ends_with_nobody(plan: Plan) -> Bool { plan.size > rescue_hour }
 
 pub fn is_all_day(plan: Plan) -> Bool { plan.size == 1 }
 

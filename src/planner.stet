@@ -51,6 +51,8 @@ const max_servers_together = 2000
 // it saves.
 const min_customers_for_table = 3_000_000
 
+const longest_day: u32 = max_hours * seconds_per_hour
+
 pub fn compare(study: Study) -> Results {
   claim are_totals(values_of(result), source_for(study), study.plans, study.patience, 0, study.days)
 
@@ -259,6 +261,27 @@ fn add_day(
     )
     first = end
   }
+}
+
+pub fn play(study: Study, is_plain: Bool) -> Results {
+  if is_plain { compare_plainly(study) } else { compare(study) }
+}
+
+// Finds a plan that leaves someone unserved, and so has no true totals. One batch of days is tried
+// first, so that a long run is usually refused at once.
+pub fn plan_that_strands(study: Study, is_plain: Bool) -> Plan? {
+  for plan in study.plans {
+    if not cafe.ends_with_nobody(plan) { continue }
+    if strands_anyone(study, plan, min(width, study.days), is_plain) { return plan }
+    if strands_anyone(study, plan, study.days, is_plain) { return plan }
+  }
+
+  none
+}
+
+fn strands_anyone(study: Study, plan: Plan, days: Days, is_plain: Bool) -> Bool {
+  trial = Study { cafe: study.cafe, plans: [plan], patience: longest_day, days, seed: study.seed }
+  play(trial, is_plain)[0].whole_day().kept_too_long > 0
 }
 
 // The table of service times is the one part of `compare` that's only tested.

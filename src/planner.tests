@@ -128,3 +128,40 @@ test "shift plans are still played when nobody waits under the large all-day one
   study = Study { ..small_study, plans, days: 2 }
   expect compare(study) == compare_plainly(study)
 }
+
+test "a plan that ends with nobody strands those who come in its last hour" {
+  closed = cafe.plan_for([1000, 0])
+  study = Study { ..small_study, plans: [[1], [0, 1], closed, cafe.plan_for([0, 0])] }
+  expect plan_that_strands(study, each(false, true)) == closed
+}
+
+test "it strands those who are still in the line, though nobody else comes" {
+  (enough, too_few) = (cafe.plan_for([9, 9, 0]), cafe.plan_for([1, 1, 0]))
+  var study = Study { ..small_study, plans: [enough, too_few] }
+  study.cafe.hours = [90, 0, 0]
+  expect plan_that_strands(study, each(false, true)) == too_few
+}
+
+test "a customer who is served isn't stranded, however long the wait" {
+  menu = [Order { seconds: 3600, weight: 1 }]
+  plans: List<Plan> = [[1], [0, 1], cafe.plan_for(List.filled(22, 0) + [1000, 0])]
+  study = Study { ..small_study, cafe: Cafe { hours: [90] + List.filled(23, 0), menu }, plans }
+  expect plan_that_strands(study, each(false, true)) is none
+}
+
+// The last hour has nobody, so the stranded are those whom the hour before it didn't get to.
+test "one customer on one day is enough, and only the days asked for count" {
+  var study = Study { ..small_study, plans: [cafe.plan_for([1, 1, 0])] }
+  study.cafe.hours = [40, 0, 0]
+  first = List
+      .filled_by(1000, day => plain.customers_of(Odds(study.cafe), 1, day))
+      .find_where(day => {
+        day[day.size - 1].arrival + plain.waits(day, 1)[day.size - 1] >= 7200
+      })
+    else panic("some day's line lasts that long")
+  expect first > width
+
+  is_plain = each(false, true)
+  expect plan_that_strands(Study { ..study, days: first }, is_plain) is none
+  expect plan_that_strands(Study { ..study, days: first + 1 }, is_plain) == study.plans[0]
+}
