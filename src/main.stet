@@ -3,6 +3,7 @@
 // Exits with 2 for a mistake on the command line, and with 1 if the table couldn't be written.
 import cli
 import io
+import system
 import ./options { Options }
 import ./planner
 import ./report
@@ -13,7 +14,12 @@ fn main() -> u8 {
     return cli.report(cli.invalid("cafe-waits", mistake.message))
   }
 
-  results = if given.plain { planner.compare_plainly(study) } else { planner.compare(study) }
+  if planner.plan_that_strands(study, given.plain) is some(plan) {
+    message = system.unquoted_line(report.stranded_message(study, plan))
+    return cli.report(cli.invalid("cafe-waits", message))
+  }
+
+  results = planner.play(study, given.plain)
   text = report.text(study, results, extras)
   io.with_stdout(add => add(text)) catch e {
     return io.report(1, "cafe-waits: output was lost: {e}")

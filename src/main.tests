@@ -176,8 +176,143 @@ test "bad or missing plans name their option" with scenarios {
       == refusal("--staff or --shifts is needed")
     expect run_command("--customers 40,95,80 --service 2m --shifts 2,4,3/2,4")
       == refusal("--shifts takes plans with just as many hours as --customers")
-    expect run_command("--customers 40,0,80 --service 2m --shifts 2,0,3") == refusal(
-      "--shifts takes whole numbers from 1 to 1000, with / between plans, as in 2,5,3x6/3x8"
+    expect run_command("--customers 40,0,80 --service 2m --shifts 2,0,{each(1001, -1)}") == refusal(
+      "--shifts takes whole numbers from 0 to 1000, with / between plans, as in 2,5,3x6/3x8"
     )
+    expect run_command("--customers 40,0,80 --service 2m --staff 0")
+      == refusal("--staff takes whole numbers or rising ranges from 1 to 1000, as in 2,3,5 or 1-6")
+  })
+}
+
+test "hours with no servers cost no wages" with scenarios {
+  with_tool(() => {
+    options = "--customers 60,90,40,0x2,50,70 --service 1m:5,2m30s:4,5m:1"
+    expected = """
+      500 days of 7 hours, with 310.5 customers a day
+
+              Staff  Average wait  Waited over 5m  Staff hours  Wages a day
+                  3      1m 43.3s           11.3%           21       325.50
+      3,4,3,0,0,3,3         46.3s            2.4%           16       248.00
+      3,4,3,1,1,3,3         43.7s            2.4%           18       279.00
+
+      """
+    expect_table(
+      "{options} --staff 3 --shifts 3,4,3,0x2,3,3/3,4,3,1x2,3,3 --wage 15.50 --days 500",
+      expected,
+    )
+  })
+}
+
+test "a kiosk's lunch break shows in its hours" with scenarios {
+  with_tool(() => {
+    options = "--customers 15,20,6,15 --service 2m"
+    expected = """
+      200 days of 4 hours, with 56.0 customers a day
+
+        Staff  Average wait  Waited over 5m  Staff hours
+      1,1,0,1      7m 36.2s           28.4%            3
+
+      Staff 1,1,0,1, by the hour
+      Hour  Customers  Staff  Average wait  Waited over 5m
+         1       15.1      1      1m 07.8s            4.9%
+         2       19.7      1      4m 25.2s           16.2%
+         3        6.3      0     38m 28.5s           99.5%
+         4       14.9      1      5m 14.3s           38.2%
+
+      """
+    expect_table("{options} --shifts 1,1,0,1 --by-hour --days 200", expected)
+  })
+}
+
+test "a day may begin with nobody on the counter" with scenarios {
+  with_tool(() => {
+    options = "--customers 5,0,10,40 --service 90s"
+    expected = """
+      33 days of 4 hours, with 57.1 customers a day
+
+           Staff  Average wait  Waited over 5m  Staff hours
+           0x3,2     23m 20.0s           45.0%            2
+      0,1,0,1000      8m 53.2s           26.3%        1,001
+         1,0,0,9      5m 35.6s           17.1%           10
+
+      """
+    expect_table("{options} --shifts 0,0,0,2/0,1,0,1000/1,0x2,9 --days 33 --seed 9", expected)
+  })
+}
+
+test "long orders run through a break" with scenarios {
+  with_tool(() => {
+    options = "--customers 6,3,0 --service 40m"
+    expected = """
+      1 day of 3 hours, with 11.0 customers a day
+
+      Staff  Average wait  Waited over 30m  Staff hours
+      3,0,2     46m 31.3s            54.5%            5
+      3,0,1  1h 19m 06.6s            54.5%            4
+
+      Staff 3,0,2, by the hour
+      Hour  Customers  Staff  Average wait  Waited over 30m
+         1        9.0      3     37m 49.8s            44.4%
+         2        2.0      0  1h 25m 38.0s           100.0%
+         3        0.0      2             -                -
+
+      Staff 3,0,1, by the hour
+      Hour  Customers  Staff  Average wait  Waited over 30m
+         1        9.0      3     52m 13.1s            44.4%
+         2        2.0      0  3h 20m 07.5s           100.0%
+         3        0.0      1             -                -
+
+      """
+    expect_table(
+      "{options} --shifts 3,0,2/3,0,1 --too-long 30m --days 1 --seed 4 --by-hour",
+      expected,
+    )
+  })
+}
+
+test "orders that take no time wait out a break too" with scenarios {
+  with_tool(() => {
+    options = "--customers 300,300,300 --service 1s"
+    expected = """
+      65 days of 3 hours, with 901.2 customers a day
+
+      Staff  Average wait  Waited over 0s  Staff hours
+      2,0,2     10m 34.8s           35.2%            4
+
+      Staff 2,0,2, by the hour
+      Hour  Customers  Staff  Average wait  Waited over 0s
+         1      298.8      2          0.0s            0.1%
+         2      303.4      0     31m 22.2s          100.0%
+         3      299.0      2          3.5s            4.5%
+
+      """
+    expect_table("{options} --shifts 2,0,2 --too-long 0s --days 65 --by-hour", expected)
+  })
+}
+
+test "a plan that would never serve someone is refused, by name" with scenarios {
+  with_tool(() => {
+    (options, plan) = each(
+      ("--customers 40,40 --staff 3 --shifts 3,3/3,0", "3,0"),
+      ("--customers 90,0,0 --shifts 1,0x2", "1,0,0"),
+      ("--customers 9x24 --shifts 0x24", "0x24"),
+      ("--customers 9 --shifts 0", "0"),
+    )
+    expect run_command("{options} --service 2m --days 1000000000{each("", " --plain")}")
+      == refusal("--shifts {plan} never serves some customers, as its last hour has no servers")
+  })
+}
+
+test "the last hours may have no servers if everyone has been started by then" with scenarios {
+  with_tool(() => {
+    expected = """
+      1 day of 5 hours, with 11.0 customers a day
+
+          Staff  Average wait  Waited over 5m  Staff hours
+      11,11,0x3          0.0s            0.0%           22
+
+      """
+    expect_table("--customers 6,3,0x3 --service 40m --shifts 11,11,0x3 --days 1 --seed 4", expected)
+    expect_table("--customers 0 --service 2m --shifts 0 --days 5", "No customers came in 5 days.\n")
   })
 }

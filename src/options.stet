@@ -37,7 +37,7 @@ pub table Mistake | message: LogLine {
   service         | "--service takes times in whole seconds from 1s to 1h, as in 90s or 1m:3,4m:1"
   weight          | "--service takes weights that are whole numbers from 1 to 4294967295, as in 1m:3,4m:1"
   staff           | "--staff takes whole numbers or rising ranges from 1 to 1000, as in 2,3,5 or 1-6"
-  shifts          | "--shifts takes whole numbers from 1 to 1000, with / between plans, as in 2,5,3x6/3x8"
+  shifts          | "--shifts takes whole numbers from 0 to 1000, with / between plans, as in 2,5,3x6/3x8"
   shift_hours     | "--shifts takes plans with just as many hours as --customers"
   no_plans        | "--staff or --shifts is needed"
   wage            | "--wage takes an amount from 0 to 1000000 with up to two decimals, as in 15.50"
@@ -120,13 +120,13 @@ fn read_shifts(text: Str, hours: Size) -> List<Plan> {
     var plan = List<HourlyStaff>()
     for part in plan_text.split(',') {
       (count, repeats) = read_run(part) else fail Mistake.shifts
-      staff = Staff.of(count) else fail Mistake.shifts
+      staff = HourlyStaff.of(count) else fail Mistake.shifts
       if repeats > hours - plan.size { fail Mistake.shift_hours }
       plan.grow_by(repeats, staff)
     }
 
     if plan.size < hours { fail Mistake.shift_hours }
-    plans.push(plan)
+    plans.push(cafe.plan_for(plan))
   }
 
   plans

@@ -77,12 +77,13 @@ test "a wage is digits with up to two decimals, and at most a million" {
 test read_shifts {
   "7", 1             => [[7]]
   "2, 5,4/1000x3", 3 => [[2, 5, 4], [1000, 1000, 1000]]
+  "2,0,3/0x2,1", 3   => [[2, 0, 3], [0, 0, 1]]
   "1x2,3x1/1,1,3", 3 => [[1, 1, 3], [1, 1, 3]]
 }
 
 test "shifts that can't be read are refused" {
   expect read_shifts(
-    each("", "2,2/", "/2,2", "2,", "2,0", "1001,2", "2x0,2,2", "2x", "1-2", "2,-1", "2x1x2"),
+    each("", "2,2/", "/2,2", "2,", "1001,2", "2x0,2,2", "0x0,2,2", "2x", "1-2", "2,-1", "2x1x2"),
     2,
   ) fails :shifts
 }

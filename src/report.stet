@@ -1,6 +1,6 @@
 // The text that the command prints. It's all worked out in whole numbers, rounding halves up.
 import unicode
-import ./cafe { Money, Plan, Wage, staff_in }
+import ./cafe { HourlyStaff, Money, Plan, Wage, staff_in }
 import ./planner { Study }
 import ./totals { HourlyTotals, Totals }
 
@@ -20,11 +20,16 @@ pub fn text(study: Study, results: [Frozen<HourlyTotals>], extras: Extras = Extr
   out.add(main_table(study, results, extras))
   if extras.by_hour {
     for at, plan in study.plans {
-      out.add("\nStaff {plan_text(plan)}, by the hour\n{hourly_table(study, plan, results[at])}")
+      name = plan_name(study, plan)
+      out.add("\nStaff {name}, by the hour\n{hourly_table(study, plan, results[at])}")
     }
   }
 
   out
+}
+
+pub fn stranded_message(study: Study, plan: Plan) -> Text {
+  "--shifts {plan_name(study, plan)} never serves some customers, as its last hour has no servers"
 }
 
 fn main_table(study: Study, results: [Frozen<HourlyTotals>], extras: Extras) -> Text {
@@ -34,7 +39,7 @@ fn main_table(study: Study, results: [Frozen<HourlyTotals>], extras: Extras) -> 
 
   var rows: List<List<Text>> = [titles]
   for at, plan in study.plans {
-    var row = wait_cells([plan_text(plan)], results[at].whole_day())
+    var row = wait_cells([plan_name(study, plan)], results[at].whole_day())
     hours = staff_hours(plan, study.cafe.hours.size)
     if extras.staff_hours { row.push(hours.with_commas()) }
     if extras.wage is some(wage) { row.push(wages_text(wage, hours)) }
@@ -67,8 +72,12 @@ fn wait_cells(take start: List<Text>, totals: Totals) -> List<Text> {
 
 fn table_text(rows: [List<Text>]) -> Text { unicode.format_table(rows, rows[0].map(_ => :right)) }
 
+fn plan_name(study: Study, plan: Plan) -> Text {
+  plan_text(plan.first_items(study.cafe.hours.size))
+}
+
 // Shows a plan hour by hour, with three or more equal hours joined, as in "3,5,5,2x7".
-fn plan_text(plan: Plan) -> Text {
+fn plan_text(plan: [HourlyStaff]) -> Text {
   var parts = List<Text>()
   for run in plan.chunks_by(staff => staff) {
     if run.size >= 3 {
