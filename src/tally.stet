@@ -25,11 +25,13 @@ pub spec fn Findings.allow(self, waits: [Int], patience: Int) -> Bool {
 // line has at most 256 slots, the low bytes add up to under 2^16, so those two give the true sum.
 // `high_bytes` and `too_long` are only kept if a smaller plan hasn't ruled out the need for them.
 pub type Tally {
-  pub readonly patience: u16,
-  pub readonly possible: Findings,
+  // The rows come first, so that none lies across a cache line or a page, which is slow to write.
   sums: Row = zeros,
   high_bytes: Row = zeros,
   too_long: Row = zeros,
+
+  pub readonly patience: u16,
+  pub readonly possible: Findings,
   pub readonly added: ProofOnly<Added>,
 }
   claim @added.by_lane.size == width
