@@ -1,5 +1,5 @@
 // Compares each of the sample run's sixty million waits with the plain simulation's, and with the
-// same customer's wait under one server fewer, and then each wait under three shift plans. Unlike
+// same customer's wait under one server fewer, and then each wait under four shift plans. Unlike
 // the tests in src/, this uses the processor's real vector instructions.
 import /src/batch { Batch }
 import /src/cafe { Cafe, Order, Plan }
@@ -25,6 +25,7 @@ const shift_plans: List<Plan> = [
   [2, 5, 4, 3, 3, 3, 3, 2, 2, 2],
   [1, 2, 1, 2, 1, 2, 1, 2, 1, 1],
   [20, 1, 9, 2, 2, 2, 2, 2, 1, 30],
+  [0, 5, 4, 0, 0, 9, 3, 2, 0, 2],
 ]
 
 fn main() -> u8 {

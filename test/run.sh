@@ -54,6 +54,19 @@ head -n 9 hourly | diff daily -
 compare --customers 3600x24 --service 1h --shifts 1x23,1000/1000,1x23/1000x11,1,1000x12 \
   --wage 1000000 --by-hour --days 3
 
+# Hours with no servers, and the longest line behind them.
+compare $cafe --shifts 3,5,4,0x2,3x5/0x9,1/0,9,0,9,0,9,0,9,0,1 --wage 15.50 --by-hour --days 2001
+compare --customers 3600x24 --service 1h --shifts 0x23,1/0x23,1000/1000x11,0x12,1 --by-hour --days 3
+
+# A plan may end with no servers, until the first day on which that leaves someone unserved.
+kiosk="--customers 40,0,0 --service 2m --shifts 1,1,0"
+compare $kiosk --by-hour --days 33
+code=0
+"$PROGRAM" $kiosk > out 2> err || code=$?
+[ "$code" = 2 ]
+[ ! -s out ]
+grep -q -- '--shifts 1,1,0 never serves' err
+
 code=0
 "$PROGRAM" --customers 50 --service 2m --staff 0 > out 2> err || code=$?
 [ "$code" = 2 ]
