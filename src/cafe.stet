@@ -29,6 +29,10 @@ pub type Plan = List<HourlyStaff> where 1 <= it.size <= rescue_hour + 1 and it[i
 pub type Rota = List<HourlyStaff> where 1 <= it.size <= max_hours
 
 pub fn plan_for(take rota: Rota) -> Plan {
+  claim ends_with_nobody(result) == (rota[rota.size - 1] == 0)
+  claim every hour in 0..rescue_hour { staff_in(result, hour) == rota[min(hour, rota.size - 1)] }
+  claim staff_in(result, rescue_hour) == max(rota[rota.size - 1], 1)
+
   if rota[rota.size - 1] > 0 { return rota }
   rota + List.filled(rescue_hour - rota.size, HourlyStaff(0)) + [1]
 }

@@ -3,7 +3,9 @@ part proofs/planner
 
 import parallel
 import ./batch { Batch, are_in_playing_order }
-import ./cafe { Cafe, Hour, Plan, Staff, max_hours, all_day_plans, is_all_day, seconds_per_hour }
+import ./cafe {
+  Cafe, Hour, Plan, Rota, Staff, max_hours, all_day_plans, is_all_day, seconds_per_hour,
+}
 import ./made_up { Question, Source }
 import ./lanes { width }
 import ./odds { Odds }
@@ -270,6 +272,19 @@ pub fn play(study: Study, is_plain: Bool) -> Results {
 // Finds a plan that leaves someone unserved, and so has no true totals. One batch of days is tried
 // first, so that a long run is usually refused at once.
 pub fn plan_that_strands(study: Study, is_plain: Bool) -> Plan? {
+  spec source = source_of(study, study.days, is_plain)
+  spec first_days = min(width, study.days)
+
+  claim result is not none or every plan in study.plans {
+    not (cafe.ends_with_nobody(plan) and has_wait_over_a_day(source, plan, study.days))
+  }
+
+  claim if result is some(plan) { study.plans.has(plan) and cafe.ends_with_nobody(plan) }
+  claim if result is some(plan) {
+    has_wait_over_a_day(source, plan, study.days)
+      or has_wait_over_a_day(source_of(study, first_days, is_plain), plan, first_days)
+  }
+
   for plan in study.plans {
     if not cafe.ends_with_nobody(plan) { continue }
     if strands_anyone(study, plan, min(width, study.days), is_plain) { return plan }
@@ -280,8 +295,57 @@ pub fn plan_that_strands(study: Study, is_plain: Bool) -> Plan? {
 }
 
 fn strands_anyone(study: Study, plan: Plan, days: Days, is_plain: Bool) -> Bool {
+  claim result == has_wait_over_a_day(source_of(study, days, is_plain), plan, days)
+
   trial = Study { cafe: study.cafe, plans: [plan], patience: longest_day, days, seed: study.seed }
-  play(trial, is_plain)[0].whole_day().kept_too_long > 0
+  results = play(trial, is_plain)
+  day = results[0].whole_day()
+  proof day_has_outcome(
+    source_of(study, days, is_plain),
+    results[0].value,
+    day,
+    plan,
+    longest_day,
+    days,
+  )
+  day.kept_too_long > 0
+}
+
+// Where `play` gets the customers for a run of this many days.
+spec fn source_of(study: Study, days: Days, is_plain: Bool) -> Source {
+  if is_plain {
+    return Source { chances: Odds(study.cafe), seed: study.seed }
+  }
+
+  source_for(Study { ..study, days })
+}
+
+spec fn has_wait_over_a_day(source: Source, plan: Plan, days: Int) -> Bool {
+  source.total(Question { plan, hour: none, measure: :kept_too_long, patience: longest_day }, days)
+    > 0
+}
+
+// If a day ends with nobody, someone waits over a day just when someone isn't started by closing.
+pub proof fn only_the_stranded_wait_a_day(source: Source, rota: Rota, plan: Plan, days: Int) {
+  require rota[rota.size - 1] == 0, plan == cafe.plan_for(rota)
+  require source.chances.mean_gaps.size == rota.size, days >= 0
+  decreases days
+  claim has_wait_over_a_day(source, plan, days) == any day in 0..days {
+    is_anyone_left(source.customers(day), plan, rota.size * seconds_per_hour)
+  }
+
+  if days > 0 {
+    only_the_stranded_wait_a_day(source, rota, plan, days - 1)
+    days_are_no_worse(source, plan, plan, none, longest_day, days - 1)
+    made_up.customers_are_in_order(source, days - 1, rota.size)
+    the_left_wait_a_day(source.customers(days - 1), plan, rota.size)
+  }
+}
+
+spec fn is_anyone_left(customers: [Customer], plan: Plan, closing: Int) -> Bool {
+  any at in 0..customers.size {
+    customers[at].arrival + shifts.waits_under(customers, plan)[at] >= closing
+  }
 }
 
 // The table of service times is the one part of `compare` that's only tested.

@@ -2,7 +2,7 @@
 // says what every wait should be, so keep it obvious and not fast.
 part proofs/shifts
 
-import ./cafe { Plan, Staff, max_hours, seconds_per_hour, staff_in }
+import ./cafe { Plan, Rota, Staff, max_hours, rescue_hour, seconds_per_hour, staff_in }
 import ./odds { max_service }
 import ./plain { Customer, free_after, free_by, waits_of }
 import ./queue { Instant }
@@ -89,7 +89,7 @@ spec fn latest(ends: [Int]) -> Int {
 pub spec fn first_room(ends: [Int], plan: Plan, from: Int) -> Int {
   opaque
 
-  decreases latest(ends) - from
+  decreases max(latest(ends), plan.size * seconds_per_hour) - from
   claim result >= from and has_room(ends, plan, result) and is_full(ends, plan, from, result)
 
   if has_room(ends, plan, from) { from } else { first_room(ends, plan, from + 1) }
@@ -127,7 +127,7 @@ pub spec fn waits_under(customers: [Customer], plan: Plan) -> [Int] {
 
 // `more` has at least as many servers as `fewer` in every hour.
 pub spec fn covers(more: Plan, fewer: Plan) -> Bool {
-  every hour in 0..max_hours {
+  every hour in 0..rescue_hour + 1 {
     staff_at(more, hour * seconds_per_hour) >= staff_at(fewer, hour * seconds_per_hour)
   }
 }
@@ -141,6 +141,19 @@ pub proof fn the_line_is_kept(customers: [Customer], plan: Plan, earlier: Size, 
   spec start = customers[at].arrival + waits_under(customers, plan)[at]
   claim has_room(ends, plan, start) and is_full(ends, plan, customers[at].arrival, start)
   claim customers[earlier].arrival + waits_under(customers, plan)[earlier] <= start
+}
+
+pub proof fn nobody_is_started_without_servers(customers: [Customer], plan: Plan, hour: Size) {
+  require hour < plan.size, plan[hour] == 0
+  claim every at, customer in customers {
+    (customer.arrival + waits_under(customers, plan)[at]) / seconds_per_hour != hour
+  }
+}
+
+// What `plan_for` adds after closing doesn't change which plan is the larger.
+pub proof fn a_larger_rota_covers(more: Rota, fewer: Rota) {
+  require more.size == fewer.size, every hour in 0..more.size { more[hour] >= fewer[hour] }
+  claim covers(cafe.plan_for(more), cafe.plan_for(fewer))
 }
 
 pub proof fn more_staff_never_lengthens_a_wait(customers: [Customer], fewer: Plan, more: Plan) {
@@ -181,7 +194,7 @@ pub proof fn steady_is_all_day(customers: [Customer], plan: Plan, staff: Staff) 
 // No order ends later than closing time and all of the day's orders put end to end. So it takes
 // over 238,000 customers for one to pass 32 bits.
 pub proof fn ends_are_bounded(customers: [Customer], plan: Plan) {
-  spec closing = max_hours * seconds_per_hour
+  spec closing = max(max_hours, plan.size) * seconds_per_hour
 
   require every customer in customers {
     customer.arrival <= closing and customer.service <= max_service

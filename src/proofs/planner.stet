@@ -309,3 +309,19 @@ proof fn counts_an_hour(
     )
   }
 }
+
+proof fn the_left_wait_a_day(customers: [Customer], plan: Plan, hours: Int) {
+  spec closing = hours * seconds_per_hour
+
+  require 1 <= hours <= max_hours, made_up.arrive_in_order(customers, 0, closing)
+  require plan.size > cafe.rescue_hour, every hour in hours..cafe.rescue_hour { plan[hour] == 0 }
+
+  spec question = Question { plan, hour: none, measure: :kept_too_long, patience: longest_day }
+  claim question.answer_for(customers) >= 0
+  claim (question.answer_for(customers) > 0) == is_anyone_left(customers, plan, closing)
+
+  waits = shifts.waits_under(customers, plan)
+  prove every at in 0..customers.size {
+    (waits[at] > longest_day) == (customers[at].arrival + waits[at] >= closing)
+  }
+}

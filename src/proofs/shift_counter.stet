@@ -1,19 +1,30 @@
 part of shift_counter
 
+// A plan may go on after the longest day.
+type PlanHour = Int where 0 <= it <= cafe.rescue_hour
+
+// One lane of `room_in`.
+spec fn room_for(latest: [Int], plan: Plan, hour: Size) -> Int {
+  require fits(plan, latest.size)
+
+  staff = plan[min(hour, plan.size - 1)]
+  if staff == 0 { (hour + 1) * seconds_per_hour } else { latest[staff - 1] }
+}
+
 // What one lane of `put_off` does, from the hour `next` on.
 spec fn put_off_from(start: Int, latest: [Int], plan: Plan, next: Size) -> Int {
   require fits(plan, latest.size)
   decreases plan.size - next
 
   if next >= plan.size or start < next * seconds_per_hour { return start }
-  put_off_from(max(next * seconds_per_hour, latest[plan[next] - 1]), latest, plan, next + 1)
+  put_off_from(max(next * seconds_per_hour, room_for(latest, plan, next)), latest, plan, next + 1)
 }
 
 // When one lane starts a customer who is waiting from a time in this hour.
-spec fn start_from(from: Int, latest: [Int], plan: Plan, hour: Hour) -> Int {
+spec fn start_from(from: Int, latest: [Int], plan: Plan, hour: PlanHour) -> Int {
   require fits(plan, latest.size)
 
-  put_off_from(max(from, latest[plan[min(hour, plan.size - 1)] - 1]), latest, plan, hour + 1)
+  put_off_from(max(from, room_for(latest, plan, hour)), latest, plan, hour + 1)
 }
 
 spec fn start_for(latest: [Int], plan: Plan, hour: Hour, visit: Visit) -> Int {
@@ -121,7 +132,7 @@ proof fn start_is_first_room(
   ends: [Int],
   now: Int,
   plan: Plan,
-  hour: Hour,
+  hour: PlanHour,
   from: Int,
 ) {
   require fits(plan, latest.size), are_latest(latest, ends, now)
@@ -129,8 +140,7 @@ proof fn start_is_first_room(
   decreases plan.size - hour
   claim start_from(from, latest, plan, hour) == first_room(ends, plan, from)
 
-  staff = plan[min(hour, plan.size - 1)]
-  start = max(from, latest[staff - 1])
+  start = max(from, room_for(latest, plan, hour))
   next = (hour + 1) * seconds_per_hour
   is_put_off = hour + 1 < plan.size and start >= next
 

@@ -29,7 +29,7 @@ proof fn room_comes_no_later(later: [Int], sooner: [Int], fewer: Plan, more: Pla
   claim first_room(sooner, more, from) <= first_room(later, fewer, from)
 
   time = first_room(later, fewer, from)
-  hour = min(max(time, 0) / seconds_per_hour, max_hours - 1)
+  hour = min(max(time, 0) / seconds_per_hour, rescue_hour)
   prove staff_at(more, hour * seconds_per_hour) >= staff_at(fewer, hour * seconds_per_hour)
 }
 
