@@ -336,7 +336,6 @@ pub proof fn only_the_stranded_wait_a_day(source: Source, rota: Rota, plan: Plan
 
   if days > 0 {
     only_the_stranded_wait_a_day(source, rota, plan, days - 1)
-    days_are_no_worse(source, plan, plan, none, longest_day, days - 1)
     made_up.customers_are_in_order(source, days - 1, rota.size)
     the_left_wait_a_day(source.customers(days - 1), plan, rota.size)
   }

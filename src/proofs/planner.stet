@@ -320,6 +320,7 @@ proof fn the_left_wait_a_day(customers: [Customer], plan: Plan, hours: Int) {
   claim question.answer_for(customers) >= 0
   claim (question.answer_for(customers) > 0) == is_anyone_left(customers, plan, closing)
 
+  // Nobody is started between closing and the rescue hour, which is at least a day later.
   waits = shifts.waits_under(customers, plan)
   prove every at in 0..customers.size {
     (waits[at] > longest_day) == (customers[at].arrival + waits[at] >= closing)
