@@ -64,7 +64,7 @@ Hour  Customers  Staff  Average wait  Waited over 5m
 | `--customers 30,80,45x6` | The customers expected in each hour from opening, which is how you give a morning rush. `45x6` is 45 an hour for six hours. |
 | `--service 1m:3,4m:1` | The typical time for each kind of order, with a weight: here three quick orders for each slow one. One time, such as `2m`, will do. |
 | `--staff 2,3,5` | The numbers of servers to compare, each for the whole day. `1-6` is a range. |
-| `--shifts 2,5,3x6/3x8` | Plans to compare, separated by `/`. Each gives the servers for every hour of the day, written as in `--customers`. This adds the column `Staff hours`. Give `--staff`, `--shifts` or both. |
+| `--shifts 2,5,3x6/3x8` | Plans to compare, separated by `/`. Each gives the servers for every hour of the day, written as in `--customers`. An hour may have 0, for nobody on the counter, as in `3,4,3,0x2,3,3`. This adds the column `Staff hours`. Give `--staff`, `--shifts` or both. |
 | `--wage 15.50` | One server's pay for an hour. This adds the column `Wages a day`, which is the plan's staff hours times the wage. Staying on to finish orders, after a shift or after closing, isn't counted. |
 | `--by-hour` | Adds a table of each plan's hours. Customers belong to the hour in which they arrived, whenever they're served. |
 | `--too-long 5m` | A wait of more than this is too long. The default is 5m. |
@@ -83,6 +83,15 @@ The customer at the front of the line is started at the first second when fewer 
 than that hour's number of servers. So when the number rises, the newcomers start on the line at once.
 When it falls, idle servers leave first, and then those who finish first. After closing, the last
 hour's number applies until everyone is served.
+
+In an hour with 0 servers, no order is started, not even one that takes no time, but those under way
+are finished. Customers still come at that hour's rate, so put 0 in `--customers` too if the door is
+shut. They wait until the counter is staffed again, with anyone left from before, and that's part of
+their wait. The hour adds no staff hours or wages.
+
+A plan may end with 0 only if every customer has been started by then, on every day that's simulated.
+Otherwise someone would never be served, so the command names the plan and exits with 2. Finding that
+out plays the plan's days a second time.
 
 ## How it works
 Thirty-two days run side by side, one in each 16-bit lane. A short line of their customers is drawn
@@ -138,6 +147,10 @@ a long run takes two or three times as long.
 - In the plain queue, customers are served in the order that they came. Each gets one wait, which is
   never negative and lasts until the first second when fewer orders are under way than the plan has
   servers (`the_line_is_kept` in src/shifts.stet).
+- **No order is started during an hour with 0 servers** (`nobody_is_started_without_servers` in
+  src/shifts.stet).
+- **The check of a plan that ends with 0 finds it just when a day that it plays leaves someone
+  unserved** (`plan_that_strands` and `only_the_stranded_wait_a_day` in src/planner.stet).
 - Each kind of order gets its share of the weights, to within 1 in 65,536. So a kind that's rarer
   than that may never be ordered, or be ordered too often.
 - A printed number's division is rounded to the nearest, and a share shows as 0.0% only for nobody and
@@ -157,9 +170,10 @@ plan's totals. They don't show that a run finishes, or that it never panics.
   no table can give an order of over five hours.
 - The dice and the formulas. Every hourly rate and typical time that the options allow averages what
   was asked for, to within 0.02%, and one server's average wait is what queueing theory predicts.
-- Reading the options, the staff hours and wages, and the rest of printing the tables.
+- Reading the options, refusing a plan that the check has found, the staff hours and wages, and the
+  rest of printing the tables.
 - The built program, with the processor's real vector instructions. Each wait of the whole first run
-  above, and of three shift plans for that café, is compared with the plain one's. The printed tables
+  above, and of four shift plans for that café, is compared with the plain one's. The printed tables
   are compared on 10,001 days of the station café, for six shift plans by the hour, at the options'
   limits, and on one core.
 
