@@ -124,59 +124,62 @@ Six shift plans for the first café, by the hour, take about 1.2 s for a million
 a long run takes two or three times as long.
 
 ## What's checked
+There are two simulations: the vector one, which plays many days side by side, and the plain one,
+which `--plain` runs. A plan's totals are its customers, the sum of their waits, and how many of them
+waited too long.
+
 **Proved,** for any café, plans, days and seed, of a run that finishes:
-- **Both simulations give the same totals, hour by hour,** if the table of service times gives
-  the formula's times. That condition is only tested, and a run that uses no table doesn't need it
-  (`the_simulations_agree` in src/planner.stet).
-- **Every wait that the vector code adds up is the plain queue's** for that customer, under all-day plans
-  and shift plans. An all-day plan's finishing times stay in order in 16 bits, in 32, and across the
-  move from one to the other.
-- **Skipping is safe.** Nobody would have waited under a skipped plan, and it takes over with the
-  smaller plan's finishing times and idle servers.
-- **Each day and each customer is counted once,** and nobody else is, across lines, hours, batches,
-  parts and rounds of plans. The sums that wrap give the exact totals, and empty places add nothing.
-- **Each customer is counted in the hour in which they arrived,** and the café's hours add up to the
-  day's totals (`the_hours_add_up_to_the_day` in src/planner.stet). The simulation isn't told about
-  `--by-hour`.
+- **Both simulations give the same totals, hour by hour** (`the_simulations_agree` in
+  src/planner.stet). A long run may look up its service times in a table, and then this relies on the
+  table being right, which is only tested.
+- **Given the same customers, both give each one the same wait,** under `--staff` and `--shifts`.
+  That includes very long lines, and the larger plans that the vector one skips.
+- **Each day and each customer is counted once,** and nobody else is. The totals are exact.
+- **Each customer is counted in the hour in which they arrived,** and the hours add up to the day
+  (`the_hours_add_up_to_the_day` in src/planner.stet).
 - **A plan's totals don't depend on the other plans listed,** or on which core plays which days. All
   plans face the same customers, with the same service times.
 - **A plan with at least as many servers in every hour never makes anyone wait longer,** so it never
   has a larger total wait, or more customers kept too long, in any hour or over the day.
 - **A shift plan that never changes gives just the waits of that `--staff` plan** (`steady_is_all_day`
   in src/shifts.stet).
-- In the plain queue, customers are served in the order that they came. Each gets one wait, which is
-  never negative and lasts until the first second when fewer orders are under way than the plan has
-  servers (`the_line_is_kept` in src/shifts.stet).
+- **Customers are served in the order that they came.** Each waits until the first second when fewer
+  orders are under way than the plan has servers (`the_line_is_kept` in src/shifts.stet).
 - **No order is started during an hour with 0 servers** (`nobody_is_started_without_servers` in
   src/shifts.stet).
-- **The check of a plan that ends with 0 finds it just when a day that it plays leaves someone
-  unserved** (`plan_that_strands` and `only_the_stranded_wait_a_day` in src/planner.stet).
-- Each kind of order gets its share of the weights, to within 1 in 65,536. So a kind that's rarer
-  than that may never be ordered, or be ordered too often.
-- A printed number's division is rounded to the nearest, and a share shows as 0.0% only for nobody and
-  as 100.0% only for everybody.
-- The small table of logarithms that AVX-512 reads gives just what other processors get by multiplying.
+- **If plans that end with 0 leave someone unserved, a check finds one of them,** and it never blames
+  a plan that serves everyone on the days that it plays (`plan_that_strands` and
+  `only_the_stranded_wait_a_day` in src/planner.stet). Refusing the command then is only tested. Such
+  a plan's totals would be false, since the simulations have a server come 48 hours after opening.
+- **Each kind of order is allotted its share of the weights,** to within 1 in 65,536. So a kind that's
+  rarer than that may never be ordered, or be ordered too often. That the random orders follow those
+  shares is only tested.
+- **The division behind each average and share rounds to the nearest,** and a share shows as 0.0% only
+  for nobody and as 100.0% only for everybody.
+- **AVX-512's shortcut for logarithms changes no customer.** It looks up just the numbers that other
+  processors work out.
 
-Both simulations are proved against one model of the made-up days (src/made_up.stet). All three share
-the dice and the formulas in src/dice.stet and src/odds.stet, so the proofs wouldn't notice a mistake
-in those. They begin once the options have been read, and apart from the rounding they end at each
-plan's totals. They don't show that a run finishes, or that it never panics.
+Both simulations and their proofs share the random numbers (src/dice.stet) and the formulas that turn
+those into customers (src/odds.stet), so the proofs wouldn't notice a mistake in either. The proofs
+begin once the options have been read, and apart from the rounding they end at each plan's totals.
+They don't show that a run finishes, or that it never crashes.
 
 **Only tested:**
 - The table of service times. slow/every_time.sh, which has to be run by hand, compares it with the
-  formula on every roll that can change a time, for every typical time that gets a table.
-  test/every_roll.stet does so for nine times, and tries one roll in 61 for the rest, and every ticket
-  of some 450 generated menus. It's proved only that a run's table was made for its menu, and that
-  no table can give an order of over five hours.
-- The dice and the formulas. Every hourly rate and typical time that the options allow averages what
-  was asked for, to within 0.02%, and one server's average wait is what queueing theory predicts.
-- Reading the options, refusing a plan that the check has found, the staff hours and wages, and the
-  rest of printing the tables.
+  formula on every random number that can change a time, for every typical time that gets a table.
+  test/every_roll.stet does so for nine typical times, and tries one number in 61 for the rest. It
+  also checks that the table picks the right kind of order, for some 450 generated menus. It's proved
+  only that a run's table was made for its menu, and that no table can give an order of over five hours.
+- The random numbers and the formulas. Every hourly rate and typical time that the options allow
+  averages what was asked for, to within 0.02%, and one server's average wait is what queueing theory
+  predicts. One run's averages also vary by chance.
+- Reading the options, the staff hours and wages, and the rest of printing the tables.
 - The built program, with the processor's real vector instructions. Each wait of the whole first run
   above, and of four shift plans for that café, is compared with the plain one's. The printed tables
   are compared on 10,001 days of the station café, for six shift plans by the hour, at the options'
   limits, and on one core.
 
-**Checked as it runs:** no finishing time passes 32 bits, or the program stops. It's proved that this
-takes a day of over 238,000 customers, where the busiest day that the options allow expects 86,400.
-For a shift plan, that's proved of the plain queue's times, and not of the vector code's check itself.
+**Checked as it runs:** if a line lasted too long for the vector simulation's 32-bit clock, the program
+would stop. It's proved that such a line takes a day of over 238,000 customers, where the busiest day
+that the options allow expects 86,400. That the check never stops a smaller day is proved for
+`--staff`, and only tested for `--shifts`.
