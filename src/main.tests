@@ -316,3 +316,30 @@ test "the last hours may have no servers if everyone has been started by then" w
     expect_table("--customers 0 --service 2m --shifts 0 --days 5", "No customers came in 5 days.\n")
   })
 }
+
+test "a thousands comma is refused where it leaves a number that begins with 0" with scenarios {
+  with_tool(() => {
+    (options, name) = each(
+      ("--customers 900,1,050,800 --service 10s --staff 3", "--customers"),
+      ("--customers 1,000 --service 10s --staff 3", "--customers"),
+      ("--customers 20,30,40 --service 1m --shifts 2x3/1,000,3", "--shifts"),
+    )
+    expect run_command("{options} --days 1")
+      == refusal("{name} takes no number like 050 or 000: write a thousand as 1000, with no comma")
+  })
+}
+
+test "any other comma starts a new hour" with scenarios {
+  with_tool(() => {
+    options = "--customers 1,200,0,1000,10x2 --service 10s --staff 3 --shifts 1,10,0,4,100x2"
+    expected = """
+      40 days of 6 hours, with 1,222.9 customers a day
+
+                 Staff  Average wait  Waited over 5m  Staff hours
+                     3         16.1s            0.0%           18
+      1,10,0,4,100,100          1.8s            0.0%          215
+
+      """
+    expect_table("{options} --days 40", expected)
+  })
+}
