@@ -1,3 +1,5 @@
+import random
+
 test read_hours {
   "50"            => [50]
   "30, 80,45x3,0" => [30, 80, 45, 45, 45, 0]
@@ -93,4 +95,54 @@ test "a shift plan has exactly the day's hours" {
     each("2", "2x3", "2,2,2", "2,2/3", "1,1x9223372036854775807"),
     2,
   ) fails :shift_hours
+}
+
+// From 1,100 on, the digits after the comma are an hour that could have been meant.
+test "a number up to 1,099 that's typed as the tables print it is never taken for two hours" {
+  for number in 1..1000 {
+    expect read_hours(number.with_commas()) == [number]
+    expect read_shifts(number.with_commas(), 1) == [[number]]
+  }
+
+  for number in 1000..1100 {
+    expect read_hours(number.with_commas()) fails _
+    expect read_shifts(number.with_commas(), 2) fails _
+  }
+}
+
+// Types the number with spaces around it at random, and sometimes with zeros before it.
+fn type_number(edit rng: random.Rng, number: Int, edit has_zeros: Bool) -> Text {
+  zeros = if rng.below(8) == 0 { ["0", "00", "+0", "0".repeat(30)][rng.below(4)] } else { "" }
+  if not zeros.is_empty() { has_zeros = true }
+  "{" ".repeat(rng.below(3))}{zeros}{number}{" ".repeat(rng.below(3))}"
+}
+
+test "hours are read just as they were meant, unless a number has zeros before it" (seed: u64) {
+  var rng = random.new(seed), meant = List<Int>(), parts = List<Text>(), has_zeros = false
+  for _ in 0..rng.between(1, 4) {
+    (count, repeats) = ([0, 1, 10, 1000, rng.below(1000)][rng.below(5)], rng.between(1, 3))
+    var part = type_number(edit rng, count, edit has_zeros)
+    if repeats > 1 {
+      part.add("x{type_number(edit rng, repeats, edit has_zeros)}")
+    }
+
+    parts.push(part)
+    meant.grow_by(repeats, count)
+  }
+
+  text = parts.join(",")
+  shifts = "1x{meant.size}/{text}"
+  if has_zeros {
+    expect read_hours(text) fails mistake and says_to_leave_out_the_comma(mistake, "--customers")
+    expect read_shifts(shifts, meant.size) fails mistake
+      and says_to_leave_out_the_comma(mistake, "--shifts")
+  } else {
+    expect read_hours(text) == meant
+    expect read_shifts(shifts, meant.size)[1][..meant.size] == meant
+  }
+}
+
+fn says_to_leave_out_the_comma(mistake: Mistake, option: Str) -> Bool {
+  message = "{mistake.message}"
+  message.starts_with(option) and message.contains("1000, with no comma")
 }
