@@ -37,6 +37,8 @@
 - `Staff hours` is shown only with `--shifts`. `--wage` by itself adds just `Wages a day`.
 - The Staff column joins three or more equal hours in a row with `x`, however they were typed.
 - Expected customers are whole numbers, and a single number is a day of one hour.
+- A number like `050` is refused in `--customers` and `--shifts` on either side of an `x`, even with
+  spaces or a plus sign, and ahead of that option's other mistakes. Other options accept it.
 - Times need a unit and have to be whole seconds, so `90` and `1.5s` are refused.
 - An order's time is rounded to the nearest second, so a very quick one can take no time. Its
   customer still waits for a free server.

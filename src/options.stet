@@ -33,11 +33,13 @@ pub Options is cli.Cli {
 
 pub table Mistake | message: LogLine {
   customers       | "--customers takes whole numbers from 0 to 3600, as in 30,80,45x6"
+  customers_comma | "--customers takes no number like 050 or 000: write a thousand as 1000, with no comma"
   hours           | "--customers can cover at most 24 hours"
   service         | "--service takes times in whole seconds from 1s to 1h, as in 90s or 1m:3,4m:1"
   weight          | "--service takes weights that are whole numbers from 1 to 4294967295, as in 1m:3,4m:1"
   staff           | "--staff takes whole numbers or rising ranges from 1 to 1000, as in 2,3,5 or 1-6"
   shifts          | "--shifts takes whole numbers from 0 to 1000, with / between plans, as in 2,5,3x6/3x8"
+  shifts_comma    | "--shifts takes no number like 050 or 000: write a thousand as 1000, with no comma"
   shift_hours     | "--shifts takes plans with just as many hours as --customers"
   no_plans        | "--staff or --shifts is needed"
   wage            | "--wage takes an amount from 0 to 1000000 with up to two decimals, as in 15.50"
@@ -68,6 +70,7 @@ pub fn Options.extras(self) -> Extras {
 }
 
 fn read_hours(text: Str) -> Hours {
+  if has_leading_zero(text) { fail Mistake.customers_comma }
   var hours = List<HourlyCustomers>()
   for part in text.split(',') {
     (count, repeats) = read_run(part) else fail Mistake.customers
@@ -77,6 +80,17 @@ fn read_hours(text: Str) -> Hours {
   }
 
   hours
+}
+
+const separators = ascii_set(",x/")
+
+// A number such as 050 is what a thousands comma leaves, as in 1,050. Ask this before counting the
+// hours, since that comma makes their count wrong too.
+fn has_leading_zero(text: Str) -> Bool {
+  text.split_in(separators).any(part => {
+    digits = part.trim().trim_prefix("+").trim()
+    is_digits(digits) and digits.size >= 2 and digits.starts_with("0")
+  })
 }
 
 // Reads a number and how many hours it lasts, as in "45" or "45x6".
@@ -115,6 +129,7 @@ fn read_plans(text: Str) -> List<Staff> {
 }
 
 fn read_shifts(text: Str, hours: Size) -> List<Plan> {
+  if has_leading_zero(text) { fail Mistake.shifts_comma }
   var plans = List<Plan>()
   for plan_text in text.split('/') {
     var plan = List<HourlyStaff>()

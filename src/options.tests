@@ -97,6 +97,16 @@ test "a shift plan has exactly the day's hours" {
   ) fails :shift_hours
 }
 
+test "a thousands comma is reported ahead of the wrong count of hours that it makes" {
+  expect read_hours("9x23,1,200,1,000") fails :customers_comma
+  expect read_shifts("2,2,2/1,000,3", 2) fails :shifts_comma
+}
+
+test "other options may have zeros before a number" {
+  expect read_plans("1,050,02-03") == [1, 50, 2, 3]
+  expect read_menu("02m:03,1m")[0] == Order { seconds: 120, weight: 3 }
+}
+
 // From 1,100 on, the digits after the comma are an hour that could have been meant.
 test "a number up to 1,099 that's typed as the tables print it is never taken for two hours" {
   for number in 1..1000 {
