@@ -343,3 +343,38 @@ test "any other comma starts a new hour" with scenarios {
     expect_table("{options} --days 40", expected)
   })
 }
+
+test "minutes and seconds with a colon aren't taken for a weight" with scenarios {
+  with_tool(() => {
+    expect run_command("--customers 20x8 --service {each("2m:30", "2m:1")} --staff 1 --days 1")
+      == refusal(
+        "--service takes no weight for just one kind of order: write two and a half minutes as 2m30s"
+      )
+  })
+}
+
+test "with two kinds of order a colon gives a weight, and a flag may be repeated" with scenarios {
+  with_tool(() => {
+    options = "--customers 20x2 --service 2m:30,1m --staff 1,2 --days 300 --by-hour --by-hour"
+    expected = """
+      300 days of 2 hours, with 39.8 customers a day
+
+      Staff  Average wait  Waited over 5m
+          1      2m 08.1s           14.0%
+          2          9.5s           <0.1%
+
+      Staff 1, by the hour
+      Hour  Customers  Staff  Average wait  Waited over 5m
+         1       20.1      1      1m 59.0s           12.7%
+         2       19.7      1      2m 17.3s           15.2%
+
+      Staff 2, by the hour
+      Hour  Customers  Staff  Average wait  Waited over 5m
+         1       20.1      2          8.7s           <0.1%
+         2       19.7      2         10.3s           <0.1%
+
+      """
+    expect run_command("{options}{each("", " --plain --plain")}")
+      == CommandResult { stdout: expected }
+  })
+}
