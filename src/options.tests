@@ -29,6 +29,37 @@ test "weights are positive whole numbers" {
   expect read_menu(each("1m:", "1m:0", "1m:0.5", "1m:-1", "1m:4294967296")) fails :weight
 }
 
+test "a time that's typed with a colon is never taken for another time" (first: u8, second: u8) {
+  (large, small) = (1 + Int(first) % 59, Int(second) % 60)
+  for after in ["{small}", small.zero_pad(2), " {small}", "{small}s"] {
+    for text in ["{large}m:{after}", "{large}:{after}", "{large}s:{after}", "1h:{after}"] {
+      expect read_menu(text) fails mistake and "{mistake.message}".contains("2m30s")
+      expect read_patience(text) is none
+    }
+  }
+
+  expect read_menu("{large}m{small}s") == [Order { seconds: large * 60 + small, weight: 1 }]
+}
+
+type TypedOrder { seconds: TypicalSeconds, weight: Weight? }
+type TypedMenu = List<TypedOrder> where 1 <= it.size <= 3
+
+test "a menu is read as it was typed, unless it has a weight that would change nothing" (
+  typed: TypedMenu,
+) {
+  text = typed
+    .map(order => {
+      if order.weight is some(weight) { "{order.seconds}s:{weight}" } else { "{order.seconds}s" }
+    })
+    .join(",")
+  if typed is [TypedOrder { weight: some(_), .. }] {
+    expect read_menu(text) fails _
+  } else {
+    expect read_menu(text)
+      == typed.map(order => Order { seconds: order.seconds, weight: order.weight else 1 })
+  }
+}
+
 test read_plans {
   "3"          => [3]
   "5,1-3,1000" => [5, 1, 2, 3, 1000]
