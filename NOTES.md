@@ -42,7 +42,8 @@
 - Times need a unit and have to be whole seconds, so `90` and `1.5s` are refused.
 - An order's time is rounded to the nearest second, so a very quick one can take no time. Its
   customer still waits for a free server.
-- A weight that's left out is 1.
+- A weight that's left out is 1. A `--service` with one kind and a colon is refused with the hint to
+  write `2m30s`, whatever is on either side, so `2:30` and `2m:00` get that hint too.
 - Averages and shares are over all the customers of all the days, so busy days count for more.
 - A share shows as 0.0% only for nobody, and as 100.0% only for everybody.
 - If no customer comes on any day, the command says so in place of all the tables. An hour in which

@@ -62,7 +62,7 @@ Hour  Customers  Staff  Average wait  Waited over 5m
 | Option | Meaning |
 |-|-|
 | `--customers 30,80,45x6` | The customers expected in each hour from opening, which is how you give a morning rush. `45x6` is 45 an hour for six hours. A comma always starts a new hour, so write a thousand as `1000`. A number like `050` or `000` is refused, which catches `1,050`, but `1,200` is an hour of 1 and an hour of 200. |
-| `--service 1m:3,4m:1` | The typical time for each kind of order, with a weight: here three quick orders for each slow one. One time, such as `2m`, will do. |
+| `--service 1m:3,4m:1` | The typical time for each kind of order, with a weight: here three quick orders for each slow one. One time, such as `2m` or `2m30s`, will do, and is refused if it has a weight. With two or more kinds, what follows a colon is always a weight, so `2m:30,1m` has no order of two and a half minutes. |
 | `--staff 2,3,5` | The numbers of servers to compare, each for the whole day. `1-6` is a range. |
 | `--shifts 2,5,3x6/3x8` | Plans to compare, separated by `/`. Each gives the servers for every hour of the day, written as in `--customers`. An hour may have 0, for nobody on the counter, as in `3,4,3,0x2,3,3`. This adds the column `Staff hours`. Give `--staff`, `--shifts` or both. |
 | `--wage 15.50` | One server's pay for an hour. This adds the column `Wages a day`, which is the plan's staff hours times the wage. Staying on to finish orders, after a shift or after closing, isn't counted. |

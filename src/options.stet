@@ -37,6 +37,7 @@ pub table Mistake | message: LogLine {
   hours           | "--customers can cover at most 24 hours"
   service         | "--service takes times in whole seconds from 1s to 1h, as in 90s or 1m:3,4m:1"
   weight          | "--service takes weights that are whole numbers from 1 to 4294967295, as in 1m:3,4m:1"
+  lone_weight     | "--service takes no weight for just one kind of order: write two and a half minutes as 2m30s"
   staff           | "--staff takes whole numbers or rising ranges from 1 to 1000, as in 2,3,5 or 1-6"
   shifts          | "--shifts takes whole numbers from 0 to 1000, with / between plans, as in 2,5,3x6/3x8"
   shifts_comma    | "--shifts takes no number like 050 or 000: write a thousand as 1000, with no comma"
@@ -101,6 +102,8 @@ fn read_run(text: Str) -> (Int, Int)? {
 }
 
 fn read_menu(text: Str) -> Menu {
+  // A lone kind's weight would change nothing, so 2m:30 is a slip for 2m30s.
+  if text.has(':') and not text.has(',') { fail Mistake.lone_weight }
   var menu = List<Order>()
   for part in text.split(',') {
     (time_text, weight_text) = part.cut(':')

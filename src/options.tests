@@ -22,11 +22,14 @@ test read_menu {
 }
 
 test "service times need a unit, and whole seconds in range" {
-  expect read_menu(each("", "90", "0s", "-5s", "1.5s", "1h1s", "1m,", ":3")) fails :service
+  expect read_menu(each("", "90", "0s", "-5s", "1.5s", "1h1s", "1m,", ":3,1m")) fails :service
+  expect read_menu(":3") fails :lone_weight
 }
 
 test "weights are positive whole numbers" {
-  expect read_menu(each("1m:", "1m:0", "1m:0.5", "1m:-1", "1m:4294967296")) fails :weight
+  kind = each("1m:", "1m:0", "1m:0.5", "1m:-1", "1m:4294967296")
+  expect read_menu("{kind},2m") fails :weight
+  expect read_menu(kind) fails :lone_weight
 }
 
 test "a time that's typed with a colon is never taken for another time" (first: u8, second: u8) {
