@@ -67,6 +67,32 @@ code=0
 [ ! -s out ]
 grep -q -- '--shifts 1,1,0 never serves' err
 
+# The refusal doesn't wait for the days after that one. Playing them all would take minutes.
+shut="--customers 40,95,80,45,40,60,55,35,30,20,0 --service 1m:5,2m30s:4,5m:1"
+refused_soon() {
+  plan=$1
+  shift
+  code=0
+  timeout 20 "$PROGRAM" $shut --days 1000000000 "$@" > out 2> err || code=$?
+  [ "$code" = 2 ]
+  [ ! -s out ]
+  grep -q -- "--shifts $plan never serves" err
+}
+
+refused_soon 5x10,0 --shifts 5x10,0
+refused_soon 5x10,0 --shifts 5x10,0 --plain
+refused_soon 6x10,0 --shifts 6x10,0/3x9,0,0
+
+# 5x10,0 serves everyone until day 2,146.
+cat > expected <<'TABLE'
+2,145 days of 11 hours, with 499.6 customers a day
+
+ Staff  Average wait  Waited over 5m  Staff hours
+5x10,0          4.5s           <0.1%           50
+TABLE
+compare $shut --shifts 5x10,0 --days 2145
+diff expected fast
+
 code=0
 "$PROGRAM" --customers 50 --service 2m --staff 0 > out 2> err || code=$?
 [ "$code" = 2 ]
