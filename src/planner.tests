@@ -165,3 +165,42 @@ test "one customer on one day is enough, and only the days asked for count" {
   expect plan_that_strands(Study { ..study, days: first }, is_plain) is none
   expect plan_that_strands(Study { ..study, days: first + 1 }, is_plain) == study.plans[0]
 }
+
+// Returns the first day on which the plan would start someone at or after closing.
+fn first_stranding_day(study: Study, plan: Plan) -> Int? {
+  (chances, closing) = (Odds(study.cafe), study.cafe.hours.size * seconds_per_hour)
+  for day in 0..study.days {
+    customers = plain.customers_of(chances, study.seed, day)
+    for at, wait in shifts.waits(customers, plan) {
+      if customers[at].arrival + wait >= closing { return day }
+    }
+  }
+
+  none
+}
+
+// Playing all of `max_days` would pass the test's time limit many times over.
+test "the first plan that strands is found on its day, however many days follow" (seed: u64) {
+  var rng = random.new(seed)
+  menu = [Order { seconds: rng.between(1000, 1600), weight: 1 }]
+  (late, at_once) = (cafe.plan_for([1, 1, 0]), cafe.plan_for([0, 0, 0]))
+  study = Study {
+    cafe: Cafe { hours: [2, 0, 0], menu },
+    plans: [late],
+    patience: 0,
+    days: max_days,
+    seed,
+  }
+
+  day = first_stranding_day(study, late) else panic("some day's line lasts that long")
+
+  for is_plain in [false, true] {
+    if day > 0 {
+      expect plan_that_strands(Study { ..study, days: day }, is_plain) is none
+    }
+
+    for days in [day + 1, max_days] {
+      expect plan_that_strands(Study { ..study, plans: [late, at_once], days }, is_plain) == late
+    }
+  }
+}
