@@ -31,7 +31,8 @@
 - A `--staff` plan has 1 to 1,000 servers, a shift plan 0 to 1,000 in each hour, and a run up to a
   billion days.
 - A plan that leaves someone unserved is a mistake on the command line. The message names the first
-  such plan, and no table is printed.
+  such plan, and no table is printed. The time to refuse it depends on how early it leaves someone
+  unserved, and not on the days asked for after that.
 - A wage is from 0 to 1000000, written as digits, which a point and one or two more digits may
   follow. So `.5`, `15.`, `+15` and one with spaces around it are refused.
 - `Staff hours` is shown only with `--shifts`. `--wage` by itself adds just `Wages a day`.

@@ -90,8 +90,15 @@ shut. They wait until the counter is staffed again, with anyone left from before
 their wait. The hour adds no staff hours or wages.
 
 A plan may end with 0 only if every customer has been started by then, on every day that's simulated.
-Otherwise someone would never be served, so the command names the plan and exits with 2. Finding that
-out plays the plan's days a second time.
+Otherwise someone would never be served, so the command names the first such plan and exits with 2.
+
+To find that out, each plan that ends with 0 is played by itself before the run, in the order given.
+That stops soon after the first day that leaves someone unserved, however many days you asked for: it
+plays at most twice the days up to that one, and a short first stretch. But a plan that serves everyone
+is played on all the days, and its customers are drawn afresh, where the run draws them once for many
+plans. So one such plan takes about twice as long as if it ended with 1, six take about three times as
+long, and hundreds or more take three to five times. Any that come before a refused plan delay its
+refusal too.
 
 ## How it works
 Thirty-two days run side by side, one in each 16-bit lane. A short line of their customers is drawn
@@ -147,10 +154,11 @@ waited too long.
   orders are under way than the plan has servers (`the_line_is_kept` in src/shifts.stet).
 - **No order is started during an hour with 0 servers** (`nobody_is_started_without_servers` in
   src/shifts.stet).
-- **If plans that end with 0 leave someone unserved, a check finds one of them,** and it never blames
-  a plan that serves everyone on the days that it plays (`plan_that_strands` and
-  `only_the_stranded_wait_a_day` in src/planner.stet). Refusing the command then is only tested. Such
-  a plan's totals would be false, since the simulations have a server come 48 hours after opening.
+- **If plans that end with 0 leave someone unserved, a check finds the first of them in the list,** and
+  it never blames a plan that serves everyone on the days asked for (`plan_that_strands` and
+  `only_the_stranded_wait_a_day` in src/planner.stet). Refusing the command then, and how soon, is only
+  tested. Such a plan's totals would be false, since the simulations have a server come 48 hours after
+  opening.
 - **Each kind of order is allotted its share of the weights,** to within 1 in 65,536. So a kind that's
   rarer than that may never be ordered, or be ordered too often. That the random orders follow those
   shares is only tested.

@@ -53,6 +53,10 @@ const max_servers_together = 2000
 // it saves.
 const min_customers_for_table = 3_000_000
 
+// With fewer customers than this, sharing a stretch of days among the cores costs a noticeable part
+// of playing it.
+const min_customers_for_stretch = 500_000
+
 const longest_day: u32 = max_hours * seconds_per_hour
 
 pub fn compare(study: Study) -> Results {
@@ -269,60 +273,102 @@ pub fn play(study: Study, is_plain: Bool) -> Results {
   if is_plain { compare_plainly(study) } else { compare(study) }
 }
 
-// Finds a plan that leaves someone unserved, and so has no true totals. One batch of days is tried
-// first, so that a long run is usually refused at once.
+// Finds the first plan that leaves someone unserved, and so has no true totals.
 pub fn plan_that_strands(study: Study, is_plain: Bool) -> Plan? {
-  spec source = source_of(study, study.days, is_plain)
-  spec first_days = min(width, study.days)
-
-  claim result is not none or every plan in study.plans {
-    not (cafe.ends_with_nobody(plan) and has_wait_over_a_day(source, plan, study.days))
+  claim if source_of(study, is_plain) returns source {
+    result == study.plans.first_where(plan => {
+      cafe.ends_with_nobody(plan) and has_wait_over_a_day(source, plan, study.days)
+    })
   }
 
-  claim if result is some(plan) { study.plans.has(plan) and cafe.ends_with_nobody(plan) }
-  claim if result is some(plan) {
-    has_wait_over_a_day(source, plan, study.days)
-      or has_wait_over_a_day(source_of(study, first_days, is_plain), plan, first_days)
-  }
-
+  if not study.plans.any(plan => cafe.ends_with_nobody(plan)) { return none }
+  (source, first_stretch) = (source_of(study, is_plain), first_stretch_for(study.cafe))
   for plan in study.plans {
     if not cafe.ends_with_nobody(plan) { continue }
-    if strands_anyone(study, plan, min(width, study.days), is_plain) { return plan }
-    if strands_anyone(study, plan, study.days, is_plain) { return plan }
+    is_stranding = if is_plain {
+      strands_plainly(source, plan, study.days)
+    } else {
+      strands(source, plan, study.days, first_stretch)
+    }
+
+    if is_stranding { return plan }
   }
 
   none
 }
 
-fn strands_anyone(study: Study, plan: Plan, days: Days, is_plain: Bool) -> Bool {
-  claim result == has_wait_over_a_day(source_of(study, days, is_plain), plan, days)
-
-  trial = Study { cafe: study.cafe, plans: [plan], patience: longest_day, days, seed: study.seed }
-  results = play(trial, is_plain)
-  day = results[0].whole_day()
-  proof day_has_outcome(
-    source_of(study, days, is_plain),
-    results[0].value,
-    day,
-    plan,
-    longest_day,
-    days,
-  )
-  day.kept_too_long > 0
+// Where `play` gets its customers.
+fn source_of(study: Study, is_plain: Bool) -> Source {
+  if is_plain { Source { chances: Odds(study.cafe), seed: study.seed } } else { source_for(study) }
 }
 
-// Where `play` gets the customers for a run of this many days.
-spec fn source_of(study: Study, days: Days, is_plain: Bool) -> Source {
-  if is_plain {
-    return Source { chances: Odds(study.cafe), seed: study.seed }
+// Even the busiest café gets four batches, so that it doesn't begin on one core.
+fn first_stretch_for(cafe: Cafe) -> Days {
+  daily = cafe.hours.sum(hourly => Int(hourly))
+  min_customers_for_stretch.ceil_div(max(daily, 1)).round_up(4 * width)
+}
+
+// Plays each day once, in stretches that double. So it stops soon after the first day that leaves
+// someone unserved, and the cores seldom have to wait for each other.
+fn strands(source: Source, plan: Plan, days: Days, first_stretch: Days) -> Bool {
+  claim result == has_wait_over_a_day(source, plan, days)
+
+  var played = 0
+  while played < days {
+    // A stretch is begun only if everyone was served on all the days before it.
+    invariant 0 <= played <= days and waits_over_a_day(source, plan, played) == 0
+
+    end = min(2 * played + first_stretch, days)
+    starts = part_starts(end - played).map(start => played + start)
+    counts = parallel.filled_by(starts.size - 1, part => {
+      count_stranded(source, plan, starts[part], starts[part + 1])
+    })
+
+    for part, count in counts {
+      invariant waits_over_a_day(source, plan, starts[part]) == 0
+
+      proof long_waits_grow(source, plan, starts[part + 1], days)
+      if count > 0 { return true }
+    }
+
+    played = end
   }
 
-  source_for(Study { ..study, days })
+  false
+}
+
+fn count_stranded(source: Source, plan: Plan, first_day: Size, end: Size) -> Int {
+  claim result == waits_over_a_day(source, plan, end) - waits_over_a_day(source, plan, first_day)
+
+  found = play_part(source, [plan], longest_day, first_day, end)[0]
+  spec question = Question { plan, hour: none, measure: :kept_too_long, patience: longest_day }
+  proof first_hours_add_up(source, found, question, first_day, end, max_hours)
+  proof made_up.hours_add_up(source, question, first_day, max_hours)
+  proof made_up.hours_add_up(source, question, end, max_hours)
+  found.whole_day().kept_too_long
+}
+
+fn strands_plainly(source: Source, plan: Plan, days: Days) -> Bool {
+  proved require source.services is none
+  claim result == has_wait_over_a_day(source, plan, days)
+
+  for day in 0..days {
+    invariant waits_over_a_day(source, plan, day) == 0
+
+    waits = shifts.waits(plain.customers_of(source.chances, source.seed, day), plan)
+    proof long_waits_grow(source, plan, day + 1, days)
+    if waits.count(wait => wait > longest_day) > 0 { return true }
+  }
+
+  false
+}
+
+spec fn waits_over_a_day(source: Source, plan: Plan, days: Int) -> Int {
+  source.total(Question { plan, hour: none, measure: :kept_too_long, patience: longest_day }, days)
 }
 
 spec fn has_wait_over_a_day(source: Source, plan: Plan, days: Int) -> Bool {
-  source.total(Question { plan, hour: none, measure: :kept_too_long, patience: longest_day }, days)
-    > 0
+  waits_over_a_day(source, plan, days) > 0
 }
 
 // If a day ends with nobody, someone waits over a day just when someone isn't started by closing.

@@ -194,6 +194,15 @@ test "the first plan that strands is found on its day, however many days follow"
 
   day = first_stranding_day(study, late) else panic("some day's line lasts that long")
 
+  // So quiet a café has a long first stretch, and shorter ones put the day in a later one.
+  for first_stretch in [1, width, max(day, 1), day + 1] {
+    if day > 0 {
+      expect not strands(source_for(study), late, day, first_stretch)
+    }
+
+    expect strands(source_for(study), late, max_days, first_stretch)
+  }
+
   for is_plain in [false, true] {
     if day > 0 {
       expect plan_that_strands(Study { ..study, days: day }, is_plain) is none

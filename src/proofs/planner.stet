@@ -150,17 +150,21 @@ proof fn first_hours_add_up(
   source: Source,
   found: HourlyTotals,
   question: Question,
-  days: Int,
+  first_day: Int,
+  end: Int,
   hours: Int,
 ) {
-  require source.gives(found, question.plan, question.patience, 0, days), 0 <= hours <= max_hours
+  require source.gives(found, question.plan, question.patience, first_day, end),
+    0 <= hours <= max_hours
   decreases hours
   claim found.hours[..hours].sum(hour => hour.of(question.measure))
-    == source.sum_of_hours(question, days, hours)
+    == source.sum_of_hours(question, end, hours) - source.sum_of_hours(question, first_day, hours)
 
   if hours > 0 {
-    first_hours_add_up(source, found, question, days, hours - 1)
-    hour_has_outcome(source, found, question.plan, hours - 1, question.patience, days)
+    first_hours_add_up(source, found, question, first_day, end, hours - 1)
+    last = Question { ..question, hour: hours - 1 }
+    prove found.of(Figure { hour: hours - 1, measure: question.measure })
+      == source.total(last, end) - source.total(last, first_day)
   }
 }
 
@@ -179,7 +183,8 @@ proof fn add_up_to_the_day(
       == source.total(Question { plan, hour: none, measure, patience }, days)
   } by {
     question = Question { plan, hour: none, measure, patience }
-    first_hours_add_up(source, found, question, days, hours)
+    first_hours_add_up(source, found, question, 0, days, hours)
+    made_up.hours_add_up(source, question, 0, hours)
     made_up.hours_add_up(source, question, days, hours)
   }
 }
@@ -324,5 +329,15 @@ proof fn the_left_wait_a_day(customers: [Customer], plan: Plan, hours: Int) {
   waits = shifts.waits_under(customers, plan)
   prove every at in 0..customers.size {
     (waits[at] > longest_day) == (customers[at].arrival + waits[at] >= closing)
+  }
+}
+
+proof fn long_waits_grow(source: Source, plan: Plan, days: Int, later: Int) {
+  require 0 <= days <= later
+  decreases later
+  claim 0 <= waits_over_a_day(source, plan, days) <= waits_over_a_day(source, plan, later)
+
+  if later > 0 {
+    long_waits_grow(source, plan, min(days, later - 1), later - 1)
   }
 }
