@@ -184,7 +184,6 @@ proof fn add_up_to_the_day(
   } by {
     question = Question { plan, hour: none, measure, patience }
     first_hours_add_up(source, found, question, 0, days, hours)
-    made_up.hours_add_up(source, question, 0, hours)
     made_up.hours_add_up(source, question, days, hours)
   }
 }
