@@ -1,11 +1,5 @@
 # Notes
 
-## Open questions
-- Who serves the customers who are left when a plan's last hour has 0 servers? Any hour may have 0,
-  but the last hour's number applies after closing (rule 4), so they'd wait forever and couldn't be
-  counted (rule 5). For now, the command is refused if that happens to anyone on any of its days, so
-  a plan that passes may be refused with more days or another seed. Should someone stay on instead?
-
 ## Rules that must always hold
 1. Every wait is the one that I'd get by playing that day by itself, with the same seed, whatever
    other plans I list.
@@ -30,9 +24,11 @@
   draws over 238,000 customers, when the command would stop rather than print a wrong table.
 - A `--staff` plan has 1 to 1,000 servers, a shift plan 0 to 1,000 in each hour, and a run up to a
   billion days.
-- A plan that leaves someone unserved is a mistake on the command line. The message names the first
-  such plan, and no table is printed. The time to refuse it depends on how early it leaves someone
-  unserved, and not on the days asked for after that.
+- Nobody stays on after a last hour of 0, since the wages wouldn't show that work. A plan that leaves
+  someone unserved on any day is a mistake on the command line, so one that passes may be refused
+  with more days or another seed. The message names the first such plan, and no table is printed.
+- The time to refuse a plan depends on how early it leaves someone unserved, and not on the days
+  asked for after that.
 - A wage is from 0 to 1000000, written as digits, which a point and one or two more digits may
   follow. So `.5`, `15.`, `+15` and one with spaces around it are refused.
 - `Staff hours` is shown only with `--shifts`. `--wage` by itself adds just `Wages a day`.
@@ -51,8 +47,8 @@
   nobody came on any day shows `-` for its waits.
 - Each hour's customers are rounded by themselves, so the printed ones may not add up to the
   heading's exactly.
-- The `--staff` plans are printed first and then the shift plans, each in the order given. An option
-  that's given twice is refused.
+- The `--staff` plans are printed first and then the shift plans, each in the order given.
+- An option with a value is refused if it's given twice. `--by-hour` and `--plain` may be repeated.
 - Changing one hour's rate leaves the other hours' customers as they were, and more days leave the
   earlier days as they were.
 - A mistake on the command line exits with 2, and a table that can't be written with 1. Help that
