@@ -275,14 +275,20 @@ pub fn play(study: Study, is_plain: Bool) -> Results {
 
 // Finds the first plan that leaves someone unserved, and so has no true totals.
 pub fn plan_that_strands(study: Study, is_plain: Bool) -> Plan? {
-  claim if source_of(study, is_plain) returns source {
+  claim if source_of(study, is_plain) returns run_source {
     result == study.plans.first_where(plan => {
-      cafe.ends_with_nobody(plan) and has_wait_over_a_day(source, plan, study.days)
+      cafe.ends_with_nobody(plan) and has_wait_over_a_day(run_source, plan, study.days)
     })
   }
 
   if not study.plans.any(plan => cafe.ends_with_nobody(plan)) { return none }
-  (source, first_stretch) = (source_of(study, is_plain), first_stretch_for(study.cafe))
+  source = if is_plain {
+    Source { chances: Odds(study.cafe), seed: study.seed }
+  } else {
+    source_for(study)
+  }
+
+  first_stretch = first_stretch_for(study.cafe)
   for plan in study.plans {
     if not cafe.ends_with_nobody(plan) { continue }
     is_stranding = if is_plain {
@@ -295,11 +301,6 @@ pub fn plan_that_strands(study: Study, is_plain: Bool) -> Plan? {
   }
 
   none
-}
-
-// Where `play` gets its customers.
-fn source_of(study: Study, is_plain: Bool) -> Source {
-  if is_plain { Source { chances: Odds(study.cafe), seed: study.seed } } else { source_for(study) }
 }
 
 // Even the busiest café gets four batches, so that it doesn't begin on one core.
@@ -361,6 +362,11 @@ fn strands_plainly(source: Source, plan: Plan, days: Days) -> Bool {
   }
 
   false
+}
+
+// Where `play` gets its customers.
+spec fn source_of(study: Study, is_plain: Bool) -> Source {
+  if is_plain { Source { chances: Odds(study.cafe), seed: study.seed } } else { source_for(study) }
 }
 
 spec fn waits_over_a_day(source: Source, plan: Plan, days: Int) -> Int {
