@@ -3,7 +3,20 @@ import server/scenarios { CommandResult, run_command }
 
 fn with_tool(scene: fn()) { scenarios.run(main, autostart: false, scene) }
 
+// Both simulations have to print it.
+fn expect_table(options: Str, expected: Str) {
+  expect run_command(options) == CommandResult { stdout: expected }
+  expect run_command("{options} --plain") == CommandResult { stdout: expected }
+}
+
+fn refusal(message: Str) -> CommandResult {
+  CommandResult { exit_code: 2, stderr: "cafe-waits: {message} (see --help)\n" }
+}
+
 const morning = "--customers 40,95,80,45 --service 1m:5,2m30s:4,5m:1 --staff 2-4 --too-long 3m"
+const sample = "--customers 40,95,80,45,40,60,55,35,30,20 --service 1m:5,2m30s:4,5m:1"
+
+// Tables for all-day plans
 
 // If this table changes, then so has what every saved seed gives.
 test "a seed always gives the same table" with scenarios {
@@ -17,48 +30,9 @@ test "a seed always gives the same table" with scenarios {
           4         39.9s            7.3%
 
       """
-    expect run_command("{morning} --days 37 --seed 7") == CommandResult { stdout: expected }
-    expect run_command("{morning} --days 37 --seed 7 --plain") == CommandResult { stdout: expected }
+    expect_table("{morning} --days 37 --seed 7", expected)
   })
 }
-
-test "a café that nobody visits has no waits to show" with scenarios {
-  with_tool(() => {
-    expect run_command(
-      "--customers 0x3 --service 1m --staff 1 --days 5{each("", " --by-hour --wage 9")}"
-    ) == CommandResult { stdout: "No customers came in 5 days.\n" }
-  })
-}
-
-fn refusal(message: Str) -> CommandResult {
-  CommandResult { exit_code: 2, stderr: "cafe-waits: {message} (see --help)\n" }
-}
-
-test "a mistake on the command line names its option" with scenarios {
-  with_tool(() => {
-    expect run_command("") == refusal("--customers is needed")
-    expect run_command("{morning} --days 0") == refusal("--days must be 1 to 1000000000")
-    expect run_command("{morning} --staff 5") == refusal("--staff was given twice")
-    expect run_command("--customers 9x25 --service 1m --staff 1")
-      == refusal("--customers can cover at most 24 hours")
-    expect run_command("--customers 9 --service 1m --staff 1 --too-long 5")
-      == refusal("--too-long takes a time in whole seconds from 0s to 4294967295s, as in 90s or 5m")
-  })
-}
-
-test "a bad wage names its option" with scenarios {
-  with_tool(() => {
-    expect run_command("--customers 40,95,80 --service 2m --staff 3 --wage {each("15.505", "-1")}")
-      == refusal("--wage takes an amount from 0 to 1000000 with up to two decimals, as in 15.50")
-  })
-}
-
-fn expect_table(options: Str, expected: Str) {
-  expect run_command(options) == CommandResult { stdout: expected }
-  expect run_command("{options} --plain") == CommandResult { stdout: expected }
-}
-
-const sample = "--customers 40,95,80,45,40,60,55,35,30,20 --service 1m:5,2m30s:4,5m:1"
 
 test "by the hour, the rush shows" with scenarios {
   with_tool(() => {
@@ -85,6 +59,42 @@ test "by the hour, the rush shows" with scenarios {
     expect_table("{sample} --staff 3 --by-hour --days 2000", expected)
   })
 }
+
+test "with two kinds of order a colon gives a weight, and a flag may be repeated" with scenarios {
+  with_tool(() => {
+    options = "--customers 20x2 --service 2m:30,1m --staff 1,2 --days 300 --by-hour --by-hour"
+    expected = """
+      300 days of 2 hours, with 39.8 customers a day
+
+      Staff  Average wait  Waited over 5m
+          1      2m 08.1s           14.0%
+          2          9.5s           <0.1%
+
+      Staff 1, by the hour
+      Hour  Customers  Staff  Average wait  Waited over 5m
+         1       20.1      1      1m 59.0s           12.7%
+         2       19.7      1      2m 17.3s           15.2%
+
+      Staff 2, by the hour
+      Hour  Customers  Staff  Average wait  Waited over 5m
+         1       20.1      2          8.7s           <0.1%
+         2       19.7      2         10.3s           <0.1%
+
+      """
+    expect run_command("{options}{each("", " --plain --plain")}")
+      == CommandResult { stdout: expected }
+  })
+}
+
+test "a café that nobody visits has no waits to show" with scenarios {
+  with_tool(() => {
+    expect run_command(
+      "--customers 0x3 --service 1m --staff 1 --days 5{each("", " --by-hour --wage 9")}"
+    ) == CommandResult { stdout: "No customers came in 5 days.\n" }
+  })
+}
+
+// Tables for shift plans
 
 test "shift plans follow the all-day ones, with their staff hours and wages" with scenarios {
   with_tool(() => {
@@ -170,19 +180,22 @@ test "a shift plan is shown the same however it was typed" with scenarios {
   })
 }
 
-test "bad or missing plans name their option" with scenarios {
+test "any other comma starts a new hour" with scenarios {
   with_tool(() => {
-    expect run_command("--customers 40,95,80 --service 2m")
-      == refusal("--staff or --shifts is needed")
-    expect run_command("--customers 40,95,80 --service 2m --shifts 2,4,3/2,4")
-      == refusal("--shifts takes plans with just as many hours as --customers")
-    expect run_command("--customers 40,0,80 --service 2m --shifts 2,0,{each(1001, -1)}") == refusal(
-      "--shifts takes whole numbers from 0 to 1000, with / between plans, as in 2,5,3x6/3x8"
-    )
-    expect run_command("--customers 40,0,80 --service 2m --staff 0")
-      == refusal("--staff takes whole numbers or rising ranges from 1 to 1000, as in 2,3,5 or 1-6")
+    options = "--customers 1,200,0,1000,10x2 --service 10s --staff 3 --shifts 1,10,0,4,100x2"
+    expected = """
+      40 days of 6 hours, with 1,222.9 customers a day
+
+                 Staff  Average wait  Waited over 5m  Staff hours
+                     3         16.1s            0.0%           18
+      1,10,0,4,100,100          1.8s            0.0%          215
+
+      """
+    expect_table("{options} --days 40", expected)
   })
 }
+
+// Tables for hours with no servers
 
 test "hours with no servers cost no wages" with scenarios {
   with_tool(() => {
@@ -290,19 +303,6 @@ test "orders that take no time wait out a break too" with scenarios {
   })
 }
 
-test "a plan that would never serve someone is refused, by name" with scenarios {
-  with_tool(() => {
-    (options, plan) = each(
-      ("--customers 40,40 --staff 3 --shifts 3,3/3,0", "3,0"),
-      ("--customers 90,0,0 --shifts 1,0x2", "1,0,0"),
-      ("--customers 9x24 --shifts 0x24", "0x24"),
-      ("--customers 9 --shifts 0", "0"),
-    )
-    expect run_command("{options} --service 2m --days 1000000000{each("", " --plain")}")
-      == refusal("--shifts {plan} never serves some customers, as its last hour has no servers")
-  })
-}
-
 test "the last hours may have no servers if everyone has been started by then" with scenarios {
   with_tool(() => {
     expected = """
@@ -314,6 +314,41 @@ test "the last hours may have no servers if everyone has been started by then" w
       """
     expect_table("--customers 6,3,0x3 --service 40m --shifts 11,11,0x3 --days 1 --seed 4", expected)
     expect_table("--customers 0 --service 2m --shifts 0 --days 5", "No customers came in 5 days.\n")
+  })
+}
+
+// Refusals
+
+test "a mistake on the command line names its option" with scenarios {
+  with_tool(() => {
+    expect run_command("") == refusal("--customers is needed")
+    expect run_command("{morning} --days 0") == refusal("--days must be 1 to 1000000000")
+    expect run_command("{morning} --staff 5") == refusal("--staff was given twice")
+    expect run_command("--customers 9x25 --service 1m --staff 1")
+      == refusal("--customers can cover at most 24 hours")
+    expect run_command("--customers 9 --service 1m --staff 1 --too-long 5")
+      == refusal("--too-long takes a time in whole seconds from 0s to 4294967295s, as in 90s or 5m")
+  })
+}
+
+test "a bad wage names its option" with scenarios {
+  with_tool(() => {
+    expect run_command("--customers 40,95,80 --service 2m --staff 3 --wage {each("15.505", "-1")}")
+      == refusal("--wage takes an amount from 0 to 1000000 with up to two decimals, as in 15.50")
+  })
+}
+
+test "bad or missing plans name their option" with scenarios {
+  with_tool(() => {
+    expect run_command("--customers 40,95,80 --service 2m")
+      == refusal("--staff or --shifts is needed")
+    expect run_command("--customers 40,95,80 --service 2m --shifts 2,4,3/2,4")
+      == refusal("--shifts takes plans with just as many hours as --customers")
+    expect run_command("--customers 40,0,80 --service 2m --shifts 2,0,{each(1001, -1)}") == refusal(
+      "--shifts takes whole numbers from 0 to 1000, with / between plans, as in 2,5,3x6/3x8"
+    )
+    expect run_command("--customers 40,0,80 --service 2m --staff 0")
+      == refusal("--staff takes whole numbers or rising ranges from 1 to 1000, as in 2,3,5 or 1-6")
   })
 }
 
@@ -329,21 +364,6 @@ test "a thousands comma is refused where it leaves a number that begins with 0" 
   })
 }
 
-test "any other comma starts a new hour" with scenarios {
-  with_tool(() => {
-    options = "--customers 1,200,0,1000,10x2 --service 10s --staff 3 --shifts 1,10,0,4,100x2"
-    expected = """
-      40 days of 6 hours, with 1,222.9 customers a day
-
-                 Staff  Average wait  Waited over 5m  Staff hours
-                     3         16.1s            0.0%           18
-      1,10,0,4,100,100          1.8s            0.0%          215
-
-      """
-    expect_table("{options} --days 40", expected)
-  })
-}
-
 test "minutes and seconds with a colon aren't taken for a weight" with scenarios {
   with_tool(() => {
     expect run_command("--customers 20x8 --service {each("2m:30", "2m:1")} --staff 1 --days 1")
@@ -353,28 +373,15 @@ test "minutes and seconds with a colon aren't taken for a weight" with scenarios
   })
 }
 
-test "with two kinds of order a colon gives a weight, and a flag may be repeated" with scenarios {
+test "a plan that would never serve someone is refused, by name" with scenarios {
   with_tool(() => {
-    options = "--customers 20x2 --service 2m:30,1m --staff 1,2 --days 300 --by-hour --by-hour"
-    expected = """
-      300 days of 2 hours, with 39.8 customers a day
-
-      Staff  Average wait  Waited over 5m
-          1      2m 08.1s           14.0%
-          2          9.5s           <0.1%
-
-      Staff 1, by the hour
-      Hour  Customers  Staff  Average wait  Waited over 5m
-         1       20.1      1      1m 59.0s           12.7%
-         2       19.7      1      2m 17.3s           15.2%
-
-      Staff 2, by the hour
-      Hour  Customers  Staff  Average wait  Waited over 5m
-         1       20.1      2          8.7s           <0.1%
-         2       19.7      2         10.3s           <0.1%
-
-      """
-    expect run_command("{options}{each("", " --plain --plain")}")
-      == CommandResult { stdout: expected }
+    (options, plan) = each(
+      ("--customers 40,40 --staff 3 --shifts 3,3/3,0", "3,0"),
+      ("--customers 90,0,0 --shifts 1,0x2", "1,0,0"),
+      ("--customers 9x24 --shifts 0x24", "0x24"),
+      ("--customers 9 --shifts 0", "0"),
+    )
+    expect run_command("{options} --service 2m --days 1000000000{each("", " --plain")}")
+      == refusal("--shifts {plan} never serves some customers, as its last hour has no servers")
   })
 }
