@@ -86,11 +86,47 @@ test "with two kinds of order a colon gives a weight, and a flag may be repeated
   })
 }
 
+test "plans are printed in the order given, even one that's given twice" with scenarios {
+  with_tool(() => {
+    options = "--customers 40,95,80 --service 1m:5,2m30s:4,5m:1"
+    expected = """
+      300 days of 3 hours, with 215.8 customers a day
+
+      Staff  Average wait  Waited over 2m30s  Wages a day
+          4         38.9s               8.4%       150.00
+          1  1h 59m 17.5s              96.4%        37.50
+          2     26m 34.9s              81.1%        75.00
+          4         38.9s               8.4%       150.00
+
+      """
+    expect_table("{options} --staff 4,1-2,4 --wage 12.5 --too-long 2m30s --days 300", expected)
+  })
+}
+
+test "a menu may have many kinds, and most options may have zeros before a number" with scenarios {
+  with_tool(() => {
+    options = "--customers 120x2 --service 20s:9,30s:8,40s:7,50s:6,1m:5,2m:4,3m:3,4m:2,10m"
+    expected = """
+      100 days of 2 hours, with 244.0 customers a day
+
+      Staff  Average wait  Waited over 0s
+          1  1h 31m 05.8s           99.3%
+          3      2m 05.3s           65.3%
+
+      """
+    expect_table("{options} --staff 01,03 --too-long 0s --days 0100 --seed 007", expected)
+  })
+}
+
 test "a café that nobody visits has no waits to show" with scenarios {
   with_tool(() => {
     expect run_command(
       "--customers 0x3 --service 1m --staff 1 --days 5{each("", " --by-hour --wage 9")}"
     ) == CommandResult { stdout: "No customers came in 5 days.\n" }
+    expect_table(
+      "--customers 0x3 --service 1m --staff 1 --shifts 1,0,0 --wage 9 --by-hour --days 5",
+      "No customers came in 5 days.\n",
+    )
   })
 }
 
@@ -177,6 +213,34 @@ test "a shift plan is shown the same however it was typed" with scenarios {
 
       """
     expect_table("{options} --days 33", expected)
+  })
+}
+
+test "in a day of one hour, a shift plan has the waits of an all-day plan" with scenarios {
+  with_tool(() => {
+    options = "--customers 45 --service 2m --staff 2"
+    expected = """
+      100 days of 1 hour, with 45.2 customers a day
+
+      Staff  Average wait  Waited over 5m  Staff hours  Wages a day
+          2      1m 24.4s            5.9%            2        20.00
+          2      1m 24.4s            5.9%            2        20.00
+          1     17m 31.3s           80.1%            1        10.00
+
+      Staff 2, by the hour
+      Hour  Customers  Staff  Average wait  Waited over 5m
+         1       45.2      2      1m 24.4s            5.9%
+
+      Staff 2, by the hour
+      Hour  Customers  Staff  Average wait  Waited over 5m
+         1       45.2      2      1m 24.4s            5.9%
+
+      Staff 1, by the hour
+      Hour  Customers  Staff  Average wait  Waited over 5m
+         1       45.2      1     17m 31.3s           80.1%
+
+      """
+    expect_table("{options} --shifts 2/1 --wage 10 --by-hour --days 100", expected)
   })
 }
 
@@ -317,6 +381,58 @@ test "the last hours may have no servers if everyone has been started by then" w
   })
 }
 
+test "a plan that ends with nobody shows just the café's hours" with scenarios {
+  with_tool(() => {
+    options = "--customers 30,20,0,0 --service 2m --staff 2"
+    expected = """
+      70 days of 4 hours, with 50.1 customers a day
+
+        Staff  Average wait  Waited over 5m  Staff hours  Wages a day
+            2         23.0s            0.2%            8       112.00
+        2x3,0         23.0s            0.2%            6        84.00
+      3,2,1,0          8.6s            0.0%            6        84.00
+
+      Staff 2, by the hour
+      Hour  Customers  Staff  Average wait  Waited over 5m
+         1       30.3      2         27.8s            0.4%
+         2       19.8      2         15.6s            0.0%
+         3        0.0      2             -               -
+         4        0.0      2             -               -
+
+      Staff 2x3,0, by the hour
+      Hour  Customers  Staff  Average wait  Waited over 5m
+         1       30.3      2         27.8s            0.4%
+         2       19.8      2         15.6s            0.0%
+         3        0.0      2             -               -
+         4        0.0      0             -               -
+
+      Staff 3,2,1,0, by the hour
+      Hour  Customers  Staff  Average wait  Waited over 5m
+         1       30.3      3          4.7s            0.0%
+         2       19.8      2         14.6s            0.0%
+         3        0.0      1             -               -
+         4        0.0      0             -               -
+
+      """
+    expect_table("{options} --shifts 2x3,0/3,2,1,0 --wage 14 --by-hour --days 70", expected)
+  })
+}
+
+test "a wait of over a day isn't refused if the customer is served" with scenarios {
+  with_tool(() => {
+    options = "--customers 90,0x23 --service 1h"
+    expected = """
+      3 days of 24 hours, with 92.3 customers a day
+
+            Staff   Average wait  Waited over 1440m  Staff hours
+             1x24  45h 04m 52.9s              74.0%           24
+      0x22,1000,0  21h 32m 07.0s               0.0%        1,000
+
+      """
+    expect_table("{options} --shifts 1x24/0x22,1000,0 --too-long 24h --days 3", expected)
+  })
+}
+
 // Refusals
 
 test "a mistake on the command line names its option" with scenarios {
@@ -324,7 +440,7 @@ test "a mistake on the command line names its option" with scenarios {
     expect run_command("") == refusal("--customers is needed")
     expect run_command("{morning} --days 0") == refusal("--days must be 1 to 1000000000")
     expect run_command("{morning} --staff 5") == refusal("--staff was given twice")
-    expect run_command("--customers 9x25 --service 1m --staff 1")
+    expect run_command("--customers {each("9x25", "9x20,9x5")} --service 1m --staff 1")
       == refusal("--customers can cover at most 24 hours")
     expect run_command("--customers 9 --service 1m --staff 1 --too-long 5")
       == refusal("--too-long takes a time in whole seconds from 0s to 4294967295s, as in 90s or 5m")
@@ -358,6 +474,7 @@ test "a thousands comma is refused where it leaves a number that begins with 0" 
       ("--customers 900,1,050,800 --service 10s --staff 3", "--customers"),
       ("--customers 1,000 --service 10s --staff 3", "--customers"),
       ("--customers 20,30,40 --service 1m --shifts 2x3/1,000,3", "--shifts"),
+      ("--customers 20,30 --service 1m --shifts 2,2,2/1,000", "--shifts"),
     )
     expect run_command("{options} --days 1")
       == refusal("{name} takes no number like 050 or 000: write a thousand as 1000, with no comma")
