@@ -137,13 +137,13 @@ waited too long.
 
 **Proved,** for any café, plans, days and seed, of a run that finishes:
 - **Both simulations give the same totals, hour by hour** (`the_simulations_agree` in
-  src/planner.stet). A long run may look up its service times in a table, and then this relies on the
+  src/theorems.stet). A long run may look up its service times in a table, and then this relies on the
   table being right, which is only tested.
 - **Given the same customers, both give each one the same wait,** under `--staff` and `--shifts`.
   That includes very long lines, and the larger plans that the vector one skips.
 - **Each day and each customer is counted once,** and nobody else is. The totals are exact.
 - **Each customer is counted in the hour in which they arrived,** and the hours add up to the day
-  (`the_hours_add_up_to_the_day` in src/planner.stet).
+  (`the_hours_add_up_to_the_day` in src/theorems.stet).
 - **A plan's totals don't depend on the other plans listed,** or on which core plays which days. All
   plans face the same customers, with the same service times.
 - **A plan with at least as many servers in every hour never makes anyone wait longer,** so it never

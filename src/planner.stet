@@ -9,6 +9,7 @@ import ./cafe {
 import ./made_up { Question, Source }
 import ./lanes { width }
 import ./odds { Odds }
+import ./outcomes
 import ./plain { Customer }
 import ./service_table { ServiceTable }
 import ./shifts
@@ -24,12 +25,12 @@ pub data Study { cafe: Cafe, plans: List<Plan>, patience: u32, days: Days, seed:
 // The totals for each plan, in the study's order. A plan that's listed again shares them.
 pub type Results = List<Frozen<HourlyTotals>>
 
-spec fn values_of(results: [Frozen<HourlyTotals>]) -> [HourlyTotals] {
+pub spec fn values_of(results: [Frozen<HourlyTotals>]) -> [HourlyTotals] {
   results.map(found => found.value)
 }
 
 // Each plan's totals are those of the days from `first_day` up to `end`.
-spec fn are_totals(
+pub spec fn are_totals(
   found: [HourlyTotals],
   source: Source,
   plans: [Plan],
@@ -97,7 +98,7 @@ fn play_in_rounds(study: Study, source: Source, plans: [Plan]) -> List<HourlyTot
       prove every plan in totals.size..all_day_count {
         source.gives(largest, plans[plan], study.patience, 0, study.days)
       } by {
-        more_change_nothing(
+        outcomes.more_change_nothing(
           source,
           largest,
           plans[totals.size - 1],
@@ -114,7 +115,7 @@ fn play_in_rounds(study: Study, source: Source, plans: [Plan]) -> List<HourlyTot
   totals
 }
 
-fn source_for(study: Study) -> Source {
+pub fn source_for(study: Study) -> Source {
   claim identical(result.chances, Odds(study.cafe)) and result.seed == study.seed
 
   // Any table is the one for this menu, which is what the tests of tables compare with the formula.
@@ -343,7 +344,7 @@ fn count_stranded(source: Source, plan: Plan, first_day: Size, end: Size) -> Int
 
   found = play_part(source, [plan], longest_day, first_day, end)[0]
   spec question = Question { plan, hour: none, measure: :kept_too_long, patience: longest_day }
-  proof first_hours_add_up(source, found, question, first_day, end, max_hours)
+  proof outcomes.first_hours_add_up(source, found, question, first_day, end, max_hours)
   proof made_up.hours_add_up(source, question, first_day, max_hours)
   proof made_up.hours_add_up(source, question, end, max_hours)
   found.whole_day().kept_too_long
@@ -396,105 +397,5 @@ pub proof fn only_the_stranded_wait_a_day(source: Source, rota: Rota, plan: Plan
 spec fn is_anyone_left(customers: [Customer], plan: Plan, closing: Int) -> Bool {
   any at in 0..customers.size {
     customers[at].arrival + shifts.waits_under(customers, plan)[at] >= closing
-  }
-}
-
-// The table of service times is the one part of `compare` that's only tested.
-pub proof fn the_simulations_agree(study: Study) {
-  claim if source_for(study) returns source
-      and source.has_exact_times()
-      and compare(study) returns fast
-      and compare_plainly(study) returns slow {
-    fast == slow
-  }
-
-  if source_for(study) returns source
-      and source.has_exact_times()
-      and compare(study) returns fast
-      and compare_plainly(study) returns slow {
-    exact_totals_are_equal(study, source, values_of(fast), values_of(slow))
-  }
-}
-
-spec fn looks_no_worse(more: Totals, fewer: Totals) -> Bool {
-  more.customers == fewer.customers
-    and 0 <= more.seconds_waited <= fewer.seconds_waited
-    and 0 <= more.kept_too_long <= fewer.kept_too_long <= fewer.customers
-}
-
-// Take a plan from each of two runs that differ only in their lists of plans. They have the same
-// customers in each hour, and the larger plan never looks worse. So equal plans get equal totals.
-pub proof fn more_staff_never_looks_worse(
-  study: Study,
-  other_plans: List<Plan>,
-  at: Size,
-  other_at: Size,
-) {
-  require at < study.plans.size, other_at < other_plans.size
-  require shifts.covers(other_plans[other_at], study.plans[at])
-
-  spec other = Study { ..study, plans: other_plans }
-  claim if source_for(study) returns _
-      and compare(study) returns fewer
-      and compare(other) returns more {
-    looks_no_worse(more[other_at].whole_day(), fewer[at].whole_day())
-      and every hour, totals in more[other_at].hours {
-        looks_no_worse(totals, fewer[at].hours[hour])
-      }
-  }
-
-  if source_for(study) returns source
-      and compare(study) returns fewer
-      and compare(other) returns more {
-    (small, large) = (study.plans[at], other_plans[other_at])
-    if fewer[at].whole_day() returns small_day and more[other_at].whole_day() returns large_day {
-      day_has_outcome(source, fewer[at].value, small_day, small, study.patience, study.days)
-      day_has_outcome(source, more[other_at].value, large_day, large, study.patience, study.days)
-      days_are_no_worse(source, small, small, none, study.patience, study.days)
-      days_are_no_worse(source, small, large, none, study.patience, study.days)
-    }
-
-    prove every hour in 0..max_hours {
-      looks_no_worse(more[other_at].hours[hour], fewer[at].hours[hour])
-    } by {
-      hour_has_outcome(source, fewer[at].value, small, hour, study.patience, study.days)
-      hour_has_outcome(source, more[other_at].value, large, hour, study.patience, study.days)
-      days_are_no_worse(source, small, small, hour, study.patience, study.days)
-      days_are_no_worse(source, small, large, hour, study.patience, study.days)
-    }
-  }
-}
-
-// A plan's row in the main table counts every customer once, and so do the café's hours between
-// them.
-pub proof fn the_hours_add_up_to_the_day(study: Study, at: Size, measure: Measure) {
-  require at < study.plans.size
-
-  spec question = Question { plan: study.plans[at], hour: none, measure, patience: study.patience }
-  claim if source_for(study) returns source
-      and compare(study) returns results
-      and results[at].whole_day() returns day {
-    day.of(measure) == source.total(question, study.days)
-      and day.of(measure)
-        == results[at].hours[..study.cafe.hours.size].sum(hour => hour.of(measure))
-  }
-
-  if source_for(study) returns source and compare(study) returns results {
-    add_up_to_the_day(
-      source,
-      results[at].value,
-      question.plan,
-      study.patience,
-      study.days,
-      max_hours,
-    )
-    add_up_to_the_day(
-      source,
-      results[at].value,
-      question.plan,
-      study.patience,
-      study.days,
-      study.cafe.hours.size,
-    )
   }
 }
