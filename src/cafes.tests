@@ -1,5 +1,14 @@
 import random
 import ./cafe { Cafe, HourlyStaff, Order, Plan, Staff }
+import ./planner { Study }
+
+pub const small_study = Study {
+  cafe: Cafe { hours: [40, 10], menu: [Order { seconds: 120, weight: 1 }] },
+  plans: [[1], [2], [3]],
+  patience: 60,
+  days: 20,
+  seed: 1,
+}
 
 pub fn any_cafe(edit rng: random.Rng) -> Cafe {
   var hours = List<cafe.HourlyCustomers>(), menu = List<Order>()

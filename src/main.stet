@@ -7,6 +7,7 @@ import system
 import ./options { Options }
 import ./planner
 import ./report
+import ./unserved
 
 fn main() -> u8 {
   given = cli.read<Options>("cafe-waits", reject_repeats: true) catch e { return cli.report(e) }
@@ -14,7 +15,7 @@ fn main() -> u8 {
     return cli.report(cli.invalid("cafe-waits", mistake.message))
   }
 
-  if planner.plan_that_strands(study, given.plain) is some(plan) {
+  if unserved.plan_that_strands(study, given.plain) is some(plan) {
     message = system.unquoted_line(report.stranded_message(study, plan))
     return cli.report(cli.invalid("cafe-waits", message))
   }

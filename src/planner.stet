@@ -3,17 +3,15 @@ part proofs/planner
 
 import parallel
 import ./batch { Batch, are_in_playing_order }
-import ./cafe {
-  Cafe, Hour, Plan, Rota, Staff, max_hours, all_day_plans, is_all_day, seconds_per_hour,
-}
-import ./made_up { Question, Source }
+import ./cafe { Cafe, Plan, Staff, all_day_plans, is_all_day, seconds_per_hour }
+import ./made_up { Source }
 import ./lanes { width }
 import ./odds { Odds }
 import ./outcomes
 import ./plain { Customer }
 import ./service_table { ServiceTable }
 import ./shifts
-import ./totals { Figure, HourlyTotals, Measure, Totals }
+import ./totals { Figure, HourlyTotals, Totals }
 
 pub const max_days = 1_000_000_000
 
@@ -53,12 +51,6 @@ const max_servers_together = 2000
 // With fewer customers than this for each kind of order, a ServiceTable takes longer to make than
 // it saves.
 const min_customers_for_table = 3_000_000
-
-// With fewer customers than this, sharing a stretch of days among the cores costs a noticeable part
-// of playing it.
-const min_customers_for_stretch = 500_000
-
-const longest_day: u32 = max_hours * seconds_per_hour
 
 pub fn compare(study: Study) -> Results {
   claim are_totals(values_of(result), source_for(study), study.plans, study.patience, 0, study.days)
@@ -167,7 +159,7 @@ fn play_plans(study: Study, source: Source, plans: [Plan]) -> List<HourlyTotals>
   totals
 }
 
-fn play_part(
+pub fn play_part(
   source: Source,
   plans: [Plan],
   patience: u32,
@@ -184,7 +176,7 @@ fn play_part(
 
 // Returns the first day of each part, and then `days`. Parts are whole batches, and get smaller
 // toward the end, so that the cores finish together.
-fn part_starts(days: Days) -> List<Int> {
+pub fn part_starts(days: Days) -> List<Int> {
   claim result.size > 0 and result[0] == 0 and result[result.size - 1] == days
 
   var starts = List.filled_by(part_count + 1, part => {
@@ -272,130 +264,4 @@ fn add_day(
 
 pub fn play(study: Study, is_plain: Bool) -> Results {
   if is_plain { compare_plainly(study) } else { compare(study) }
-}
-
-// Finds the first plan that leaves someone unserved, and so has no true totals.
-pub fn plan_that_strands(study: Study, is_plain: Bool) -> Plan? {
-  claim if source_of(study, is_plain) returns run_source {
-    result == study.plans.first_where(plan => {
-      cafe.ends_with_nobody(plan) and has_wait_over_a_day(run_source, plan, study.days)
-    })
-  }
-
-  if not study.plans.any(plan => cafe.ends_with_nobody(plan)) { return none }
-  source = if is_plain {
-    Source { chances: Odds(study.cafe), seed: study.seed }
-  } else {
-    source_for(study)
-  }
-
-  first_stretch = first_stretch_for(study.cafe)
-  for plan in study.plans {
-    if not cafe.ends_with_nobody(plan) { continue }
-    is_stranding = if is_plain {
-      strands_plainly(source, plan, study.days)
-    } else {
-      strands(source, plan, study.days, first_stretch)
-    }
-
-    if is_stranding { return plan }
-  }
-
-  none
-}
-
-// Even the busiest café gets four batches, so that it doesn't begin on one core.
-fn first_stretch_for(cafe: Cafe) -> Days {
-  daily = cafe.hours.sum(hourly => Int(hourly))
-  min_customers_for_stretch.ceil_div(max(daily, 1)).round_up(4 * width)
-}
-
-// Plays each day once, in stretches that double. So it stops soon after the first day that leaves
-// someone unserved, and the cores seldom have to wait for each other.
-fn strands(source: Source, plan: Plan, days: Days, first_stretch: Days) -> Bool {
-  claim result == has_wait_over_a_day(source, plan, days)
-
-  var played = 0
-  while played < days {
-    // A stretch is begun only if everyone was served on all the days before it.
-    invariant 0 <= played <= days and waits_over_a_day(source, plan, played) == 0
-
-    end = min(2 * played + first_stretch, days)
-    starts = part_starts(end - played).map(start => played + start)
-    counts = parallel.filled_by(starts.size - 1, part => {
-      count_stranded(source, plan, starts[part], starts[part + 1])
-    })
-
-    for part, count in counts {
-      invariant waits_over_a_day(source, plan, starts[part]) == 0
-
-      proof long_waits_grow(source, plan, starts[part + 1], days)
-      if count > 0 { return true }
-    }
-
-    played = end
-  }
-
-  false
-}
-
-fn count_stranded(source: Source, plan: Plan, first_day: Size, end: Size) -> Int {
-  claim result == waits_over_a_day(source, plan, end) - waits_over_a_day(source, plan, first_day)
-
-  found = play_part(source, [plan], longest_day, first_day, end)[0]
-  spec question = Question { plan, hour: none, measure: :kept_too_long, patience: longest_day }
-  proof outcomes.first_hours_add_up(source, found, question, first_day, end, max_hours)
-  proof made_up.hours_add_up(source, question, first_day, max_hours)
-  proof made_up.hours_add_up(source, question, end, max_hours)
-  found.whole_day().kept_too_long
-}
-
-fn strands_plainly(source: Source, plan: Plan, days: Days) -> Bool {
-  proved require source.services is none
-  claim result == has_wait_over_a_day(source, plan, days)
-
-  for day in 0..days {
-    invariant waits_over_a_day(source, plan, day) == 0
-
-    waits = shifts.waits(plain.customers_of(source.chances, source.seed, day), plan)
-    proof long_waits_grow(source, plan, day + 1, days)
-    if waits.count(wait => wait > longest_day) > 0 { return true }
-  }
-
-  false
-}
-
-// Where `play` gets its customers.
-spec fn source_of(study: Study, is_plain: Bool) -> Source {
-  if is_plain { Source { chances: Odds(study.cafe), seed: study.seed } } else { source_for(study) }
-}
-
-spec fn waits_over_a_day(source: Source, plan: Plan, days: Int) -> Int {
-  source.total(Question { plan, hour: none, measure: :kept_too_long, patience: longest_day }, days)
-}
-
-spec fn has_wait_over_a_day(source: Source, plan: Plan, days: Int) -> Bool {
-  waits_over_a_day(source, plan, days) > 0
-}
-
-// If a day ends with nobody, someone waits over a day just when someone isn't started by closing.
-pub proof fn only_the_stranded_wait_a_day(source: Source, rota: Rota, plan: Plan, days: Int) {
-  require rota[rota.size - 1] == 0, plan == cafe.plan_for(rota)
-  require source.chances.mean_gaps.size == rota.size, days >= 0
-  decreases days
-  claim has_wait_over_a_day(source, plan, days) == any day in 0..days {
-    is_anyone_left(source.customers(day), plan, rota.size * seconds_per_hour)
-  }
-
-  if days > 0 {
-    only_the_stranded_wait_a_day(source, rota, plan, days - 1)
-    made_up.customers_are_in_order(source, days - 1, rota.size)
-    the_left_wait_a_day(source.customers(days - 1), plan, rota.size)
-  }
-}
-
-spec fn is_anyone_left(customers: [Customer], plan: Plan, closing: Int) -> Bool {
-  any at in 0..customers.size {
-    customers[at].arrival + shifts.waits_under(customers, plan)[at] >= closing
-  }
 }
