@@ -4,9 +4,11 @@ part proofs/theorems
 import ./cafe { Plan, max_hours }
 import ./made_up { Question, Source }
 import ./outcomes { days_are_no_worse, hour_has_outcome, outcome, outcome_in }
-import ./planner { Days, Study, are_totals, compare, compare_plainly, source_for, values_of }
+import ./plain_run { compare_plainly }
+import ./planner { Days, Study, are_totals, values_of }
 import ./shifts
 import ./totals { HourlyTotals, Measure, Totals }
+import ./vector_run { compare, source_for }
 
 // The table of service times is the one part of `compare` that's only tested.
 pub proof fn the_simulations_agree(study: Study) {

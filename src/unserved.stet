@@ -8,8 +8,9 @@ import ./made_up { Question, Source }
 import ./odds { Odds }
 import ./outcomes
 import ./plain { Customer }
-import ./planner { Days, Study, source_for }
+import ./planner { Days, Study }
 import ./shifts
+import ./vector_run { source_for }
 
 // With fewer customers than this, sharing a stretch of days among the cores costs a noticeable part
 // of playing it.
@@ -64,7 +65,7 @@ fn strands(source: Source, plan: Plan, days: Days, first_stretch: Days) -> Bool 
     invariant 0 <= played <= days and waits_over_a_day(source, plan, played) == 0
 
     end = min(2 * played + first_stretch, days)
-    starts = planner.part_starts(end - played).map(start => played + start)
+    starts = vector_run.part_starts(end - played).map(start => played + start)
     counts = parallel.filled_by(starts.size - 1, part => {
       count_stranded(source, plan, starts[part], starts[part + 1])
     })
@@ -85,7 +86,7 @@ fn strands(source: Source, plan: Plan, days: Days, first_stretch: Days) -> Bool 
 fn count_stranded(source: Source, plan: Plan, first_day: Size, end: Size) -> Int {
   claim result == waits_over_a_day(source, plan, end) - waits_over_a_day(source, plan, first_day)
 
-  found = planner.play_part(source, [plan], longest_day, first_day, end)[0]
+  found = vector_run.play_part(source, [plan], longest_day, first_day, end)[0]
   spec question = Question { plan, hour: none, measure: :kept_too_long, patience: longest_day }
   proof outcomes.first_hours_add_up(source, found, question, first_day, end, max_hours)
   proof made_up.hours_add_up(source, question, first_day, max_hours)

@@ -1,7 +1,10 @@
 import math { pi }
 import random
-import ./cafe { Order }
+import ./cafe { Cafe, Order }
 import ./cafes { any_cafe, any_plan, small_study }
+import ./plain
+import ./plain_run { compare_plainly }
+import ./totals { Totals }
 
 // These are on each side of a full batch, and the largest have parts of more than one batch.
 test "the totals are the plain simulation's, however the days divide into batches" {

@@ -1,10 +1,4 @@
-part of planner
-
-spec fn is_rising(plans: [Staff]) -> Bool {
-  every larger in 0..plans.size {
-    every smaller in 0..larger { plans[smaller] <= plans[larger] }
-  }
-}
+part of plain_run
 
 // Since `before`, each total has gained just these waits of the customers who came in its hour.
 spec fn has_counted(
