@@ -155,8 +155,8 @@ waited too long.
 - **No order is started during an hour with 0 servers** (`nobody_is_started_without_servers` in
   src/shifts.stet).
 - **If plans that end with 0 leave someone unserved, a check finds the first of them in the list,** and
-  it never blames a plan that serves everyone on the days asked for (`plan_that_strands` and
-  `only_the_stranded_wait_a_day` in src/unserved.stet). Refusing the command then, and how soon, is only
+  it never blames a plan that serves everyone on the days asked for (`find_plan` and
+  `only_the_unserved_wait_over_a_day` in src/unserved.stet). Refusing the command then, and how soon, is only
   tested. Such a plan's totals would be false, since the simulations have a server come 48 hours after
   opening.
 - **Each kind of order is allotted its share of the weights,** to within 1 in 65,536. So a kind that's

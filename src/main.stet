@@ -15,8 +15,8 @@ fn main() -> u8 {
     return cli.report(cli.invalid("cafe-waits", mistake.message))
   }
 
-  if unserved.plan_that_strands(study, given.plain) is some(plan) {
-    message = system.unquoted_line(report.stranded_message(study, plan))
+  if unserved.find_plan(study, given.plain) is some(plan) {
+    message = system.unquoted_line(report.unserved_message(study, plan))
     return cli.report(cli.invalid("cafe-waits", message))
   }
 

@@ -28,7 +28,7 @@ pub fn text(study: Study, results: [Frozen<HourlyTotals>], extras: Extras = Extr
   out
 }
 
-pub fn stranded_message(study: Study, plan: Plan) -> Text {
+pub fn unserved_message(study: Study, plan: Plan) -> Text {
   "--shifts {plan_name(study, plan)} never serves some customers, as its last hour has no servers"
 }
 

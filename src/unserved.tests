@@ -3,27 +3,27 @@ import ./cafe { Order }
 import ./cafes { small_study }
 import ./planner { max_days }
 
-test "a plan that ends with nobody strands those who come in its last hour" {
+test "a plan that ends with nobody leaves those who come in its last hour unserved" {
   closed = cafe.plan_for([1000, 0])
   study = Study { ..small_study, plans: [[1], [0, 1], closed, cafe.plan_for([0, 0])] }
-  expect plan_that_strands(study, each(false, true)) == closed
+  expect find_plan(study, each(false, true)) == closed
 }
 
-test "it strands those who are still in the line, though nobody else comes" {
+test "those who are still in the line are unserved too, though nobody else comes" {
   (enough, too_few) = (cafe.plan_for([9, 9, 0]), cafe.plan_for([1, 1, 0]))
   var study = Study { ..small_study, plans: [enough, too_few] }
   study.cafe.hours = [90, 0, 0]
-  expect plan_that_strands(study, each(false, true)) == too_few
+  expect find_plan(study, each(false, true)) == too_few
 }
 
-test "a customer who is served isn't stranded, however long the wait" {
+test "a customer who is served isn't taken for unserved, however long the wait" {
   menu = [Order { seconds: 3600, weight: 1 }]
   plans: List<Plan> = [[1], [0, 1], cafe.plan_for(List.filled(22, 0) + [1000, 0])]
   study = Study { ..small_study, cafe: Cafe { hours: [90] + List.filled(23, 0), menu }, plans }
-  expect plan_that_strands(study, each(false, true)) is none
+  expect find_plan(study, each(false, true)) is none
 }
 
-// The last hour has nobody, so the stranded are those whom the hour before it didn't get to.
+// The last hour has nobody, so the unserved are those whom the hour before it didn't get to.
 test "one customer on one day is enough, and only the days asked for count" {
   var study = Study { ..small_study, plans: [cafe.plan_for([1, 1, 0])] }
   study.cafe.hours = [40, 0, 0]
@@ -36,12 +36,12 @@ test "one customer on one day is enough, and only the days asked for count" {
   expect first > width
 
   is_plain = each(false, true)
-  expect plan_that_strands(Study { ..study, days: first }, is_plain) is none
-  expect plan_that_strands(Study { ..study, days: first + 1 }, is_plain) == study.plans[0]
+  expect find_plan(Study { ..study, days: first }, is_plain) is none
+  expect find_plan(Study { ..study, days: first + 1 }, is_plain) == study.plans[0]
 }
 
 // Returns the first day on which the plan would start someone at or after closing.
-fn first_stranding_day(study: Study, plan: Plan) -> Int? {
+fn first_day_with_unserved(study: Study, plan: Plan) -> Int? {
   (chances, closing) = (Odds(study.cafe), study.cafe.hours.size * seconds_per_hour)
   for day in 0..study.days {
     customers = plain.customers_of(chances, study.seed, day)
@@ -54,7 +54,7 @@ fn first_stranding_day(study: Study, plan: Plan) -> Int? {
 }
 
 // Playing all of `max_days` would pass the test's time limit many times over.
-test "the first plan that strands is found on its day, however many days follow" (seed: u64) {
+test "the first such plan is found on its day, however many days follow" (seed: u64) {
   var rng = random.new(seed)
   menu = [Order { seconds: rng.between(1000, 1600), weight: 1 }]
   (late, at_once) = (cafe.plan_for([1, 1, 0]), cafe.plan_for([0, 0, 0]))
@@ -66,24 +66,24 @@ test "the first plan that strands is found on its day, however many days follow"
     seed,
   }
 
-  day = first_stranding_day(study, late) else panic("some day's line lasts that long")
+  day = first_day_with_unserved(study, late) else panic("some day's line lasts that long")
 
   // So quiet a café has a long first stretch, and shorter ones put the day in a later one.
   for first_stretch in [1, width, max(day, 1), day + 1] {
     if day > 0 {
-      expect not strands(source_for(study), late, day, first_stretch)
+      expect not leaves_unserved(source_for(study), late, day, first_stretch)
     }
 
-    expect strands(source_for(study), late, max_days, first_stretch)
+    expect leaves_unserved(source_for(study), late, max_days, first_stretch)
   }
 
   for is_plain in [false, true] {
     if day > 0 {
-      expect plan_that_strands(Study { ..study, days: day }, is_plain) is none
+      expect find_plan(Study { ..study, days: day }, is_plain) is none
     }
 
     for days in [day + 1, max_days] {
-      expect plan_that_strands(Study { ..study, plans: [late, at_once], days }, is_plain) == late
+      expect find_plan(Study { ..study, plans: [late, at_once], days }, is_plain) == late
     }
   }
 }

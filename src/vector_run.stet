@@ -59,7 +59,8 @@ fn play_in_rounds(study: Study, source: Source, plans: [Plan]) -> List<HourlyTot
   all_day_count = plans.partition_point(plan => is_all_day(plan))
   var totals = List<HourlyTotals>()
   while totals.size < plans.size {
-    totals.append(play_plans(study, source, first_together(plans[totals.size..])))
+    together = first_together(plans[totals.size..])
+    totals.append(play_plans(source, together, study.patience, 0, study.days))
 
     // If nobody ever waited, then nobody would under the larger all-day plans.
     largest = totals[totals.size - 1]
@@ -109,24 +110,31 @@ fn first_together(plans: [Plan]) -> [Plan] {
   plans
 }
 
-fn play_plans(study: Study, source: Source, plans: [Plan]) -> List<HourlyTotals> {
-  proved require are_in_playing_order(plans)
-  claim are_totals(result, source, plans, study.patience, 0, study.days)
+// Plays the days from `first_day` up to `end`, in parts that the cores share.
+pub fn play_plans(
+  source: Source,
+  plans: [Plan],
+  patience: u32,
+  first_day: Size,
+  end: Days,
+) -> List<HourlyTotals> {
+  proved require are_in_playing_order(plans), first_day < end
+  claim are_totals(result, source, plans, patience, first_day, end)
 
-  starts = part_starts(study.days)
+  starts = part_starts(end - first_day).map(start => first_day + start)
   parts = parallel.filled_by(starts.size - 1, part => {
-    play_part(source, plans, study.patience, starts[part], starts[part + 1])
+    play_part(source, plans, patience, starts[part], starts[part + 1])
   })
 
   var totals = List.filled(plans.size, HourlyTotals {})
   for at, part in parts {
     // Each part begins on the day that the one before it stopped at.
-    invariant are_totals(totals, source, plans, study.patience, 0, starts[at])
+    invariant are_totals(totals, source, plans, patience, first_day, starts[at])
 
     for plan, found in part {
       invariant totals.size == plans.size and every other in 0..totals.size {
-        end = if other < plan { starts[at + 1] } else { starts[at] }
-        source.gives(totals[other], plans[other], study.patience, 0, end)
+        reached = if other < plan { starts[at + 1] } else { starts[at] }
+        source.gives(totals[other], plans[other], patience, first_day, reached)
       }
 
       totals[plan].add(found)
@@ -136,7 +144,7 @@ fn play_plans(study: Study, source: Source, plans: [Plan]) -> List<HourlyTotals>
   totals
 }
 
-pub fn play_part(
+fn play_part(
   source: Source,
   plans: [Plan],
   patience: u32,
@@ -153,7 +161,7 @@ pub fn play_part(
 
 // Returns the first day of each part, and then `days`. Parts are whole batches, and get smaller
 // toward the end, so that the cores finish together.
-pub fn part_starts(days: Days) -> List<Int> {
+fn part_starts(days: Days) -> List<Int> {
   claim result.size > 0 and result[0] == 0 and result[result.size - 1] == days
 
   var starts = List.filled_by(part_count + 1, part => {
