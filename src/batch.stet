@@ -1,7 +1,7 @@
 // The fast simulation. It draws a batch of days a line of customers at a time, and serves each line
 // under every plan before it draws the next. So all plans face the same customers.
 import ./batch_hour { BatchDays, BatchHour }
-import ./cafe { Hour, Plan, is_all_day, max_hours, seconds_per_hour }
+import ./cafe { Hour, Plan, max_hours, seconds_per_hour }
 import ./counter { Counter, are_true_of, overnight }
 import ./dice { Day }
 import ./draws { Draw }
@@ -52,7 +52,7 @@ pub spec fn Batch.plan(self, at: Int) -> Plan {
   require 0 <= at < @plan_count()
 
   if at < @counters.size {
-    [@counters[at].staff()]
+    :all_day(@counters[at].staff())
   } else {
     @shift_counters[at - @counters.size].plan
   }
@@ -109,7 +109,7 @@ pub spec fn Batch.has_played(
 pub spec fn are_in_playing_order(plans: [Plan]) -> Bool {
   every later in 0..plans.size {
     every earlier in 0..later {
-      plans[later].size > 1 or plans[earlier].size == 1 and plans[earlier][0] <= plans[later][0]
+      if plans[later] is :all_day(more) { plans[earlier] is :all_day(fewer) and fewer <= more }
     }
   }
 }
@@ -123,14 +123,14 @@ pub fn Batch.new(plans: [Plan], patience: u32) -> Batch {
     every figure: Figure { result.total(plan, figure) == 0 }
   }
 
-  first_shift = plans.partition_point(plan => is_all_day(plan))
-  counters = plans[..first_shift].map(plan => Counter(plan[0]))
+  first_shift = plans.partition_point(plan => plan is :all_day(_))
+  counters = plans[..first_shift].map(plan => Counter(cafe.most_staff(plan)))
 
   // Before any customer has come, each larger plan's extra servers are idle.
   prove every plan in 1..first_shift {
-    extra_are_idle(so_far.no_days(), plans[plan - 1][0], plans[plan][0])
+    extra_are_idle(so_far.no_days(), counters[plan - 1].staff(), counters[plan].staff())
   } by {
-    skipping.idle_at_first(plans[plan - 1][0], plans[plan][0])
+    skipping.idle_at_first(counters[plan - 1].staff(), counters[plan].staff())
   }
 
   shift_counters = plans[first_shift..].map(plan => ShiftCounter(plan))

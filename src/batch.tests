@@ -22,9 +22,9 @@ fn Batch.serve_days(edit self, days: [List<Customer>], groups: Size) -> Waits {
   recorder.waits
 }
 
-fn expect_plain_waits(days: [List<Customer>], plans: [Staff], patience: u32, groups: Size) {
-  var batch = Batch(all_day_plans(plans), patience)
-  expected = plans.map(staff => days.map(day => plain.waits(day, staff)))
+fn expect_plain_waits(days: [List<Customer>], levels: [Staff], patience: u32, groups: Size) {
+  var batch = Batch(all_day_plans(levels), patience)
+  expected = levels.map(staff => days.map(day => plain.waits(day, staff)))
   expect batch.serve_days(days, groups) == expected
   expect batch.totals() == expected.map(waits => totals_of(days, waits, patience))
 }
@@ -53,7 +53,7 @@ test "another server never makes anyone wait longer" (seed: u64, staff: SomeStaf
 }
 
 test "a line is carried over closed hours, and never into the next day" (seed: u64) {
-  var rng = random.new(seed), batch = Batch([[1], [3], [3, 1, 1, 2]], 0)
+  var rng = random.new(seed), batch = Batch([:all_day(1), :all_day(3), :shifts([3, 1, 1, 2])], 0)
   chances = Odds(any_cafe(edit rng))
   batch.play(Source { chances, seed }, 0, 2)
   waits = batch.waits(Source { chances, seed }, 2, 2)
@@ -61,7 +61,7 @@ test "a line is carried over closed hours, and never into the next day" (seed: u
     customers = plain.customers_of(chances, seed, 2 + lane)
     expect waits[0][lane] == plain.waits(customers, 1)
     expect waits[1][lane] == plain.waits(customers, 3)
-    expect waits[2][lane] == shifts.waits(customers, [3, 1, 1, 2])
+    expect waits[2][lane] == shifts.waits(customers, :shifts([3, 1, 1, 2]))
   }
 }
 
@@ -115,9 +115,9 @@ test "plans that are played together each get their own waits" (seed: u64, patie
     days[rng.below(width)] = day
   }
 
-  var plans = List<Staff>()
-  for _ in 0..8 { plans.push(rng.between(1, 24)) }
-  expect_plain_waits(days, plans.sorted(), patience, rng.between(1, 3))
+  var levels = List<Staff>()
+  for _ in 0..8 { levels.push(rng.between(1, 24)) }
+  expect_plain_waits(days, levels.sorted(), patience, rng.between(1, 3))
 }
 
 fn only_day(pairs: [(u32, u32)]) -> List<List<Customer>> {

@@ -17,36 +17,6 @@ pub type HourlyStaff = Int where 0 <= it <= max_staff
 // An hour of the day, counted from opening time.
 pub type Hour = Int where 0 <= it < max_hours
 
-// If a day ends with nobody on the counter, whoever is left is never served. To find them, its plan
-// has a server come at this hour. So they wait for over a day, as nobody else under that plan can.
-pub const rescue_hour = 2 * max_hours
-
-// The servers in each hour from opening. The last number applies from then on, so a plan with just
-// one has that many servers all day. It's never 0, so every wait comes to an end.
-pub type Plan = List<HourlyStaff> where 1 <= it.size <= rescue_hour + 1 and it[it.size - 1] >= 1
-
-// The servers in each of the café's hours.
-pub type Rota = List<HourlyStaff> where 1 <= it.size <= max_hours
-
-pub fn plan_for(take rota: Rota) -> Plan {
-  claim ends_with_nobody(result) == (rota[rota.size - 1] == 0)
-  claim every hour in 0..rescue_hour { staff_in(result, hour) == rota[min(hour, rota.size - 1)] }
-  claim staff_in(result, rescue_hour) == max(rota[rota.size - 1], 1)
-
-  if rota[rota.size - 1] > 0 { return rota }
-  rota + List.filled(rescue_hour - rota.size, HourlyStaff(0)) + [1]
-}
-
-pub fn ends_with_nobody(plan: Plan) -> Bool { plan.size > rescue_hour }
-
-pub fn is_all_day(plan: Plan) -> Bool { plan.size == 1 }
-
-pub fn all_day_plans(levels: [Staff]) -> List<Plan> { levels.map(staff => [staff]) }
-
-pub fn staff_in(plan: Plan, hour: Size) -> HourlyStaff { plan[min(hour, plan.size - 1)] }
-
-pub fn most_staff(plan: Plan) -> Staff { plan.max() else panic("a plan has an hour") }
-
 pub type HourlyCustomers = Int where 0 <= it <= max_hourly_customers
 pub type TypicalSeconds = Int where 1 <= it <= max_typical_seconds
 pub type Weight = u32 where it >= 1
@@ -64,3 +34,54 @@ pub type Money = Decimal(2)
 
 // One server's pay for an hour.
 pub type Wage = Money where 0 <= it <= 1_000_000
+
+// The servers in each of the café's hours, just as `--shifts` gave them.
+pub type Rota = List<HourlyStaff> where 1 <= it.size <= max_hours
+
+// What the simulations play. A Rota stops at closing time, but a Plan has a number of servers for
+// every later hour too, since the line may go on. `staff_in` gives that number.
+pub type Plan =
+  | all_day(Staff)  // the same number in every hour
+  | shifts(Rota)    // the rota's last number also applies after closing
+
+// A shift plan that ends with nobody may leave customers unserved. So that every wait comes to an
+// end, the simulations make up a server who comes at this hour. unserved.stet finds anyone who
+// waits for that server, and the plan is then refused.
+pub const rescue_hour = 2 * max_hours
+
+pub fn all_day_plans(levels: [Staff]) -> List<Plan> { levels.map(staff => Plan.all_day(staff)) }
+
+// One staffed hour is the same as an all-day plan, which is quicker to play.
+pub fn plan_for(take rota: Rota) -> Plan {
+  claim ends_with_nobody(result) == (rota[rota.size - 1] == 0)
+  claim every hour in 0..rescue_hour { staff_in(result, hour) == rota[min(hour, rota.size - 1)] }
+  claim staff_in(result, rescue_hour) == max(rota[rota.size - 1], 1)
+
+  if rota.size == 1 and rota[0] > 0 { :all_day(rota[0]) } else { :shifts(rota) }
+}
+
+pub fn ends_with_nobody(plan: Plan) -> Bool { plan is :shifts(rota) and rota[rota.size - 1] == 0 }
+
+pub fn staff_in(plan: Plan, hour: Size) -> HourlyStaff {
+  match plan {
+    :all_day(staff) => staff
+    :shifts(_) if hour >= rescue_hour and ends_with_nobody(plan) => 1
+    :shifts(rota) => rota[min(hour, rota.size - 1)]
+  }
+}
+
+// From this hour on, the number of servers stays the same, and isn't 0.
+pub fn settled_hour(plan: Plan) -> Size {
+  match plan {
+    :all_day(_) => 0
+    :shifts(rota) => if ends_with_nobody(plan) { rescue_hour } else { rota.size - 1 }
+  }
+}
+
+// This counts the made-up server, so it's never 0.
+pub fn most_staff(plan: Plan) -> Staff {
+  match plan {
+    :all_day(staff) => staff
+    :shifts(rota) => max(rota.max() else panic("a rota has an hour"), 1)
+  }
+}

@@ -4,7 +4,7 @@ import ./planner { Study }
 
 pub const small_study = Study {
   cafe: Cafe { hours: [40, 10], menu: [Order { seconds: 120, weight: 1 }] },
-  plans: [[1], [2], [3]],
+  plans: cafe.all_day_plans([1, 2, 3]),
   patience: 60,
   days: 20,
   seed: 1,
@@ -22,9 +22,9 @@ pub fn any_cafe(edit rng: random.Rng) -> Cafe {
 }
 
 pub fn any_plan(edit rng: random.Rng, hours: Int, most: Staff) -> Plan {
-  var plan = List<HourlyStaff>()
+  var rota = List<HourlyStaff>()
   least = rng.below(2)
-  for _ in 1..hours { plan.push(rng.between(least, most)) }
-  plan.push(rng.between(1, most))
-  plan
+  for _ in 1..hours { rota.push(rng.between(least, most)) }
+  rota.push(rng.between(1, most))
+  cafe.plan_for(rota)
 }

@@ -16,7 +16,7 @@ fn main() -> u8 {
   }
 
   if unserved.find_plan(study, given.plain) is some(plan) {
-    message = system.unquoted_line(report.unserved_message(study, plan))
+    message = system.unquoted_line(report.unserved_message(plan))
     return cli.report(cli.invalid("cafe-waits", message))
   }
 

@@ -2,8 +2,8 @@
 import cli
 import time
 import ./cafe {
-  Cafe, HourlyCustomers, HourlyStaff, Hours, Menu, Order, Plan, Staff, TypicalSeconds, Wage, Weight,
-  Money, max_hours,
+  Cafe, HourlyCustomers, HourlyStaff, Hours, Menu, Order, Plan, Rota, Staff, TypicalSeconds, Wage,
+  Weight, Money, max_hours,
 }
 import ./planner { Days, Study }
 import ./report { Extras }
@@ -52,8 +52,10 @@ pub fn Options.study(self) -> Study {
   if @staff is none and @shifts is none { fail Mistake.no_plans }
   (hours, menu) = (read_hours(@customers), read_menu(@service))
   var plans = List<Plan>()
-  if @staff is some(text) { plans = cafe.all_day_plans(read_plans(text)) }
-  if @shifts is some(text) { plans.append(read_shifts(text, hours.size)) }
+  if @staff is some(text) { plans = cafe.all_day_plans(read_levels(text)) }
+  if @shifts is some(text) {
+    plans.append(read_shifts(text, hours.size).map(rota => cafe.plan_for(rota)))
+  }
 
   Study {
     cafe: Cafe { hours, menu },
@@ -118,36 +120,36 @@ fn read_menu(text: Str) -> Menu {
   menu
 }
 
-fn read_plans(text: Str) -> List<Staff> {
-  var plans = List<Staff>()
+fn read_levels(text: Str) -> List<Staff> {
+  var levels = List<Staff>()
   for part in text.split(',') {
     (first_text, last_text) = part.cut('-')
     first = read_staff(first_text) else fail Mistake.staff
     last = read_staff(last_text else first_text) else fail Mistake.staff
     if last < first { fail Mistake.staff }
-    for staff in first..=last { plans.push(staff) }
+    for staff in first..=last { levels.push(staff) }
   }
 
-  plans
+  levels
 }
 
-fn read_shifts(text: Str, hours: Size) -> List<Plan> {
+fn read_shifts(text: Str, hours: Size) -> List<Rota> {
   if has_leading_zero(text) { fail Mistake.shifts_comma }
-  var plans = List<Plan>()
-  for plan_text in text.split('/') {
-    var plan = List<HourlyStaff>()
-    for part in plan_text.split(',') {
+  var rotas = List<Rota>()
+  for rota_text in text.split('/') {
+    var rota = List<HourlyStaff>()
+    for part in rota_text.split(',') {
       (count, repeats) = read_run(part) else fail Mistake.shifts
       staff = HourlyStaff.of(count) else fail Mistake.shifts
-      if repeats > hours - plan.size { fail Mistake.shift_hours }
-      plan.grow_by(repeats, staff)
+      if repeats > hours - rota.size { fail Mistake.shift_hours }
+      rota.grow_by(repeats, staff)
     }
 
-    if plan.size < hours { fail Mistake.shift_hours }
-    plans.push(cafe.plan_for(plan))
+    if rota.size < hours { fail Mistake.shift_hours }
+    rotas.push(rota)
   }
 
-  plans
+  rotas
 }
 
 fn read_staff(text: Str) -> Staff? { Staff.of(try whole_number(text)) }

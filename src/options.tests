@@ -63,13 +63,13 @@ test "a menu is read as it was typed, unless it has a weight that would change n
   }
 }
 
-test read_plans {
+test read_levels {
   "3"          => [3]
   "5,1-3,1000" => [5, 1, 2, 3, 1000]
 }
 
-test "plans that can't be read are refused" {
-  expect read_plans(each("", "0", "1001", "3-2", "-2", "2-", "1-2-3", "two")) fails :staff
+test "numbers of servers that can't be read are refused" {
+  expect read_levels(each("", "0", "1001", "3-2", "-2", "2-", "1-2-3", "two")) fails :staff
 }
 
 test read_patience {
@@ -137,7 +137,7 @@ test "a thousands comma is reported ahead of the wrong count of hours that it ma
 }
 
 test "other options may have zeros before a number" {
-  expect read_plans("1,050,02-03") == [1, 50, 2, 3]
+  expect read_levels("1,050,02-03") == [1, 50, 2, 3]
   expect read_menu("02m:03,1m")[0] == Order { seconds: 120, weight: 3 }
 }
 
@@ -182,7 +182,7 @@ test "hours are read just as they were meant, unless a number has zeros before i
       and says_to_leave_out_the_comma(mistake, "--shifts")
   } else {
     expect read_hours(text) == meant
-    expect read_shifts(shifts, meant.size)[1][..meant.size] == meant
+    expect read_shifts(shifts, meant.size)[1] == meant
   }
 }
 

@@ -2,7 +2,7 @@
 // as vector_run.stet, and is there to check them, so keep it obvious and not fast.
 part proofs/plain_run
 
-import ./cafe { Plan, is_all_day, seconds_per_hour }
+import ./cafe { Plan, seconds_per_hour }
 import ./made_up { Source }
 import ./odds { Odds }
 import ./plain { Customer }
@@ -24,13 +24,12 @@ pub fn compare_plainly(study: Study) -> Results {
         source.gives(totals[other], study.plans[other], study.patience, 0, end)
       }
 
-      waits = if is_all_day(plan) {
-        plain.waits(customers, plan[0])
-      } else {
-        shifts.waits(customers, plan)
+      waits = match plan {
+        :all_day(staff) => plain.waits(customers, staff)
+        :shifts(_) => shifts.waits(customers, plan)
       }
 
-      proof if is_all_day(plan) { shifts.steady_is_all_day(customers, plan, plan[0]) }
+      proof if plan is :all_day(staff) { shifts.steady_is_all_day(customers, plan, staff) }
       add_day(edit totals[at], customers, waits, study.patience, proof_only(plan))
     }
   }

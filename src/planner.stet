@@ -13,7 +13,7 @@ pub type Days = Int where 1 <= it <= max_days
 // A customer is kept too long by a wait of more than `patience` seconds.
 pub data Study { cafe: Cafe, plans: List<Plan>, patience: u32, days: Days, seed: u64 }
 
-// The totals for each plan, in the study's order. A plan that's listed again shares them.
+// The totals for each plan, in the study's order. An all-day plan that's listed again shares them.
 pub type Results = List<Frozen<HourlyTotals>>
 
 pub spec fn values_of(results: [Frozen<HourlyTotals>]) -> [HourlyTotals] {

@@ -1,6 +1,6 @@
 // The text that the command prints. It's all worked out in whole numbers, rounding halves up.
 import unicode
-import ./cafe { HourlyStaff, Money, Plan, Wage, staff_in }
+import ./cafe { Money, Plan, Rota, Wage, staff_in }
 import ./planner { Study }
 import ./totals { HourlyTotals, Totals }
 
@@ -20,7 +20,7 @@ pub fn text(study: Study, results: [Frozen<HourlyTotals>], extras: Extras = Extr
   out.add(main_table(study, results, extras))
   if extras.by_hour {
     for at, plan in study.plans {
-      name = plan_name(study, plan)
+      name = plan_name(plan)
       out.add("\nStaff {name}, by the hour\n{hourly_table(study, plan, results[at])}")
     }
   }
@@ -28,8 +28,8 @@ pub fn text(study: Study, results: [Frozen<HourlyTotals>], extras: Extras = Extr
   out
 }
 
-pub fn unserved_message(study: Study, plan: Plan) -> Text {
-  "--shifts {plan_name(study, plan)} never serves some customers, as its last hour has no servers"
+pub fn unserved_message(plan: Plan) -> Text {
+  "--shifts {plan_name(plan)} never serves some customers, as its last hour has no servers"
 }
 
 fn main_table(study: Study, results: [Frozen<HourlyTotals>], extras: Extras) -> Text {
@@ -39,7 +39,7 @@ fn main_table(study: Study, results: [Frozen<HourlyTotals>], extras: Extras) -> 
 
   var rows: List<List<Text>> = [titles]
   for at, plan in study.plans {
-    var row = wait_cells([plan_name(study, plan)], results[at].whole_day())
+    var row = wait_cells([plan_name(plan)], results[at].whole_day())
     hours = staff_hours(plan, study.cafe.hours.size)
     if extras.staff_hours { row.push(hours.with_commas()) }
     if extras.wage is some(wage) { row.push(wages_text(wage, hours)) }
@@ -72,14 +72,17 @@ fn wait_cells(take start: List<Text>, totals: Totals) -> List<Text> {
 
 fn table_text(rows: [List<Text>]) -> Text { unicode.format_table(rows, rows[0].map(_ => :right)) }
 
-fn plan_name(study: Study, plan: Plan) -> Text {
-  plan_text(plan.first_items(study.cafe.hours.size))
+fn plan_name(plan: Plan) -> Text {
+  match plan {
+    :all_day(staff) => "{staff}"
+    :shifts(rota) => rota_text(rota)
+  }
 }
 
-// Shows a plan hour by hour, with three or more equal hours joined, as in "3,5,5,2x7".
-fn plan_text(plan: [HourlyStaff]) -> Text {
+// Shows a rota hour by hour, with three or more equal hours joined, as in "3,5,5,2x7".
+fn rota_text(rota: Rota) -> Text {
   var parts = List<Text>()
-  for run in plan.chunks_by(staff => staff) {
+  for run in rota.chunks_by(staff => staff) {
     if run.size >= 3 {
       parts.push("{run[0]}x{run.size}")
     } else {

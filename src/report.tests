@@ -28,7 +28,7 @@ test short_time {
 
 const study = Study {
   cafe: Cafe { hours: [1, 1], menu: [Order { seconds: 60, weight: 1 }] },
-  plans: [[12], [2]],
+  plans: [:all_day(12), :all_day(2)],
   patience: 300,
   days: 1000,
   seed: 1,
@@ -104,7 +104,7 @@ test "by the hour, each plan gets a table, with no waits for an hour that nobody
     """
 }
 
-test plan_text {
+test rota_text {
   [3]                         => "3"
   [3, 3]                      => "3,3"
   [1000, 1000, 1000]          => "1000x3"
@@ -112,6 +112,6 @@ test plan_text {
 }
 
 test staff_hours {
-  [3], 10      => 30
-  [2, 5, 4], 3 => 11
+  :all_day(3), 10       => 30
+  :shifts([2, 5, 4]), 3 => 11
 }

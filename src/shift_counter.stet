@@ -5,7 +5,7 @@
 // wait for. Times are in seconds since opening, since a customer may be started in any later hour.
 part proofs/shift_counter
 
-import ./cafe { Hour, Plan, seconds_per_hour, staff_in }
+import ./cafe { Hour, HourlyStaff, Plan, seconds_per_hour, settled_hour, staff_in }
 import ./counter { overnight }
 import ./lanes { Line, Slot, WideRow, group_size, hour_end, in_any_lane, wide_zeros, width }
 import ./queue { Instant, Visit }
@@ -17,13 +17,23 @@ import ./totals { Figure, HourlyTotals }
 
 pub type ShiftCounter {
   pub readonly plan: Plan,
+  by_hour: List<HourlyStaff>,  // the plan's servers, which are quicker to look up here
   ends: List<WideRow>,  // latest first, with as many as the plan's largest number
   pub readonly totals: HourlyTotals = HourlyTotals {},  // with no count of customers
 }
-  claim fits(@plan, @ends.size)
+  claim fits(@plan, @ends.size), lists_staff(@by_hour, @plan)
+
+// It has the servers in each hour, up to the one from which they stay the same.
+spec fn lists_staff(by_hour: [HourlyStaff], plan: Plan) -> Bool {
+  by_hour.size == settled_hour(plan) + 1
+    and every hour, staff in by_hour { staff == shifts.staff_during(plan, hour) }
+}
 
 spec fn fits(plan: Plan, rows: Int) -> Bool {
-  every staff in plan { staff <= rows }
+  match plan {
+    :all_day(staff) => staff <= rows
+    :shifts(rota) => rows >= 1 and every staff in rota { staff <= rows }
+  }
 }
 
 // From `now` on, the nth time has passed just when fewer than n of the orders are under way.
@@ -64,7 +74,8 @@ pub spec fn ShiftCounter.has_added(
 pub fn ShiftCounter.new(plan: Plan) -> ShiftCounter {
   claim result.plan == plan and result.totals == HourlyTotals {} and result.is_at(so_far.no_days())
 
-  ShiftCounter { plan, ends: List.filled(cafe.most_staff(plan), wide_zeros) }
+  by_hour = List.filled_by(settled_hour(plan) + 1, hour => staff_in(plan, hour))
+  ShiftCounter { plan, by_hour, ends: List.filled(cafe.most_staff(plan), wide_zeros) }
 }
 
 // Moves on to an hour that begins `elapsed` seconds later. Call this before each line.
@@ -110,7 +121,7 @@ pub simd fn ShiftCounter.serve(
       }
 
       spec before = @ends
-      waits[at] = serve_slot(edit @ends, @plan, line.hour, group[at])
+      waits[at] = serve_slot(edit @ends, @by_hour, line.hour, group[at], proof_only(@plan))
       proof slot_is_plain(before, @plan, days, line, position, at, waits[at], @ends)
       watch(position * group_size + at, waits[at])
     }
@@ -134,18 +145,24 @@ pub simd fn ShiftCounter.serve(
 
 // Returns the waits. An empty place is started at opening time, so it neither waits nor delays
 // anyone.
-inline fn serve_slot(edit ends: [WideRow], plan: Plan, hour: Hour, slot: Slot) -> WideRow {
-  proved require fits(plan, ends.size)
+inline fn serve_slot(
+  edit ends: [WideRow],
+  by_hour: [HourlyStaff],
+  hour: Hour,
+  slot: Slot,
+  plan: ProofOnly<Plan>,
+) -> WideRow {
+  proved require fits(plan, ends.size), lists_staff(by_hour, plan)
   claim ends.size == old ends.size and is_served(old ends, plan, hour, slot, result, ends)
 
   var arrival = wide_zeros, start = wide_zeros, waits = wide_zeros, end = wide_zeros
-  room = room_in(ends, plan, hour)
+  room = room_in(ends, by_hour, hour)
   for lane in 0..width {
     arrival[lane] = u32(hour * seconds_per_hour) + u32(slot.arrival[lane])
     start[lane] = if slot.arrival[lane] < hour_end { max(arrival[lane], room[lane]) } else { 0 }
   }
 
-  put_off(edit start, ends, plan, hour)
+  put_off(edit start, ends, by_hour, hour, plan)
   prove every lane in 0..width {
     start[lane] == start_for(column(ends, lane), plan, hour, slot.visit(lane))
   }
@@ -160,19 +177,25 @@ inline fn serve_slot(edit ends: [WideRow], plan: Plan, hour: Hour, slot: Slot) -
 }
 
 // When there's room, going by this hour's number. With no servers, there's none before it's over.
-inline fn room_in(ends: [WideRow], plan: Plan, hour: Size) -> WideRow {
-  staff = staff_in(plan, hour)
+inline fn room_in(ends: [WideRow], by_hour: [HourlyStaff], hour: Size) -> WideRow {
+  staff = by_hour[min(hour, by_hour.size - 1)]
   if staff == 0 { [u32((hour + 1) * seconds_per_hour); width] } else { ends[staff - 1] }
 }
 
 // Whoever finds no room before an hour is over has to go by the next hour's number.
-inline fn put_off(edit start: WideRow, ends: [WideRow], plan: Plan, hour: Hour) {
-  proved require fits(plan, ends.size)
+inline fn put_off(
+  edit start: WideRow,
+  ends: [WideRow],
+  by_hour: [HourlyStaff],
+  hour: Hour,
+  plan: ProofOnly<Plan>,
+) {
+  proved require fits(plan, ends.size), lists_staff(by_hour, plan)
   claim every lane in 0..width {
     start[lane] == put_off_from((old start)[lane], column(ends, lane), plan, hour + 1)
   }
 
-  for next in hour + 1..plan.size {
+  for next in hour + 1..by_hour.size {
     invariant every lane in 0..width {
       put_off_from(start[lane], column(ends, lane), plan, next)
         == put_off_from((old start)[lane], column(ends, lane), plan, hour + 1)
@@ -180,7 +203,7 @@ inline fn put_off(edit start: WideRow, ends: [WideRow], plan: Plan, hour: Hour) 
 
     begins = u32(next * seconds_per_hour)
     if not in_any_lane(lane => start[lane] >= begins) { break }
-    room = room_in(ends, plan, next)
+    room = room_in(ends, by_hour, next)
     for lane in 0..width {
       start[lane] = if start[lane] >= begins { max(begins, room[lane]) } else { start[lane] }
     }

@@ -43,7 +43,7 @@ test "a start on either side of the hour goes by the right hour's number" {
   end = u32(each(3599, 3600, 3601, 7199, 7200, 7201))
   var days = List.filled(width, List<Customer>())
   days[width - 1] = [end, 9000, 0, 5, 5].map(service => Customer { arrival: 0, service })
-  expect_plain_waits(days, [2, each(1, 3), each(1, 3)], 3600, 1)
+  expect_plain_waits(days, :shifts([2, each(1, 3), each(1, 3)]), 3600, 1)
 }
 
 test "nobody is started in an hour with no servers, from its first second to its last" {
@@ -51,12 +51,12 @@ test "nobody is started in an hour with no servers, from its first second to its
   var days = List.filled(width, List<Customer>())
   days[width - 1] =
     [0, u32(each(1, 3601, 9000)), 0, 5].map(service => Customer { arrival, service })
-  expect_plain_waits(days, [each(0, 1), 0, each(0, 1), 9], 3600, 1)
+  expect_plain_waits(days, :shifts([each(0, 1), 0, each(0, 1), 9]), 3600, 1)
 }
 
 test "a line that outlasts 16 bits waits through every hour of the day" {
-  var days = List.filled(width, List<Customer>()), plan = List.filled(max_hours, HourlyStaff(1))
+  var days = List.filled(width, List<Customer>()), rota = List.filled(max_hours, HourlyStaff(1))
   days[0] = List.filled(40, Customer { arrival: 3599, service: max_service })
-  plan[each(1, 12, 22, 23)] = 9
-  expect_plain_waits(days, plan, 65_536, 4)
+  rota[each(1, 12, 22, 23)] = 9
+  expect_plain_waits(days, :shifts(rota), 65_536, 4)
 }

@@ -62,9 +62,26 @@ pub spec fn are_in_order(customers: [Customer]) -> Bool {
   }
 }
 
-// An hour's number applies from its first second, and the last hour's applies after closing.
+// The last hour's number applies after closing. If that's 0, a made-up server comes in the end.
+pub spec fn staff_during(plan: Plan, hour: Int) -> Int {
+  require hour >= 0
+
+  match plan {
+    :all_day(staff) => staff
+    :shifts(rota) => max(rota[min(hour, rota.size - 1)], if hour < rescue_hour { 0 } else { 1 })
+  }
+}
+
+// An hour's number applies from its first second.
 pub spec fn staff_at(plan: Plan, time: Int) -> Int {
-  plan[min(max(time, 0) / seconds_per_hour, plan.size - 1)]
+  staff_during(plan, max(time, 0) / seconds_per_hour)
+}
+
+pub spec fn is_steady(plan: Plan, staff: Staff) -> Bool {
+  match plan {
+    :all_day(number) => number == staff
+    :shifts(rota) => every number in rota { number == staff }
+  }
 }
 
 // An order that ends at a second is no longer under way then.
@@ -89,7 +106,7 @@ spec fn latest(ends: [Int]) -> Int {
 pub spec fn first_room(ends: [Int], plan: Plan, from: Int) -> Int {
   opaque
 
-  decreases max(latest(ends), plan.size * seconds_per_hour) - from
+  decreases max(latest(ends), rescue_hour * seconds_per_hour) - from
   claim result >= from and has_room(ends, plan, result) and is_full(ends, plan, from, result)
 
   if has_room(ends, plan, from) { from } else { first_room(ends, plan, from + 1) }
@@ -144,13 +161,13 @@ pub proof fn the_line_is_kept(customers: [Customer], plan: Plan, earlier: Size, 
 }
 
 pub proof fn nobody_is_started_without_servers(customers: [Customer], plan: Plan, hour: Size) {
-  require hour < plan.size, plan[hour] == 0
+  require staff_during(plan, hour) == 0
   claim every at, customer in customers {
     (customer.arrival + waits_under(customers, plan)[at]) / seconds_per_hour != hour
   }
 }
 
-// What `plan_for` adds after closing doesn't change which plan is the larger.
+// The made-up server doesn't change which plan is the larger.
 pub proof fn a_larger_rota_covers(more: Rota, fewer: Rota) {
   require more.size == fewer.size, every hour in 0..more.size { more[hour] >= fewer[hour] }
   claim covers(cafe.plan_for(more), cafe.plan_for(fewer))
@@ -180,7 +197,7 @@ pub proof fn more_staff_never_lengthens_a_wait(customers: [Customer], fewer: Pla
 // A plan that never changes gives just the waits of plain.stet, where each customer goes to the
 // first server who is free.
 pub proof fn steady_is_all_day(customers: [Customer], plan: Plan, staff: Staff) {
-  require every number in plan { number == staff }
+  require is_steady(plan, staff)
   claim waits_under(customers, plan) == waits_of(customers, staff)
 
   prove every at in 0..customers.size {
@@ -194,7 +211,8 @@ pub proof fn steady_is_all_day(customers: [Customer], plan: Plan, staff: Staff) 
 // No order ends later than closing time and all of the day's orders put end to end. So it takes
 // over 238,000 customers for one to pass 32 bits.
 pub proof fn ends_are_bounded(customers: [Customer], plan: Plan) {
-  spec closing = max(max_hours, plan.size) * seconds_per_hour
+  spec hours = if cafe.ends_with_nobody(plan) { rescue_hour + 1 } else { max_hours }
+  spec closing = hours * seconds_per_hour
 
   require every customer in customers {
     customer.arrival <= closing and customer.service <= max_service

@@ -5,53 +5,55 @@ fn line_of(pairs: [(u32, u32)]) -> List<Customer> {
 }
 
 test "when the number rises, the newcomers start on the line at once" {
-  expect waits(line_of([(3000, 900), (3100, 50), (3200, 50), (3300, 50)]), [1, 3])
+  expect waits(line_of([(3000, 900), (3100, 50), (3200, 50), (3300, 50)]), :shifts([1, 3]))
     == [0, 500, 400, 350]
 }
 
 test "when it falls, nobody is started until fewer orders are under way" {
-  expect waits(line_of([(3500, 200), (3500, 300), (3500, 400), (3550, 10)]), [3, 1])
+  expect waits(line_of([(3500, 200), (3500, 300), (3500, 400), (3550, 10)]), :shifts([3, 1]))
     == [0, 0, 0, 350]
 }
 
 test "an idle server leaves first, on the hour's first second" {
-  expect waits(line_of([(3000, 1000), (3599, 0), (3600, 0)]), [2, 1]) == [0, 0, 400]
+  expect waits(line_of([(3000, 1000), (3599, 0), (3600, 0)]), :shifts([2, 1])) == [0, 0, 400]
 }
 
 test "an order that ends as the number falls makes no room" {
-  expect waits(line_of([(3000, 600), (3000, 700), (3001, 5)]), [2, 1]) == [0, 0, 699]
+  expect waits(line_of([(3000, 600), (3000, 700), (3001, 5)]), :shifts([2, 1])) == [0, 0, 699]
 }
 
 test "a server who is still finishing counts when the number rises again" {
-  expect waits(line_of([(0, 8000), (0, 9000), (4000, 5)]), [2, 1, 2]) == [0, 0, 4000]
+  expect waits(line_of([(0, 8000), (0, 9000), (4000, 5)]), :shifts([2, 1, 2])) == [0, 0, 4000]
 }
 
 test "after closing, the last hour's number applies" {
-  expect waits(line_of(List.filled(5, (3600, 10_000))), [4, 2]) == [0, 0, 10_000, 10_000, 20_000]
+  expect waits(line_of(List.filled(5, (3600, 10_000))), :shifts([4, 2]))
+    == [0, 0, 10_000, 10_000, 20_000]
 }
 
 test "with no servers, not even an order that takes no time is started" {
-  expect waits(line_of([(3599, 0), (3600, 0), (7199, 0), (7200, 0)]), [1, 0, 1]) == [0, 3600, 1, 0]
+  expect waits(line_of([(3599, 0), (3600, 0), (7199, 0), (7200, 0)]), :shifts([1, 0, 1]))
+    == [0, 3600, 1, 0]
 }
 
 test "an order is finished during a break, and the line behind it waits until the break is over" {
-  expect waits(line_of([(3000, each(600, 900)), (3100, 50), (5000, 5)]), [1, 0, 1])
+  expect waits(line_of([(3000, each(600, 900)), (3100, 50), (5000, 5)]), :shifts([1, 0, 1]))
     == [0, 4100, 2250]
 }
 
 test "an order that outlasts a break is still under way after it" {
-  expect waits(line_of([(3000, 5000), (4000, 5)]), [1, 0, 1]) == [0, 4000]
+  expect waits(line_of([(3000, 5000), (4000, 5)]), :shifts([1, 0, 1])) == [0, 4000]
 }
 
 test "a day may begin with several hours of nobody" {
-  expect waits(line_of([(0, 60), (10, 60), (3600, 60)]), [0, 0, 2]) == [7200, 7190, 3660]
+  expect waits(line_of([(0, 60), (10, 60), (3600, 60)]), :shifts([0, 0, 2])) == [7200, 7190, 3660]
 }
 
 // Watches the counter as each second passes, in the ticket's words.
-fn waits_by_the_clock(customers: [Customer], plan: Plan) -> List<Int> {
+fn waits_by_the_clock(customers: [Customer], rota: Rota) -> List<Int> {
   var work_left = List<Int>(), waited = List<Int>(), now = 0
   while customers.get(waited.size) is some(next) {
-    staff = plan.get(now / 3600) else plan[plan.size - 1]
+    staff = rota.get(now / 3600) else rota[rota.size - 1]
     if next.arrival <= now and work_left.size < staff {
       waited.push(now - next.arrival)
       if next.service > 0 { work_left.push(next.service) }
@@ -76,27 +78,27 @@ fn any_day(edit rng: random.Rng) -> List<Customer> {
   day.sorted_by(customer => customer.arrival)
 }
 
-fn any_plan(edit rng: random.Rng) -> Plan {
+fn three_hour_rota(edit rng: random.Rng) -> Rota {
   [rng.between(0, 5), rng.between(0, 5), rng.between(1, 5)]
 }
 
 test "the waits are those seen by watching the clock" (seed: u64) {
   var rng = random.new(seed)
-  (day, plan) = (any_day(edit rng), any_plan(edit rng))
-  expect waits(day, plan) == waits_by_the_clock(day, plan)
+  (day, rota) = (any_day(edit rng), three_hour_rota(edit rng))
+  expect waits(day, :shifts(rota)) == waits_by_the_clock(day, rota)
 }
 
 test "a plan that never changes gives the waits of that many servers all day" (seed: u64) {
   var rng = random.new(seed)
   (day, staff) = (any_day(edit rng), rng.between(1, 5))
-  expect waits(day, [staff, staff, staff]) == plain.waits(day, staff)
+  expect waits(day, :shifts([staff, staff, staff])) == plain.waits(day, staff)
 }
 
 test "another server in any hour never makes anyone wait longer" (seed: u64) {
   var rng = random.new(seed)
-  (day, fewer) = (any_day(edit rng), any_plan(edit rng))
+  (day, fewer) = (any_day(edit rng), three_hour_rota(edit rng))
   var more = copy fewer
   more[rng.below(3)] += 1
-  longer = waits(day, fewer)
-  for at, wait in waits(day, more) { expect wait <= longer[at] }
+  longer = waits(day, :shifts(fewer))
+  for at, wait in waits(day, :shifts(more)) { expect wait <= longer[at] }
 }

@@ -349,12 +349,18 @@ pub proof fn all_day_gain(
   figure: Figure,
   patience: Int,
 ) {
-  claim days.gain_under(line, [staff], figure, patience) == days.gain(line, staff, figure, patience)
+  claim days.gain_under(line, :all_day(staff), figure, patience)
+    == days.gain(line, staff, figure, patience)
 
   prove every lane in 0..width {
-    days.by_lane[lane].waits_under(line.visits(lane), [staff]) == days.waits(line, staff)[lane]
+    days.by_lane[lane].waits_under(line.visits(lane), :all_day(staff))
+      == days.waits(line, staff)[lane]
   } by {
-    shifts.steady_is_all_day(days.by_lane[lane].after(line.visits(lane)).customers, [staff], staff)
+    shifts.steady_is_all_day(
+      days.by_lane[lane].after(line.visits(lane)).customers,
+      :all_day(staff),
+      staff,
+    )
   }
 }
 

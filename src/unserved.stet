@@ -30,15 +30,18 @@ pub fn find_plan(study: Study, is_plain: Bool) -> Plan? {
     })
   }
 
-  plans = study.plans.filter(plan => ends_with_nobody(plan))
-  if plans.is_empty() { return none }
+  if not study.plans.any(plan => ends_with_nobody(plan)) { return none }
   if is_plain {
     source = Source { chances: Odds(study.cafe), seed: study.seed }
-    return plans.first_where(plan => leaves_unserved_plainly(source, plan, study.days))
+    return study.plans.first_where(
+      plan => ends_with_nobody(plan) and leaves_unserved_plainly(source, plan, study.days)
+    )
   }
 
   (source, first_stretch) = (source_for(study), first_stretch_for(study.cafe))
-  plans.first_where(plan => leaves_unserved(source, plan, study.days, first_stretch))
+  study.plans.first_where(
+    plan => ends_with_nobody(plan) and leaves_unserved(source, plan, study.days, first_stretch)
+  )
 }
 
 // Even the busiest café gets four batches, so that it doesn't begin on one core.

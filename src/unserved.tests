@@ -5,7 +5,11 @@ import ./planner { max_days }
 
 test "a plan that ends with nobody leaves those who come in its last hour unserved" {
   closed = cafe.plan_for([1000, 0])
-  study = Study { ..small_study, plans: [[1], [0, 1], closed, cafe.plan_for([0, 0])] }
+  study = Study {
+    ..small_study,
+    plans: [:all_day(1), :shifts([0, 1]), closed, cafe.plan_for([0, 0])],
+  }
+
   expect find_plan(study, each(false, true)) == closed
 }
 
@@ -18,7 +22,7 @@ test "those who are still in the line are unserved too, though nobody else comes
 
 test "a customer who is served isn't taken for unserved, however long the wait" {
   menu = [Order { seconds: 3600, weight: 1 }]
-  plans: List<Plan> = [[1], [0, 1], cafe.plan_for(List.filled(22, 0) + [1000, 0])]
+  plans: List<Plan> = [:all_day(1), :shifts([0, 1]), cafe.plan_for(List.filled(22, 0) + [1000, 0])]
   study = Study { ..small_study, cafe: Cafe { hours: [90] + List.filled(23, 0), menu }, plans }
   expect find_plan(study, each(false, true)) is none
 }

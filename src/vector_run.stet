@@ -2,7 +2,7 @@
 // the days among the cores, and adds up their totals.
 import parallel
 import ./batch { Batch, are_in_playing_order }
-import ./cafe { Plan, Staff, all_day_plans, is_all_day }
+import ./cafe { Plan, Staff, all_day_plans }
 import ./lanes { width }
 import ./made_up { Source }
 import ./odds { Odds }
@@ -26,22 +26,52 @@ const min_customers_for_table = 3_000_000
 pub fn compare(study: Study) -> Results {
   claim are_totals(values_of(result), source_for(study), study.plans, study.patience, 0, study.days)
 
-  var levels = study.plans.filter_map(plan => if is_all_day(plan) { Staff(plan[0]) } else { none })
+  var levels = study.plans.filter_map(plan => if plan is :all_day(staff) { staff } else { none })
   levels.sort()
   levels.dedup()
-  shift_plans = study.plans.filter(plan => not is_all_day(plan))
+  shift_plans = study.plans.filter(plan => plan is :shifts(_))
   totals = play_in_rounds(study, source_for(study), all_day_plans(levels) + shift_plans)
     .map(found => Frozen.of(found))
-  study.plans.map(plan => {
-    if is_all_day(plan) { return totals[position_of(plan[0], levels)] }
-    at = shift_plans.find(plan) else panic("every shift plan was played")
-    totals[levels.size + at]
-  })
+  playing_positions(study.plans, levels).map(at => totals[at])
 }
 
-spec fn is_rising(plans: [Staff]) -> Bool {
-  every larger in 0..plans.size {
-    every smaller in 0..larger { plans[smaller] <= plans[larger] }
+// Where each plan comes among those that are played, which are the levels and then the shift plans.
+fn playing_positions(plans: [Plan], levels: [Staff]) -> List<Size> {
+  spec shift_plans = plans.filter(plan => plan is :shifts(_))
+  proved require is_rising(levels)
+  proved require every plan in plans {
+    if plan is :all_day(staff) { levels.has(staff) }
+  }
+
+  claim result.size == plans.size
+    and every at, plan in plans { is_played_at(plan, result[at], levels, shift_plans) }
+
+  var positions = List<Size>(), next_shift = levels.size
+  for at, plan in plans {
+    invariant next_shift == levels.size + plans[..at].filter(done => done is :shifts(_)).size
+
+    match plan {
+      :all_day(staff) => positions.push(position_of(staff, levels))
+      :shifts(_) => {
+        positions.push(next_shift)
+        next_shift += 1
+      }
+    }
+  }
+
+  positions
+}
+
+spec fn is_played_at(plan: Plan, at: Int, levels: [Staff], shift_plans: [Plan]) -> Bool {
+  match plan {
+    :all_day(staff) => 0 <= at < levels.size and levels[at] == staff
+    :shifts(_) => shift_plans.get(at - levels.size) == plan
+  }
+}
+
+spec fn is_rising(levels: [Staff]) -> Bool {
+  every larger in 0..levels.size {
+    every smaller in 0..larger { levels[smaller] <= levels[larger] }
   }
 }
 
@@ -56,7 +86,7 @@ fn play_in_rounds(study: Study, source: Source, plans: [Plan]) -> List<HourlyTot
   proved require are_in_playing_order(plans)
   claim are_totals(result, source, plans, study.patience, 0, study.days)
 
-  all_day_count = plans.partition_point(plan => is_all_day(plan))
+  all_day_count = plans.partition_point(plan => plan is :all_day(_))
   var totals = List<HourlyTotals>()
   while totals.size < plans.size {
     together = first_together(plans[totals.size..])

@@ -22,17 +22,17 @@ const sample = Cafe {
 const seed = 1
 
 const shift_plans: List<Plan> = [
-  [2, 5, 4, 3, 3, 3, 3, 2, 2, 2],
-  [1, 2, 1, 2, 1, 2, 1, 2, 1, 1],
-  [20, 1, 9, 2, 2, 2, 2, 2, 1, 30],
-  [0, 5, 4, 0, 0, 9, 3, 2, 0, 2],
+  :shifts([2, 5, 4, 3, 3, 3, 3, 2, 2, 2]),
+  :shifts([1, 2, 1, 2, 1, 2, 1, 2, 1, 1]),
+  :shifts([20, 1, 9, 2, 2, 2, 2, 2, 1, 30]),
+  :shifts([0, 5, 4, 0, 0, 9, 3, 2, 0, 2]),
 ]
 
 fn main() -> u8 {
   chances = Odds(sample)
   services = ServiceTable.of(chances.kinds) else panic("the sample's menu fits a table")
   source = Source { chances, seed, services }
-  var batch = Batch([[1], [2], [3], [4], [5], [6]], 300), compared = 0
+  var batch = Batch(cafe.all_day_plans([1, 2, 3, 4, 5, 6]), 300), compared = 0
   for first_day in 0..20_000 by width {
     by_plan = batch.waits(source, first_day, width)
     for lane in 0..width {
@@ -63,7 +63,7 @@ fn main() -> u8 {
 }
 
 fn have_plain_waits(source: Source, plans: [Plan]) -> Bool {
-  proved require every plan in plans { plan.size > 1 }
+  proved require every plan in plans { plan is :shifts(_) }
 
   var batch = Batch(plans, 300)
   for first_day in 0..20_000 by width {

@@ -7,16 +7,16 @@ type PlanHour = Int where 0 <= it <= cafe.rescue_hour
 spec fn room_for(latest: [Int], plan: Plan, hour: Size) -> Int {
   require fits(plan, latest.size)
 
-  staff = plan[min(hour, plan.size - 1)]
+  staff = shifts.staff_during(plan, hour)
   if staff == 0 { (hour + 1) * seconds_per_hour } else { latest[staff - 1] }
 }
 
 // What one lane of `put_off` does, from the hour `next` on.
 spec fn put_off_from(start: Int, latest: [Int], plan: Plan, next: Size) -> Int {
   require fits(plan, latest.size)
-  decreases plan.size - next
+  decreases cafe.rescue_hour + 1 - next
 
-  if next >= plan.size or start < next * seconds_per_hour { return start }
+  if next > settled_hour(plan) or start < next * seconds_per_hour { return start }
   put_off_from(max(next * seconds_per_hour, room_for(latest, plan, next)), latest, plan, next + 1)
 }
 
@@ -137,12 +137,12 @@ proof fn start_is_first_room(
 ) {
   require fits(plan, latest.size), are_latest(latest, ends, now)
   require now <= from, hour * seconds_per_hour <= from < (hour + 1) * seconds_per_hour
-  decreases plan.size - hour
+  decreases cafe.rescue_hour - hour
   claim start_from(from, latest, plan, hour) == first_room(ends, plan, from)
 
   start = max(from, room_for(latest, plan, hour))
   next = (hour + 1) * seconds_per_hour
-  is_put_off = hour + 1 < plan.size and start >= next
+  is_put_off = hour < settled_hour(plan) and start >= next
 
   if is_put_off { start_is_first_room(latest, ends, now, plan, hour + 1, next) }
 }

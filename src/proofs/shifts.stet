@@ -55,7 +55,7 @@ spec fn are_as_busy(customers: [Customer], plan: Plan, staff: Staff) -> Bool {
 }
 
 proof fn starts_agree(before: [Customer], next: Customer, plan: Plan, staff: Staff) {
-  require are_as_busy(before, plan, staff), every number in plan { number == staff }
+  require are_as_busy(before, plan, staff), is_steady(plan, staff)
   claim start_of(before, next, plan)
     == next.arrival + plain.wait_of(next, free_after(before, staff))
 
@@ -65,7 +65,7 @@ proof fn starts_agree(before: [Customer], next: Customer, plan: Plan, staff: Sta
 }
 
 proof fn as_many_are_busy(customers: [Customer], plan: Plan, staff: Staff) {
-  require every number in plan { number == staff }
+  require is_steady(plan, staff)
   decreases customers.size
   claim are_as_busy(customers, plan, staff)
 

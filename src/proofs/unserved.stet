@@ -4,7 +4,7 @@ proof fn one_day_finds_the_unserved(customers: [Customer], plan: Plan, hours: In
   spec closing = hours * seconds_per_hour
 
   require 1 <= hours <= max_hours, made_up.arrive_in_order(customers, 0, closing)
-  require plan.size > cafe.rescue_hour, every hour in hours..cafe.rescue_hour { plan[hour] == 0 }
+  require plan is :shifts(rota) and rota.size == hours and rota[hours - 1] == 0
 
   spec question = unserved_question(plan)
   claim question.answer_for(customers) >= 0
