@@ -1,7 +1,8 @@
 import random
+import ./by_hand { day_of }
 import ./cafe { Staff, all_day_plans }
 import ./cafes { any_cafe }
-import ./crowds { crowded_days, crowded_hours, lines_of, totals_of }
+import ./crowds { crowded_days, crowded_hours, lines_of, only_day, totals_of }
 import ./lanes { Slot, group_size, hour_end, max_groups }
 import ./odds { Odds, max_service }
 import ./plain
@@ -90,8 +91,7 @@ test "the longest line that a batch can hold doesn't wrap" {
 // One server is free after 65,534 seconds, or after just too many for 16 bits.
 test "times on each side of 16 bits are exact, as are limits on waits" {
   services: List<u32> = [18_000, 18_000, 18_000, each(11_533, 11_534, 11_535, 11_536, 11_537), 1]
-  var days = List.filled(width, List<Customer>())
-  days[width - 1] = services.map(service => Customer { arrival: 0, service })
+  days = only_day(services.map(service => Customer { arrival: 0, service }), lane: width - 1)
   expect_plain_waits(days, [1, 2], each(65_532, 65_535, 65_536, u32.max_value()), each(1, 2))
 }
 
@@ -120,16 +120,10 @@ test "plans that are played together each get their own waits" (seed: u64, patie
   expect_plain_waits(days, levels.sorted(), patience, rng.between(1, 3))
 }
 
-fn only_day(pairs: [(u32, u32)]) -> List<List<Customer>> {
-  var days = List.filled(width, List<Customer>())
-  days[0] = pairs.map(((arrival, service)) => Customer { arrival, service })
-  days
-}
-
 // With two servers the long order starts late and runs until 1,100. Nobody in the second line of
 // four waits, but in the third it matters that three servers finished that order at 1,000.
 test "a larger plan stays in play while someone who waited is being served" {
-  days = only_day([
+  day = day_of([
     (0, 100),
     (0, 100),
     (0, 1000),
@@ -142,12 +136,12 @@ test "a larger plan stays in play while someone who waited is being served" {
     (1050, 99),
     (1050, 99),
   ])
-  expect_plain_waits(days, [2, 3], 0, 1)
+  expect_plain_waits(only_day(day), [2, 3], 0, 1)
 }
 
 // With two servers, four customers wait for about 2^14 seconds each.
 test "waits that add up to either side of 16 bits are exact" {
   long = u32(each(16_382, 16_383, 16_384))
-  days = only_day([(0, long), (0, long), (0, 2), (0, 2), (0, 1), (0, 1)])
-  expect_plain_waits(days, [2, 2, 3], 300, 2)
+  day = day_of([(0, long), (0, long), (0, 2), (0, 2), (0, 1), (0, 1)])
+  expect_plain_waits(only_day(day), [2, 2, 3], 300, 2)
 }

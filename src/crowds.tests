@@ -12,14 +12,14 @@ pub fn lines_of(days: [List<Customer>], hour: Hour, groups: Size) -> List<Line> 
   longest = came.map(day => day.size).max() else panic("there's a day in each lane")
   var lines = List<Line>()
   for first in 0..=longest by groups * group_size {
-    lines.push(Line { ..line_of(came, first, groups), hour })
+    lines.push(Line { ..line_from(came, first, groups), hour })
   }
 
   lines
 }
 
 // Lays out an hour's customers from the one at `first` on.
-fn line_of(days: [List<Customer>], first: Size, groups: Size) -> Line {
+fn line_from(days: [List<Customer>], first: Size, groups: Size) -> Line {
   empty = Slot { arrival: [hour_end; width], soonest_finish: [hour_end; width] }
   var line = Line { groups: [[empty; group_size]; max_groups], size: groups }
   for lane, day in days {
@@ -32,6 +32,13 @@ fn line_of(days: [List<Customer>], first: Size, groups: Size) -> Line {
   }
 
   line
+}
+
+// Nobody comes in the other lanes.
+pub fn only_day(take day: List<Customer>, lane: Size = 0) -> List<List<Customer>> {
+  var days = List.filled(width, List<Customer>())
+  days[lane] = day
+  days
 }
 
 pub const crowded_hours = 3

@@ -1,7 +1,7 @@
 import random
 import ./cafe { HourlyStaff, max_hours }
 import ./cafes { any_plan }
-import ./crowds { crowded_days, crowded_hours, lines_of, totals_of }
+import ./crowds { crowded_days, crowded_hours, lines_of, only_day, totals_of }
 import ./odds { max_service }
 import ./plain { Customer }
 import ./shifts
@@ -41,22 +41,24 @@ test "every wait, and each total, is the plain simulation's" (seed: u64, patienc
 
 test "a start on either side of the hour goes by the right hour's number" {
   end = u32(each(3599, 3600, 3601, 7199, 7200, 7201))
-  var days = List.filled(width, List<Customer>())
-  days[width - 1] = [end, 9000, 0, 5, 5].map(service => Customer { arrival: 0, service })
-  expect_plain_waits(days, :shifts([2, each(1, 3), each(1, 3)]), 3600, 1)
+  day = [end, 9000, 0, 5, 5].map(service => Customer { arrival: 0, service })
+  expect_plain_waits(only_day(day, lane: width - 1), :shifts([2, each(1, 3), each(1, 3)]), 3600, 1)
 }
 
 test "nobody is started in an hour with no servers, from its first second to its last" {
   arrival = u32(each(0, 3599, 3600, 7199, 7200))
-  var days = List.filled(width, List<Customer>())
-  days[width - 1] =
-    [0, u32(each(1, 3601, 9000)), 0, 5].map(service => Customer { arrival, service })
-  expect_plain_waits(days, :shifts([each(0, 1), 0, each(0, 1), 9]), 3600, 1)
+  day = [0, u32(each(1, 3601, 9000)), 0, 5].map(service => Customer { arrival, service })
+  expect_plain_waits(
+    only_day(day, lane: width - 1),
+    :shifts([each(0, 1), 0, each(0, 1), 9]),
+    3600,
+    1,
+  )
 }
 
 test "a line that outlasts 16 bits waits through every hour of the day" {
-  var days = List.filled(width, List<Customer>()), rota = List.filled(max_hours, HourlyStaff(1))
-  days[0] = List.filled(40, Customer { arrival: 3599, service: max_service })
+  day = List.filled(40, Customer { arrival: 3599, service: max_service })
+  var rota = List.filled(max_hours, HourlyStaff(1))
   rota[each(1, 12, 22, 23)] = 9
-  expect_plain_waits(days, :shifts(rota), 65_536, 4)
+  expect_plain_waits(only_day(day), :shifts(rota), 65_536, 4)
 }

@@ -1,70 +1,49 @@
 import random
-
-fn line_of(pairs: [(u32, u32)]) -> List<Customer> {
-  pairs.map(((arrival, service)) => Customer { arrival, service })
-}
+import ./by_hand { day_of, waits_by_the_clock }
 
 test "when the number rises, the newcomers start on the line at once" {
-  expect waits(line_of([(3000, 900), (3100, 50), (3200, 50), (3300, 50)]), :shifts([1, 3]))
+  expect waits(day_of([(3000, 900), (3100, 50), (3200, 50), (3300, 50)]), :shifts([1, 3]))
     == [0, 500, 400, 350]
 }
 
 test "when it falls, nobody is started until fewer orders are under way" {
-  expect waits(line_of([(3500, 200), (3500, 300), (3500, 400), (3550, 10)]), :shifts([3, 1]))
+  expect waits(day_of([(3500, 200), (3500, 300), (3500, 400), (3550, 10)]), :shifts([3, 1]))
     == [0, 0, 0, 350]
 }
 
 test "an idle server leaves first, on the hour's first second" {
-  expect waits(line_of([(3000, 1000), (3599, 0), (3600, 0)]), :shifts([2, 1])) == [0, 0, 400]
+  expect waits(day_of([(3000, 1000), (3599, 0), (3600, 0)]), :shifts([2, 1])) == [0, 0, 400]
 }
 
 test "an order that ends as the number falls makes no room" {
-  expect waits(line_of([(3000, 600), (3000, 700), (3001, 5)]), :shifts([2, 1])) == [0, 0, 699]
+  expect waits(day_of([(3000, 600), (3000, 700), (3001, 5)]), :shifts([2, 1])) == [0, 0, 699]
 }
 
 test "a server who is still finishing counts when the number rises again" {
-  expect waits(line_of([(0, 8000), (0, 9000), (4000, 5)]), :shifts([2, 1, 2])) == [0, 0, 4000]
+  expect waits(day_of([(0, 8000), (0, 9000), (4000, 5)]), :shifts([2, 1, 2])) == [0, 0, 4000]
 }
 
 test "after closing, the last hour's number applies" {
-  expect waits(line_of(List.filled(5, (3600, 10_000))), :shifts([4, 2]))
+  expect waits(day_of(List.filled(5, (3600, 10_000))), :shifts([4, 2]))
     == [0, 0, 10_000, 10_000, 20_000]
 }
 
 test "with no servers, not even an order that takes no time is started" {
-  expect waits(line_of([(3599, 0), (3600, 0), (7199, 0), (7200, 0)]), :shifts([1, 0, 1]))
+  expect waits(day_of([(3599, 0), (3600, 0), (7199, 0), (7200, 0)]), :shifts([1, 0, 1]))
     == [0, 3600, 1, 0]
 }
 
 test "an order is finished during a break, and the line behind it waits until the break is over" {
-  expect waits(line_of([(3000, each(600, 900)), (3100, 50), (5000, 5)]), :shifts([1, 0, 1]))
+  expect waits(day_of([(3000, each(600, 900)), (3100, 50), (5000, 5)]), :shifts([1, 0, 1]))
     == [0, 4100, 2250]
 }
 
 test "an order that outlasts a break is still under way after it" {
-  expect waits(line_of([(3000, 5000), (4000, 5)]), :shifts([1, 0, 1])) == [0, 4000]
+  expect waits(day_of([(3000, 5000), (4000, 5)]), :shifts([1, 0, 1])) == [0, 4000]
 }
 
 test "a day may begin with several hours of nobody" {
-  expect waits(line_of([(0, 60), (10, 60), (3600, 60)]), :shifts([0, 0, 2])) == [7200, 7190, 3660]
-}
-
-// Watches the counter as each second passes, in the ticket's words.
-fn waits_by_the_clock(customers: [Customer], rota: Rota) -> List<Int> {
-  var work_left = List<Int>(), waited = List<Int>(), now = 0
-  while customers.get(waited.size) is some(next) {
-    staff = rota.get(now / 3600) else rota[rota.size - 1]
-    if next.arrival <= now and work_left.size < staff {
-      waited.push(now - next.arrival)
-      if next.service > 0 { work_left.push(next.service) }
-    } else {
-      now += 1
-      for edit left in work_left { left -= 1 }
-      work_left.retain(left => left > 0)
-    }
-  }
-
-  waited
+  expect waits(day_of([(0, 60), (10, 60), (3600, 60)]), :shifts([0, 0, 2])) == [7200, 7190, 3660]
 }
 
 // Times are within a second of a multiple of five minutes, so many fall on or beside the hour.
