@@ -1,12 +1,12 @@
 // Compares each of the sample run's sixty million waits with the plain simulation's, and with the
 // same customer's wait under one server fewer, and then each wait under four shift plans. Unlike
 // the tests in src/, this uses the processor's real vector instructions.
-import /src/batch { Batch }
+import /src/batch { Batch, are_in_playing_order }
 import /src/cafe { Cafe, Order, Plan }
 import /src/made_up { Source }
 import /src/lanes { width }
 import /src/odds { Odds }
-import /src/plain
+import /src/plain { Customer }
 import /src/service_table { ServiceTable }
 import /src/shifts
 
@@ -32,54 +32,49 @@ fn main() -> u8 {
   chances = Odds(sample)
   services = ServiceTable.of(chances.kinds) else panic("the sample's menu fits a table")
   source = Source { chances, seed, services }
-  var batch = Batch(cafe.all_day_plans([1, 2, 3, 4, 5, 6]), 300), compared = 0
+  all_day = count_checked_waits(source, cafe.all_day_plans([1, 2, 3, 4, 5, 6])) else return 1
+  by_shift = count_checked_waits(source, shift_plans) else return 1
+  Console.print("{(all_day + by_shift).with_commas()} waits match")
+  0
+}
+
+// Logs the first wait that's wrong, and then returns none.
+fn count_checked_waits(source: Source, plans: [Plan]) -> Int? {
+  proved require are_in_playing_order(plans)
+
+  var batch = Batch(plans, 300), checked = 0
   for first_day in 0..20_000 by width {
     by_plan = batch.waits(source, first_day, width)
     for lane in 0..width {
       day = first_day + lane
-      customers = plain.customers_of(chances, seed, day)
-      for plan, days in by_plan {
-        staff = plan + 1
-        waits = days[lane]
-        if waits != plain.waits(customers, staff) {
-          Log.line("day {day} with {staff} staff differs from the plain simulation")
-          return 1
+      customers = plain.customers_of(source.chances, seed, day)
+      for at, plan in plans {
+        waits = by_plan[at][lane]
+        if waits != plain_waits(customers, plan) {
+          Log.line("day {day} differs from the plain simulation under {plan}")
+          return none
         }
 
-        if plan > 0 and is_any_longer(waits, by_plan[plan - 1][lane]) {
+        if plan is :all_day(staff) and at > 0 and is_any_longer(waits, by_plan[at - 1][lane]) {
           Log.line("on day {day}, someone waits longer with {staff} staff than with one fewer")
-          return 1
+          return none
         }
 
-        compared += waits.size
+        checked += waits.size
       }
     }
   }
 
-  if not have_plain_waits(source, shift_plans) { return 1 }
-
-  Console.print("{compared.with_commas()} waits match, as do the shift plans'")
-  0
+  checked
 }
 
-fn have_plain_waits(source: Source, plans: [Plan]) -> Bool {
-  proved require every plan in plans { plan is :shifts(_) }
+fn plain_waits(customers: [Customer], plan: Plan) -> List<Int> {
+  proved require shifts.are_in_order(customers)
 
-  var batch = Batch(plans, 300)
-  for first_day in 0..20_000 by width {
-    by_plan = batch.waits(source, first_day, width)
-    for lane in 0..width {
-      customers = plain.customers_of(source.chances, seed, first_day + lane)
-      for at, plan in plans {
-        if by_plan[at][lane] != shifts.waits(customers, plan) {
-          Log.line("day {first_day + lane} differs from the plain simulation in shift plan {at}")
-          return false
-        }
-      }
-    }
+  match plan {
+    :all_day(staff) => plain.waits(customers, staff)
+    :shifts(_) => shifts.waits(customers, plan)
   }
-
-  true
 }
 
 fn is_any_longer(waits: [Int], before: [Int]) -> Bool {

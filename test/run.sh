@@ -9,7 +9,22 @@ compare() {
   diff plain fast
 }
 
-sample="--customers 40,95,80,45,40,60,55,35,30,20 --service 1m:5,2m30s:4,5m:1 --staff 1-6"
+# The command has to be refused soon, with no table, and with the first argument in its message.
+refused() {
+  message=$1
+  shift
+  code=0
+  timeout 20 "$PROGRAM" "$@" > out 2> err || code=$?
+  [ "$code" = 2 ]
+  [ ! -s out ]
+  grep -q -- "$message" err
+}
+
+# The README's café, and the same with a last hour in which the door is shut.
+cafe="--service 1m:5,2m30s:4,5m:1 --customers 40,95,80,45,40,60,55,35,30,20"
+shut="$cafe,0"
+
+sample="$cafe --staff 1-6"
 compare $sample
 cat > expected <<'TABLE'
 20,000 days of 10 hours, with 500.3 customers a day
@@ -42,7 +57,6 @@ compare --customers 3600x24 --service 1h --staff 1,1000 --days 17 --seed 1844674
 compare --customers 3600x24 --service 1s --staff 1,2 --days 17 --too-long 0s
 
 # Six shift plans by the hour, beside an all-day one, and then over a million days.
-cafe="--customers 40,95,80,45,40,60,55,35,30,20 --service 1m:5,2m30s:4,5m:1"
 shifts="2,5,4,3x4,2x3/3x10/3,5,5,3,3,4,3,3,2,2/1,2,1,2,1,2,1,2,1,1/6x10/20,1,9,2x6,30"
 compare $cafe --staff 3 --shifts $shifts --wage 15.50 --by-hour
 "$PROGRAM" $cafe --shifts $shifts --by-hour --days 1000000 > hourly
@@ -61,27 +75,13 @@ compare --customers 3600x24 --service 1h --shifts 0x23,1/0x23,1000/1000x11,0x12,
 # A plan may end with no servers, until the first day on which that leaves someone unserved.
 kiosk="--customers 40,0,0 --service 2m --shifts 1,1,0"
 compare $kiosk --by-hour --days 33
-code=0
-"$PROGRAM" $kiosk > out 2> err || code=$?
-[ "$code" = 2 ]
-[ ! -s out ]
-grep -q -- '--shifts 1,1,0 never serves' err
+refused '--shifts 1,1,0 never serves' $kiosk
 
 # The refusal doesn't wait for the days after that one. Playing them all would take minutes.
-shut="--customers 40,95,80,45,40,60,55,35,30,20,0 --service 1m:5,2m30s:4,5m:1"
-refused_soon() {
-  plan=$1
-  shift
-  code=0
-  timeout 20 "$PROGRAM" $shut --days 1000000000 "$@" > out 2> err || code=$?
-  [ "$code" = 2 ]
-  [ ! -s out ]
-  grep -q -- "--shifts $plan never serves" err
-}
-
-refused_soon 5x10,0 --shifts 5x10,0
-refused_soon 5x10,0 --shifts 5x10,0 --plain
-refused_soon 6x10,0 --shifts 6x10,0/3x9,0,0
+endless="$shut --days 1000000000"
+refused '--shifts 5x10,0 never serves' $endless --shifts 5x10,0
+refused '--shifts 5x10,0 never serves' $endless --shifts 5x10,0 --plain
+refused '--shifts 6x10,0 never serves' $endless --shifts 6x10,0/3x9,0,0
 
 # 5x10,0 serves everyone until day 2,146.
 cat > expected <<'TABLE'
@@ -93,11 +93,7 @@ TABLE
 compare $shut --shifts 5x10,0 --days 2145
 diff expected fast
 
-code=0
-"$PROGRAM" --customers 50 --service 2m --staff 0 > out 2> err || code=$?
-[ "$code" = 2 ]
-[ ! -s out ]
-grep -q -- '--staff takes' err
+refused '--staff takes' --customers 50 --service 2m --staff 0
 
 if [ -w /dev/full ]; then
   code=0
