@@ -279,7 +279,7 @@ simd fn Batch.serve<W: Watcher>(edit self, line: Line, elapsed: u32, edit watche
     }
   } by {
     if plan < @counters.size {
-      so_far.all_day_gain(days, line, @counters[plan].staff(), figure, @patience)
+      so_far.gains_agree(days, line, @counters[plan].staff(), figure, @patience)
     }
 
     so_far.customers_are_counted(days, line, @plan(plan), figure, @patience)

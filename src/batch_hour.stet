@@ -33,7 +33,7 @@ pub spec fn visit_of(stream: Stream, throw: Int) -> Visit {
 }
 
 // How many customers the throws from `first` up to `end` bring.
-pub spec fn came_in(stream: Stream, first: Int, end: Int) -> Int {
+pub spec fn count_arrivals(stream: Stream, first: Int, end: Int) -> Int {
   stream.customers_after(end).size - stream.customers_after(first).size
 }
 
@@ -61,7 +61,7 @@ pub spec fn BatchHour.has_group(self, group: Group, first: Int) -> Bool {
 pub spec fn BatchHour.has_counts(self, customers: Row, first: Int, end: Int) -> Bool {
   opaque
   every lane in 0..width {
-    customers[lane] == came_in(@stream(lane), first, end) and customers[lane] <= end - first
+    customers[lane] == count_arrivals(@stream(lane), first, end) and customers[lane] <= end - first
   }
 }
 

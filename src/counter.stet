@@ -52,8 +52,8 @@ pub spec fn Counter.has_added(
   @totals.has_gained(
     before,
     line.hour,
-    days.amount(line, @staff(), :seconds_waited, patience),
-    days.amount(line, @staff(), :kept_too_long, patience),
+    days.all_day_amount(line, @staff(), :seconds_waited, patience),
+    days.all_day_amount(line, @staff(), :kept_too_long, patience),
   )
 }
 
@@ -64,7 +64,7 @@ pub spec fn are_true_of(
   staff: Staff,
   patience: Int,
 ) -> Bool {
-  every waits in days.waits(line, staff) { findings.allow(waits, patience) }
+  every waits in days.all_day_waits(line, staff) { findings.allow(waits, patience) }
 }
 
 pub fn Counter.new(staff: Staff) -> Counter {
@@ -213,7 +213,7 @@ simd fn Counter.serve_narrow(
 
   proof so_far.line_is_plain(days, before, staff, line, @free, tally.added)
   tally.remove_empty_places(line, @free[0])
-  are_the_plain_waits(tally.added, proof_only(Added { by_lane: days.waits(line, staff) }))
+  are_the_plain_waits(tally.added, proof_only(Added { by_lane: days.all_day_waits(line, staff) }))
   tally.add_to(edit @totals.hours[line.hour])
 }
 
@@ -248,7 +248,7 @@ simd fn Counter.serve_wide(
 
   proof so_far.line_is_plain(days, before, staff, line, @wide_free, tally.added)
   tally.remove_empty_places(line, @wide_free[0])
-  are_the_plain_waits(tally.added, proof_only(Added { by_lane: days.waits(line, staff) }))
+  are_the_plain_waits(tally.added, proof_only(Added { by_lane: days.all_day_waits(line, staff) }))
   tally.add_to(edit @totals.hours[line.hour])
 }
 

@@ -21,7 +21,7 @@ type Variates = [F32; half_width]
 const no_variates: Variates = [0; half_width]
 
 // Each lane's dice, and the time of its latest arrival. `days` says which of the batch's it has.
-type Half { a: Words, b: Words, c: Words, ticks: Words, days: ProofOnly<Days> }
+type Half { a: Words, b: Words, c: Words, ticks: Words, days: ProofOnly<DaysOfHalf> }
 
 // The lanes go through an hour together, so they share its rate and their number of rolls.
 //
@@ -391,7 +391,7 @@ inline fn unpack(
   arrivals: Words,
   seconds: Words,
   places: Row,
-  days: ProofOnly<Days>,
+  days: ProofOnly<DaysOfHalf>,
   hour: ProofOnly<BatchHour>,
   throw: ProofOnly<Int>,
 ) -> (Row, Row) {
@@ -444,7 +444,7 @@ inline fn Draw.pack(edit self, busy: u32) {
   claim @is_on_course()
 
   (picks, places) = choose_lanes(busy)
-  spec days = Days { by_lane: range_list(0, half_width).map(lane => picks[lane]) }
+  spec days = DaysOfHalf { by_lane: range_list(0, half_width).map(lane => picks[lane]) }
   packed = Half {
     a: pick(@even.a, @odd.a, picks),
     b: pick(@even.b, @odd.b, picks),

@@ -215,7 +215,7 @@ pub spec fn Question.pick(self, customers: [Customer], waits: [Int]) -> [Int] {
   if @counts(customers[last]) { earlier + [waits[last]] } else { earlier }
 }
 
-pub spec fn came_in(customers: [Customer], hour: Int) -> Bool {
+pub spec fn all_arrive_in(customers: [Customer], hour: Int) -> Bool {
   every customer in customers { customer.arrival / seconds_per_hour == hour }
 }
 

@@ -170,7 +170,7 @@ inline fn serve_one_by_one<T: Time + Addable, staff>(
   group: Group,
 ) -> [[T; width]; group_size] {
   proved require are_queues(times), take_time([group])
-  claim is_served(old times, group, result, times)
+  claim is_group_served(old times, group, result, times)
 
   var waits: [[T; width]; group_size] = [[0; width]; group_size]
   for at in 0..group_size {
@@ -248,7 +248,7 @@ inline fn serve_four<T: Time + Addable>(
   require free.size >= 4
   proved require are_queues(first + free[4..]), take_time([group])
   claim free.size == old free.size
-  claim is_served(old first + (old free)[4..], group, result, first + free[4..])
+  claim is_group_served(old first + (old free)[4..], group, result, first + free[4..])
 
   prove every lane in 0..width {
     column(first + free[4..], lane) == column(first, lane) + column(free, lane)[4..]
@@ -285,7 +285,7 @@ inline fn serve_in_pairs<T: Time + Addable>(
   group: Group,
 ) -> [[T; width]; group_size] {
   proved require are_queues(first), take_time([group])
-  claim is_served(old first, group, result, first), are_queues(first)
+  claim is_group_served(old first, group, result, first), are_queues(first)
 
   var waits: [[T; width]; group_size] = [[0; width]; group_size]
   for at in 0..group_size by 2 {

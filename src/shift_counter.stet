@@ -21,7 +21,7 @@ pub type ShiftCounter {
   ends: List<WideRow>,  // latest first, with as many as the plan's largest number
   pub readonly totals: HourlyTotals = HourlyTotals {},  // with no count of customers
 }
-  claim fits(@plan, @ends.size), lists_staff(@by_hour, @plan)
+  claim has_rows_for(@plan, @ends.size), lists_staff(@by_hour, @plan)
 
 // It has the servers in each hour, up to the one from which they stay the same.
 spec fn lists_staff(by_hour: [HourlyStaff], plan: Plan) -> Bool {
@@ -29,7 +29,7 @@ spec fn lists_staff(by_hour: [HourlyStaff], plan: Plan) -> Bool {
     and every hour, staff in by_hour { staff == shifts.staff_during(plan, hour) }
 }
 
-spec fn fits(plan: Plan, rows: Int) -> Bool {
+spec fn has_rows_for(plan: Plan, rows: Int) -> Bool {
   match plan {
     :all_day(staff) => staff <= rows
     :shifts(rota) => rows >= 1 and every staff in rota { staff <= rows }
@@ -107,15 +107,15 @@ pub simd fn ShiftCounter.serve(
   claim @has_added(old @totals, days, line, patience)
 
   var tally = WideTally(patience)
-  proof none_are_served(self, days, line)
+  proof orders_start_plain(self, days, line)
   for position, group in line.groups[..line.size] {
     // The tally has the plain simulation's waits so far, and a zero for each empty place.
-    invariant has_tallied(tally.added.by_lane, @plan, days, line, position * group_size)
+    invariant has_plain_waits(tally.added.by_lane, @plan, days, line, position * group_size)
 
     var waits = [wide_zeros; group_size]
     for at in 0..group_size {
       invariant @ends.size == old @ends.size
-        and has_served(@ends, @plan, days, line, position * group_size + at)
+        and has_plain_orders(@ends, @plan, days, line, position * group_size + at)
       invariant every done in 0..at {
         are_waits(waits[done], @plan, days, line, position * group_size + done)
       }
@@ -152,8 +152,8 @@ inline fn serve_slot(
   slot: Slot,
   plan: ProofOnly<Plan>,
 ) -> WideRow {
-  proved require fits(plan, ends.size), lists_staff(by_hour, plan)
-  claim ends.size == old ends.size and is_served(old ends, plan, hour, slot, result, ends)
+  proved require has_rows_for(plan, ends.size), lists_staff(by_hour, plan)
+  claim ends.size == old ends.size and is_slot_served(old ends, plan, hour, slot, result, ends)
 
   var arrival = wide_zeros, start = wide_zeros, waits = wide_zeros, end = wide_zeros
   room = room_in(ends, by_hour, hour)
@@ -190,7 +190,7 @@ inline fn put_off(
   hour: Hour,
   plan: ProofOnly<Plan>,
 ) {
-  proved require fits(plan, ends.size), lists_staff(by_hour, plan)
+  proved require has_rows_for(plan, ends.size), lists_staff(by_hour, plan)
   claim every lane in 0..width {
     start[lane] == put_off_from((old start)[lane], column(ends, lane), plan, hour + 1)
   }

@@ -23,7 +23,7 @@ pub spec fn extra_are_idle(days: DaysSoFar, fewer: Staff, more: Staff) -> Bool {
 }
 
 pub spec fn nobody_waits(days: DaysSoFar, line: Line, staff: Staff) -> Bool {
-  every waits in days.waits(line, staff) {
+  every waits in days.all_day_waits(line, staff) {
     every wait in waits { wait == 0 }
   }
 }
@@ -46,7 +46,9 @@ pub proof fn findings_carry_over(
   require fewer <= more, counter.are_true_of(findings, days, line, fewer, patience)
   claim counter.are_true_of(findings, days, line, more, patience)
 
-  prove every lane in 0..width { findings.allow(days.waits(line, more)[lane], patience) } by {
+  prove every lane in 0..width {
+    findings.allow(days.all_day_waits(line, more)[lane], patience)
+  } by {
     waits_shrink(days.by_lane[lane], line.visits(lane), fewer, more)
   }
 }
@@ -54,8 +56,8 @@ pub proof fn findings_carry_over(
 proof fn waits_shrink(day: DaySoFar, visits: [Visit], fewer: Staff, more: Staff) {
   require fewer <= more
 
-  spec longer = day.waits(visits, fewer)
-  spec shorter = day.waits(visits, more)
+  spec longer = day.all_day_waits(visits, fewer)
+  spec shorter = day.all_day_waits(visits, more)
   claim shorter.size == longer.size, every at in 0..shorter.size { 0 <= shorter[at] <= longer[at] }
   claim shorter.sum() <= longer.sum()
 
@@ -74,7 +76,7 @@ pub proof fn may_be_skipped(days: DaysSoFar, line: Line, enough: Staff, fewer: S
 
   prove every lane in 0..width {
     extra_are_idle_on(days.after(line).by_lane[lane], fewer, more)
-      and every wait in days.waits(line, more)[lane] { wait == 0 }
+      and every wait in days.all_day_waits(line, more)[lane] { wait == 0 }
   } by {
     stay_idle(days.by_lane[lane], line.visits(lane), enough, fewer, more)
   }
@@ -82,14 +84,14 @@ pub proof fn may_be_skipped(days: DaysSoFar, line: Line, enough: Staff, fewer: S
 
 proof fn stay_idle(day: DaySoFar, visits: [Visit], enough: Staff, fewer: Staff, more: Staff) {
   require enough <= fewer <= more, day.leads_to(visits)
-  require every wait in day.waits(visits, enough) { wait == 0 }
+  require every wait in day.all_day_waits(visits, enough) { wait == 0 }
 
   spec next = day.after(visits)
 
   require extra_are_idle_on(day, fewer, more) or day.busy(enough, next.now) == 0
 
   claim extra_are_idle_on(next, fewer, more)
-  claim every wait in day.waits(visits, more) { wait == 0 }
+  claim every wait in day.all_day_waits(visits, more) { wait == 0 }
 
   waits_shrink(day, visits, enough, fewer)
   waits_shrink(day, visits, enough, more)
@@ -111,7 +113,7 @@ proof fn stay_idle(day: DaySoFar, visits: [Visit], enough: Staff, fewer: Staff, 
 // A customer who doesn't wait keeps one more server busy, until the soonest finish.
 proof fn each_takes_a_server(day: DaySoFar, visits: [Visit], staff: Staff, time: Int) {
   require every visit in visits { so_far.is_sound(visit) and visit.arrival <= time }
-  require every wait in day.waits(visits, staff) { wait == 0 }
+  require every wait in day.all_day_waits(visits, staff) { wait == 0 }
   decreases visits.size
   claim day.after(visits).busy(staff, time)
     == day.busy(staff, time) + visits.count(visit => visit.soonest_finish > time)
@@ -129,8 +131,8 @@ proof fn each_takes_a_server(day: DaySoFar, visits: [Visit], staff: Staff, time:
 
 pub proof fn nothing_to_add(days: DaysSoFar, line: Line, staff: Staff, patience: u32) {
   require nobody_waits(days, line, staff)
-  claim days.amount(line, staff, :seconds_waited, patience) == 0
-  claim days.amount(line, staff, :kept_too_long, patience) == 0
+  claim days.all_day_amount(line, staff, :seconds_waited, patience) == 0
+  claim days.all_day_amount(line, staff, :kept_too_long, patience) == 0
 }
 
 pub proof fn idle_at_first(fewer: Staff, more: Staff) {

@@ -1,5 +1,9 @@
 // A day so far, as a model for proofs. It ties the lanes' queues, whose times count from the start
 // of the hour, to the plain simulation of the same customers. Nothing here runs.
+//
+// The words that begin with `all_day` take a number of servers and follow plain.stet, for the
+// proofs of counter.stet. Those that end with `under` take any plan and follow shifts.stet.
+// `gains_agree` joins the two.
 part proofs/so_far
 
 import ./cafe { Hour, Plan, Staff, seconds_per_hour }
@@ -60,7 +64,7 @@ pub spec fn DaySoFar.after(self, visits: [Visit]) -> DaySoFar {
 }
 
 // The plain simulation's waits for the customers among these visits.
-pub spec fn DaySoFar.waits(self, visits: [Visit], staff: Staff) -> [Int] {
+pub spec fn DaySoFar.all_day_waits(self, visits: [Visit], staff: Staff) -> [Int] {
   waits_of(@after(visits).customers, staff)[@customers.size..]
 }
 
@@ -127,31 +131,37 @@ pub spec fn DaysSoFar.can_reach(self, elapsed: u32, hour: Hour) -> Bool {
 }
 
 // The plain simulation's waits for each lane's customers in this line.
-pub spec fn DaysSoFar.waits(self, line: Line, staff: Staff) -> [[Int]] {
+pub spec fn DaysSoFar.all_day_waits(self, line: Line, staff: Staff) -> [[Int]] {
   opaque
 
   claim result.size == width
   claim every lane in 0..width {
-    result[lane] == @by_lane[lane].waits(line.visits(lane), staff)
+    result[lane] == @by_lane[lane].all_day_waits(line.visits(lane), staff)
   }
 
-  range_list(0, width).map(lane => @by_lane[lane].waits(line.visits(lane), staff))
+  range_list(0, width).map(lane => @by_lane[lane].all_day_waits(line.visits(lane), staff))
 }
 
 // What those waits should add to a total.
-pub spec fn DaysSoFar.amount(
+pub spec fn DaysSoFar.all_day_amount(
   self,
   line: Line,
   staff: Staff,
   measure: Measure,
   patience: Int,
 ) -> Int {
-  @waits(line, staff).sum(waits => totals.amount(measure, waits, patience))
+  @all_day_waits(line, staff).sum(waits => totals.amount(measure, waits, patience))
 }
 
 // They add to the totals of the line's own hour, and to no other's.
-pub spec fn DaysSoFar.gain(self, line: Line, staff: Staff, figure: Figure, patience: Int) -> Int {
-  if figure.hour == line.hour { @amount(line, staff, figure.measure, patience) } else { 0 }
+pub spec fn DaysSoFar.all_day_gain(
+  self,
+  line: Line,
+  staff: Staff,
+  figure: Figure,
+  patience: Int,
+) -> Int {
+  if figure.hour == line.hour { @all_day_amount(line, staff, figure.measure, patience) } else { 0 }
 }
 
 // The same under any plan.
@@ -196,7 +206,7 @@ pub proof fn serving_is_plain(
   require after[staff - 1] < limit
 
   claim day.after(visits).matches(after, staff, limit)
-  claim waits[..came(visits)] == day.waits(visits, staff)
+  claim waits[..came(visits)] == day.all_day_waits(visits, staff)
   claim every wait in waits[came(visits)..] { wait == max(after[0] - hour_end, 0) }
 
   serving_some(day, free, staff, visits, limit, visits.size)
@@ -218,12 +228,13 @@ pub proof fn line_is_plain<T: Time + Addable>(
     after.size == staff
   require every lane in 0..width { after[staff - 1][lane].seconds() < T.limit() }
   claim days.after(line).are_in(after, staff)
-  claim added.fits(line, after[0]) and added.of_customers(line).by_lane == days.waits(line, staff)
+  claim added.ends_with_empty_places(line, after[0])
+    and added.of_customers(line).by_lane == days.all_day_waits(line, staff)
 
   prove every lane in 0..width {
     waits = queue.waits(column(before, lane), line.visits(lane), T.limit())
     days.after(line).by_lane[lane].matches(column(after, lane), staff, T.limit())
-      and waits[..line.customers[lane]] == days.waits(line, staff)[lane]
+      and waits[..line.customers[lane]] == days.all_day_waits(line, staff)[lane]
       and every wait in waits[line.customers[lane]..] {
         wait == max(after[0][lane].seconds() - hour_end, 0)
       }
@@ -342,19 +353,13 @@ pub proof fn customers_are_counted(
   }
 }
 
-pub proof fn all_day_gain(
-  days: DaysSoFar,
-  line: Line,
-  staff: Staff,
-  figure: Figure,
-  patience: Int,
-) {
+pub proof fn gains_agree(days: DaysSoFar, line: Line, staff: Staff, figure: Figure, patience: Int) {
   claim days.gain_under(line, :all_day(staff), figure, patience)
-    == days.gain(line, staff, figure, patience)
+    == days.all_day_gain(line, staff, figure, patience)
 
   prove every lane in 0..width {
     days.by_lane[lane].waits_under(line.visits(lane), :all_day(staff))
-      == days.waits(line, staff)[lane]
+      == days.all_day_waits(line, staff)[lane]
   } by {
     shifts.steady_is_all_day(
       days.by_lane[lane].after(line.visits(lane)).customers,

@@ -61,7 +61,11 @@ spec fn Added.with_rows<T: Time + Addable>(self, rows: [[T; width]]) -> Added {
 
 // Each lane's waits end with its empty places, which wait from the end of the hour until the first
 // server is free.
-pub spec fn Added.fits<T: Time + Addable>(self, line: Line, first_free: [T; width]) -> Bool {
+pub spec fn Added.ends_with_empty_places<T: Time + Addable>(
+  self,
+  line: Line,
+  first_free: [T; width],
+) -> Bool {
   @by_lane.size == width and every lane, waits in @by_lane {
     line.customers[lane] <= waits.size == line.size * group_size
       and every wait in waits[line.customers[lane]..] {
@@ -146,7 +150,7 @@ pub Tally is TalliesWaits<u16> {
 
 // The empty places were added too, which is quicker than leaving them out.
 pub inline fn Tally.remove_empty_places(edit self, line: Line, first_free: Row) {
-  proved require @added.fits(line, first_free)
+  proved require @added.ends_with_empty_places(line, first_free)
   claim @added == (old @added).of_customers(line)
 
   @added = proof_only(@added.of_customers(line))
@@ -178,7 +182,7 @@ pub inline fn Tally.add_to(self, edit totals: Totals) -> Findings {
     == old totals.kept_too_long + @added.by_lane.sum(waits => waits.count(wait => wait > @patience))
   claim every waits in @added.by_lane { result.allow(waits, @patience) }
 
-  prove every waits in @added.by_lane { fits(waits, @patience) }
+  prove every waits in @added.by_lane { are_sums_in_range(waits, @patience) }
 
   var findings = Findings {
     any_wait: in_any_lane(lane => @sums[lane] != 0),
@@ -212,7 +216,7 @@ inline fn Tally.add_large_sums_to(self, edit totals: Totals) -> Bool {
     == old totals.seconds_waited + @added.by_lane.sum(waits => waits.sum())
   claim result or every waits in @added.by_lane { waits.sum() <= u16.max_value() }
 
-  prove every waits in @added.by_lane { fits(waits, @patience) }
+  prove every waits in @added.by_lane { are_sums_in_range(waits, @patience) }
   prove every lane, waits in @added.by_lane { @high_bytes[lane] == high_bytes_of(waits) }
   var low_bytes = zeros
   for lane in 0..width { low_bytes[lane] = @sums[lane] -% (@high_bytes[lane] <<% 8) }
@@ -276,7 +280,7 @@ pub WideTally is TalliesWaits<u32> {
 }
 
 pub inline fn WideTally.remove_empty_places(edit self, line: Line, first_free: WideRow) {
-  proved require @added.fits(line, first_free)
+  proved require @added.ends_with_empty_places(line, first_free)
   claim @added == (old @added).of_customers(line)
 
   @added = proof_only(@added.of_customers(line))

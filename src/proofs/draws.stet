@@ -1,23 +1,30 @@
 part of draws
 
 // Which of the batch's days each lane of a half has.
-spec data Days { by_lane: [Int] } where by_lane.size == half_width
+spec data DaysOfHalf { by_lane: [Int] } where by_lane.size == half_width
 
-spec fn Days.of(self, lane: Int) -> Int {
+spec fn DaysOfHalf.of(self, lane: Int) -> Int {
   require 0 <= lane < half_width
 
   @by_lane[lane]
 }
 
-spec fn every_other(first: Int) -> Days {
+spec fn every_other(first: Int) -> DaysOfHalf {
   opaque
 
   claim every lane in 0..half_width { result.of(lane) == first + 2 * lane }
 
-  Days { by_lane: range_list(0, half_width).map(lane => first + 2 * lane) }
+  DaysOfHalf { by_lane: range_list(0, half_width).map(lane => first + 2 * lane) }
 }
 
-spec fn Days.have_dice(self, a: Words, b: Words, c: Words, hour: BatchHour, throws: Int) -> Bool {
+spec fn DaysOfHalf.have_dice(
+  self,
+  a: Words,
+  b: Words,
+  c: Words,
+  hour: BatchHour,
+  throws: Int,
+) -> Bool {
   opaque
   every lane in 0..half_width {
     Dice { a: a[lane], b: b[lane], c: c[lane] } == hour.stream(@of(lane)).dice_after(throws)
@@ -25,7 +32,7 @@ spec fn Days.have_dice(self, a: Words, b: Words, c: Words, hour: BatchHour, thro
 }
 
 // A lane's clock runs on past the end of the hour, up to `most_hours`.
-spec fn Days.have_clocks(
+spec fn DaysOfHalf.have_clocks(
   self,
   ticks: Words,
   hour: BatchHour,
@@ -39,19 +46,19 @@ spec fn Days.have_clocks(
   }
 }
 
-spec fn Days.have_variates(self, variates: Variates, hour: BatchHour, throw: Int) -> Bool {
+spec fn DaysOfHalf.have_variates(self, variates: Variates, hour: BatchHour, throw: Int) -> Bool {
   opaque
   every lane in 0..half_width {
     identical(variates[lane], variate_for(hour.stream(@of(lane)).throw(throw).gap_roll))
   }
 }
 
-spec fn Days.have_services(self, seconds: Words, hour: BatchHour, throw: Int) -> Bool {
+spec fn DaysOfHalf.have_services(self, seconds: Words, hour: BatchHour, throw: Int) -> Bool {
   opaque
   every lane in 0..half_width { seconds[lane] == hour.stream(@of(lane)).service(throw) }
 }
 
-spec fn Days.have_arrivals(self, arrivals: Words, hour: BatchHour, throw: Int) -> Bool {
+spec fn DaysOfHalf.have_arrivals(self, arrivals: Words, hour: BatchHour, throw: Int) -> Bool {
   opaque
   every lane in 0..half_width {
     arrivals[lane] <= u16.max_value()
@@ -61,7 +68,7 @@ spec fn Days.have_arrivals(self, arrivals: Words, hour: BatchHour, throw: Int) -
 }
 
 // Each day's place is its own lane, or else the hour is over both for it and for that lane.
-spec fn Days.have_places(self, places: Row, hour: BatchHour, throws: Int) -> Bool {
+spec fn DaysOfHalf.have_places(self, places: Row, hour: BatchHour, throws: Int) -> Bool {
   opaque
   every day in 0..width {
     places[day] < width
@@ -120,7 +127,7 @@ spec fn can_draw<T: TimesOrders>(
 }
 
 proof fn clocks_advance(
-  days: Days,
+  days: DaysOfHalf,
   before: Words,
   variates: Variates,
   after: Words,
@@ -141,7 +148,7 @@ proof fn clocks_advance(
     days.have_arrivals(arrivals, hour, throw)
 }
 
-proof fn places_stay(days: Days, places: Row, hour: BatchHour, throws: Int) {
+proof fn places_stay(days: DaysOfHalf, places: Row, hour: BatchHour, throws: Int) {
   require days.have_places(places, hour, throws), throws >= 0
   claim days.have_places(places, hour, throws + 1)
 }
@@ -241,7 +248,7 @@ proof fn picks_follow(
 }
 
 proof fn places_follow(
-  days: Days,
+  days: DaysOfHalf,
   busy: u32,
   picks: Words,
   places: Row,

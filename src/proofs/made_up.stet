@@ -56,7 +56,7 @@ pub proof fn picks_an_hour(
   hour: Int,
 ) {
   require waits.size == customers.size, 0 <= first <= customers.size
-  require came_in(customers[first..], hour), question.hour is not none
+  require all_arrive_in(customers[first..], hour), question.hour is not none
   decreases customers.size
 
   spec earlier = question.pick(customers[..first], waits[..first])

@@ -29,7 +29,7 @@ proof fn counts_an_hour(
 ) {
   require waits.size == customers.size,
     0 <= first <= customers.size,
-    made_up.came_in(customers[first..], hour)
+    made_up.all_arrive_in(customers[first..], hour)
   require has_counted(before, first_totals, customers[..first], waits[..first], plan, patience)
   require every figure: Figure {
     now.of(figure)

@@ -1,7 +1,7 @@
 part of servers
 
 // In each lane, serving the group takes the queue from `before` to `after`, with these waits.
-pub spec fn is_served<T: Time + Addable>(
+pub spec fn is_group_served<T: Time + Addable>(
   before: [[T; width]],
   group: Group,
   waits: [[T; width]],
@@ -74,7 +74,7 @@ proof fn next_is_served<T: Time + Addable>(
 ) {
   require has_tallied(first, groups, position, earlier), has_added(earlier, waits, tallied)
   require has_served(first, groups, position, before), 0 <= position < groups.size
-  require is_served(before, groups[position], waits, after)
+  require is_group_served(before, groups[position], waits, after)
   claim has_served(first, groups, position + 1, after),
     has_tallied(first, groups, position + 1, tallied)
 

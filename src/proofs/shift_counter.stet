@@ -5,7 +5,7 @@ type PlanHour = Int where 0 <= it <= cafe.rescue_hour
 
 // One lane of `room_in`.
 spec fn room_for(latest: [Int], plan: Plan, hour: Size) -> Int {
-  require fits(plan, latest.size)
+  require has_rows_for(plan, latest.size)
 
   staff = shifts.staff_during(plan, hour)
   if staff == 0 { (hour + 1) * seconds_per_hour } else { latest[staff - 1] }
@@ -13,7 +13,7 @@ spec fn room_for(latest: [Int], plan: Plan, hour: Size) -> Int {
 
 // What one lane of `put_off` does, from the hour `next` on.
 spec fn put_off_from(start: Int, latest: [Int], plan: Plan, next: Size) -> Int {
-  require fits(plan, latest.size)
+  require has_rows_for(plan, latest.size)
   decreases cafe.rescue_hour + 1 - next
 
   if next > settled_hour(plan) or start < next * seconds_per_hour { return start }
@@ -22,13 +22,13 @@ spec fn put_off_from(start: Int, latest: [Int], plan: Plan, next: Size) -> Int {
 
 // When one lane starts a customer who is waiting from a time in this hour.
 spec fn start_from(from: Int, latest: [Int], plan: Plan, hour: PlanHour) -> Int {
-  require fits(plan, latest.size)
+  require has_rows_for(plan, latest.size)
 
   put_off_from(max(from, room_for(latest, plan, hour)), latest, plan, hour + 1)
 }
 
 spec fn start_for(latest: [Int], plan: Plan, hour: Hour, visit: Visit) -> Int {
-  require fits(plan, latest.size)
+  require has_rows_for(plan, latest.size)
 
   if is_customer(visit) {
     start_from(hour * seconds_per_hour + visit.arrival, latest, plan, hour)
@@ -60,14 +60,14 @@ spec fn is_served_in_lane(
   wait: Int,
   after: [Int],
 ) -> Bool {
-  if not fits(plan, before.size) { return false }
+  if not has_rows_for(plan, before.size) { return false }
   arrival = hour * seconds_per_hour + visit.arrival
   start = start_for(before, plan, hour, visit)
   wait == max(start - arrival, 0)
     and is_sorted_in(before, start + visit.soonest_finish - visit.arrival, arrival, after)
 }
 
-spec fn is_served(
+spec fn is_slot_served(
   before: [WideRow],
   plan: Plan,
   hour: Hour,
@@ -106,7 +106,13 @@ spec fn waits_for(day: DaySoFar, visits: [Visit], plan: Plan) -> [Int] {
 }
 
 // The lanes have the plain simulation's orders, after the line's first `count` slots.
-spec fn has_served(ends: [WideRow], plan: Plan, days: DaysSoFar, line: Line, count: Int) -> Bool {
+spec fn has_plain_orders(
+  ends: [WideRow],
+  plan: Plan,
+  days: DaysSoFar,
+  line: Line,
+  count: Int,
+) -> Bool {
   opaque
   0 <= count <= line.size * group_size and every lane in 0..width {
     has_orders_of(column(ends, lane), days.by_lane[lane].after(line.visits(lane)[..count]), plan)
@@ -120,7 +126,13 @@ spec fn are_waits(waits: WideRow, plan: Plan, days: DaysSoFar, line: Line, slot:
   }
 }
 
-spec fn has_tallied(tallied: [[Int]], plan: Plan, days: DaysSoFar, line: Line, count: Int) -> Bool {
+spec fn has_plain_waits(
+  tallied: [[Int]],
+  plan: Plan,
+  days: DaysSoFar,
+  line: Line,
+  count: Int,
+) -> Bool {
   0 <= count <= line.size * group_size and tallied.size == width and every lane in 0..width {
     tallied[lane] == waits_for(days.by_lane[lane], line.visits(lane), plan)[..count]
   }
@@ -135,7 +147,7 @@ proof fn start_is_first_room(
   hour: PlanHour,
   from: Int,
 ) {
-  require fits(plan, latest.size), are_latest(latest, ends, now)
+  require has_rows_for(plan, latest.size), are_latest(latest, ends, now)
   require now <= from, hour * seconds_per_hour <= from < (hour + 1) * seconds_per_hour
   decreases cafe.rescue_hour - hour
   claim start_from(from, latest, plan, hour) == first_room(ends, plan, from)
@@ -208,10 +220,11 @@ proof fn slot_is_plain(
   require days.lead_to(line), days.are_in_hour(line.hour)
   require 0 <= position < line.size,
     0 <= at < group_size,
-    has_served(before, plan, days, line, slot)
-  require is_served(before, plan, line.hour, line.groups[position][at], waits, after)
+    has_plain_orders(before, plan, days, line, slot)
+  require is_slot_served(before, plan, line.hour, line.groups[position][at], waits, after)
 
-  claim has_served(after, plan, days, line, slot + 1), are_waits(waits, plan, days, line, slot)
+  claim has_plain_orders(after, plan, days, line, slot + 1),
+    are_waits(waits, plan, days, line, slot)
 
   prove every lane in 0..width {
     has_orders_of(
@@ -250,9 +263,9 @@ proof fn next_is_plain(
   visit_is_plain(day.after(visits[..slot]), before, plan, visits[slot], wait, after)
 }
 
-proof fn none_are_served(counter: ShiftCounter, days: DaysSoFar, line: Line) {
+proof fn orders_start_plain(counter: ShiftCounter, days: DaysSoFar, line: Line) {
   require counter.is_at(days)
-  claim has_served(counter.ends, counter.plan, days, line, 0)
+  claim has_plain_orders(counter.ends, counter.plan, days, line, 0)
 }
 
 proof fn group_is_tallied(
@@ -264,9 +277,10 @@ proof fn group_is_tallied(
   line: Line,
   first: Int,
 ) {
-  require has_tallied(earlier, plan, days, line, first), servers.has_added(earlier, waits, tallied)
+  require has_plain_waits(earlier, plan, days, line, first),
+    servers.has_added(earlier, waits, tallied)
   require every at in 0..group_size { are_waits(waits[at], plan, days, line, first + at) }
-  claim has_tallied(tallied, plan, days, line, first + group_size)
+  claim has_plain_waits(tallied, plan, days, line, first + group_size)
 
   prove every lane in 0..width {
     every at in 0..group_size {
@@ -288,7 +302,7 @@ proof fn lane_is_tallied(day: DaySoFar, visits: [Visit], plan: Plan, patience: u
     earlier = visits[..visits.size - 1]
     lane_is_tallied(day, earlier, plan, patience)
     unfold day.after(visits)
-    shifts.serving_one(day.after(earlier).customers, customer_of(last, day.hour), plan)
+    shifts.one_more_customer(day.after(earlier).customers, customer_of(last, day.hour), plan)
     wait = wait_for(day.after(earlier), last, plan)
     prove every at in 0..earlier.size { earlier[..at] == visits[..at] }
     prove all == waits_for(day, earlier, plan) + [wait]
@@ -302,7 +316,7 @@ proof fn lane_is_tallied(day: DaySoFar, visits: [Visit], plan: Plan, patience: u
 }
 
 proof fn line_is_tallied(tallied: [[Int]], plan: Plan, days: DaysSoFar, line: Line, patience: u32) {
-  require has_tallied(tallied, plan, days, line, line.size * group_size)
+  require has_plain_waits(tallied, plan, days, line, line.size * group_size)
   claim every waits in tallied { waits.size <= lanes.max_slots }
   claim every figure: Figure {
     figure.hour == line.hour or days.gain_under(line, plan, figure, patience) == 0

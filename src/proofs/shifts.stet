@@ -1,6 +1,6 @@
 part of shifts
 
-pub proof fn serving_one(before: [Customer], next: Customer, plan: Plan) {
+pub proof fn one_more_customer(before: [Customer], next: Customer, plan: Plan) {
   spec start = start_of(before, next, plan)
   claim ends_of(before + [next], plan) == ends_of(before, plan) + [start + next.service]
   claim waits_under(before + [next], plan) == waits_under(before, plan) + [start - next.arrival]

@@ -23,7 +23,7 @@ proof fn first_free_agrees(day: DaySoFar, free: [Int], staff: Staff, limit: Int,
   prove staff - free_by(free, at.time) == day.busy(staff, at.time)
 }
 
-proof fn serving_one(day: DaySoFar, free: [Int], staff: Staff, visit: Visit, limit: Int) {
+proof fn serving_one_visit(day: DaySoFar, free: [Int], staff: Staff, visit: Visit, limit: Int) {
   require day.matches(free, staff, limit),
     free.size == staff,
     is_sound(visit),
@@ -74,7 +74,7 @@ proof fn serving_some(
   decreases count
 
   claim day.after(done).matches(after, staff, limit)
-  claim waits[..came(done)] == day.waits(done, staff)
+  claim waits[..came(done)] == day.all_day_waits(done, staff)
   claim every at in came(done)..count { waits[at] == max(after[0] - hour_end, 0) }
 
   if count > 0 {
@@ -82,7 +82,7 @@ proof fn serving_some(
     before = queue.after(free, visits, limit, count - 1)
     visit = visits[count - 1]
     serving_some(day, free, staff, visits, limit, count - 1)
-    serving_one(day.after(earlier), before, staff, visit, limit)
+    serving_one_visit(day.after(earlier), before, staff, visit, limit)
     customers_come_first(day, done)
   }
 }
@@ -139,14 +139,14 @@ proof fn time_passes_in_lane(
 
 proof fn come_in_the_hour(day: DaySoFar, visits: [Visit]) {
   decreases visits.size
-  claim made_up.came_in(day.after(visits).customers[day.customers.size..], day.hour)
+  claim made_up.all_arrive_in(day.after(visits).customers[day.customers.size..], day.hour)
 
   if visits.size > 0 { come_in_the_hour(day, visits[..visits.size - 1]) }
 }
 
 proof fn answer_grows(before: [Customer], after: [Customer], question: Question, hour: Hour) {
   require before.size <= after.size, after[..before.size] == before
-  require made_up.came_in(after[before.size..], hour), question.hour is not none
+  require made_up.all_arrive_in(after[before.size..], hour), question.hour is not none
 
   spec waits = waits_under(after, question.plan)
   spec later = totals.amount(question.measure, waits[before.size..], question.patience)

@@ -20,7 +20,7 @@ proof fn equal_tail(all: [Int], kept: Int, wait: Int, patience: Int) {
   if kept < all.size { equal_tail(all, kept + 1, wait, patience) }
 }
 
-spec fn fits(waits: [Int], patience: Int) -> Bool {
+spec fn are_sums_in_range(waits: [Int], patience: Int) -> Bool {
   0 <= high_bytes_of(waits) <= 255 * waits.size
     and 0 <= waits.sum() - 256 * high_bytes_of(waits) <= 255 * waits.size
     and 0 <= waits.count(wait => wait > patience) <= waits.size
