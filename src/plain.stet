@@ -214,15 +214,3 @@ pub proof fn all_finish_no_later(customers: [Customer], fewer: Staff, more: Staf
     wait_is_no_longer(before, last, fewer, more)
   }
 }
-
-pub proof fn more_staff_never_lengthens_a_wait(
-  customers: [Customer],
-  fewer: Staff,
-  more: Staff,
-  at: Size,
-) {
-  require fewer <= more, at < customers.size
-  claim 0 <= waits(customers, more)[at] <= waits(customers, fewer)[at]
-
-  wait_is_no_longer(customers[..at], customers[at], fewer, more)
-}

@@ -7,7 +7,7 @@ import ./lanes {
 import ./servers { TalliesWaits, Time, column, has_added }
 import ./totals { Totals }
 
-// What a line's waits may include. More servers never make anyone wait longer (plain.stet proves
+// What a line's waits may include. More servers never make anyone wait longer (shifts.stet proves
 // it), so whatever one plan rules out, the larger plans needn't look for.
 pub data Findings {
   any_wait: Bool = true,
