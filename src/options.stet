@@ -3,7 +3,7 @@ import cli
 import time
 import ./cafe {
   Cafe, HourlyCustomers, HourlyStaff, Hours, Menu, Order, Plan, Rota, Staff, TypicalSeconds, Wage,
-  Weight, Money, max_hours,
+  Weight, Money, max_hourly_customers, max_hours, max_staff,
 }
 import ./planner { Days, Study }
 import ./report { Extras }
@@ -72,43 +72,71 @@ pub fn Options.extras(self) -> Extras {
   extras
 }
 
-fn read_hours(text: Str) -> Hours {
-  if has_leading_zero(text) { fail Mistake.customers_comma }
-  var hours = List<HourlyCustomers>()
-  for part in text.split(',') {
-    (count, repeats) = read_run(part) else fail Mistake.customers
-    customers = HourlyCustomers.of(count) else fail Mistake.customers
-    if repeats > max_hours - hours.size { fail Mistake.hours }
-    hours.grow_by(repeats, customers)
-  }
-
-  hours
+// The options that give a number for each hour, with the largest that they take and their mistakes.
+table Hourly | largest: Int         | unreadable: Mistake | leading_zero: Mistake | wrong_length: Mistake {
+  customers  | max_hourly_customers | :customers          | :customers_comma      | :hours
+  shifts     | max_staff            | :shifts             | :shifts_comma         | :shift_hours
 }
 
-const separators = ascii_set(",x/")
+fn read_hours(text: Str) -> Hours {
+  Hourly.customers.read_lists([text], 1, max_hours)[0].map(number => HourlyCustomers(number))
+}
 
-// A number such as 050 is what a thousands comma leaves, as in 1,050. Ask this before counting the
-// hours, since that comma makes their count wrong too.
-fn has_leading_zero(text: Str) -> Bool {
-  text.split_in(separators).any(part => {
-    digits = part.trim().trim_prefix("+").trim()
-    is_digits(digits) and digits.size >= 2 and digits.starts_with("0")
+fn read_shifts(text: Str, hours: Size) -> List<Rota> {
+  lists = Hourly.shifts.read_lists(text.split('/').list(), hours, hours)
+  lists.map(list => Rota(list.map(number => HourlyStaff(number))))
+}
+
+// Reads lists such as "30,80,45x6", and returns each one's number for every hour.
+fn Hourly.read_lists(self, texts: [Str], fewest_hours: Size, most_hours: Size) -> List<List<Int>> {
+  lists = texts.map(text => text.split(',').map(part => read_run(part)))
+
+  // A thousands comma makes the count of hours wrong too, so it's reported first, wherever it is.
+  if lists.any(runs => runs.has(:leading_zero)) { fail @leading_zero }
+
+  lists.map(runs => {
+    var by_hour = List<Int>()
+    for run in runs {
+      :hours(number, count) = run else fail @unreadable
+      if number > @largest { fail @unreadable }
+      if count > most_hours - by_hour.size { fail @wrong_length }
+      by_hour.grow_by(count, number)
+    }
+
+    if by_hour.size < fewest_hours { fail @wrong_length }
+    by_hour
   })
 }
 
-// Reads a number and how many hours it lasts, as in "45" or "45x6".
-fn read_run(text: Str) -> (Int, Int)? {
-  (count_text, repeat_text) = text.cut('x')
-  repeats = try whole_number(repeat_text else "1")
-  if repeats == 0 { none } else { (try whole_number(count_text), repeats) }
+// A number and how many hours it lasts, as in "45" or "45x6", or else what's wrong with it.
+type Run = hours(number: Int, count: Int) | leading_zero | unreadable
+
+// A slash gets this far only in --customers. It's a mistake there, but it still ends a number.
+const between_numbers = ascii_set("x/")
+
+fn read_run(text: Str) -> Run {
+  numbers = text.split_in(between_numbers)
+  if numbers.any(number => has_leading_zero(number)) { return :leading_zero }
+  if numbers.size > 2 or text.has('/') { return :unreadable }
+  number = whole_number(numbers[0]) else return :unreadable
+  count = whole_number(numbers.get(1) else "1") else return :unreadable
+  if count == 0 { :unreadable } else { :hours(number, count) }
+}
+
+// A number such as 050 is what a thousands comma leaves, as in 1,050.
+fn has_leading_zero(number: Str) -> Bool {
+  digits = number.trim().trim_prefix("+").trim()
+  is_digits(digits) and digits.size >= 2 and digits.starts_with("0")
 }
 
 fn read_menu(text: Str) -> Menu {
+  kinds = text.split(',').map(part => part.cut(':'))
+
   // A lone kind's weight would change nothing, so 2m:30 is a slip for 2m30s.
-  if text.has(':') and not text.has(',') { fail Mistake.lone_weight }
+  if kinds is [(_, some(_))] { fail Mistake.lone_weight }
+
   var menu = List<Order>()
-  for part in text.split(',') {
-    (time_text, weight_text) = part.cut(':')
+  for (time_text, weight_text) in kinds {
     seconds = whole_seconds(time_text) else fail Mistake.service
     weight = whole_number(weight_text else "1") else fail Mistake.weight
     menu.push(Order {
@@ -131,25 +159,6 @@ fn read_levels(text: Str) -> List<Staff> {
   }
 
   levels
-}
-
-fn read_shifts(text: Str, hours: Size) -> List<Rota> {
-  if has_leading_zero(text) { fail Mistake.shifts_comma }
-  var rotas = List<Rota>()
-  for rota_text in text.split('/') {
-    var rota = List<HourlyStaff>()
-    for part in rota_text.split(',') {
-      (count, repeats) = read_run(part) else fail Mistake.shifts
-      staff = HourlyStaff.of(count) else fail Mistake.shifts
-      if repeats > hours - rota.size { fail Mistake.shift_hours }
-      rota.grow_by(repeats, staff)
-    }
-
-    if rota.size < hours { fail Mistake.shift_hours }
-    rotas.push(rota)
-  }
-
-  rotas
 }
 
 fn read_staff(text: Str) -> Staff? { Staff.of(try whole_number(text)) }

@@ -136,6 +136,14 @@ test "a thousands comma is reported ahead of the wrong count of hours that it ma
   expect read_shifts("2,2,2/1,000,3", 2) fails :shifts_comma
 }
 
+test "it's reported ahead of a stray slash too, and other mistakes in the order typed" {
+  expect read_hours(each("1/05", "x,1x2x03", "9x25,3/04")) fails :customers_comma
+  expect read_hours(each("3/4", "1x24,3/4", "3601,1x24", "1x24,3601")) fails :customers
+  expect read_hours("1x25,3/4") fails :hours
+  expect read_shifts("2/two,2", 2) fails :shift_hours
+  expect read_shifts("two,2/2", 2) fails :shifts
+}
+
 test "other options may have zeros before a number" {
   expect read_levels("1,050,02-03") == [1, 50, 2, 3]
   expect read_menu("02m:03,1m")[0] == Order { seconds: 120, weight: 3 }
