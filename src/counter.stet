@@ -1,4 +1,5 @@
-// One plan's servers, on each day of a batch, and the waits of the customers that they've served.
+// An all-day plan's servers, on each day of a batch, and the waits of the customers that they've
+// served. Shift plans use shift_counter.stet.
 //
 // Finishing times are kept in 16 bits, which reach 18 hours past the start of the hour. If a line
 // outlasts that, it's served again with 32-bit times, as is the rest of the day.
@@ -218,6 +219,10 @@ simd fn Counter.serve_narrow(
 }
 
 // Every wait that goes into the totals is the one that the plain simulation gives that customer.
+//
+// This has no code, since it's only here to make its callers prove that. Their own claims can speak
+// only of sums, as the single waits are gone when they return. A `prove` step could say it too, but
+// that's just a hint, which `stet prove --list-claims` and `stet review` don't count as a claim.
 inline fn are_the_plain_waits(_added: ProofOnly<Added>, _plain: ProofOnly<Added>) {
   proved require _added.by_lane == _plain.by_lane
 }

@@ -523,9 +523,7 @@ inline fn Half.roll<T: TimesOrders>(
 
   var gap_rolls = no_words, service_rolls = no_words
   @throw(rolls, edit gap_rolls, edit variates, edit service_rolls)
-  seconds = timer.times(gap_rolls, service_rolls)
-
-  seconds
+  timer.times(gap_rolls, service_rolls)
 }
 
 inline fn Half.throw(

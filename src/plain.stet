@@ -1,5 +1,6 @@
-// The plain simulation: one day at a time, and one customer at a time. It says what every wait
-// should be, so keep it obvious and not fast.
+// The plain simulation: one day at a time, and one customer at a time. It makes up the customers
+// for every plan, but serves them only under all-day plans, and shifts.stet does the others. It
+// says what every wait should be, so keep it obvious and not fast.
 import ./cafe { Staff, seconds_per_hour }
 import ./dice { Day }
 import ./made_up { Dice, Source, Throw }

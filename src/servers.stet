@@ -6,7 +6,8 @@ import ./lanes { Group, Slot, group_size, visits, width }
 import ./plain { free_by }
 import ./queue { Instant, is_in_order, is_queue }
 
-// Seconds since the hour began.
+// A time in seconds, in 16 bits or in 32. A Counter's times count from the start of the hour, as
+// `serve` needs. A ShiftCounter's count from opening time.
 pub trait Time {
   limit() -> Int
   seconds(self) -> Int

@@ -1,4 +1,5 @@
-// Adds up the waits of one line of customers under one plan, without leaving 16-bit lanes.
+// Adds up the waits of one line of customers under one plan, in lanes as wide as the waits are. A
+// Tally takes 16-bit waits, and a WideTally takes the 32-bit ones of long lines and shift plans.
 part proofs/tally
 
 import ./lanes {

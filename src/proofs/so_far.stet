@@ -130,7 +130,7 @@ proof fn time_passes_in_lane(
   prove every at: Instant {
     at.time < next.now or staff - free_by(after, at.time) == next.busy(staff, at.time)
   } by {
-    if elapsed == overnight {} else {
+    if elapsed != overnight {
       then = Instant { time: at.time + elapsed }
       prove free_by(after, at.time) == free_by(before, then.time)
     }
